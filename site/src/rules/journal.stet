@@ -1,0 +1,92 @@
+// The journal lists everything that was done to the part, in order. Nothing in it says whether a
+// reading counts. That is worked out here, from the entries around the reading.
+import ./job { Job }
+import ./length { Length }
+import ./requirements
+import ./survey { Point, Survey }
+
+pub type Event =
+  // The last cut before the sheet was opened, which left the part warm as any other does.
+  | roughing
+  | check(shown: Length)
+  | cut(dialed: Length)
+  // Mends a slip in what was entered for the latest cut. The cut itself can't be taken back.
+  | correction(dialed: Length)
+  | reading(point: Point, size: Length)
+
+pub data Entry { at: Moment, event: Event }
+
+pub fn Entry.is_cut(self) -> Bool { @event is :roughing | :cut(_) }
+
+fn Entry.is_failed_check(self, job: Job) -> Bool {
+  @event is :check(shown) and not job.gauge.passes(shown)
+}
+
+// When the part will have cooled from its latest cut.
+pub fn cool_at(job: Job, entries: [Entry]) -> Moment? {
+  latest = try entries.find_last_where(entry => entry.is_cut())
+  entries[latest].at + job.cooling()
+}
+
+pub fn is_cool(job: Job, entries: [Entry], now: Moment) -> Bool {
+  cool_at(job, entries) is some(cool) and now >= cool
+}
+
+pub type GaugeState = unchecked | failed(shown: Length) | lapsed | current(until: Moment)
+
+pub fn gauge_state(job: Job, entries: [Entry], now: Moment) -> GaugeState {
+  latest = entries.find_last_where(entry => entry.event is :check(_)) else return :unchecked
+  entry = entries[latest]
+  if entry.event is :check(shown) and not job.gauge.passes(shown) { return :failed(shown) }
+
+  // A check that seems to be in the future has an unknown age, since the clock was set back.
+  until = entry.at + job.gauge.check_life()
+  if entry.at <= now < until { :current(until) } else { :lapsed }
+}
+
+pub table Standing | verdict: Str {
+  counts           | "Counts"
+  cut_since        | "Doesn't count: the bore has been cut since"
+  warm             | "Doesn't count: taken before the wait was over"
+  unchecked        | "Doesn't count: no current gauge check"
+  doubted          | "Doesn't count: the gauge failed a later check"
+}
+
+// Whether the reading at this index counts, or else why not.
+pub fn standing(job: Job, entries: [Entry], index: Size) -> Standing {
+  require index < entries.size
+  claim (result == :counts) == requirements.counts(job, entries, index)
+
+  (before, after) = (entries[..index], entries[index..])
+  taken_at = entries[index].at
+  if after.any(entry => entry.is_cut()) { return :cut_since }
+  if not is_cool(job, before, taken_at) { return :warm }
+  if gauge_state(job, before, taken_at) is not :current(_) { return :unchecked }
+  if after.any(entry => entry.is_failed_check(job)) { return :doubted }
+  :counts
+}
+
+pub data Reading { size: Length, at: Moment, standing: Standing }
+
+// The last reading that was taken at a point. It replaces the earlier ones even if it doesn't
+// count, so that a good reading can't be kept in the face of a later, worse one.
+pub fn final_reading(job: Job, entries: [Entry], point: Point) -> Reading? {
+  index = try entries.find_last_where(entry => entry.event is :reading(at, _) and at == point)
+  :reading(_, size) = entries[index].event else return none
+  Reading { size, at: entries[index].at, standing: standing(job, entries, index) }
+}
+
+pub fn counted_size(job: Job, entries: [Entry], point: Point) -> Length? {
+  reading = try final_reading(job, entries, point)
+  if reading.standing == :counts { reading.size } else { none }
+}
+
+// The four final readings, if they all count.
+pub fn final_survey(job: Job, entries: [Entry]) -> Survey? {
+  Survey {
+    front_0: try counted_size(job, entries, :front_0),
+    front_90: try counted_size(job, entries, :front_90),
+    back_0: try counted_size(job, entries, :back_0),
+    back_90: try counted_size(job, entries, :back_90),
+  }
+}

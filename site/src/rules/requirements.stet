@@ -1,0 +1,37 @@
+// The rules about readings, written out from the brief. They share no function with the code that
+// is proved against them.
+import ./job { Job }
+import ./journal { Entry }
+
+// The latest cut of all came before this entry, by at least the cooling time.
+pub spec fn has_waited(job: Job, entries: [Entry], index: Int) -> Bool {
+  require 0 <= index < entries.size
+
+  any cut in 0..index {
+    entries[cut].event is :roughing | :cut(_)
+      and entries[index].at >= entries[cut].at + 1m * job.cooling_minutes
+      and every later in cut + 1..entries.size { entries[later].event is not :roughing | :cut(_) }
+  }
+}
+
+// The last check before this entry was recent, and neither it nor any since was out.
+pub spec fn has_current_check(job: Job, entries: [Entry], index: Int) -> Bool {
+  require 0 <= index < entries.size
+
+  any last in 0..index {
+    entries[last].event is :check(_)
+      and entries[last].at <= entries[index].at < entries[last].at + 1m * job.gauge.check_minutes
+      and every later in last + 1..index { entries[later].event is not :check(_) }
+      and every since in last..entries.size {
+        if entries[since].event is :check(shown) {
+          -job.gauge.allowed_error <= shown - job.gauge.reference <= job.gauge.allowed_error
+        }
+      }
+  }
+}
+
+pub spec fn counts(job: Job, entries: [Entry], index: Int) -> Bool {
+  require 0 <= index < entries.size
+
+  has_waited(job, entries, index) and has_current_check(job, entries, index)
+}
