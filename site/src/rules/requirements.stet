@@ -1,7 +1,8 @@
-// The rules about readings, written out from the brief. They share no function with the code that
-// is proved against them.
+// The rules about readings and sign-off, written out from the brief. They share no function with
+// the code that is proved against them.
 import ./job { Job }
 import ./journal { Entry }
+import ./survey { Point }
 
 // The latest cut of all came before this entry, by at least the cooling time.
 pub spec fn has_waited(job: Job, entries: [Entry], index: Int) -> Bool {
@@ -34,4 +35,21 @@ pub spec fn counts(job: Job, entries: [Entry], index: Int) -> Bool {
   require 0 <= index < entries.size
 
   has_waited(job, entries, index) and has_current_check(job, entries, index)
+}
+
+// The last reading at this point counts, and lies within the limits.
+pub spec fn ends_well(job: Job, entries: [Entry], point: Point) -> Bool {
+  any last in 0..entries.size {
+    entries[last].event is :reading(at, size)
+      and at == point
+      and job.limits.lower <= size <= job.limits.upper
+      and counts(job, entries, last)
+      and every later in last + 1..entries.size {
+        if entries[later].event is :reading(other, _) { other != point }
+      }
+  }
+}
+
+pub spec fn conforms(job: Job, entries: [Entry]) -> Bool {
+  every point: Point { ends_well(job, entries, point) }
 }

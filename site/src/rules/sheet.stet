@@ -1,0 +1,50 @@
+// A process sheet is a job, its journal and, in the end, a signature.
+import ./job { Job }
+import ./journal { Entry }
+import ./requirements
+import ./survey { Survey }
+
+pub data Signature { name: Text, at: Moment }
+
+pub type Sheet {
+  pub readonly job: Job,
+  pub readonly entries: List<Entry>,
+  pub readonly signature: Signature? = none,
+}
+  // No signature ever stands on a bad bore, or on readings that don't count.
+  claim @signature is none or requirements.conforms(@job, @entries)
+
+pub fn Sheet.new(job: Job, roughed_at: Moment) -> Sheet {
+  Sheet { job, entries: [Entry { at: roughed_at, event: :roughing }] }
+}
+
+pub fn Sheet.is_signed(self) -> Bool { @signature is not none }
+
+// A sheet takes any entry until it's signed, since the journal is a record of what happened.
+pub fn Sheet.record(edit self, entry: Entry) -> Bool {
+  claim result == (old @signature is none)
+  claim if result { @entries == old @entries + [entry] } else { identical(self, old self) }
+  claim @job == old @job
+
+  if @is_signed() { return false }
+  @entries.push(entry)
+  true
+}
+
+pub fn Sheet.survey(self) -> Survey? { journal.final_survey(@job, @entries) }
+
+pub fn Sheet.conforms(self) -> Bool {
+  claim result == requirements.conforms(@job, @entries)
+
+  @survey() is some(survey) and survey.is_within(@job.limits)
+}
+
+pub fn Sheet.sign(edit self, signature: Signature) -> Bool {
+  claim result == (old @signature is none and requirements.conforms(old @job, old @entries))
+  claim if result { @signature == signature } else { identical(self, old self) }
+  claim @job == old @job and @entries == old @entries
+
+  if @is_signed() or not @conforms() { return false }
+  @signature = signature
+  true
+}
