@@ -1,0 +1,142 @@
+// Splits the remaining stock into similar passes.
+//
+// The stock is measured from the largest reading and not from the mean, since that is where the
+// bore would go oversize first.
+import ./job { Job, Limits }
+import ./length { Length, max_length }
+import ./setting { Dial, Setting }
+import ./survey { Point, Survey }
+
+// An increase in diameter, which can be twice the largest setting.
+pub type Growth = Int where 1 <= it <= 2 * max_length
+
+// How the machine answers the dial: `removed` comes off the diameter for each `dialed`.
+pub data Response { dialed: Growth, removed: Growth }
+
+pub const as_dialed = Response { dialed: 1, removed: 1 }
+
+// A cut that took much less than was dialed was probably taking up backlash, and the next one won't
+// be. So a correction never adds more than half to a setting.
+pub fn Response.seen(dialed: Growth, removed: Int) -> Response {
+  claim 2 * result.dialed <= 3 * result.removed
+
+  if 3 * removed < 2 * dialed { return Response { dialed: 3, removed: 2 } }
+  Response { dialed, removed }
+}
+
+pub data Pass {
+  setting: Setting,
+  divisions: Int,
+  // What the largest reading is expected to be afterward.
+  aim: Int,
+}
+
+// A whole number of the dial's divisions, to be shared among `count` passes.
+pub type Plan {
+  limits: Limits,
+  dial: Dial,
+  response: Response,
+  start: Length,
+  divisions: Int,
+  most_in_a_pass: Int,
+  pub readonly count: Int,
+}
+  claim 1 <= @count <= @divisions <= @count * @most_in_a_pass
+  claim @start + @most_in_a_pass * @dial.step() <= @limits.upper
+  claim @divisions * @dial.step() * @response.removed
+    <= (@limits.middle() - @start) * @response.dialed
+
+// There's no plan if even one division would be too much.
+pub fn plan_passes(job: Job, survey: Survey, response: Response) -> Plan? {
+  claim if result is some(plan) {
+    plan.limits == job.limits
+      and plan.dial == job.dial
+      and plan.response == response
+      and plan.start == survey.largest()
+  }
+
+  (limits, dial, start) = (job.limits, job.dial, survey.largest())
+  if start >= limits.middle() { return none }
+  divisions = divisions_to_remove(limits.middle() - start, dial.step(), response)
+
+  // A bar that sprang away last time may not do so again. So whatever the correction, no pass dials
+  // more than there's room for below the upper limit.
+  room = divisions_to_remove(limits.upper - start, dial.step(), as_dialed)
+  if divisions == 0 or room == 0 { return none }
+
+  most_in_a_pass = divisions_to_remove(job.heaviest_pass, dial.step(), response).clamp(1, room)
+  count = divisions.ceil_div(most_in_a_pass)
+  Plan { limits, dial, response, start, divisions, most_in_a_pass, count }
+}
+
+// The most divisions that are expected to take off no more than `stock`.
+fn divisions_to_remove(stock: Length, step: Growth, response: Response) -> Int {
+  claim result >= 0 and result * step * response.removed <= stock * response.dialed
+  claim (result == 0) == (step * response.removed > stock * response.dialed)
+
+  stock * response.dialed / (step * response.removed)
+}
+
+// The next pass has index 0.
+pub fn Plan.pass(self, index: Int) -> Pass {
+  require 0 <= index < @count
+  claim result.aim <= @limits.middle()
+  claim result.setting.on_diameter() * @response.removed
+    <= (@limits.middle() - @start) * @response.dialed
+  claim @start + result.setting.on_diameter() <= @limits.upper
+
+  (divisions, so_far) = share_out(@divisions, @count, index)
+  Pass {
+    setting: @dial.setting(divisions * @dial.division),
+    divisions,
+    aim: @start + (so_far * @dial.step() * @response.removed).ceil_div(@response.dialed),
+  }
+}
+
+// One share of a total, and the sum of the shares up to it. The earliest get what's left over.
+fn share_out(total: Int, count: Int, index: Int) -> (Int, Int) {
+  require 0 <= index < count <= total
+  claim 1 <= result.0 <= result.1 <= total
+  claim (result.0 - 1) * count < total
+
+  (share, left_over) = (total / count, total % count)
+  so_far = share * (index + 1) + min(index + 1, left_over)
+  (if index < left_over { share + 1 } else { share }, so_far)
+}
+
+pub proof fn suggested_passes_are_safe(
+  job: Job,
+  survey: Survey,
+  response: Response,
+  plan: Plan,
+  index: Int,
+) {
+  require plan_passes(job, survey, response) == plan and 0 <= index < plan.count
+
+  spec pass = plan.pass(index)
+  spec growth = pass.setting.amount * (if job.dial.sense == :radius { 2 } else { 1 })
+  spec twice_middle = job.limits.lower + job.limits.upper
+
+  // No pass aims beyond the middle, whether you go by its stated aim or by its setting.
+  claim 2 * pass.aim <= twice_middle
+  claim 2 * (survey.largest() * response.dialed + growth * response.removed)
+    <= twice_middle * response.dialed
+
+  // The part isn't scrapped even if the correction was needless, and all that's dialed comes off.
+  claim every point: Point { survey.at(point) + growth <= job.limits.upper }
+
+  // Each setting is in the dial's own sense, and within a division of the first.
+  claim pass.setting.sense == job.dial.sense and pass.setting.amount >= job.dial.division
+  claim 0 <= plan.pass(0).setting.amount - pass.setting.amount <= job.dial.division
+}
+
+// A plan is only withheld when a single division would break one of the rules above.
+pub proof fn a_safe_pass_is_offered(job: Job, survey: Survey, response: Response) {
+  spec growth = job.dial.division * (if job.dial.sense == :radius { 2 } else { 1 })
+  spec middle = (job.limits.lower + job.limits.upper) / 2
+
+  require growth * response.removed <= (middle - survey.largest()) * response.dialed
+  require survey.largest() + growth <= job.limits.upper
+
+  claim plan_passes(job, survey, response) is not none
+}

@@ -1,0 +1,50 @@
+// The sample job's middle is 52.015, its heaviest pass is 0.050, and its dial reads radius.
+import ./job { sample_job }
+
+fn round_bore(size: Length) -> Survey {
+  Survey { front_0: size, front_90: size, back_0: size, back_90: size }
+}
+
+// Each pass's amount to dial, and its aim.
+fn passes(survey: Survey, response: Response, job: Job = sample_job) -> List<(Int, Int)> {
+  plan = plan_passes(job, survey, response) else return []
+  List.filled_by(plan.count, index => (Int(plan.pass(index).setting.amount), plan.pass(index).aim))
+}
+
+test "the stock is shared evenly, with no sliver at the end" {
+  expect passes(round_bore(51_911), as_dialed) == [(18, 51_947), (17, 51_981), (17, 52_015)]
+}
+
+test "a dial that reads diameter is turned twice as far" {
+  job = Job { ..sample_job, dial: Dial { sense: :diameter, division: 1 } }
+  expect passes(round_bore(51_975), as_dialed, job) == [(40, 52_015)]
+  expect passes(round_bore(51_975), as_dialed) == [(20, 52_015)]
+}
+
+test "the largest reading sets the stock" {
+  expect passes(Survey { ..round_bore(51_975), back_90: 51_985 }, as_dialed) == [(15, 52_015)]
+}
+
+test "the setting goes up after a light cut, and down after a heavy one" {
+  expect passes(round_bore(51_975), Response.seen(40, 32)) == [(25, 52_015)]
+  expect passes(round_bore(51_975), Response.seen(40, 80)) == [(10, 52_015)]
+}
+
+test "a cut that took nothing off adds only half to the next" {
+  expect passes(round_bore(51_995), Response.seen(40, each(-3, 0, 26))) == [(15, 52_015)]
+}
+
+test "a corrected pass is split if it could run past the upper limit" {
+  close = Job { ..sample_job, limits: Limits { lower: 52_010, upper: 52_020 } }
+  expect passes(round_bore(51_975), Response.seen(40, 32), close) == [(13, 51_996), (12, 52_015)]
+}
+
+test "a coarse dial stops short" {
+  coarse = Job { ..sample_job, dial: Dial { sense: :radius, division: 10 } }
+  expect passes(round_bore(51_976), as_dialed, coarse) == [(10, 51_996)]
+  expect passes(round_bore(51_996), as_dialed, coarse) == []
+}
+
+test "nothing is suggested from the middle onward" {
+  expect passes(round_bore(each(52_014, 52_015, 52_016, 52_500)), as_dialed) == []
+}
