@@ -18,7 +18,7 @@ pub data Entry { at: Moment, event: Event }
 
 pub fn Entry.is_cut(self) -> Bool { @event is :roughing | :cut(_) }
 
-fn Entry.is_failed_check(self, job: Job) -> Bool {
+pub fn Entry.is_failed_check(self, job: Job) -> Bool {
   @event is :check(shown) and not job.gauge.passes(shown)
 }
 

@@ -1,0 +1,96 @@
+// Reads the journal a cut at a time, and compares what was dialed with what came off.
+import ./job { Job }
+import ./journal { Entry }
+import ./plan { Growth, Response }
+import ./setting { Setting }
+import ./sheet { Sheet }
+import ./survey { Survey }
+
+// What happened to the diameter between two surveys. It spans several cuts if the bore wasn't
+// measured between them.
+pub data Outcome {
+  first_cut: Int,
+  last_cut: Int,
+  dialed: Int,
+  removed: Int,
+  // The gauge failed a check between the two surveys, so their difference can't be relied on.
+  is_doubtful: Bool,
+}
+
+// A cut, and all that followed it until the next. Stage 0 is the bore as it was roughed.
+pub data Stage {
+  key number: Int,
+  cut_at: Moment,
+  setting: Setting?,
+  survey: Survey?,
+  outcome: Outcome?,
+  has_failed_check: Bool,
+}
+
+pub fn Stage.title(self) -> Text {
+  if @number == 0 { "As roughed" } else { "Cut {@number}" }
+}
+
+pub fn stages(sheet: Sheet) -> List<Stage> {
+  var found = List<Stage>()
+  for start, cut in sheet.entries {
+    if not cut.is_cut() { continue }
+    end = end_of_stage(sheet.entries, start)
+    var stage = Stage {
+      number: found.size,
+      cut_at: cut.at,
+      setting: last_setting(sheet.job, sheet.entries[start..end]),
+      survey: journal.final_survey(sheet.job, sheet.entries[..end]),
+      outcome: none,
+      has_failed_check: sheet.entries[start..end].any(entry => entry.is_failed_check(sheet.job)),
+    }
+
+    stage.outcome = compare(found, stage)
+    found.push(stage)
+  }
+
+  found
+}
+
+// Where the first cut after this entry is, or else where the journal ends.
+pub fn end_of_stage(entries: [Entry], index: Size) -> Size {
+  later = entries[index + 1..]
+  index + 1 + (later.find_where(entry => entry.is_cut()) else later.size)
+}
+
+fn last_setting(job: Job, entries: [Entry]) -> Setting? {
+  for entry in reverse entries {
+    if entry.event is :cut(dialed) | :correction(dialed) { return job.dial.setting(dialed) }
+  }
+
+  none
+}
+
+fn compare(earlier: [Stage], stage: Stage) -> Outcome? {
+  baseline = try earlier.find_last_where(other => other.survey is not none)
+  (before, after) = (try earlier[baseline].survey, try stage.survey)
+  between = earlier[baseline + 1..] + [stage]
+  Outcome {
+    first_cut: baseline + 1,
+    last_cut: stage.number,
+    dialed: between.sum(cut => cut.setting?.on_diameter() else 0),
+    removed: after.mean() - before.mean(),
+    is_doubtful: between.any(cut => cut.has_failed_check),
+  }
+}
+
+// The outcome that the next setting is corrected by. A spring pass says nothing about the dial.
+pub fn guiding_outcome(all: [Stage]) -> Outcome? {
+  for stage in reverse all {
+    outcome = stage.outcome else continue
+    if outcome.dialed > 0 and not outcome.is_doubtful { return outcome }
+  }
+
+  none
+}
+
+pub fn response(all: [Stage]) -> Response {
+  outcome = guiding_outcome(all) else return plan.as_dialed
+  dialed = Growth.of(outcome.dialed) else return plan.as_dialed
+  Response.seen(dialed, outcome.removed)
+}

@@ -1,0 +1,57 @@
+// Decides what the machinist should do next.
+import ./history
+import ./journal
+import ./plan { Plan }
+import ./sheet { Sheet }
+
+pub table Operation | number: Int | title: Str {
+  check             | 10          | "Check the gauge"
+  cut               | 20          | "Cut"
+  wait              | 30          | "Let it cool"
+  measure           | 40          | "Measure"
+  sign              | 50          | "Sign off"
+}
+
+// What the final readings say about the bore.
+pub type Finding =
+  | unmeasured
+  | undersize(Plan)
+  // Part of the bore is undersize, but even one division would be too much for another part.
+  | no_safe_pass
+  | oversize
+  | within_limits
+
+pub fn finding(sheet: Sheet) -> Finding {
+  claim (result is :within_limits) == sheet.conforms()
+
+  // A pass is only ever planned from four final readings that count.
+  claim if result is :undersize(passes) {
+    sheet.survey() is some(counted)
+      and plan.plan_passes(sheet.job, counted, history.response(history.stages(sheet))) == passes
+  }
+
+  survey = sheet.survey() else return :unmeasured
+  if survey.is_within(sheet.job.limits) { return :within_limits }
+  if survey.largest() > sheet.job.limits.upper { return :oversize }
+
+  response = history.response(history.stages(sheet))
+  :undersize(plan.plan_passes(sheet.job, survey, response) else return :no_safe_pass)
+}
+
+pub fn due_operation(sheet: Sheet, now: Moment) -> Operation {
+  match finding(sheet) {
+    :within_limits | :oversize => :sign
+    :undersize(_) | :no_safe_pass => :cut
+    :unmeasured => toward_measuring(
+      journal.gauge_state(sheet.job, sheet.entries, now),
+      journal.is_cool(sheet.job, sheet.entries, now),
+    )
+  }
+}
+
+// A check that has merely lapsed is left until the wait is over, so that it's fresh when needed.
+table toward_measuring(gauge: journal.GaugeState, is_cool: Bool) -> Operation {
+  :current(_)            | true  => :measure
+  :current(_) or :lapsed | false => :wait
+  _                      | _     => :check
+}

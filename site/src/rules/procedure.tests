@@ -1,0 +1,28 @@
+import ./examples { entry, moment, readings, sheet_with }
+import ./job { sample_job }
+
+test "the sheet goes round: check, measure, cut, wait, measure, sign" {
+  expect due_operation(Sheet(sample_job, moment(0s)), moment(0s)) == :check
+  expect due_operation(sheet_with([]), moment(0s)) == :measure
+  rough = readings(1m, [51_975, 51_975, 51_975, 51_975])
+  expect due_operation(sheet_with(rough), moment(1m)) == :cut
+  cut = rough + [entry(2m, :cut(20))]
+  expect due_operation(sheet_with(cut), moment(12m - 1us)) == :wait
+  expect due_operation(sheet_with(cut), moment(12m)) == :measure
+  done = cut + readings(13m, [52_015, 52_015, 52_015, 52_015])
+  expect due_operation(sheet_with(done), moment(each(13m, 9000h))) == :sign
+}
+
+test "a check that lapses during the wait is asked for after it" {
+  sheet = sheet_with([entry(25m, :cut(20))])
+  expect due_operation(sheet, moment(31m)) == :wait
+  expect due_operation(sheet, moment(35m)) == :check
+}
+
+test "no pass is planned for a bore that's oversize anywhere" {
+  expect finding(sheet_with(readings(1m, [52_031, 51_990, 51_990, 51_990]))) is :oversize
+}
+
+test "no pass is planned for a bore that's past the middle at one end" {
+  expect finding(sheet_with(readings(1m, [52_020, 52_020, 51_998, 51_998]))) is :no_safe_pass
+}
