@@ -14,6 +14,7 @@ pub type Growth = Int where 1 <= it <= 2 * max_length
 pub data Response { dialed: Growth, removed: Growth }
 
 pub const as_dialed = Response { dialed: 1, removed: 1 }
+const springing_back = Response { dialed: 10, removed: 11 }
 
 // A cut that took much less than was dialed was probably taking up backlash, and the next one won't
 // be. So a correction never adds more than half to a setting.
@@ -64,7 +65,10 @@ pub fn plan_passes(job: Job, survey: Survey, response: Response) -> Plan? {
   room = divisions_to_remove(limits.upper - start, dial.step(), as_dialed)
   if divisions == 0 or room == 0 { return none }
 
-  most_in_a_pass = divisions_to_remove(job.heaviest_pass, dial.step(), response).clamp(1, room)
+  // It may even give some of its spring back, so passes are kept light enough to allow for that.
+  lighter_than_room = divisions_to_remove(limits.upper - start, dial.step(), springing_back)
+  heaviest = divisions_to_remove(job.heaviest_pass, dial.step(), response)
+  most_in_a_pass = min(heaviest, lighter_than_room).clamp(1, room)
   count = divisions.ceil_div(most_in_a_pass)
   Plan { limits, dial, response, start, divisions, most_in_a_pass, count }
 }

@@ -1,0 +1,57 @@
+// A run is a sheet together with the clock that it's worked by. The clock is chosen once, so a real
+// part's wait can't be hurried by switching to the practice clock.
+import ./job { Job }
+import ./journal { Entry, Event }
+import ./sheet { Sheet, Signature }
+
+// The practice clock runs this many times faster while the part cools. The rest of the time it runs
+// normally, or the gauge check would lapse while the readings were being typed.
+pub const practice_speed = 60
+
+// A practice clock is reckoned from what it showed at the latest cut, and when that really was.
+type Timekeeping = shop | practice(shown: Moment, real: Moment)
+
+pub type Run { pub readonly id: Int, pub readonly sheet: Sheet, clock: Timekeeping }
+
+pub fn Run.new(
+  id: Int,
+  job: Job,
+  since_roughing: Duration,
+  is_practice: Bool,
+  real: Moment,
+) -> Run {
+  clock: Timekeeping = if is_practice { :practice(real, real) } else { :shop }
+  Run { id, sheet: Sheet(job, real - since_roughing), clock }
+}
+
+pub fn Run.is_practice(self) -> Bool { @clock is not :shop }
+
+// What this run's clock shows at a real moment.
+pub fn Run.time(self, real: Moment) -> Moment {
+  claim if not @is_practice() { result == real }
+
+  :practice(shown, since) = @clock else return real
+  elapsed = max(real - since, 0s)
+  wait = max((journal.cool_at(@sheet.job, @sheet.entries) else shown) - shown, 0s)
+  shown + min(elapsed * practice_speed, wait + elapsed - wait / practice_speed)
+}
+
+pub fn Run.record(edit self, event: Event, real: Moment) -> Bool {
+  claim @is_practice() == old @is_practice()
+  claim if result and not @is_practice() {
+    @sheet.entries == old @sheet.entries + [Entry { at: real, event }]
+  }
+
+  entry = Entry { at: @time(real), event }
+  if not @sheet.record(entry) { return false }
+  if @is_practice() and entry.is_cut() { @clock = :practice(entry.at, real) }
+  true
+}
+
+pub fn Run.sign(edit self, name: Str, real: Moment) -> Bool {
+  claim @is_practice() == old @is_practice()
+  claim result == (old @sheet.conforms() and not old @sheet.is_signed())
+
+  signature = Signature { name, at: @time(real) }
+  @sheet.sign(signature)
+}
