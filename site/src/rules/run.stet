@@ -1,5 +1,6 @@
 // A run is a sheet together with the clock that it's worked by. The clock is chosen once, so a real
 // part's wait can't be hurried by switching to the practice clock.
+import json { Json }
 import ./job { Job }
 import ./journal { Entry, Event }
 import ./sheet { Sheet, Signature }
@@ -12,6 +13,7 @@ pub const practice_speed = 60
 type Timekeeping = shop | practice(shown: Moment, real: Moment)
 
 pub type Run { pub readonly id: Int, pub readonly sheet: Sheet, clock: Timekeeping }
+pub Run is Json
 
 pub fn Run.new(
   id: Int,

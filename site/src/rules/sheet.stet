@@ -1,4 +1,5 @@
 // A process sheet is a job, its journal and, in the end, a signature.
+import json { Json }
 import ./job { Job }
 import ./journal { Entry }
 import ./requirements
@@ -13,6 +14,8 @@ pub type Sheet {
 }
   // No signature ever stands on a bad bore, or on readings that don't count.
   claim @signature is none or requirements.conforms(@job, @entries)
+
+pub Sheet is Json
 
 pub fn Sheet.new(job: Job, roughed_at: Moment) -> Sheet {
   Sheet { job, entries: [Entry { at: roughed_at, event: :roughing }] }

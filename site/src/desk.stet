@@ -1,0 +1,51 @@
+// The page's state: the sheets that are saved in this browser, and the time.
+import json { Json }
+import storage
+import ./rules/job { Job }
+import ./rules/journal { Event }
+import ./rules/run { Run }
+
+data Saved { runs: List<Run> = [], next_id: Int = 1 }
+Saved is Json
+
+// This area outlasts a crash of the browser. Forgetting a cut would make stale readings count.
+live store = storage.slot("close-bore", Saved {}, area: :unsent)
+
+pub live runs = @store.value.runs
+
+// The real time, as the page last drew it.
+pub var now = Clock.now()
+
+task keep_time {
+  loop {
+    await sleep(200ms)
+    @now = Clock.now()
+  }
+}
+
+// Returns the new sheet's number.
+pub fn open_sheet(job: Job, since_roughing: Duration, is_practice: Bool) -> Int {
+  real = read_clock()
+  @store.change(saved => {
+    id = saved.next_id
+    saved.runs.push(Run(id, job, since_roughing, is_practice, real))
+    saved.next_id += 1
+    id
+  })
+}
+
+pub fn record(id: Int, event: Event) {
+  // A reading was taken before it was typed, so it gets the time that was showing. Otherwise one
+  // that was entered under a warning of heat could count, if the wait ended between two ticks.
+  real = if event is :reading(_, _) { @now } else { read_clock() }
+  @store.change(saved => {
+    for edit run in saved.runs {
+      if run.id == id { _ = run.record(event, real) }
+    }
+  })
+}
+
+fn read_clock() -> Moment {
+  @now = Clock.now()
+  @now
+}

@@ -1,0 +1,39 @@
+// Operation 10.
+import ../desk
+import ../rules/bench
+import ../rules/journal
+import ../rules/run { Run }
+import ./length_form { LengthForm, Likely }
+
+pub view Checking(run: Run, now: Moment, on.done) {
+  job = run.sheet.job
+  gauge = job.gauge
+  leeway = gauge.allowed_error + job.limits.tolerance()
+  likely = Likely {
+    low: gauge.reference - leeway,
+    high: gauge.reference + leeway,
+    query: "That's a long way from the reference. Enter the whole size, not the difference.",
+  }
+
+  if journal.gauge_state(job, run.sheet.entries, now) is :failed(_) {
+    <p class="alert danger" role="alert">
+      "The gauge is out. Reset it and check again. Any readings since the latest cut must be retaken."
+    </p>
+  }
+  <p>
+    "Wipe the gauge and try it in the {job.unit.show(gauge.reference)} reference. "
+    "It has to agree within {job.unit.show(gauge.allowed_error)}."
+  </p>
+  <LengthForm
+    label="Gauge in the reference"
+    unit={job.unit}
+    suffix={job.unit.symbol}
+    button="Record the check"
+    likely={likely}
+    practice_reading={if run.is_practice() { bench.reference_reading(job) } else { none }}
+    on.enter={
+      desk.record(run.id, :check(value))
+      if gauge.passes(value) { on.done() }
+    }
+  />
+}

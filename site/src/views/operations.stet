@@ -1,0 +1,62 @@
+// The numbered operations. The one that's due is always open, and one other can be opened too.
+import ../rules/procedure { Operation }
+import ../rules/run { Run }
+import ./checking { Checking }
+import ./status { Status, status_of }
+
+pub view Operations(run: Run, now: Moment) {
+  live due = procedure.due_operation(run.sheet, now)
+  var out_of_turn: Operation? = none
+
+  task close_when_the_sheet_moves_on {
+    restart on @due
+
+    @out_of_turn = none
+  }
+
+  <ol class="paper operations">
+    for operation in Operation.all {
+      <Step
+        operation={operation}
+        status={status_of(operation, run.sheet, now)}
+        is_due={operation == @due}
+        is_open={operation == @due or operation == @out_of_turn}
+        on.toggle={@out_of_turn = if operation == @out_of_turn { none } else { operation }}
+      >
+        if operation == :check {
+          <Checking run={run} now={now} on.done={@out_of_turn = none}/>
+        }
+      </Step>
+    }
+  </ol>
+}
+
+view Step(
+  operation: Operation,
+  status: Status,
+  is_due: Bool,
+  is_open: Bool,
+  on.toggle,
+  children: view(),
+) {
+  <li id="op-{operation.name}" aria-current={if is_due { "step" }}>
+    <span class="figure op-number">"{operation.number}"</span>
+    <header>
+      <div>
+        <h2>{operation.title}</h2>
+        <p class="standing {status.tone.name}">{status.text}</p>
+      </div>
+      if not is_due and opener(operation) is some(label) {
+        <button class="ghost small" aria-expanded={is_open} on.click={on.toggle()}>
+          if is_open { "Close" } else { {label} }
+        </button>
+      }
+    </header>
+    if is_open { <div class="body">children()</div> }
+  </li>
+}
+
+table opener(operation: Operation) -> Str? {
+  :check => "Check now"
+  else   => none
+}
