@@ -16,3 +16,17 @@ pub fn check_gauge(tab: BrowserTab, shown: Str) {
 pub fn text(tab: BrowserTab, selector: Str) -> Text { tab.texts(css(selector)).join(" | ") }
 
 pub fn due(tab: BrowserTab) -> Text { text(tab, "[aria-current=step] h2") }
+
+// Enters readings one after another, wherever the sheet asks for them.
+pub fn measure(tab: BrowserTab, sizes: Str) {
+  for size in sizes.split(' ') {
+    tab.type(css("#op-measure input"), size)
+    tab.press("enter")
+  }
+}
+
+pub fn ready_to_measure() -> BrowserTab {
+  tab = open_practice()
+  check_gauge(tab, "52.000")
+  tab
+}

@@ -44,13 +44,13 @@ pub fn gauge_state(job: Job, entries: [Entry], now: Moment) -> GaugeState {
   if entry.at <= now < until { :current(until) } else { :lapsed }
 }
 
-pub table Standing | verdict: Str {
-  counts           | "Counts"
-  cut_since        | "Doesn't count: the bore has been cut since"
-  warm             | "Doesn't count: taken before the wait was over"
-  unchecked        | "Doesn't count: no current gauge check"
-  doubted          | "Doesn't count: the gauge failed a later check"
-}
+pub type Standing =
+  | counts
+  | cut_since
+  | warm
+  | unchecked
+  // The gauge failed a later check, and nobody knows when it went out.
+  | doubted
 
 // Whether the reading at this index counts, or else why not.
 pub fn standing(job: Job, entries: [Entry], index: Size) -> Standing {

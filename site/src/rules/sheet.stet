@@ -1,9 +1,9 @@
 // A process sheet is a job, its journal and, in the end, a signature.
 import json { Json }
 import ./job { Job }
-import ./journal { Entry }
+import ./journal { Entry, Reading }
 import ./requirements
-import ./survey { Survey }
+import ./survey { Point, Survey }
 
 pub data Signature { name: Text, at: Moment }
 
@@ -32,6 +32,12 @@ pub fn Sheet.record(edit self, entry: Entry) -> Bool {
   if @is_signed() { return false }
   @entries.push(entry)
   true
+}
+
+// The last reading at a point since the latest cut.
+pub fn Sheet.reading(self, point: Point) -> Reading? {
+  last = try journal.final_reading(@job, @entries, point)
+  if last.standing == :cut_since { none } else { last }
 }
 
 pub fn Sheet.survey(self) -> Survey? { journal.final_survey(@job, @entries) }

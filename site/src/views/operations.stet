@@ -2,6 +2,7 @@
 import ../rules/procedure { Operation }
 import ../rules/run { Run }
 import ./checking { Checking }
+import ./measuring { Measuring }
 import ./status { Status, status_of }
 
 pub view Operations(run: Run, now: Moment) {
@@ -23,8 +24,10 @@ pub view Operations(run: Run, now: Moment) {
         is_open={operation == @due or operation == @out_of_turn}
         on.toggle={@out_of_turn = if operation == @out_of_turn { none } else { operation }}
       >
-        if operation == :check {
-          <Checking run={run} now={now} on.done={@out_of_turn = none}/>
+        match operation {
+          :check => <Checking run={run} now={now} on.done={@out_of_turn = none}/>
+          :measure => <Measuring run={run} now={now}/>
+          else => {}
         }
       </Step>
     }
@@ -57,6 +60,7 @@ view Step(
 }
 
 table opener(operation: Operation) -> Str? {
-  :check => "Check now"
-  else   => none
+  :check   => "Check now"
+  :measure => "Measure now"
+  else     => none
 }

@@ -1,7 +1,9 @@
 // The line that says how each operation stands, whether or not it's open.
-import ../rules/journal
+import ../rules/job { Job }
+import ../rules/journal { Reading }
 import ../rules/procedure { Operation }
 import ../rules/sheet { Sheet }
+import ../rules/survey { Point }
 import ./words
 
 pub type Tone = muted | success | warning | danger
@@ -13,6 +15,7 @@ fn Status.new(tone: Tone, text: Str) -> Status { Status { tone, text } }
 pub fn status_of(operation: Operation, sheet: Sheet, now: Moment) -> Status {
   match operation {
     :check => check_status(sheet, now)
+    :measure => measure_status(sheet)
     else => Status(:muted, "")
   }
 }
@@ -24,4 +27,27 @@ fn check_status(sheet: Sheet, now: Moment) -> Status {
     :lapsed => Status(:warning, "Lapsed: check again before measuring")
     :current(until) => Status(:success, "Current until {words.time_of_day(until)}")
   }
+}
+
+fn measure_status(sheet: Sheet) -> Status {
+  counted = Point.all.count(point => sheet.reading(point)?.standing == :counts)
+  Status(if counted == 4 { :success } else { :muted }, "{counted} of 4 readings count")
+}
+
+pub fn reading_status(job: Job, reading: Reading?) -> Status {
+  taken = reading else return Status(:muted, "Not measured")
+  match taken.standing {
+    :counts => size_status(job, taken.size)
+    :cut_since => Status(:warning, "Cut since: doesn't count")
+    :warm => Status(:warning, "Warm: doesn't count")
+    :unchecked => Status(:warning, "No gauge check: doesn't count")
+    :doubted => Status(:warning, "Gauge failed later: doesn't count")
+  }
+}
+
+fn size_status(job: Job, size: Int) -> Status {
+  (under, over) = (job.limits.lower - size, size - job.limits.upper)
+  if under > 0 { return Status(:muted, "{job.unit.figure(under)} undersize") }
+  if over > 0 { return Status(:danger, "{job.unit.figure(over)} oversize") }
+  Status(:success, "Within limits")
 }

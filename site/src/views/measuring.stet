@@ -1,0 +1,85 @@
+// Operation 40.
+import ../desk
+import ../rules/bench
+import ../rules/journal
+import ../rules/length { Length }
+import ../rules/run { Run }
+import ../rules/sheet { Sheet }
+import ../rules/survey { Point }
+import ./length_form { LengthForm, Likely }
+import ./status { reading_status }
+
+pub view Measuring(run: Run, now: Moment) {
+  var point = next_to_measure(run.sheet, :back_90)
+
+  fn record(size: Length) {
+    desk.record(run.id, :reading(@point, size))
+    @point = next_to_measure(run.sheet, @point)
+  }
+
+  (job, entries) = (run.sheet.job, run.sheet.entries)
+  is_cool = journal.is_cool(job, entries, now)
+  gauge = journal.gauge_state(job, entries, now)
+  likely = Likely {
+    low: job.limits.lower - 10 * job.heaviest_pass,
+    high: job.limits.upper + job.heaviest_pass,
+    query: "That's a long way from this bore's size. Check the figure.",
+  }
+
+  if not is_cool {
+    <p class="alert warning">"The part is still warm. A reading is logged, but won't count."</p>
+  } else if gauge is not :current(_) {
+    <p class="alert warning">"The gauge needs a check. A reading is logged, but won't count."</p>
+  } else {
+    <p>"Measure at both ends, in two directions. Mark 0° on the part, and keep to it."</p>
+  }
+  <div class="points">
+    for choice in Point.all {
+      <PointButton
+        sheet={run.sheet}
+        point={choice}
+        is_chosen={choice == @point}
+        on.choose={@point = choice}
+      />
+    }
+  </div>
+
+  // The key empties the field when conditions change, so that a figure which was typed while the
+  // part was warm can't be entered once it has cooled.
+  <LengthForm
+    key={(@point, is_cool, gauge)}
+    label="Reading at {@point.label}"
+    unit={job.unit}
+    suffix={job.unit.symbol}
+    button="Record the reading"
+    likely={likely}
+    practice_reading={
+      if run.is_practice() { bench.bore_reading(run.sheet, @point, now) } else { none }
+    }
+    on.enter={record(value)}
+  />
+}
+
+// Goes round from a point to the next that has no reading which counts, or else just to the next.
+fn next_to_measure(sheet: Sheet, after: Point) -> Point {
+  others = List.filled_by(4, step => Point.all[(Int(after) + 1 + step) % 4])
+  others.first_where(point => journal.counted_size(sheet.job, sheet.entries, point) is none)
+    else others[0]
+}
+
+view PointButton(sheet: Sheet, point: Point, is_chosen: Bool, on.choose) {
+  reading = sheet.reading(point)
+  standing = reading_status(sheet.job, reading)
+
+  <button class="plain point" aria-pressed={is_chosen} on.click={on.choose()}>
+    <svg viewBox="-12 -12 24 24" aria-hidden="true" class.turned={point is :front_90 | :back_90}>
+      <circle r="10.5" class.far={point is :back_0 | :back_90}/>
+      <path d="M0 -9V9M-3 -6L0 -9L3 -6M-3 6L0 9L3 6"/>
+    </svg>
+    <span class="caption">{point.label}</span>
+    <b class="figure" class.struck={reading is some(taken) and taken.standing != :counts}>
+      if reading is some(taken) { {sheet.job.unit.figure(taken.size)} } else { "—" }
+    </b>
+    <small class="{standing.tone.name}">{standing.text}</small>
+  </button>
+}
