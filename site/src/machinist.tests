@@ -30,3 +30,8 @@ pub fn ready_to_measure() -> BrowserTab {
   check_gauge(tab, "52.000")
   tab
 }
+
+pub fn cut(tab: BrowserTab, dialed: Str) {
+  tab.type("What you dialed", dialed)
+  tab.click("Cut done, start the wait")
+}

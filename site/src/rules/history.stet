@@ -17,6 +17,13 @@ pub data Outcome {
   is_doubtful: Bool,
 }
 
+// How much of what was dialed came off. A spring pass has no such figure.
+pub fn Outcome.percent(self) -> Int? {
+  if @dialed > 0 { rounded_percent(@removed, @dialed) } else { none }
+}
+
+pub fn rounded_percent(part: Int, whole: Int) -> Int { (200 * part + whole).floor_div(2 * whole) }
+
 // A cut, and all that followed it until the next. Stage 0 is the bore as it was roughed.
 pub data Stage {
   key number: Int,

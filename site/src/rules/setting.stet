@@ -18,7 +18,7 @@ pub fn Setting.show(self, unit: Unit) -> Text {
   unit.show(@amount) + @sense.suffix()
 }
 
-table Sense.suffix(self) -> Str {
+pub table Sense.suffix(self) -> Str {
   :radius   => " on radius"
   :diameter => " on diameter"
 }

@@ -2,6 +2,7 @@
 import ../rules/procedure { Operation }
 import ../rules/run { Run }
 import ./checking { Checking }
+import ./cutting { Cutting }
 import ./measuring { Measuring }
 import ./status { Status, status_of }
 
@@ -26,6 +27,7 @@ pub view Operations(run: Run, now: Moment) {
       >
         match operation {
           :check => <Checking run={run} now={now} on.done={@out_of_turn = none}/>
+          :cut => <Cutting run={run} on.done={@out_of_turn = none}/>
           :measure => <Measuring run={run} now={now}/>
           else => {}
         }
@@ -42,7 +44,15 @@ view Step(
   on.toggle,
   children: view(),
 ) {
-  <li id="op-{operation.name}" aria-current={if is_due { "step" }}>
+  // The other operations give the focus to their own field.
+  takes_focus = is_due and operation is :cut | :wait | :sign
+
+  <li
+    id="op-{operation.name}"
+    aria-current={if is_due { "step" }}
+    tabindex="-1"
+    autofocus={takes_focus}
+  >
     <span class="figure op-number">"{operation.number}"</span>
     <header>
       <div>
@@ -61,6 +71,7 @@ view Step(
 
 table opener(operation: Operation) -> Str? {
   :check   => "Check now"
+  :cut     => "Record a cut"
   :measure => "Measure now"
   else     => none
 }

@@ -1,4 +1,5 @@
 // The line that says how each operation stands, whether or not it's open.
+import ../rules/history
 import ../rules/job { Job }
 import ../rules/journal { Reading }
 import ../rules/procedure { Operation }
@@ -15,6 +16,7 @@ fn Status.new(tone: Tone, text: Str) -> Status { Status { tone, text } }
 pub fn status_of(operation: Operation, sheet: Sheet, now: Moment) -> Status {
   match operation {
     :check => check_status(sheet, now)
+    :cut => cut_status(sheet)
     :measure => measure_status(sheet)
     else => Status(:muted, "")
   }
@@ -27,6 +29,14 @@ fn check_status(sheet: Sheet, now: Moment) -> Status {
     :lapsed => Status(:warning, "Lapsed: check again before measuring")
     :current(until) => Status(:success, "Current until {words.time_of_day(until)}")
   }
+}
+
+fn cut_status(sheet: Sheet) -> Status {
+  if history.stages(sheet).last() is some(latest) and latest.setting is some(setting) {
+    return Status(:muted, "{latest.title()}: dialed {setting.show(sheet.job.unit)}")
+  }
+
+  Status(:muted, "No finishing cuts yet")
 }
 
 fn measure_status(sheet: Sheet) -> Status {

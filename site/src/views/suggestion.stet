@@ -1,0 +1,71 @@
+// The next setting, and the reasoning behind it.
+import ../rules/history { Stage }
+import ../rules/job { Job }
+import ../rules/plan { Plan, Response }
+import ./words
+
+pub view Suggestion(job: Job, plan: Plan, stages: List<Stage>) {
+  (pass, unit) = (plan.pass(0), job.unit)
+  remaining = if plan.count == 1 { "the last pass" } else { "{plan.count} similar passes to go" }
+
+  <div class="suggestion">
+    <div>
+      <p class="caption">"Cut {stages.size} · {remaining}"</p>
+      <p class="setting">"Feed " <b>{pass.setting.show(unit)}</b></p>
+      <p class="aim">
+        "That's {pass.divisions.with_noun("division", "divisions")} on from the last cut"
+        if pass.setting.sense == :radius {
+          ", or {words.on_diameter(unit, pass.setting.on_diameter())}"
+        }
+        ". It aims the largest reading at {unit.show(pass.aim)}."
+      </p>
+    </div>
+    <Collar divisions={pass.divisions}/>
+  </div>
+  <p class="comparison">
+    if history.guiding_outcome(stages) is some(outcome) {
+      <b>"{words.cuts(outcome)}: "</b>
+      "you dialed {words.on_diameter(unit, outcome.dialed)}, and {unit.show(outcome.removed)} "
+      "came off. {correction(history.response(stages))}"
+    } else {
+      "There's no measured cut to go by yet, so this setting takes the dial at its word."
+    }
+  </p>
+  if history.guiding_outcome(stages) is some(outcome)
+      and suspicion(outcome.percent() else 100) is some(warning) {
+    <p class="alert warning">{warning}</p>
+  }
+}
+
+fn correction(response: Response) -> Text {
+  change = history.rounded_percent(response.dialed, response.removed) - 100
+  if change == 0 { return "This setting needs no correction." }
+  "This setting is {if change > 0 { "raised" } else { "lowered" }} by about {change.abs()}% to suit."
+}
+
+table suspicion(percent_removed: Int) -> Str? {
+  ..60  => "Far less came off than was dialed. Look for backlash or a dull edge, and make sure whether the dial reads radius or diameter."
+  160.. => "Far more came off than was dialed. Make sure whether the dial reads radius or diameter."
+  else  => none
+}
+
+// The dial's collar seen from the side, as it should stand if it was zeroed at the last cut.
+view Collar(divisions: Int) {
+  <svg viewBox="-80 0 160 74" role="img" aria-label="The dial, turned to {divisions}">
+    <rect x="-79" y="16" width="158" height="56" rx="3"/>
+    <path class="index" d="M0 15L-6 3H6Z"/>
+    for offset in -12..=12 if divisions + offset >= 0 {
+      mark = divisions + offset
+      x = (79.0 * (F64(offset) / 10.0).sin()).round()
+      <line
+        x1={x}
+        x2={x}
+        y1="16"
+        y2={if mark % 5 == 0 { 36 } else { 28 }}
+        class.index={offset == 0}
+      />
+      if mark % 5 == 0 and offset.abs() < 11 { <text x={x} y="50">"{mark}"</text> }
+    }
+    <line class="knurl" x1="-77" x2="78" y1="65" y2="65"/>
+  </svg>
+}
