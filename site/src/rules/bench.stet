@@ -2,7 +2,6 @@
 // oval, and it reads large while it's warm.
 import ./history
 import ./job { Job }
-import ./journal
 import ./length { Length, max_length }
 import ./sheet { Sheet }
 import ./survey { Point }
@@ -47,7 +46,6 @@ fn form_error(job: Job, cuts: Int, point: Point) -> Int {
 
 // How much larger the bore is now than it will be when it's cold.
 pub fn swelling(sheet: Sheet, now: Moment) -> Int {
-  left = (journal.cool_at(sheet.job, sheet.entries) else now) - now
-  percent_left = (left * 100 / sheet.job.cooling()).clamp(0, 100)
+  percent_left = min(sheet.wait_left(now) * 100 / sheet.job.cooling(), 100)
   sheet.job.limits.tolerance() * percent_left * percent_left / 20_000
 }

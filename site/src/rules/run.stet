@@ -34,7 +34,7 @@ pub fn Run.time(self, real: Moment) -> Moment {
 
   :practice(shown, since) = @clock else return real
   elapsed = max(real - since, 0s)
-  wait = max((journal.cool_at(@sheet.job, @sheet.entries) else shown) - shown, 0s)
+  wait = @sheet.wait_left(shown)
   shown + min(elapsed * practice_speed, wait + elapsed - wait / practice_speed)
 }
 

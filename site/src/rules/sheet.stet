@@ -34,6 +34,10 @@ pub fn Sheet.record(edit self, entry: Entry) -> Bool {
   true
 }
 
+pub fn Sheet.wait_left(self, now: Moment) -> Duration {
+  max((journal.cool_at(@job, @entries) else now) - now, 0s)
+}
+
 // The last reading at a point since the latest cut.
 pub fn Sheet.reading(self, point: Point) -> Reading? {
   last = try journal.final_reading(@job, @entries, point)

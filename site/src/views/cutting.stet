@@ -1,4 +1,5 @@
 // Operation 20.
+import ../chime
 import ../desk
 import ../rules/history { Stage }
 import ../rules/job { Job }
@@ -37,6 +38,7 @@ pub view Cutting(run: Run, on.done) {
     takes_focus={false}
     on.enter={
       desk.record(run.id, :cut(value))
+      chime.prepare()
       on.done()
     }
   />

@@ -2,6 +2,7 @@
 import ../rules/procedure { Operation }
 import ../rules/run { Run }
 import ./checking { Checking }
+import ./cooling { Cooling }
 import ./cutting { Cutting }
 import ./measuring { Measuring }
 import ./status { Status, status_of }
@@ -28,6 +29,7 @@ pub view Operations(run: Run, now: Moment) {
         match operation {
           :check => <Checking run={run} now={now} on.done={@out_of_turn = none}/>
           :cut => <Cutting run={run} on.done={@out_of_turn = none}/>
+          :wait => <Cooling run={run} now={now}/>
           :measure => <Measuring run={run} now={now}/>
           else => {}
         }

@@ -17,6 +17,7 @@ pub fn status_of(operation: Operation, sheet: Sheet, now: Moment) -> Status {
   match operation {
     :check => check_status(sheet, now)
     :cut => cut_status(sheet)
+    :wait => wait_status(sheet, now)
     :measure => measure_status(sheet)
     else => Status(:muted, "")
   }
@@ -37,6 +38,15 @@ fn cut_status(sheet: Sheet) -> Status {
   }
 
   Status(:muted, "No finishing cuts yet")
+}
+
+fn wait_status(sheet: Sheet, now: Moment) -> Status {
+  cool = journal.cool_at(sheet.job, sheet.entries) else return Status(:muted, "No cut on record")
+  if now < cool {
+    return Status(:warning, "Warm until {words.time_of_day(cool)}")
+  }
+
+  Status(:success, "Cool since {words.time_of_day(cool)}")
 }
 
 fn measure_status(sheet: Sheet) -> Status {

@@ -16,3 +16,13 @@ pub fn cuts(outcome: Outcome) -> Text {
   if outcome.first_cut == outcome.last_cut { return "Cut {outcome.last_cut}" }
   "Cuts {outcome.first_cut} to {outcome.last_cut} together"
 }
+
+// Rounds up, so that it never shows 0:00 while there's still time to wait.
+pub fn countdown(left: Duration) -> Text {
+  seconds = left.round_up(1s).seconds()
+  (minutes, ending) = (seconds / 60, (seconds % 60).zero_pad(2))
+  if minutes < 60 { return "{minutes}:{ending}" }
+  "{minutes / 60}:{(minutes % 60).zero_pad(2)}:{ending}"
+}
+
+expect [countdown(1us), countdown(9m + 5s), countdown(1h + 2m)] == ["0:01", "9:05", "1:02:00"]

@@ -1,0 +1,58 @@
+import test_tabs { css, open_tab, wait }
+import ../machinist { cut, due, measure, ready_to_measure, text }
+
+with test_tabs
+
+fn just_cut() -> test_tabs.BrowserTab {
+  tab = ready_to_measure()
+  measure(tab, "51.975 51.975 51.975 51.975")
+  cut(tab, "0.020")
+  tab
+}
+
+test "ten practice minutes take ten seconds" {
+  tab = just_cut()
+  expect text(tab, "[role=timer]") == "10:00"
+  expect tab.title() == "10:00 · Bearing housing (practice)"
+  wait(9.5s)
+  expect due(tab) == "Let it cool"
+  wait(1s)
+  expect due(tab) == "Measure" and text(tab, ".point b") == "— | — | — | —"
+}
+
+test "warm readings never come to count" {
+  tab = just_cut()
+  tab.click("Measure now")
+  measure(tab, "52.015 52.015 52.015 52.015")
+  wait(11s)
+  expect due(tab) == "Measure"
+  expect tab.count(css(".point"), showing: "Warm: doesn't count") == 4
+}
+
+test "a figure typed during the wait is gone when the wait ends" {
+  tab = just_cut()
+  tab.click("Measure now")
+  tab.type("Reading at Front 0°", "52.015")
+  wait(11s)
+  expect tab.value("Reading at Front 0°") == ""
+}
+
+test "a spring pass starts the wait again, in every tab" {
+  tab = just_cut()
+  other = open_tab("/?sheet=1")
+  wait(6s)
+  other.click("Record a cut")
+  cut(other, "0")
+  wait(9s)
+  expect due(tab) == "Let it cool"
+  wait(2s)
+  expect due(tab) == "Measure"
+}
+
+test "the chime stays off once it's turned off" {
+  tab = just_cut()
+  expect tab.is_checked("Chime when the wait is over")
+  tab.click("Chime when the wait is over")
+  tab.reload()
+  expect not tab.is_checked("Chime when the wait is over")
+}
