@@ -16,10 +16,15 @@ pub live runs = @store.value.runs
 // The real time, as the page last drew it.
 pub var now = Clock.now()
 
+live is_running_fast = @runs.any(run => run.is_running_fast(@now))
+
 task keep_time {
+  // Starting over at each entry keeps the ticks in step with the countdown's seconds.
+  restart on @runs
+
   loop {
-    await sleep(200ms)
     @now = Clock.now()
+    await sleep(if @is_running_fast { 100ms } else { 1s })
   }
 }
 
@@ -41,6 +46,15 @@ pub fn record(id: Int, event: Event) {
   @store.change(saved => {
     for edit run in saved.runs {
       if run.id == id { _ = run.record(event, real) }
+    }
+  })
+}
+
+pub fn sign(id: Int, name: Str) {
+  real = read_clock()
+  @store.change(saved => {
+    for edit run in saved.runs {
+      if run.id == id { _ = run.sign(name, real) }
     }
   })
 }

@@ -35,3 +35,8 @@ pub fn cut(tab: BrowserTab, dialed: Str) {
   tab.type("What you dialed", dialed)
   tab.click("Cut done, start the wait")
 }
+
+pub fn sign(tab: BrowserTab, name: Str) {
+  tab.type("Your name", name)
+  tab.click("Sign and close the sheet")
+}

@@ -38,6 +38,10 @@ pub fn Run.time(self, real: Moment) -> Moment {
   shown + min(elapsed * practice_speed, wait + elapsed - wait / practice_speed)
 }
 
+pub fn Run.is_running_fast(self, real: Moment) -> Bool {
+  @is_practice() and @sheet.wait_left(@time(real)) > 0s
+}
+
 pub fn Run.record(edit self, event: Event, real: Moment) -> Bool {
   claim @is_practice() == old @is_practice()
   claim if result and not @is_practice() {

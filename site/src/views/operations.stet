@@ -5,25 +5,31 @@ import ./checking { Checking }
 import ./cooling { Cooling }
 import ./cutting { Cutting }
 import ./measuring { Measuring }
+import ./signing { Signing }
 import ./status { Status, status_of }
 
 pub view Operations(run: Run, now: Moment) {
   live due = procedure.due_operation(run.sheet, now)
+  live is_signed = run.sheet.is_signed()
   var out_of_turn: Operation? = none
 
   task close_when_the_sheet_moves_on {
-    restart on @due
+    restart on @due, @is_signed
 
     @out_of_turn = none
   }
+
+  // A signed sheet shows how things stood when it was signed.
+  as_of = run.sheet.signature?.at else now
 
   <ol class="paper operations">
     for operation in Operation.all {
       <Step
         operation={operation}
-        status={status_of(operation, run.sheet, now)}
+        status={status_of(operation, run.sheet, as_of)}
         is_due={operation == @due}
         is_open={operation == @due or operation == @out_of_turn}
+        can_toggle={operation != @due and not @is_signed}
         on.toggle={@out_of_turn = if operation == @out_of_turn { none } else { operation }}
       >
         match operation {
@@ -31,7 +37,7 @@ pub view Operations(run: Run, now: Moment) {
           :cut => <Cutting run={run} on.done={@out_of_turn = none}/>
           :wait => <Cooling run={run} now={now}/>
           :measure => <Measuring run={run} now={now}/>
-          else => {}
+          :sign => <Signing run={run}/>
         }
       </Step>
     }
@@ -43,6 +49,7 @@ view Step(
   status: Status,
   is_due: Bool,
   is_open: Bool,
+  can_toggle: Bool,
   on.toggle,
   children: view(),
 ) {
@@ -61,7 +68,7 @@ view Step(
         <h2>{operation.title}</h2>
         <p class="standing {status.tone.name}">{status.text}</p>
       </div>
-      if not is_due and opener(operation) is some(label) {
+      if can_toggle and opener(operation) is some(label) {
         <button class="ghost small" aria-expanded={is_open} on.click={on.toggle()}>
           if is_open { "Close" } else { {label} }
         </button>

@@ -19,7 +19,7 @@ pub fn status_of(operation: Operation, sheet: Sheet, now: Moment) -> Status {
     :cut => cut_status(sheet)
     :wait => wait_status(sheet, now)
     :measure => measure_status(sheet)
-    else => Status(:muted, "")
+    :sign => sign_status(sheet)
   }
 }
 
@@ -52,6 +52,16 @@ fn wait_status(sheet: Sheet, now: Moment) -> Status {
 fn measure_status(sheet: Sheet) -> Status {
   counted = Point.all.count(point => sheet.reading(point)?.standing == :counts)
   Status(if counted == 4 { :success } else { :muted }, "{counted} of 4 readings count")
+}
+
+fn sign_status(sheet: Sheet) -> Status {
+  if sheet.signature is some(signature) { return Status(:success, "Signed by {signature.name}") }
+  match procedure.finding(sheet) {
+    :unmeasured => Status(:muted, "Needs four readings that count, all within limits")
+    :undersize(_) | :no_safe_pass => Status(:muted, "The bore is still undersize")
+    :oversize => Status(:danger, "The bore is oversize")
+    :within_limits => Status(:success, "Ready to sign")
+  }
 }
 
 pub fn reading_status(job: Job, reading: Reading?) -> Status {

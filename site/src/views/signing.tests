@@ -1,0 +1,36 @@
+import test_tabs { open_tab }
+import ../machinist { cut, due, measure, ready_to_measure, sign, text }
+
+with test_tabs
+
+test "a good bore is signed by name, and then nothing can be added" {
+  tab = ready_to_measure()
+  measure(tab, "52.000 52.030 52.010 52.010")
+  expect text(tab, "#op-sign .alert").contains("from 52.000 to 52.030 mm,")
+  sign(tab, " ")
+  expect tab.is_visible("Enter your name to sign.") and tab.is_visible("Record a cut")
+  sign(tab, "R. Ode")
+  tab.reload()
+  expect text(tab, "#op-sign .standing") == "Signed by R. Ode"
+  expect not tab.is_visible(each("Record a cut", "Check now", "Measure now"))
+}
+
+test "an oversize bore is held, unless the reading was a slip" {
+  tab = ready_to_measure()
+  measure(tab, "52.031 52.013 52.013 52.013")
+  expect text(tab, "#op-sign .alert").starts_with("Stop. The largest reading is 0.001 mm over")
+  expect not tab.is_visible("Your name")
+  tab.click("Measure now")
+  measure(tab, "52.013")
+  expect tab.is_visible("Your name")
+}
+
+test "a cut in another tab takes the sign-off away" {
+  tab = ready_to_measure()
+  measure(tab, "52.010 52.010 52.010 52.010")
+  tab.type("Your name", "R. Ode")
+  other = open_tab("/?sheet=1")
+  other.click("Record a cut")
+  cut(other, "0")
+  expect due(tab) == "Let it cool" and not tab.is_visible("Your name")
+}
