@@ -35,3 +35,8 @@ main {
   letter-spacing: 0.08em;
   text-transform: uppercase;
 }
+
+/* A sheet of paper is ruled into panels, each under a caption. */
+.panel { display: grid; grid-template-columns: minmax(0, 1fr); align-content: start; gap: 0.5rem; padding: 0.8rem 1rem }
+.panel + .panel { border-top: var(--hairline) }
+.panel > h2 { margin: 0; color: var(--foreground); font-weight: 700 }

@@ -27,3 +27,9 @@
 @media (max-width: 40rem) {
   .clock-bar { font-size: 0.75rem; line-height: 1.25 }
 }
+
+.bench { display: grid; grid-template-columns: minmax(0, 1.15fr) minmax(0, 1fr); align-items: start; gap: 1.25rem }
+
+@media (max-width: 60rem) {
+  .bench { grid-template-columns: minmax(0, 1fr) }
+}

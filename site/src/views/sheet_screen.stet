@@ -2,7 +2,9 @@ import icons { Icon }
 import ../chime
 import ../desk
 import ../rules/run { Run, practice_speed }
+import ../rules/sheet { Sheet }
 import ./operations { Operations }
+import ./scale { Approach, CloseUp }
 import ./title_block { TitleBlock }
 import ./words
 
@@ -23,8 +25,26 @@ pub view SheetScreen(run: Run) {
   <ClockBar is_practice={run.is_practice()} now={@now}/>
   <main>
     <TitleBlock run={run} kind="Process sheet"/>
-    <Operations run={run} now={@now}/>
+    <div class="bench">
+      <Operations run={run} now={@now}/>
+      <Bore sheet={run.sheet}/>
+    </div>
   </main>
+}
+
+view Bore(sheet: Sheet) {
+  <aside class="paper" aria-label="The bore">
+    <section class="panel">
+      <h2 class="caption">"Approach to size"</h2>
+      <Approach sheet={sheet}/>
+    </section>
+    if sheet.survey() is some(survey) and survey.largest() >= sheet.job.limits.lower {
+      <section class="panel">
+        <h2 class="caption">"The limits, close up"</h2>
+        <CloseUp job={sheet.job} survey={survey}/>
+      </section>
+    }
+  </aside>
 }
 
 // The countdown is in the title so that it can be watched from another tab.
