@@ -25,6 +25,8 @@ main {
   padding: 1.25rem clamp(0.75rem, 3vw, 2rem) 4rem;
 }
 
+p { margin: 0 }
+
 .paper { background: var(--card); border: var(--rule) }
 .figure { font-family: var(--font-figures); font-variant-numeric: tabular-nums }
 

@@ -8,8 +8,8 @@ const rough = "51.895 51.893 51.891 51.889"
 test "the first setting is a third of the stock, on radius" {
   tab = ready_to_measure()
   measure(tab, rough)
-  expect text(tab, ".suggestion .caption") == "Cut 1 · 3 similar passes to go"
-  expect text(tab, ".setting") == "Feed 0.020 mm on radius"
+  expect text(tab, ".suggestion .caption") == "Next: cut 1 of 3 planned"
+  expect text(tab, ".setting") == "Advance 0.020 mm on radius"
   expect text(tab, ".aim")
     == "That's 20 divisions on from the last cut, or 0.040 mm on diameter. "
       + "It aims the largest reading at 51.935 mm."
@@ -32,7 +32,7 @@ test "the next setting is corrected by what came off" {
 
   // Of 0.050, 0.040 came off. The 0.080 that's left takes two passes, each dialed at 0.050.
   measure(tab, "51.935 51.933 51.931 51.929")
-  expect text(tab, ".setting") == "Feed 0.025 mm on radius"
+  expect text(tab, ".setting") == "Advance 0.025 mm on radius"
   expect text(tab, ".comparison")
     == "Cut 1: you dialed 0.050 mm on diameter, and 0.040 mm came off. "
       + "This setting is raised by about 25% to suit."
@@ -44,12 +44,12 @@ test "a slip in what was dialed is noticed, and can be corrected without a new w
   cut(tab, "0.010")
   wait(11s)
   measure(tab, "51.935 51.933 51.931 51.929")
-  expect text(tab, ".setting") == "Feed 0.010 mm on radius"
+  expect text(tab, ".setting") == "Advance 0.010 mm on radius"
   expect text(tab, "#op-cut .alert").starts_with("Far more came off than was dialed.")
   tab.click("Was cut 1 entered wrongly?")
   tab.type("Really dialed for cut 1", "0.020")
   tab.click("Correct the record")
-  expect text(tab, ".setting") == "Feed 0.020 mm on radius" and text(tab, "#op-cut .alert") == ""
+  expect text(tab, ".setting") == "Advance 0.020 mm on radius" and text(tab, "#op-cut .alert") == ""
 }
 
 test "measuring a point again changes the figure that's filled in" {

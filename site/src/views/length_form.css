@@ -1,6 +1,6 @@
 form { display: flex; flex-flow: row wrap; align-items: end; gap: 0.6rem }
 label { flex: 1 1 14rem; min-width: 0 }
-.input, .primary { height: 2.9rem }
+.input, .primary { align-self: end; height: 2.9rem }
 input { min-width: 0; font-size: 1.3rem }
 .suffix { white-space: nowrap }
 p { flex-basis: 100%; margin: 0 }

@@ -28,7 +28,7 @@ fn check_status(sheet: Sheet, now: Moment) -> Status {
     :unchecked => Status(:muted, "Not checked yet")
     :failed(shown) => Status(:danger, "Failed: it showed {sheet.job.unit.show(shown)}")
     :lapsed => Status(:warning, "Lapsed: check again before measuring")
-    :current(until) => Status(:success, "Current until {words.time_of_day(until)}")
+    :current(until) => Status(:success, "Current until {words.when(until, now)}")
   }
 }
 
@@ -43,10 +43,10 @@ fn cut_status(sheet: Sheet) -> Status {
 fn wait_status(sheet: Sheet, now: Moment) -> Status {
   cool = journal.cool_at(sheet.job, sheet.entries) else return Status(:muted, "No cut on record")
   if now < cool {
-    return Status(:warning, "Warm until {words.time_of_day(cool)}")
+    return Status(:warning, "Warm until {words.when(cool, now)}")
   }
 
-  Status(:success, "Cool since {words.time_of_day(cool)}")
+  Status(:success, "Cool since {words.when(cool, now)}")
 }
 
 fn measure_status(sheet: Sheet) -> Status {

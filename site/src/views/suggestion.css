@@ -9,7 +9,6 @@
 }
 
 .suggestion > div { flex: 1 1 18rem }
-p { margin: 0 }
 .setting { font-size: clamp(1.2rem, 2.2vw, 1.55rem) }
 .aim, .comparison { font-size: 0.92rem }
 svg { width: 9.5rem; stroke: var(--foreground) }

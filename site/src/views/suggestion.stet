@@ -6,12 +6,11 @@ import ./words
 
 pub view Suggestion(job: Job, plan: Plan, stages: List<Stage>) {
   (pass, unit) = (plan.pass(0), job.unit)
-  remaining = if plan.count == 1 { "the last pass" } else { "{plan.count} similar passes to go" }
 
   <div class="suggestion">
     <div>
-      <p class="caption">"Cut {stages.size} · {remaining}"</p>
-      <p class="setting">"Feed " <b>{pass.setting.show(unit)}</b></p>
+      <p class="caption">"Next: cut {stages.size} of {stages.size + plan.count - 1} planned"</p>
+      <p class="setting">"Advance " <b>{pass.setting.show(unit)}</b></p>
       <p class="aim">
         "That's {pass.divisions.with_noun("division", "divisions")} on from the last cut"
         if pass.setting.sense == :radius {

@@ -6,6 +6,12 @@ import ../rules/length { Unit }
 
 pub fn time_of_day(at: Moment) -> Text { locale.moment_time(at, :medium) }
 
+// The time, with its date if that isn't today.
+pub fn when(at: Moment, now: Moment) -> Text {
+  if locale.local_date(at) == locale.local_date(now) { return time_of_day(at) }
+  "{locale.moment_date(at, :month_and_day)}, {time_of_day(at)}"
+}
+
 pub fn limits(job: Job) -> Text {
   "{job.unit.figure(job.limits.lower)} – {job.unit.show(job.limits.upper)}"
 }
