@@ -42,14 +42,24 @@ pub fn Survey.is_within(self, limits: Limits) -> Bool {
 }
 
 // Front less back, in whichever direction is worse.
-pub fn Survey.taper(self) -> Int { worse(@front_0 - @back_0, @front_90 - @back_90) }
+pub fn Survey.taper(self) -> Int { @difference(@most_tapered()) }
 
 // 0° less 90°, at whichever end is worse.
-pub fn Survey.ovality(self) -> Int { worse(@front_0 - @front_90, @back_0 - @back_90) }
+pub fn Survey.ovality(self) -> Int { @difference(@most_oval()) }
 
-fn worse(first: Int, second: Int) -> Int {
-  if second.abs() > first.abs() { second } else { first }
+pub fn Survey.most_tapered(self) -> (Point, Point) {
+  @worse((:front_0, :back_0), (:front_90, :back_90))
 }
+
+pub fn Survey.most_oval(self) -> (Point, Point) {
+  @worse((:front_0, :front_90), (:back_0, :back_90))
+}
+
+fn Survey.worse(self, first: (Point, Point), second: (Point, Point)) -> (Point, Point) {
+  if @difference(second).abs() > @difference(first).abs() { second } else { first }
+}
+
+fn Survey.difference(self, pair: (Point, Point)) -> Int { @at(pair.0) - @at(pair.1) }
 
 test "a survey's figures" {
   survey = Survey { front_0: 1012, front_90: 1010, back_0: 1009, back_90: 1004 }

@@ -2,9 +2,8 @@ import icons { Icon }
 import ../chime
 import ../desk
 import ../rules/run { Run, practice_speed }
-import ../rules/sheet { Sheet }
+import ./bore { Bore }
 import ./operations { Operations }
-import ./scale { Approach, CloseUp }
 import ./title_block { TitleBlock }
 import ./words
 
@@ -30,21 +29,6 @@ pub view SheetScreen(run: Run) {
       <Bore sheet={run.sheet}/>
     </div>
   </main>
-}
-
-view Bore(sheet: Sheet) {
-  <aside class="paper" aria-label="The bore">
-    <section class="panel">
-      <h2 class="caption">"Approach to size"</h2>
-      <Approach sheet={sheet}/>
-    </section>
-    if sheet.survey() is some(survey) and survey.largest() >= sheet.job.limits.lower {
-      <section class="panel">
-        <h2 class="caption">"The limits, close up"</h2>
-        <CloseUp job={sheet.job} survey={survey}/>
-      </section>
-    }
-  </aside>
 }
 
 // The countdown is in the title so that it can be watched from another tab.
