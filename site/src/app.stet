@@ -3,17 +3,21 @@ import router
 import site
 import ./desk
 import ./views/home { Home }
+import ./views/setup { SetupScreen }
 import ./views/sheet_screen { SheetScreen }
 
 const config = site.Config { base: "./" }
 
 view Page() {
   if router.query("sheet") is some(number) {
-    if desk.runs.first_where(run => run.id == number.to_int()) is some(run) {
+    if desk.find(number) is some(run) {
       <SheetScreen key={run.id} run={run}/>
     } else {
       <MissingSheet/>
     }
+  } else if router.query("job") is some(number) {
+    // The number of an earlier sheet fills the form in with its job.
+    <SetupScreen key={number} like={desk.find(number)?.sheet.job}/>
   } else {
     <Home/>
   }

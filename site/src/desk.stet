@@ -28,6 +28,8 @@ task keep_time {
   }
 }
 
+pub fn find(number: Str) -> Run? { @runs.first_where(run => run.id == number.to_int()) }
+
 // Returns the new sheet's number.
 pub fn open_sheet(job: Job, since_roughing: Duration, is_practice: Bool) -> Int {
   real = read_clock()

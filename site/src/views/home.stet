@@ -12,5 +12,6 @@ pub view Home() {
   <main>
     <h1>"Finishing a Close Bore"</h1>
     <button class="primary" on.click={practice_sample()}>"Practice on the sample job"</button>
+    <a class="button" href="?job=new">"Set up your own job"</a>
   </main>
 }

@@ -1,0 +1,64 @@
+import test_tabs { BrowserTab, css, open_tab, wait }
+import ../machinist { check_gauge, cut, due, measure, text }
+
+with test_tabs
+
+fn fill_in_inch_job() -> BrowserTab {
+  tab = open_tab("/")
+  tab.click("Set up your own job")
+  tab.type("Units", "Inches")
+  tab.type("Part", "Spindle nose")
+  tab.type("Lower limit", "1.25")
+  tab.type("Upper limit", "1.2509")
+  tab.type("Cooling time", "3")
+  tab.type("Time since the last cut", "1")
+  tab.type("The dial reads", "Diameter")
+  tab.type("One division", ".0002")
+  tab.type("Heaviest pass", ".003")
+  tab.type("Reference size", "1.25")
+  tab.type("Allowed error", ".0001")
+  tab.type("A check lasts", "60")
+  tab
+}
+
+test "a half-filled form says what's missing, and goes to the first of it" {
+  tab = open_tab("/?job=new")
+  tab.type("Lower limit", "20")
+  tab.click("Start on the shop clock")
+  expect tab.is_focused("Upper limit") and tab.count(css("small.danger")) == 8
+  expect tab.is_visible("Choose radius or diameter.")
+  tab.type("Upper limit", "19")
+  expect text(tab, "#hint-upper") == "This has to be above the lower limit."
+}
+
+test "a real job waits in real time, even across a reload" {
+  tab = fill_in_inch_job()
+  tab.click("Start on the shop clock")
+  expect tab.is_visible("Shop clock") and not tab.is_visible("Use this figure")
+  check_gauge(tab, "1.2501")
+  expect text(tab, "[role=timer]") == "2:00"
+  wait(1m)
+  tab.reload()
+  wait(58s)
+  expect due(tab) == "Let it cool"
+  wait(3s)
+
+  // The middle is taken as 1.2504, so 0.0054 is left, which is 27 divisions in two passes.
+  measure(tab, "1.2450 1.2449 1.2448 1.2448")
+  expect text(tab, ".setting") == "Advance 0.0028 in on diameter"
+  cut(tab, ".0028")
+  expect text(tab, "[role=timer]") == "3:00"
+}
+
+test "any job can be rehearsed" {
+  tab = fill_in_inch_job()
+  tab.click("Rehearse on the practice clock")
+  expect tab.is_visible("Practice clock") and tab.is_visible("Use this figure")
+}
+
+test "the sample replaces whatever was typed" {
+  tab = fill_in_inch_job()
+  tab.click("Fill in the sample job")
+  expect tab.value("Upper limit") == "52.030" and tab.value("Time since the last cut") == ""
+  expect text(tab, "#unit-division") == "mm on radius"
+}
