@@ -3,6 +3,7 @@ import ../chime
 import ../desk
 import ../rules/run { Run, practice_speed }
 import ./bore { Bore }
+import ./cuts_table { CutsTable }
 import ./operations { Operations }
 import ./title_block { TitleBlock }
 import ./words
@@ -28,6 +29,7 @@ pub view SheetScreen(run: Run) {
       <Operations run={run} now={@now}/>
       <Bore sheet={run.sheet}/>
     </div>
+    <div class="paper"><CutsTable sheet={run.sheet}/></div>
   </main>
 }
 

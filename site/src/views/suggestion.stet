@@ -27,7 +27,7 @@ pub view Suggestion(job: Job, plan: Plan, stages: List<Stage>) {
       "you dialed {words.on_diameter(unit, outcome.dialed)}, and {unit.show(outcome.removed)} "
       "came off. {correction(history.response(stages))}"
     } else {
-      "There's no measured cut to go by yet, so this setting takes the dial at its word."
+      "There's no reliably measured cut to go by yet, so this setting takes the dial at its word."
     }
   </p>
   if history.guiding_outcome(stages) is some(outcome)
