@@ -42,3 +42,15 @@ p { margin: 0 }
 .panel { display: grid; grid-template-columns: minmax(0, 1fr); align-content: start; gap: 0.5rem; padding: 0.8rem 1rem }
 .panel + .panel { border-top: var(--hairline) }
 .panel > h2 { margin: 0; color: var(--foreground); font-weight: 700 }
+
+.panel table { font-size: 0.9rem; font-variant-numeric: tabular-nums }
+
+@page { margin: 12mm }
+
+@media print {
+  html { font-size: 12.5px }
+  :root { --font-size: 12.5px }
+  main { display: block; padding: 0 }
+  .paper { margin-bottom: 0.75rem }
+  .panel :is(th, td) { height: auto; padding: 0.25rem 0.4rem }
+}

@@ -66,14 +66,14 @@ pub fn standing(job: Job, entries: [Entry], index: Size) -> Standing {
   :counts
 }
 
-pub data Reading { size: Length, at: Moment, standing: Standing }
+pub data Reading { size: Length, standing: Standing }
 
 // The last reading that was taken at a point. It replaces the earlier ones even if it doesn't
 // count, so that a good reading can't be kept in the face of a later, worse one.
 pub fn final_reading(job: Job, entries: [Entry], point: Point) -> Reading? {
   index = try entries.find_last_where(entry => entry.event is :reading(at, _) and at == point)
   :reading(_, size) = entries[index].event else return none
-  Reading { size, at: entries[index].at, standing: standing(job, entries, index) }
+  Reading { size, standing: standing(job, entries, index) }
 }
 
 pub fn counted_size(job: Job, entries: [Entry], point: Point) -> Length? {

@@ -1,10 +1,12 @@
 import icons { Icon }
+import widgets/tabs
 import ../chime
 import ../desk
 import ../rules/run { Run, practice_speed }
 import ./bore { Bore }
 import ./cuts_table { CutsTable }
 import ./operations { Operations }
+import ./record { Record }
 import ./title_block { TitleBlock }
 import ./words
 
@@ -23,13 +25,54 @@ pub view SheetScreen(run: Run) {
 
   <title>{tab_title(run, @wait_left)}</title>
   <ClockBar is_practice={run.is_practice()} now={@now}/>
-  <main>
-    <TitleBlock run={run} kind="Process sheet"/>
-    <div class="bench">
-      <Operations run={run} now={@now}/>
-      <Bore sheet={run.sheet}/>
+  <Papers run={run} now={@now}/>
+}
+
+table Paper | title: Str {
+  process   | "Process sheet"
+  record    | "Inspection record"
+}
+
+view Papers(run: Run, now: Moment) {
+  live is_signed = run.sheet.is_signed()
+  var paper = Paper.process
+
+  task turn_to_the_record {
+    run while @is_signed
+
+    @paper = :record
+    Window.scroll_to("papers")
+  }
+
+  <main id="papers">
+    <TitleBlock run={run} kind={@paper.title}/>
+    <div class="tab-bar">
+      <tabs.Tabs
+        id="paper"
+        aria-label="Papers"
+        items={Paper.all}
+        selected={@paper}
+        on.select={@paper = value}
+      >
+        view label(choice) { {choice.title} }
+      </tabs.Tabs>
+      if @paper == :record {
+        <button class="primary" on.click={Window.print()}>
+          <Icon name={icons.printer}/>"Print"
+        </button>
+      }
     </div>
-    <div class="paper"><CutsTable sheet={run.sheet}/></div>
+    <tabs.Panel id="paper" class="pages">
+      if @paper == :record {
+        <Record run={run}/>
+      } else {
+        <div class="bench">
+          <Operations run={run} now={now}/>
+          <Bore sheet={run.sheet}/>
+        </div>
+        <div class="paper"><CutsTable sheet={run.sheet}/></div>
+      }
+    </tabs.Panel>
   </main>
 }
 

@@ -11,6 +11,7 @@ test "a good bore is signed by name, and then nothing can be added" {
   expect tab.is_visible("Enter your name to sign.") and tab.is_visible("Record a cut")
   sign(tab, "R. Ode")
   tab.reload()
+  tab.click("Process sheet")
   expect text(tab, "#op-sign .standing") == "Signed by R. Ode"
   expect not tab.is_visible(each("Record a cut", "Check now", "Measure now"))
 }

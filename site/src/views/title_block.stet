@@ -9,7 +9,9 @@ pub view TitleBlock(run: Run, kind: Str) {
 
   <section class="paper title-block" aria-label="Job">
     <div class="name">
-      <p class="caption">"{kind} no. {run.id}"</p>
+      <p class="caption">
+        "{kind} no. {run.id}{if run.is_practice() { " · practice" } else { "" }}"
+      </p>
       <h1>{job.part}</h1>
       <p class="muted">{job.drawing}</p>
     </div>

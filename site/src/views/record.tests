@@ -1,0 +1,48 @@
+import test_tabs { css, wait }
+import ../machinist { cut, measure, ready_to_measure, sign, text }
+
+with test_tabs
+
+test "signing opens the record, which has the final readings and all that led to them" {
+  tab = ready_to_measure()
+  measure(tab, "51.975 51.975 51.975 51.975")
+  cut(tab, "0.020")
+  tab.click("Measure now")
+  measure(tab, "52.029")
+  wait(11s)
+  measure(tab, "52.013 52.012 52.010 52.016")
+  sign(tab, "R. Ode")
+  expect text(tab, ".stamp") == "Accepted" and tab.is_visible("R. Ode")
+  expect text(tab, ".finals .figure") == "52.016 mm | 52.013 mm | 52.012 mm | 52.010 mm"
+  expect text(tab, "figcaption b") == "Taper 0.004 mm | Ovality 0.003 mm"
+  expect tab.count(css(".journal tbody tr")) == 12
+
+  rows = [2, 3, 7, 8, 12].map(
+    row => text(tab, ".journal tbody tr:nth-child({row}) > :not(:nth-child(2))")
+  )
+  expect rows == [
+    "Gauge check | 52.000 mm | Good, error 0.000",
+    "Front 0° | 51.975 mm | 0.025 undersize",
+    "Cut 1 | 0.020 mm on radius | ",
+    "Front 0° | 52.029 mm | Warm: doesn't count (retaken)",
+    "Front 0° | 52.016 mm | Within limits",
+  ]
+}
+
+test "an unfinished record says so, and so does a scrapped one" {
+  tab = ready_to_measure()
+  tab.click("Inspection record")
+  expect text(tab, ".stamp") == "Not signed off" and text(tab, ".finals .figure") == "— | — | — | —"
+  tab.click("Process sheet")
+  measure(tab, "52.031 52.020 52.020 52.020")
+  tab.click("Inspection record")
+  expect text(tab, ".stamp") == "Hold: oversize"
+}
+
+test "on paper, the controls go and the practice notice stays" {
+  tab = ready_to_measure()
+  tab.click("Inspection record")
+  tab.click("Print")
+  tab.set_printing(true)
+  expect not tab.is_visible("Print") and tab.texts(css(".practice-notice")).size == 2
+}
