@@ -12,6 +12,7 @@ Saved is Json
 live store = storage.slot("close-bore", Saved {}, area: :unsent)
 
 pub live runs = @store.value.runs
+pub live is_unreadable = @store.is_unreadable
 
 // The real time, as the page last drew it.
 pub var now = Clock.now()
@@ -59,6 +60,10 @@ pub fn sign(id: Int, name: Str) {
       if run.id == id { _ = run.sign(name, real) }
     }
   })
+}
+
+pub fn delete(id: Int) {
+  @store.change(saved => saved.runs.retain(run => run.id != id))
 }
 
 fn read_clock() -> Moment {

@@ -2,7 +2,9 @@
 // oval, and it reads large while it's warm.
 import ./history
 import ./job { Job }
+import ./journal { Entry }
 import ./length { Length, max_length }
+import ./procedure
 import ./sheet { Sheet }
 import ./survey { Point }
 
@@ -48,4 +50,24 @@ fn form_error(job: Job, cuts: Int, point: Point) -> Int {
 pub fn swelling(sheet: Sheet, now: Moment) -> Int {
   percent_left = min(sheet.wait_left(now) * 100 / sheet.job.cooling(), 100)
   sheet.job.limits.tolerance() * percent_left * percent_left / 20_000
+}
+
+// The sheet of a machinist who does just as he's told, and stops after at most this many cuts.
+pub fn rehearse(job: Job, most_cuts: Int) -> Sheet {
+  var at = Moment.epoch()
+  var sheet = Sheet(job, at)
+  for cuts_made in 0..=most_cuts {
+    at += job.cooling()
+    _ = sheet.record(Entry { at, event: :check(reference_reading(job)) })
+    for point in Point.all {
+      size = bore_reading(sheet, point, at)
+      _ = sheet.record(Entry { at, event: :reading(point, size) })
+    }
+
+    :undersize(plan) = procedure.finding(sheet) else break
+    if cuts_made == most_cuts { break }
+    _ = sheet.record(Entry { at, event: :cut(plan.pass(0).setting.amount) })
+  }
+
+  sheet
 }

@@ -1,6 +1,5 @@
 import ./examples { entry, moment, sheet_with }
 import ./job { Limits, sample_job }
-import ./procedure
 import ./setting { Dial, Sense }
 
 type Tolerance = Int where 8 <= it <= 100
@@ -19,21 +18,8 @@ fn suggestions_finish_the_bore(
   sense: Sense,
 ) -> Bool {
   limits = Limits { lower: 52_000, upper: 52_000 + tolerance }
-  var sheet =
-    sheet_with([], Job { ..sample_job, limits, heaviest_pass, dial: Dial { sense, division: 1 } })
-  for hour in 0..8 {
-    now = 1h * hour
-    expect sheet.record(entry(now, :check(reference_reading(sheet.job))))
-    for point in Point.all {
-      size = bore_reading(sheet, point, moment(now))
-      expect sheet.record(entry(now, :reading(point, size)))
-    }
-
-    :undersize(plan) = procedure.finding(sheet) else break
-    expect sheet.record(entry(now, :cut(plan.pass(0).setting.amount)))
-  }
-
-  sheet.conforms()
+  job = Job { ..sample_job, limits, heaviest_pass, dial: Dial { sense, division: 1 } }
+  rehearse(job, 7).conforms()
 }
 
 test "following the suggestions finishes the bore in a few passes" (

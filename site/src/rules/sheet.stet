@@ -1,5 +1,4 @@
 // A process sheet is a job, its journal and, in the end, a signature.
-import json { Json }
 import ./job { Job }
 import ./journal { Entry, Reading }
 import ./requirements
@@ -14,8 +13,6 @@ pub type Sheet {
 }
   // No signature ever stands on a bad bore, or on readings that don't count.
   claim @signature is none or requirements.conforms(@job, @entries)
-
-pub Sheet is Json
 
 pub fn Sheet.new(job: Job, roughed_at: Moment) -> Sheet {
   Sheet { job, entries: [Entry { at: roughed_at, event: :roughing }] }
@@ -60,4 +57,22 @@ pub fn Sheet.sign(edit self, signature: Signature) -> Bool {
   if @is_signed() or not @conforms() { return false }
   @signature = signature
   true
+}
+
+pub data SavedSheet { job: Job, entries: List<Entry>, signature: Signature? }
+
+// A saved sheet is signed afresh as it's loaded, so a signature that wasn't earned is refused.
+pub Sheet is StandIn {
+  fn stand_in(self) -> SavedSheet {
+    SavedSheet { job: @job, entries: @entries, signature: @signature }
+  }
+
+  fn from_stand_in(take saved: SavedSheet) -> Sheet? {
+    claim if result is some(loaded) { loaded.stand_in() == saved }
+
+    if saved.entries.first()?.event != :roughing { return none }
+    var sheet = Sheet { job: saved.job, entries: saved.entries }
+    if saved.signature is some(signature) and not sheet.sign(signature) { return none }
+    sheet
+  }
 }
