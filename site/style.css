@@ -13,7 +13,7 @@
 }
 
 @media screen {
-  body { background: var(--secondary) }
+  html, body { background: var(--secondary) }
 }
 
 main {
@@ -27,7 +27,9 @@ main {
 
 p { margin: 0 }
 
-.paper { background: var(--card); border: var(--rule) }
+.paper { --background: var(--card); background: var(--card); border: var(--rule) }
+.outlined { border: 1px solid var(--input); background: var(--card) }
+.outlined:hover { background: var(--muted) }
 .figure { font-family: var(--font-figures); font-variant-numeric: tabular-nums }
 
 .caption {
@@ -51,6 +53,7 @@ p { margin: 0 }
   html { font-size: 12.5px }
   :root { --font-size: 12.5px }
   main { display: block; padding: 0 }
+  :focus-visible { outline: none }
   .paper { margin-bottom: 0.75rem }
   .panel :is(th, td) { height: auto; padding: 0.25rem 0.4rem }
 }

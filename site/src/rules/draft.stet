@@ -136,7 +136,7 @@ fn Reader.minutes(edit self, field: Field, least: Int) -> Int? {
     return count
   }
 
-  @refuse(field, "Enter whole minutes, from {least} to {max_minutes}.")
+  @refuse(field, "Enter whole minutes, from {least} up to a week.")
 }
 
 fn Reader.refuse<T>(edit self, field: Field, why: Str) -> T? {

@@ -20,7 +20,8 @@ pub view Cutting(run: Run, on.done) {
     :undersize(plan) => <Suggestion job={job} plan={plan} stages={@stages}/>
     :no_safe_pass => <p class="alert warning">
       "No pass is suggested. Part of the bore is undersize, but one division of the dial would be "
-      "too much for its largest reading. Consider a spring pass (dial 0) or a hone."
+      "too much for its largest reading. Consider a spring pass (dial 0), a finer advance set "
+      "with an indicator, or a hone."
     </p>
     else => <p>
       "No pass is suggested now. Any cut, even a spring pass (dial 0), starts the wait again."

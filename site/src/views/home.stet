@@ -25,7 +25,7 @@ pub view Home() {
           <button class="primary" on.click={practice_sample()}>
             <Icon name={icons.fast_forward}/>"Practice on the sample job"
           </button>
-          <a class="button" href="?job=new">"Set up your own job"</a>
+          <a class="button outlined" href="?job=new">"Set up your own job"</a>
         </div>
         <p class="muted">
           "Practice uses a made-up part, and its waits run {practice_speed}× fast."

@@ -1,5 +1,6 @@
 form { display: flex; flex-flow: row wrap; align-items: end; gap: 0.6rem }
-label { flex: 1 1 14rem; min-width: 0 }
+label { flex: 99 1 14rem; min-width: 0 }
+.primary { flex-grow: 1 }
 .input, .primary { align-self: end; height: 2.9rem }
 input { min-width: 0; font-size: 1.3rem }
 .suffix { white-space: nowrap }

@@ -24,7 +24,7 @@ pub view SetupScreen(like: Job?) {
   <main class="setup">
     <header class="row">
       <h1>"Set up a job"</h1>
-      <button class="end" on.click={@entered = Draft.from_job(sample_job)}>
+      <button class="outlined end" on.click={@entered = Draft.from_job(sample_job)}>
         "Fill in the sample job"
       </button>
     </header>

@@ -36,7 +36,7 @@
 
 main { scroll-margin-top: 5rem }
 .tab-bar { display: flex; flex-wrap: wrap; align-items: center; justify-content: space-between; gap: 0.5rem; margin-block: -0.6rem -0.4rem }
-.pages { display: grid; grid-template-columns: minmax(0, 1fr); gap: 1.25rem; margin: 0; padding: 0 }
+.pages { display: grid; grid-template-columns: minmax(0, 1fr); gap: 1.25rem; margin: 0; padding: 0; outline: none }
 
 @media print {
   .clock-bar, .tab-bar { display: none }
