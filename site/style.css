@@ -4,6 +4,7 @@
 @palette { color: #1f4e8c; gray: warm }
 
 :root {
+  --background: var(--card);
   --radius: 3px;
   --font-size: 16px;
   --font-sans: "Helvetica Neue", Helvetica, Arial, "Liberation Sans", sans-serif;
@@ -27,7 +28,7 @@ main {
 
 p { margin: 0 }
 
-.paper { --background: var(--card); background: var(--card); border: var(--rule) }
+.paper { background: var(--card); border: var(--rule) }
 .outlined { border: 1px solid var(--input); background: var(--card) }
 .outlined:hover { background: var(--muted) }
 .figure { font-family: var(--font-figures); font-variant-numeric: tabular-nums }

@@ -1,3 +1,3 @@
 .countdown { display: flex; flex-wrap: wrap; align-items: baseline; gap: 0 0.75rem }
 .countdown b { font-size: clamp(3rem, 7vw, 4.5rem); line-height: 1 }
-progress { width: 100%; height: 0.75rem }
+progress { width: 100% }

@@ -1,9 +1,9 @@
-import test_tabs { css, open_tab, wait }
+import test_tabs { BrowserTab, css, open_tab, wait }
 import ../machinist { cut, due, measure, ready_to_measure, text }
 
 with test_tabs
 
-fn just_cut() -> test_tabs.BrowserTab {
+fn just_cut() -> BrowserTab {
   tab = ready_to_measure()
   measure(tab, "51.975 51.975 51.975 51.975")
   cut(tab, "0.020")
@@ -14,6 +14,8 @@ test "ten practice minutes take ten seconds" {
   tab = just_cut()
   expect text(tab, "[role=timer]") == "10:00"
   expect tab.title() == "10:00 · Bearing housing (practice)"
+  expect text(tab, "#op-wait .standing").starts_with("Warm until 9:10:00")
+  expect text(tab, "#op-check .standing").starts_with("Current until 9:30:00")
   wait(9.5s)
   expect due(tab) == "Let it cool"
   wait(1s)
@@ -55,4 +57,14 @@ test "the chime stays off once it's turned off" {
   tab.click("Chime when the wait is over")
   tab.reload()
   expect not tab.is_checked("Chime when the wait is over")
+}
+
+test "a cut that's half entered outlasts the end of the wait" {
+  tab = just_cut()
+  tab.click("Record a cut")
+  tab.type("What you dialed", "0.002")
+  wait(11s)
+  tab.click("Cut done, start the wait")
+  expect text(tab, "#op-cut .standing") == "Cut 2: dialed 0.002 mm on radius"
+  expect text(tab, "[role=timer]") == "10:00"
 }

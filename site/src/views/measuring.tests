@@ -15,6 +15,7 @@ test "Enter goes round the four points, and then the sheet moves on" {
   tab.click(css(".point", showing: "Back 0°"))
   measure(tab, "51.994 51.992")
   expect due(tab) == "Cut"
+  expect text(tab, "#op-measure .standing") == "All 4 count: 51.990, 52.000, 51.994, 51.992"
 }
 
 test "a second Enter doesn't copy a reading to the next point" {

@@ -16,7 +16,8 @@ pub view Operations(run: Run, now: Moment) {
   task close_when_the_sheet_moves_on {
     restart on @due, @is_signed
 
-    @out_of_turn = none
+    // A cut that's being entered stays open, since one that went unrecorded would skip its wait.
+    if @out_of_turn != :cut or @is_signed { @out_of_turn = none }
   }
 
   // A signed sheet shows how things stood when it was signed.

@@ -25,7 +25,7 @@ svg { display: block; width: 100%; height: 32px; overflow: visible }
 
 .legend { display: flex; flex-wrap: wrap; justify-content: center; gap: 0.2rem 1rem; margin: 0.6rem 0 0; font-size: 0.78rem }
 .legend i { display: inline-block; width: 0.7rem; height: 0.7rem; margin-inline-end: 0.35rem; vertical-align: -1px }
-.key-measured { border: 0.35rem solid var(--primary-text) }
+.key-measured { background: var(--primary-text); print-color-adjust: exact }
 .key-planned { border: 1.5px solid var(--primary-text); border-radius: 50% }
 .key-limits { border-inline: 1.5px solid var(--success-mark); background: var(--success-soft) }
 

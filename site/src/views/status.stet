@@ -50,8 +50,13 @@ fn wait_status(sheet: Sheet, now: Moment) -> Status {
 }
 
 fn measure_status(sheet: Sheet) -> Status {
+  if sheet.survey() is some(survey) {
+    sizes = Point.all.map(point => sheet.job.unit.figure(survey.at(point)))
+    return Status(:success, "All 4 count: {sizes.join(", ")}")
+  }
+
   counted = Point.all.count(point => sheet.reading(point)?.standing == :counts)
-  Status(if counted == 4 { :success } else { :muted }, "{counted} of 4 readings count")
+  Status(:muted, "{counted} of 4 readings count")
 }
 
 fn sign_status(sheet: Sheet) -> Status {
