@@ -1,5 +1,5 @@
-import test_tabs { open_tab }
-import ./machinist { check_gauge, due, open_practice, text }
+import test_tabs { css, open_tab, wait }
+import ./machinist { check_gauge, due, measure, open_practice, ready_to_measure, sign, text }
 
 with test_tabs
 
@@ -42,4 +42,56 @@ test "a link to a sheet from another browser leads home" {
   expect tab.is_visible("That sheet isn't here")
   tab.click("All sheets")
   expect tab.is_visible("Practice on the sample job")
+}
+
+test "the sample job goes from its first check to an accepted record, on a phone" {
+  set_time_limit(120s)
+  tab = open_practice()
+  tab.resize(360, 740)
+  var visited = List<Text>()
+  while due(tab) != "Sign off" and visited.size < 20 {
+    expect not tab.overflows_horizontally(css("html"))
+    visited.push(text(tab, "[aria-current=step] .op-number"))
+    match due(tab) {
+      "Cut" => tab.click("Cut done, start the wait")
+      "Let it cool" => wait(11s)
+      "Measure" => for _ in 0..4 { tab.click("Use this figure") }
+      else => tab.click("Use this figure")
+    }
+  }
+
+  // The gauge check lapses during the third wait.
+  expect visited.join(" ") == "10 40 20 30 40 20 30 40 20 30 10 40"
+  sign(tab, "R. Ode")
+  expect text(tab, ".stamp") == "Accepted" and not tab.overflows_horizontally(css("html"))
+}
+
+test "the first screen and the form fit a phone" {
+  tab = open_tab(each("/", "/?job=new"))
+  tab.resize(360, 740)
+  expect not tab.overflows_horizontally(css("html"))
+}
+
+test "a double click records one cut" {
+  tab = ready_to_measure()
+  measure(tab, "51.975 51.975 51.975 51.975")
+  tab.double_click("Cut done, start the wait")
+  expect text(tab, "#op-cut .standing") == "Cut 1: dialed 0.020 mm on radius"
+}
+
+test "absurd readings that he insists on are still drawn" {
+  tab = ready_to_measure()
+  for size in ["0", "0", "0", each("0", "10000")] {
+    measure(tab, size)
+    tab.click("Record it anyway")
+  }
+
+  expect tab.count(css(".approach .needle")) == 1 and tab.count(css("ellipse")) == 1
+}
+
+test "fumbling with a sheet never breaks the page" {
+  set_time_limit(120s)
+  tab = ready_to_measure()
+  measure(tab, each("51.975 51.975", "51.975 51.975 51.975 51.975", "52.01 52.01 52.01 52.01"))
+  tab.run_random_steps(40)
 }

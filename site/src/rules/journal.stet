@@ -77,12 +77,20 @@ pub fn final_reading(job: Job, entries: [Entry], point: Point) -> Reading? {
 }
 
 pub fn counted_size(job: Job, entries: [Entry], point: Point) -> Length? {
+  claim if result is some(size) { requirements.finally_reads(job, entries, point, size) }
+
   reading = try final_reading(job, entries, point)
   if reading.standing == :counts { reading.size } else { none }
 }
 
 // The four final readings, if they all count.
 pub fn final_survey(job: Job, entries: [Entry]) -> Survey? {
+  claim if result is some(sizes) {
+    every point: Point {
+      requirements.finally_reads(job, entries, point, sizes.at(point))
+    }
+  }
+
   Survey {
     front_0: try counted_size(job, entries, :front_0),
     front_90: try counted_size(job, entries, :front_90),

@@ -37,6 +37,25 @@ pub spec fn counts(job: Job, entries: [Entry], index: Int) -> Bool {
   has_waited(job, entries, index) and has_current_check(job, entries, index)
 }
 
+spec fn is_last_at(entries: [Entry], point: Point, index: Int) -> Bool {
+  require 0 <= index
+
+  every later in index + 1..entries.size {
+    if entries[later].event is :reading(other, _) { other != point }
+  }
+}
+
+// The last reading at this point counts, and has this size.
+pub spec fn finally_reads(job: Job, entries: [Entry], point: Point, size: Int) -> Bool {
+  any last in 0..entries.size {
+    entries[last].event is :reading(at, shown)
+      and at == point
+      and shown == size
+      and counts(job, entries, last)
+      and is_last_at(entries, point, last)
+  }
+}
+
 // The last reading at this point counts, and lies within the limits.
 pub spec fn ends_well(job: Job, entries: [Entry], point: Point) -> Bool {
   any last in 0..entries.size {
@@ -44,9 +63,7 @@ pub spec fn ends_well(job: Job, entries: [Entry], point: Point) -> Bool {
       and at == point
       and job.limits.lower <= size <= job.limits.upper
       and counts(job, entries, last)
-      and every later in last + 1..entries.size {
-        if entries[later].event is :reading(other, _) { other != point }
-      }
+      and is_last_at(entries, point, last)
   }
 }
 

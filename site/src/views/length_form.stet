@@ -67,7 +67,9 @@ pub view LengthForm(
       <p class="practice-gauge">
         <Icon name={icons.gauge}/>
         <span>"The practice gauge shows " <b class="figure">{unit.figure(shown)}</b></span>
-        <button type="button" class="small" on.click={enter(shown)}>"Use this figure"</button>
+        <button type="button" class="small" data-allow-double-press="" on.click={enter(shown)}>
+          "Use this figure"
+        </button>
       </p>
     }
   </form>

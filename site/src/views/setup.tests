@@ -62,3 +62,15 @@ test "the sample replaces whatever was typed" {
   expect tab.value("Upper limit") == "52.030" and tab.value("Time since the last cut") == ""
   expect text(tab, "#unit-division") == "mm on radius"
 }
+
+test "a reading entered under the warning of heat doesn't count, though the wait has just ended" {
+  tab = fill_in_inch_job()
+  tab.click("Start on the shop clock")
+  wait(500ms)
+  check_gauge(tab, "1.25")
+  tab.click("Measure now")
+  wait(119.7s)
+  expect text(tab, "[role=timer]") == "0:01"
+  measure(tab, "1.2505")
+  expect tab.texts(css(".point small"))[0] == "Warm: doesn't count"
+}
