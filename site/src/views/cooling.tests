@@ -16,7 +16,9 @@ test "ten practice minutes take ten seconds" {
   expect tab.title() == "10:00 · Bearing housing (practice)"
   expect text(tab, "#op-wait .standing").starts_with("Warm until 9:10:00")
   expect text(tab, "#op-check .standing").starts_with("Current until 9:30:00")
-  wait(9.5s)
+  wait(3.05s)
+  expect text(tab, "[role=timer]") == "7:00" and tab.attribute(css("progress"), "value") == "180"
+  wait(6.45s)
   expect due(tab) == "Let it cool"
   wait(1s)
   expect due(tab) == "Measure" and text(tab, ".point b") == "— | — | — | —"

@@ -13,6 +13,7 @@ test "the first setting is a third of the stock, on radius" {
   expect text(tab, ".aim")
     == "That's 20 divisions on from the last cut, or 0.040 mm on diameter. "
       + "It aims the largest reading at 51.935 mm."
+  expect text(tab, ".suggestion text") == "10 | 15 | 20 | 25 | 30"
   expect tab.value("What you dialed") == "0.020" and text(tab, "#op-cut .suffix") == "mm on radius"
 }
 
@@ -46,6 +47,7 @@ test "a slip in what was dialed is noticed, and can be corrected without a new w
   measure(tab, "51.935 51.933 51.931 51.929")
   expect text(tab, ".setting") == "Advance 0.010 mm on radius"
   expect text(tab, "#op-cut .alert").starts_with("Far more came off than was dialed.")
+  expect text(tab, ".comparison").ends_with("lowered by about 50% to suit.")
   tab.click("Was cut 1 entered wrongly?")
   tab.type("Really dialed for cut 1", "0.020")
   tab.click("Correct the record")

@@ -1,10 +1,11 @@
 import test_tabs { css, wait }
-import ../machinist { cut, measure, ready_to_measure, sign, text }
+import ../machinist { check_gauge, cut, measure, open_practice, ready_to_measure, sign, text }
 
 with test_tabs
 
 test "signing opens the record, which has the final readings and all that led to them" {
-  tab = ready_to_measure()
+  tab = open_practice()
+  check_gauge(tab, "52.001")
   measure(tab, "51.975 51.975 51.975 51.975")
   cut(tab, "0.020")
   tab.click("Measure now")
@@ -21,7 +22,7 @@ test "signing opens the record, which has the final readings and all that led to
     row => text(tab, ".journal tbody tr:nth-child({row}) > :not(:nth-child(2))")
   )
   expect rows == [
-    "Gauge check | 52.000 mm | Good, error 0.000",
+    "Gauge check | 52.001 mm | Good, error +0.001",
     "Front 0° | 51.975 mm | 0.025 undersize",
     "Cut 1 | 0.020 mm on radius | ",
     "Front 0° | 52.029 mm | Warm: doesn't count (retaken)",
