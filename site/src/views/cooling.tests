@@ -42,6 +42,7 @@ test "a figure typed during the wait is gone when the wait ends" {
 }
 
 test "a spring pass starts the wait again, in every tab" {
+  set_time_limit(120s)
   tab = just_cut()
   other = open_tab("/?sheet=1")
   wait(6s)

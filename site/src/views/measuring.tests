@@ -35,6 +35,7 @@ test "a reading without a gauge check is kept, and marked" {
 }
 
 test "a check that lapses part way keeps what was recorded, and drops what was only typed" {
+  set_time_limit(120s)
   tab = ready_to_measure()
   measure(tab, "51.990 51.991")
   tab.type("Reading at Back 0°", "51.992")

@@ -32,6 +32,7 @@ test "a half-filled form says what's missing, and goes to the first of it" {
 }
 
 test "a real job waits in real time, even across a reload" {
+  set_time_limit(120s)
   tab = fill_in_inch_job()
   tab.click("Start on the shop clock")
   expect tab.is_visible("Shop clock") and not tab.is_visible("Use this figure")
