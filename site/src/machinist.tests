@@ -7,6 +7,18 @@ pub fn open_practice() -> BrowserTab {
   tab
 }
 
+// The sample job on the shop clock, cool and with its gauge checked. Each change is a field of the
+// form, and what to type in it.
+pub fn start_in_the_shop(changes: [(Str, Str)] = []) -> BrowserTab {
+  tab = open_tab("/?job=new")
+  tab.click("Fill in the sample job")
+  tab.type("Time since the last cut", "45")
+  for (field, typed) in changes { tab.type(field, typed) }
+  tab.click("Start on the shop clock")
+  check_gauge(tab, "52.000")
+  tab
+}
+
 pub fn check_gauge(tab: BrowserTab, shown: Str) {
   tab.type("Gauge in the reference", shown)
   tab.press("enter")

@@ -18,7 +18,7 @@ pub fn Setting.show(self, unit: Unit) -> Text {
   unit.show(@amount) + @sense.suffix()
 }
 
-pub table Sense.suffix(self) -> Str {
+table Sense.suffix(self) -> Str {
   :radius   => " on radius"
   :diameter => " on diameter"
 }
@@ -27,6 +27,14 @@ pub table Sense.suffix(self) -> Str {
 pub data Dial { sense: Sense, division: PositiveLength }
 
 pub fn Dial.setting(self, amount: Length) -> Setting { Setting { amount, sense: @sense } }
+
+// What stands after a field that a setting is typed in, such as "mm on radius".
+pub fn Dial.suffix(self, unit: Unit) -> Text {
+  claim if @sense == :radius { result == unit.symbol + " on radius" }
+  claim if @sense == :diameter { result == unit.symbol + " on diameter" }
+
+  unit.symbol + @sense.suffix()
+}
 
 // What one division adds to the diameter.
 pub fn Dial.step(self) -> Int { @setting(@division).on_diameter() }

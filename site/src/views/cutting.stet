@@ -31,7 +31,7 @@ pub view Cutting(run: Run, on.done) {
     key={suggested}
     label="What you dialed"
     unit={job.unit}
-    suffix={dial_suffix(job)}
+    suffix={job.dial.suffix(job.unit)}
     button="Cut done, start the wait"
     likely={likely_setting(job)}
     suggested={suggested}
@@ -56,7 +56,7 @@ view Correction(run: Run, stage: Stage, on.done) {
     <LengthForm
       label="Really dialed for cut {stage.number}"
       unit={job.unit}
-      suffix={dial_suffix(job)}
+      suffix={job.dial.suffix(job.unit)}
       button="Correct the record"
       likely={likely_setting(job)}
       takes_focus={false}
@@ -67,8 +67,6 @@ view Correction(run: Run, stage: Stage, on.done) {
     />
   </details>
 }
-
-fn dial_suffix(job: Job) -> Text { job.unit.symbol + job.dial.sense.suffix() }
 
 fn likely_setting(job: Job) -> Likely {
   Likely {

@@ -1,5 +1,5 @@
 import test_tabs { wait }
-import ../machinist { cut, due, measure, ready_to_measure, text }
+import ../machinist { cut, due, measure, ready_to_measure, start_in_the_shop, text }
 
 with test_tabs
 
@@ -69,4 +69,27 @@ test "with one end past the middle, he's left to choose a pass for himself" {
   expect tab.value("What you dialed") == ""
   cut(tab, "0")
   expect due(tab) == "Let it cool"
+}
+
+test "every setting that's shown or asked for is in the dial's own sense" {
+  set_time_limit(120s)
+  (choice, sense, amount) = each(("Radius", "radius", "0.020"), ("Diameter", "diameter", "0.040"))
+  tab = start_in_the_shop([("The dial reads", choice)])
+  measure(tab, "51.975 51.975 51.975 51.975")
+  expect text(tab, ".title-block dd").ends_with("| 0.001 mm on {sense}")
+  expect text(tab, ".setting") == "Advance {amount} mm on {sense}"
+  expect tab.value("What you dialed") == amount and text(tab, "#op-cut .suffix") == "mm on {sense}"
+
+  cut(tab, "0.021")
+  expect text(tab, "#op-cut .standing") == "Cut 1: dialed 0.021 mm on {sense}"
+  tab.click("Record a cut")
+  tab.click("Was cut 1 entered wrongly?")
+  expect text(tab, "#op-cut .suffix") == "mm on {sense} | mm on {sense}"
+  tab.type("Really dialed for cut 1", "0.019")
+  tab.click("Correct the record")
+
+  tab.click("Inspection record")
+  expect text(tab, ".cuts tbody tr > :nth-child(3)") == "— | 0.019 mm on {sense}"
+  expect text(tab, ".journal tbody tr:nth-child(n + 7) > :nth-child(3)")
+    == "0.021 mm on {sense} | 0.019 mm on {sense}"
 }

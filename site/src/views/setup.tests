@@ -57,6 +57,13 @@ test "any job can be rehearsed" {
   expect tab.is_visible("Practice clock") and tab.is_visible("Use this figure")
 }
 
+test "the form says which sense the division and the heaviest pass are in" {
+  tab = fill_in_inch_job()
+  expect text(tab, "#unit-division, #unit-heaviest_pass") == "in on diameter | in on diameter"
+  tab.type("The dial reads", "Radius")
+  expect text(tab, "#unit-division, #unit-heaviest_pass") == "in on radius | in on diameter"
+}
+
 test "the sample replaces whatever was typed" {
   tab = fill_in_inch_job()
   tab.click("Fill in the sample job")
