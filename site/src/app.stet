@@ -1,12 +1,23 @@
 // Screens are chosen by the query string, so the page works from any folder of a plain file host.
 import router
 import site
+import widgets/dialog
 import ./desk
+import ./rules/run { Run }
 import ./views/home { Home }
 import ./views/setup { SetupScreen }
 import ./views/sheet_screen { SheetScreen }
 
 const config = site.Config { base: "./" }
+
+// Whichever handler opens, adds to or signs a sheet reads the clock itself, and passes on that
+// time. Only a reading is let off, since it gets the time that was showing.
+claim before Run.new(_, _, _, _, real) { Clock.now() returned real }
+claim before Run.record(_, event, real) { event is :reading(_, _) or Clock.now() returned real }
+claim before Run.sign(_, _, real) { Clock.now() returned real }
+
+// A sheet is only deleted once the machinist has agreed.
+claim before desk.delete(_) { dialog.confirm returned true }
 
 view Page() {
   if router.query("sheet") is some(number) {
