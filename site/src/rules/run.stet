@@ -22,6 +22,11 @@ pub fn Run.new(
   is_practice: Bool,
   real: Moment,
 ) -> Run {
+  claim result.id == id and result.is_practice() == is_practice
+  claim result.sheet.job == job and result.sheet.signature is none
+  claim result.sheet.entries == [Entry { at: real - since_roughing, event: :roughing }]
+  claim result.time(real) == real
+
   clock: Timekeeping = if is_practice { :practice(real, real) } else { :shop }
   Run { id, sheet: Sheet(job, real - since_roughing), clock }
 }
@@ -42,8 +47,19 @@ pub fn Run.is_running_fast(self, real: Moment) -> Bool {
   @is_practice() and @sheet.wait_left(@time(real)) > 0s
 }
 
+// On either clock, an open sheet gains just this entry, at the time that its clock was showing.
 pub fn Run.record(edit self, event: Event, real: Moment) -> Bool {
   claim @is_practice() == old @is_practice()
+  claim @id == old @id and @sheet.job == old @sheet.job and @sheet.signature == old @sheet.signature
+  claim result == (old @sheet.signature is none)
+  claim if result {
+    @sheet.entries == old @sheet.entries + [Entry { at: old @time(real), event }]
+  } else {
+    identical(self, old self)
+  }
+
+  // The clock doesn't jump, so none of a new wait has gone by.
+  claim @time(real) == old @time(real)
   claim if result and not @is_practice() {
     @sheet.entries == old @sheet.entries + [Entry { at: real, event }]
   }
@@ -57,6 +73,13 @@ pub fn Run.record(edit self, event: Event, real: Moment) -> Bool {
 pub fn Run.sign(edit self, name: Str, real: Moment) -> Bool {
   claim @is_practice() == old @is_practice()
   claim result == (old @sheet.conforms() and not old @sheet.is_signed())
+  claim @id == old @id and @clock == old @clock
+  claim @sheet.job == old @sheet.job and @sheet.entries == old @sheet.entries
+  claim if result {
+    @sheet.signature is some(signed) and signed.name == name and signed.at == old @time(real)
+  } else {
+    identical(self, old self)
+  }
 
   signature = Signature { name, at: @time(real) }
   @sheet.sign(signature)

@@ -13,6 +13,10 @@ pub type Sheet {
 }
   // No signature ever stands on a bad bore, or on readings that don't count.
   claim @signature is none or requirements.conforms(@job, @entries)
+  claim @entries.size > 0 and @entries[0].event == :roughing
+  // No method, even one that's added later, rewrites the journal or touches a signed sheet.
+  claim every method { @job == old @job and @entries.starts_with(old @entries) }
+  claim every method { old @signature is none or identical(self, old self) }
 
 pub fn Sheet.new(job: Job, roughed_at: Moment) -> Sheet {
   Sheet { job, entries: [Entry { at: roughed_at, event: :roughing }] }
@@ -24,7 +28,7 @@ pub fn Sheet.is_signed(self) -> Bool { @signature is not none }
 pub fn Sheet.record(edit self, entry: Entry) -> Bool {
   claim result == (old @signature is none)
   claim if result { @entries == old @entries + [entry] } else { identical(self, old self) }
-  claim @job == old @job
+  claim @job == old @job and @signature == old @signature
 
   if @is_signed() { return false }
   @entries.push(entry)
@@ -75,4 +79,9 @@ pub Sheet is StandIn {
     if saved.signature is some(signature) and not sheet.sign(signature) { return none }
     sheet
   }
+}
+
+// The checks on loading refuse no sheet that the page could have saved.
+pub proof fn every_sheet_loads_again(sheet: Sheet) {
+  claim Sheet.from_stand_in(sheet.stand_in()) == sheet
 }
