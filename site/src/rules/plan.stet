@@ -25,9 +25,16 @@ pub fn Response.seen(dialed: Growth, removed: Int) -> Response {
   Response { dialed, removed }
 }
 
+// Dialing `growth` on diameter should take off `amount`, once that's rounded up to a whole count.
+pub spec fn Response.rounds_up_to(self, growth: Int, amount: Int) -> Bool {
+  (amount - 1) * @dialed < growth * @removed <= amount * @dialed
+}
+
 pub data Pass {
   setting: Setting,
   divisions: Int,
+  // What's expected to come off the diameter, rounded up.
+  removes: Int,
   // What the largest reading is expected to be afterward.
   aim: Int,
 }
@@ -54,6 +61,10 @@ pub fn plan_passes(job: Job, survey: Survey, response: Response) -> Plan? {
       and plan.dial == job.dial
       and plan.response == response
       and plan.start == survey.largest()
+  }
+
+  claim if result is some(plan) and plan.most_in_a_pass > 1 {
+    plan.most_in_a_pass * job.dial.step() * response.removed <= job.heaviest_pass * response.dialed
   }
 
   (limits, dial, start) = (job.limits, job.dial, survey.largest())
@@ -88,13 +99,24 @@ pub fn Plan.pass(self, index: Int) -> Pass {
   claim result.setting.on_diameter() * @response.removed
     <= (@limits.middle() - @start) * @response.dialed
   claim @start + result.setting.on_diameter() <= @limits.upper
+  claim 1 <= result.divisions <= @most_in_a_pass
+  claim result.setting.on_diameter() * @response.removed
+    <= @most_in_a_pass * @dial.step() * @response.removed
+  claim @response.rounds_up_to(result.setting.on_diameter(), result.removes)
 
   (divisions, so_far) = share_out(@divisions, @count, index)
   Pass {
     setting: @dial.setting(divisions * @dial.division),
     divisions,
-    aim: @start + (so_far * @dial.step() * @response.removed).ceil_div(@response.dialed),
+    removes: @expected_from(divisions),
+    aim: @start + @expected_from(so_far),
   }
+}
+
+fn Plan.expected_from(self, divisions: Int) -> Int {
+  claim @response.rounds_up_to(divisions * @dial.step(), result)
+
+  (divisions * @dial.step() * @response.removed).ceil_div(@response.dialed)
 }
 
 // One share of a total, and the sum of the shares up to it. The earliest get what's left over.
@@ -134,7 +156,30 @@ pub proof fn suggested_passes_are_safe(
   claim 0 <= plan.pass(0).setting.amount - pass.setting.amount <= job.dial.division
 }
 
-// A plan is only withheld when a single division would break one of the rules above.
+pub proof fn passes_keep_to_the_heaviest(
+  job: Job,
+  survey: Survey,
+  response: Response,
+  plan: Plan,
+  index: Int,
+) {
+  require plan_passes(job, survey, response) == plan and 0 <= index < plan.count
+
+  spec pass = plan.pass(index)
+  spec growth = pass.setting.amount * (if job.dial.sense == :radius { 2 } else { 1 })
+
+  // No pass is expected to take more than the heaviest, unless the dial has no finer step.
+  claim growth * response.removed <= job.heaviest_pass * response.dialed
+    or pass.setting.amount == job.dial.division
+
+  // The page warns of such a pass by `removes`, which is over the heaviest in just those cases.
+  claim (pass.removes > job.heaviest_pass)
+    == (growth * response.removed > job.heaviest_pass * response.dialed)
+  claim pass.setting.amount == pass.divisions * job.dial.division
+}
+
+// A plan is only withheld when a single division would aim past the middle, or has no room below
+// the upper limit.
 pub proof fn a_safe_pass_is_offered(job: Job, survey: Survey, response: Response) {
   spec growth = job.dial.division * (if job.dial.sense == :radius { 2 } else { 1 })
   spec middle = (job.limits.lower + job.limits.upper) / 2

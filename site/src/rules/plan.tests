@@ -48,3 +48,15 @@ test "a coarse dial stops short" {
 test "nothing is suggested from the middle onward" {
   expect passes(round_bore(each(52_014, 52_015, 52_016, 52_500)), as_dialed) == []
 }
+
+test "the heaviest pass limits what's expected to come off, and not what's dialed" {
+  expect passes(round_bore(51_965), as_dialed) == [(25, 52_015)]
+  expect passes(round_bore(51_963), as_dialed) == [(13, 51_989), (13, 52_015)]
+  expect passes(round_bore(51_915), Response.seen(60, 50)) == [(30, 51_965), (30, 52_015)]
+  expect passes(round_bore(51_915), Response.seen(20, 50)) == [(10, 51_965), (10, 52_015)]
+}
+
+test "a dial that's coarser than the heaviest pass goes a division at a time" {
+  coarse = Job { ..sample_job, dial: Dial { sense: :radius, division: 50 } }
+  expect passes(round_bore(51_800), as_dialed, coarse) == [(50, 51_900), (50, 52_000)]
+}

@@ -93,3 +93,18 @@ test "every setting that's shown or asked for is in the dial's own sense" {
   expect text(tab, ".journal tbody tr:nth-child(n + 7) > :nth-child(3)")
     == "0.021 mm on {sense} | 0.019 mm on {sense}"
 }
+
+test "a division that's heavier than the heaviest pass comes with a warning" {
+  tab = start_in_the_shop([("One division", "0.050")])
+  measure(tab, rough)
+  expect text(tab, ".setting") == "Advance 0.050 mm on radius"
+  expect text(tab, "#op-cut .alert")
+    == "Even one division should take 0.100 mm on diameter, which is more than your heaviest pass "
+      + "of 0.050 mm on diameter. Consider a finer advance, set with an indicator."
+}
+
+test "a division that's just the heaviest pass needs no warning" {
+  tab = start_in_the_shop([("One division", "0.025")])
+  measure(tab, rough)
+  expect text(tab, ".setting") == "Advance 0.025 mm on radius" and text(tab, "#op-cut .alert") == ""
+}

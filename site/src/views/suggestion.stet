@@ -21,6 +21,13 @@ pub view Suggestion(job: Job, plan: Plan, stages: List<Stage>) {
     </div>
     <Collar divisions={pass.divisions}/>
   </div>
+  if pass.removes > job.heaviest_pass {
+    <p class="alert warning">
+      "Even one division should take {words.on_diameter(unit, pass.removes)}, which is more than "
+      "your heaviest pass of {words.on_diameter(unit, job.heaviest_pass)}. Consider a finer "
+      "advance, set with an indicator."
+    </p>
+  }
   <p class="comparison">
     if history.guiding_outcome(stages) is some(outcome) {
       <b>"{words.cuts(outcome)}: "</b>
