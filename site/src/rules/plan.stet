@@ -67,6 +67,11 @@ pub fn plan_passes(job: Job, survey: Survey, response: Response) -> Plan? {
     plan.most_in_a_pass * job.dial.step() * response.removed <= job.heaviest_pass * response.dialed
   }
 
+  claim if result is some(plan) {
+    (plan.divisions + 1) * job.dial.step() * response.removed
+      > (job.limits.middle() - plan.start) * response.dialed
+  }
+
   (limits, dial, start) = (job.limits, job.dial, survey.largest())
   if start >= limits.middle() { return none }
   divisions = divisions_to_remove(limits.middle() - start, dial.step(), response)
@@ -87,6 +92,7 @@ pub fn plan_passes(job: Job, survey: Survey, response: Response) -> Plan? {
 // The most divisions that are expected to take off no more than `stock`.
 fn divisions_to_remove(stock: Length, step: Growth, response: Response) -> Int {
   claim result >= 0 and result * step * response.removed <= stock * response.dialed
+  claim (result + 1) * step * response.removed > stock * response.dialed
   claim (result == 0) == (step * response.removed > stock * response.dialed)
 
   stock * response.dialed / (step * response.removed)
@@ -103,6 +109,8 @@ pub fn Plan.pass(self, index: Int) -> Pass {
   claim result.setting.on_diameter() * @response.removed
     <= @most_in_a_pass * @dial.step() * @response.removed
   claim @response.rounds_up_to(result.setting.on_diameter(), result.removes)
+  claim @divisions_in_first(index + 1) == @divisions_in_first(index) + result.divisions
+  claim @response.rounds_up_to(@divisions_in_first(index + 1) * @dial.step(), result.aim - @start)
 
   (divisions, so_far) = share_out(@divisions, @count, index)
   Pass {
@@ -111,6 +119,14 @@ pub fn Plan.pass(self, index: Int) -> Pass {
     removes: @expected_from(divisions),
     aim: @start + @expected_from(so_far),
   }
+}
+
+// The divisions of the first passes together, as `pass` claims.
+pub spec fn Plan.divisions_in_first(self, passes: Int) -> Int {
+  claim if passes == 0 { result == 0 }
+  claim if passes == @count { result == @divisions }
+
+  @divisions / @count * passes + min(passes, @divisions % @count)
 }
 
 fn Plan.expected_from(self, divisions: Int) -> Int {
@@ -176,6 +192,28 @@ pub proof fn passes_keep_to_the_heaviest(
   claim (pass.removes > job.heaviest_pass)
     == (growth * response.removed > job.heaviest_pass * response.dialed)
   claim pass.setting.amount == pass.divisions * job.dial.division
+}
+
+// A plan that stopped far short, or understated its aims, would be safe by the rules above.
+pub proof fn passes_add_up_to_the_stock(
+  job: Job,
+  survey: Survey,
+  response: Response,
+  plan: Plan,
+  index: Int,
+) {
+  require plan_passes(job, survey, response) == plan and 0 <= index < plan.count
+
+  spec step = job.dial.division * (if job.dial.sense == :radius { 2 } else { 1 })
+  spec stock = (job.limits.lower + job.limits.upper) / 2 - survey.largest()
+  spec growth_so_far = plan.divisions_in_first(index + 1) * step
+
+  // A pass's aim is where it and those before it should bring the largest reading.
+  claim response.rounds_up_to(growth_so_far, plan.pass(index).aim - survey.largest())
+
+  // After the last pass, one more division would go past the middle.
+  claim (plan.divisions_in_first(plan.count) + 1) * step * response.removed
+    > stock * response.dialed
 }
 
 // A plan is only withheld when a single division would aim past the middle, or has no room below
