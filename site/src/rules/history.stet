@@ -32,6 +32,7 @@ pub data Stage {
   survey: Survey?,
   outcome: Outcome?,
   has_failed_check: Bool,
+  has_gap: Bool,
 }
 
 pub fn Stage.title(self) -> Text {
@@ -50,6 +51,7 @@ pub fn stages(sheet: Sheet) -> List<Stage> {
       survey: journal.final_survey(sheet.job, sheet.entries[..end]),
       outcome: none,
       has_failed_check: sheet.entries[start..end].any(entry => entry.is_failed_check(sheet.job)),
+      has_gap: sheet.entries[start..end].any(entry => entry.event is :gap),
     }
 
     stage.outcome = compare(found, stage)
@@ -77,6 +79,9 @@ fn compare(earlier: [Stage], stage: Stage) -> Outcome? {
   baseline = try earlier.find_last_where(other => other.survey is not none)
   (before, after) = (try earlier[baseline].survey, try stage.survey)
   between = earlier[baseline + 1..] + [stage]
+
+  // Nobody knows what was dialed during a gap.
+  if between.any(cut => cut.has_gap) { return none }
   Outcome {
     first_cut: baseline + 1,
     last_cut: stage.number,

@@ -46,3 +46,11 @@ test "a comparison across a failed gauge check corrects nothing" {
   all = after_roughing(checks + readings(11m, [51_930, 51_930, 51_930, 51_930]))
   expect all[1].outcome?.is_doubtful == true and response(all) == plan.as_dialed
 }
+
+test "nothing is compared across a gap, though a survey after it starts the next comparison" {
+  lost = [entry(1m, :cut(20)), entry(2m, :gap), entry(3m, :check(52_000))]
+    + readings(12m, [51_970, 51_970, 51_970, 51_970])
+  next = [entry(13m, :cut(10))] + readings(23m, [51_988, 51_988, 51_988, 51_988])
+  expect after_roughing(lost)[1].outcome is none
+  expect response(after_roughing(lost + next)) == Response { dialed: 20, removed: 18 }
+}

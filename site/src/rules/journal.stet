@@ -13,10 +13,15 @@ pub type Event =
   // Mends a slip in what was entered for the latest cut. The cut itself can't be taken back.
   | correction(dialed: Length)
   | reading(point: Point, size: Length)
+  // Entries were lost before this one, since the browser couldn't save them. They may have included
+  // a cut or a failed check.
+  | gap
 
 pub data Entry { at: Moment, event: Event }
 
 pub fn Entry.is_cut(self) -> Bool { @event is :roughing | :cut(_) }
+
+pub fn Entry.starts_a_wait(self) -> Bool { @is_cut() or @event is :gap }
 
 pub fn Entry.is_failed_check(self, job: Job) -> Bool {
   @event is :check(shown) and not job.gauge.passes(shown)
@@ -24,7 +29,7 @@ pub fn Entry.is_failed_check(self, job: Job) -> Bool {
 
 // When the part will have cooled from its latest cut.
 pub fn cool_at(job: Job, entries: [Entry]) -> Moment? {
-  latest = try entries.find_last_where(entry => entry.is_cut())
+  latest = try entries.find_last_where(entry => entry.starts_a_wait())
   entries[latest].at + job.cooling()
 }
 
@@ -35,8 +40,9 @@ pub fn is_cool(job: Job, entries: [Entry], now: Moment) -> Bool {
 pub type GaugeState = unchecked | failed(shown: Length) | lapsed | current(until: Moment)
 
 pub fn gauge_state(job: Job, entries: [Entry], now: Moment) -> GaugeState {
-  latest = entries.find_last_where(entry => entry.event is :check(_)) else return :unchecked
+  latest = entries.find_last_where(entry => entry.event is :check(_) | :gap) else return :unchecked
   entry = entries[latest]
+  if entry.event is :gap { return :lapsed }
   if entry.event is :check(shown) and not job.gauge.passes(shown) { return :failed(shown) }
 
   // A check that seems to be in the future has an unknown age, since the clock was set back.
@@ -47,6 +53,7 @@ pub fn gauge_state(job: Job, entries: [Entry], now: Moment) -> GaugeState {
 pub type Standing =
   | counts
   | cut_since
+  | gap_since
   | warm
   | unchecked
   // The gauge failed a later check, and nobody knows when it went out.
@@ -60,6 +67,7 @@ pub fn standing(job: Job, entries: [Entry], index: Size) -> Standing {
   (before, after) = (entries[..index], entries[index..])
   taken_at = entries[index].at
   if after.any(entry => entry.is_cut()) { return :cut_since }
+  if after.any(entry => entry.event is :gap) { return :gap_since }
   if not is_cool(job, before, taken_at) { return :warm }
   if gauge_state(job, before, taken_at) is not :current(_) { return :unchecked }
   if after.any(entry => entry.is_failed_check(job)) { return :doubted }

@@ -44,6 +44,14 @@ test "a failed check cancels a good one, and the readings that relied on it" {
   expect front_standing(doubted + [entry(12m, good_check), entry(13m, front)]) == :counts
 }
 
+test "after a gap, a reading needs a new wait and a new check" {
+  lost = [entry(0s, good_check), entry(10m, front), entry(11m, :gap)]
+  expect front_standing(lost) == :gap_since
+  expect front_standing(lost + [entry(21m, front)]) == :unchecked
+  expect front_standing(lost + [entry(12m, good_check), entry(21m - 1us, front)]) == :warm
+  expect front_standing(lost + [entry(12m, good_check), entry(21m, front)]) == :counts
+}
+
 test "a clock that's set back doesn't make a reading count" {
   expect front_standing([entry(900h, good_check), entry(20m, front)]) == :unchecked
   expect front_standing([entry(0s, good_check), entry(900h, :cut(5)), entry(20m, front)]) == :warm

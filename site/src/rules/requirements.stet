@@ -4,18 +4,22 @@ import ./job { Job }
 import ./journal { Entry }
 import ./survey { Point }
 
-// The latest cut of all came before this entry, by at least the cooling time.
+// The latest cut of all came before this entry, by at least the cooling time. A gap in the journal
+// may hide a cut, so it's taken for one.
 pub spec fn has_waited(job: Job, entries: [Entry], index: Int) -> Bool {
   require 0 <= index < entries.size
 
   any cut in 0..index {
-    entries[cut].event is :roughing | :cut(_)
+    entries[cut].event is :roughing | :cut(_) | :gap
       and entries[index].at >= entries[cut].at + 1m * job.cooling_minutes
-      and every later in cut + 1..entries.size { entries[later].event is not :roughing | :cut(_) }
+      and every later in cut + 1..entries.size {
+        entries[later].event is not :roughing | :cut(_) | :gap
+      }
   }
 }
 
-// The last check before this entry was recent, and neither it nor any since was out.
+// The last check before this entry was recent, and neither it nor any since was out, or could
+// have been lost in a gap.
 pub spec fn has_current_check(job: Job, entries: [Entry], index: Int) -> Bool {
   require 0 <= index < entries.size
 
@@ -23,6 +27,7 @@ pub spec fn has_current_check(job: Job, entries: [Entry], index: Int) -> Bool {
     entries[last].event is :check(_)
       and entries[last].at <= entries[index].at < entries[last].at + 1m * job.gauge.check_minutes
       and every later in last + 1..index { entries[later].event is not :check(_) }
+      and every since in last..entries.size { entries[since].event is not :gap }
       and every since in last..entries.size {
         if entries[since].event is :check(shown) {
           -job.gauge.allowed_error <= shown - job.gauge.reference <= job.gauge.allowed_error

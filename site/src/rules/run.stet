@@ -66,7 +66,7 @@ pub fn Run.record(edit self, event: Event, real: Moment) -> Bool {
 
   entry = Entry { at: @time(real), event }
   if not @sheet.record(entry) { return false }
-  if @is_practice() and entry.is_cut() { @clock = :practice(entry.at, real) }
+  if @is_practice() and entry.starts_a_wait() { @clock = :practice(entry.at, real) }
   true
 }
 

@@ -44,6 +44,7 @@ fn journal_row(sheet: Sheet, index: Size) -> JournalRow {
     :correction(dialed) => ("Cut {cut} corrected", job.dial.setting(dialed).show(job.unit), "")
     :reading(point, size) =>
       (point.label, job.unit.show(size), reading_remark(sheet, index, point, size))
+    :gap => ("Entries lost", "", "The browser couldn't save them")
   }
 
   (entry, figure, remark) = described

@@ -74,6 +74,7 @@ pub fn reading_status(job: Job, reading: Reading?) -> Status {
   match taken.standing {
     :counts => size_status(job, taken.size)
     :cut_since => Status(:warning, "Cut since: doesn't count")
+    :gap_since => Status(:warning, "Entries lost since: doesn't count")
     :warm => Status(:warning, "Warm: doesn't count")
     :unchecked => Status(:warning, "No gauge check: doesn't count")
     :doubted => Status(:warning, "Gauge failed later: doesn't count")
