@@ -7,6 +7,7 @@ import ./rules/run { Run }
 import ./views/home { Home }
 import ./views/setup { SetupScreen }
 import ./views/sheet_screen { SheetScreen }
+import ./views/unsaved { UnsavedWarning }
 
 const config = site.Config { base: "./" }
 
@@ -32,6 +33,8 @@ view Page() {
   } else {
     <Home/>
   }
+
+  if desk.is_unsaved { <UnsavedWarning/> }
 }
 
 view MissingSheet() {

@@ -4,15 +4,20 @@ import storage
 import ./rules/job { Job }
 import ./rules/journal { Event }
 import ./rules/run { Run }
+import ./seals
 
 data Saved { runs: List<Run> = [], next_id: Int = 1 }
 Saved is Json
 
 // This area outlasts a crash of the browser. Forgetting a cut would make stale readings count.
-live store = storage.slot("close-bore", Saved {}, area: :unsent)
+live store = storage.slot("close-bore", Saved {}, area: :unsent, shows_notice: false)
 
 pub live runs = @store.value.runs
 pub live is_unreadable = @store.is_unreadable
+pub live is_unsaved = @store.has_failed
+
+// The sheets whose seals this tab broke. It still has their unsaved entries, so it can go on.
+var held = Set<Int>()
 
 // The real time, as the page last drew it.
 pub var now = Clock.now()
@@ -29,17 +34,42 @@ task keep_time {
   }
 }
 
+task seal_sheets_that_have_no_seal {
+  for run in @runs {
+    if not run.sheet.is_signed() and not seals.is_broken(run.id) { seals.seal(run.id) }
+  }
+}
+
+task save_once_there_is_room {
+  run while @is_unsaved
+
+  loop {
+    await sleep(2s)
+    @store.change(_ => {})
+    seal_if_saved()
+  }
+}
+
+// Something was entered on this sheet that this tab doesn't have. It may have been a cut.
+pub fn has_lost_entries(run: Run) -> Bool { not run.sheet.is_signed() and not is_whole(run.id) }
+
+fn is_whole(id: Int) -> Bool { @held.has(id) or not seals.is_broken(id) }
+
 pub fn find(number: Str) -> Run? { @runs.first_where(run => run.id == number.to_int()) }
 
 // Returns the new sheet's number.
 pub fn open_sheet(job: Job, since_roughing: Duration, is_practice: Bool) -> Int {
   real = read_clock()
-  @store.change(saved => {
+  opened = @store.change(saved => {
     id = saved.next_id
     saved.runs.push(Run(id, job, since_roughing, is_practice, real))
     saved.next_id += 1
     id
   })
+
+  @held.add(opened)
+  seal_if_saved()
+  opened
 }
 
 pub fn record(id: Int, event: Event) {
@@ -51,19 +81,51 @@ pub fn record(id: Int, event: Event) {
       if run.id == id { _ = run.record(event, real) }
     }
   })
+
+  note_change(id)
+}
+
+// The sheet stays shut until its gap has been saved.
+pub fn go_on_after_loss(id: Int) {
+  record(id, :gap)
+  if not @is_unsaved { seals.seal(id) }
 }
 
 pub fn sign(id: Int, name: Str) {
+  // A tab that was asleep may not have heard of a loss.
+  seals.look_again()
+  if not is_whole(id) { return }
+
   real = read_clock()
   @store.change(saved => {
     for edit run in saved.runs {
       if run.id == id { _ = run.sign(name, real) }
     }
   })
+
+  note_change(id)
 }
 
 pub fn delete(id: Int) {
   @store.change(saved => saved.runs.retain(run => run.id != id))
+  seal_if_saved()
+  if not @is_unsaved { seals.forget(id) }
+}
+
+fn note_change(id: Int) {
+  seals.look_again()
+  if @is_unsaved and is_whole(id) {
+    @held.add(id)
+    seals.break_seal(id)
+  }
+
+  seal_if_saved()
+}
+
+fn seal_if_saved() {
+  if @is_unsaved { return }
+  for id in @held { seals.seal(id) }
+  @held = Set()
 }
 
 fn read_clock() -> Moment {

@@ -8,6 +8,7 @@ import ./cuts_table { CutsTable }
 import ./operations { Operations }
 import ./record { Record }
 import ./title_block { TitleBlock }
+import ./unsaved { LostEntries }
 import ./words
 
 pub view SheetScreen(run: Run) {
@@ -25,7 +26,7 @@ pub view SheetScreen(run: Run) {
 
   <title>{tab_title(run, @wait_left)}</title>
   <ClockBar is_practice={run.is_practice()} now={@now}/>
-  <Papers run={run} now={@now}/>
+  if desk.has_lost_entries(run) { <LostEntries run={run}/> } else { <Papers run={run} now={@now}/> }
 }
 
 table Paper | title: Str {

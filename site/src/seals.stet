@@ -1,0 +1,36 @@
+// Remembers which sheets are missing entries that couldn't be saved, so that another tab, or this
+// one after a reload, doesn't trust what's left of them.
+//
+// Storage that's full can't take a note of that, but it can still lose a key. So each sheet has a
+// key as its seal, which a failed save removes. A second key says that the sheet ever had one.
+import storage
+
+const prefix = "close-bore-seals/"
+
+// The keys, as this tab last saw them.
+var keys = Storage.keys(:unsent)
+
+live other_tabs = storage.watch(prefix, on.outside_change: look_again())
+
+pub fn look_again() { @keys = Storage.keys(:unsent) }
+
+pub fn is_broken(id: Int) -> Bool { @keys.has(sealed_key(id)) and not @keys.has(intact_key(id)) }
+
+pub fn seal(id: Int) {
+  if Storage.set(:unsent, intact_key(id), "") { _ = Storage.set(:unsent, sealed_key(id), "") }
+  look_again()
+}
+
+pub fn break_seal(id: Int) {
+  _ = Storage.set(:unsent, intact_key(id), none)
+  look_again()
+}
+
+pub fn forget(id: Int) {
+  _ = Storage.set(:unsent, sealed_key(id), none)
+  break_seal(id)
+}
+
+fn sealed_key(id: Int) -> Text { "{prefix}{id}/sealed" }
+
+fn intact_key(id: Int) -> Text { "{prefix}{id}/intact" }
