@@ -47,6 +47,21 @@ test "a comparison across a failed gauge check corrects nothing" {
   expect all[1].outcome?.is_doubtful == true and response(all) == plan.as_dialed
 }
 
+test "a failed check after any of the cuts that are compared together casts doubt on them all" {
+  failed_after = each(1..=3)
+  var entries = List<Entry>()
+  for cut in 1..=3 {
+    entries.push(entry(1m * cut, :cut(10)))
+    if cut == failed_after { entries.push(entry(1m * cut, :check(52_010))) }
+  }
+
+  entries.push(entry(4m, :check(52_000)))
+  all = after_roughing(entries + readings(13m, [51_950, 51_950, 51_950, 51_950]))
+  expect all[3].outcome
+    == Outcome { first_cut: 1, last_cut: 3, dialed: 60, removed: 50, is_doubtful: true }
+  expect response(all) == plan.as_dialed
+}
+
 test "nothing is compared across a gap, though a survey after it starts the next comparison" {
   lost = [entry(1m, :cut(20)), entry(2m, :gap), entry(3m, :check(52_000))]
     + readings(12m, [51_970, 51_970, 51_970, 51_970])

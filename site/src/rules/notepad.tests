@@ -1,0 +1,140 @@
+// A plain model of a sheet: the notes that a machinist would keep as he goes, crossing out what no
+// longer counts. It never looks back through a journal, and calls none of the rules.
+import ./examples { entry, moment }
+import ./history { Outcome }
+import ./job { Job, sample_job }
+import ./journal { Event }
+import ./procedure
+import ./setting { Dial, Sense }
+import ./sheet { Sheet }
+import ./survey { Point }
+
+// Times are in minutes, and the figures are the sample job's.
+type Notepad {
+  sense: Sense,
+  now: Int = 0,
+  cool_at: Int = 10,
+  check_ends: Int = 0,
+  sizes: Map<Point, Int> = Map(),
+  cuts: Int = 0,
+  // The last mean that was in hand when a cut was made, and what has happened since.
+  earlier_mean: Int? = none,
+  dialed: List<Int> = [],
+  has_gauge_failed: Bool = false,
+  earlier_guide: Outcome? = none,
+}
+
+fn Notepad.note(edit self, event: Event) {
+  match event {
+    :check(51_998..=52_002) => @check_ends = @now + 30
+    :check(_) => {
+      (@check_ends, @has_gauge_failed) = (0, true)
+      @sizes.clear()
+    }
+    :reading(point, size) if @cool_at <= @now < @check_ends => @sizes[point] = size
+    :reading(point, _) => _ = @sizes.swap_remove(point)
+    :cut(amount) => {
+      @earlier_guide = @guide()
+      if @mean() is some(mean) {
+        (@earlier_mean, @dialed, @has_gauge_failed) = (mean, [], false)
+      }
+
+      @dialed.push(amount)
+      (@cuts, @cool_at) = (@cuts + 1, @now + 10)
+      @sizes.clear()
+    }
+    :correction(amount) => if @dialed.pop() is not none { @dialed.push(amount) }
+    :gap | :roughing => {
+      (@earlier_mean, @check_ends, @cool_at) = (none, 0, @now + 10)
+      @sizes.clear()
+    }
+  }
+}
+
+fn Notepad.mean(self) -> Int? {
+  if @sizes.size == 4 { (@sizes.values().sum() + 2) / 4 } else { none }
+}
+
+// The comparison to correct the next setting by.
+fn Notepad.guide(self) -> Outcome? {
+  (some(before), some(after)) = (@earlier_mean, @mean()) else return @earlier_guide
+  if @has_gauge_failed or @dialed.sum() == 0 { return @earlier_guide }
+  Outcome {
+    first_cut: @cuts - @dialed.size + 1,
+    last_cut: @cuts,
+    dialed: @on_diameter(@dialed.sum()),
+    removed: after - before,
+    is_doubtful: false,
+  }
+}
+
+fn Notepad.on_diameter(self, amount: Int) -> Int {
+  if @sense == :radius { 2 * amount } else { amount }
+}
+
+type Amount = Int where 0 <= it <= 30
+type Diameter = Int where 51_940 <= it <= 52_035
+type Pause = Int where 0 <= it <= 31
+
+type Step =
+  | pause(Pause)
+  | good_check
+  | failed_check
+  | read(Point, Diameter)
+  | cut(Amount)
+  | correct(Amount)
+  | lose_entries
+  // Single steps would seldom add up to four readings that count.
+  | measure(Diameter)
+  | cut_and_measure(Amount, Diameter)
+
+// Each event, with the minutes that pass before it.
+fn Step.events(self) -> List<(Int, Event?)> {
+  match self {
+    :pause(minutes) => [(minutes, none)]
+    :good_check => [(0, :check(52_002))]
+    :failed_check => [(0, :check(51_997))]
+    :read(point, size) => [(0, :reading(point, size))]
+    :cut(amount) => [(0, :cut(amount))]
+    :correct(amount) => [(0, :correction(amount))]
+    :lose_entries => [(0, :gap)]
+    :measure(size) => Step.pause(10).events()
+      + Step.good_check.events()
+      + Point.all.map(point => (0, some(Event.reading(point, size - Int(point)))))
+    :cut_and_measure(amount, size) => Step.cut(amount).events() + Step.measure(size).events()
+  }
+}
+
+type Steps = List<Step> where it.size <= 24
+
+test "a sheet agrees with a machinist's notepad" (sense: Sense, steps: Steps) {
+  var sheet = Sheet(Job { ..sample_job, dial: Dial { sense, division: 1 } }, moment(0s))
+  var notepad = Notepad { sense }
+  for step in steps {
+    for (minutes, happening) in step.events() {
+      notepad.now += minutes
+      event = happening else continue
+      notepad.note(event)
+      expect sheet.record(entry(1m * notepad.now, event))
+    }
+
+    expect history.guiding_outcome(history.stages(sheet)) == notepad.guide()
+    expect_same_finding(sheet, notepad)
+  }
+}
+
+fn expect_same_finding(sheet: Sheet, notepad: Notepad) {
+  (finding, sizes) = (procedure.finding(sheet), notepad.sizes.values())
+  expect (finding is :unmeasured) == (sizes.size < 4)
+  if sizes.size < 4 { return }
+
+  expect (finding is :within_limits) == sizes.all(size => 52_000 <= size <= 52_030)
+  expect (finding is :oversize) == sizes.any(size => size > 52_030)
+
+  // If the machine answers as it last did, the whole plan takes no reading past the middle.
+  :undersize(plan) = finding else return
+  settings = List.filled_by(plan.count, index => Int(plan.pass(index).setting.amount))
+  (dialed, removed) = (notepad.guide()?.dialed else 1, notepad.guide()?.removed else 1)
+  growth = notepad.on_diameter(settings.sum())
+  expect sizes.all(size => growth * removed <= (52_015 - size) * dialed)
+}
