@@ -86,6 +86,7 @@ pub fn final_reading(job: Job, entries: [Entry], point: Point) -> Reading? {
 
 pub fn counted_size(job: Job, entries: [Entry], point: Point) -> Length? {
   claim if result is some(size) { requirements.finally_reads(job, entries, point, size) }
+  claim (result is not none) == requirements.is_measured_at(job, entries, point)
 
   reading = try final_reading(job, entries, point)
   if reading.standing == :counts { reading.size } else { none }
@@ -93,11 +94,7 @@ pub fn counted_size(job: Job, entries: [Entry], point: Point) -> Length? {
 
 // The four final readings, if they all count.
 pub fn final_survey(job: Job, entries: [Entry]) -> Survey? {
-  claim if result is some(sizes) {
-    every point: Point {
-      requirements.finally_reads(job, entries, point, sizes.at(point))
-    }
-  }
+  claim requirements.is_survey_of(job, entries, result)
 
   Survey {
     front_0: try counted_size(job, entries, :front_0),

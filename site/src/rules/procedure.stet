@@ -1,7 +1,8 @@
 // Decides what the machinist should do next.
 import ./history
-import ./journal
+import ./journal { Entry }
 import ./plan { Plan }
+import ./requirements
 import ./sheet { Sheet }
 
 pub table Operation | number: Int | title: Str {
@@ -23,11 +24,19 @@ pub type Finding =
 
 pub fn finding(sheet: Sheet) -> Finding {
   claim (result is :within_limits) == sheet.conforms()
+  claim (result is :unmeasured) == (sheet.survey() is none)
+  claim (result is :oversize)
+    == (sheet.survey() is some(counted) and counted.largest() > sheet.job.limits.upper)
 
   // A pass is only ever planned from four final readings that count.
   claim if result is :undersize(passes) {
     sheet.survey() is some(counted)
       and plan.plan_passes(sheet.job, counted, history.response(history.stages(sheet))) == passes
+  }
+
+  claim if result is :no_safe_pass {
+    sheet.survey() is some(counted)
+      and plan.plan_passes(sheet.job, counted, history.response(history.stages(sheet))) is none
   }
 
   survey = sheet.survey() else return :unmeasured
@@ -54,4 +63,12 @@ table toward_measuring(gauge: journal.GaugeState, is_cool: Bool) -> Operation {
   :current(_)            | true  => :measure
   :current(_) or :lapsed | false => :wait
   _                      | _     => :check
+}
+
+// He's only told to measure when a reading that's taken there and then will count.
+pub proof fn a_reading_in_turn_counts(sheet: Sheet, reading: Entry, with_reading: [Entry]) {
+  require reading.event is :reading(_, _) and due_operation(sheet, reading.at) == :measure
+  require with_reading == sheet.entries + [reading]
+
+  claim requirements.counts(sheet.job, with_reading, sheet.entries.size)
 }

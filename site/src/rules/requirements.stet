@@ -2,7 +2,7 @@
 // the code that is proved against them.
 import ./job { Job }
 import ./journal { Entry }
-import ./survey { Point }
+import ./survey { Point, Survey }
 
 // The latest cut of all came before this entry, by at least the cooling time. A gap in the journal
 // may hide a cut, so it's taken for one.
@@ -58,6 +58,24 @@ pub spec fn finally_reads(job: Job, entries: [Entry], point: Point, size: Int) -
       and shown == size
       and counts(job, entries, last)
       and is_last_at(entries, point, last)
+  }
+}
+
+pub spec fn is_measured_at(job: Job, entries: [Entry], point: Point) -> Bool {
+  any last in 0..entries.size {
+    entries[last].event is :reading(at, _)
+      and at == point
+      and counts(job, entries, last)
+      and is_last_at(entries, point, last)
+  }
+}
+
+// The survey has the four final readings if they all count, and is none if they don't.
+pub spec fn is_survey_of(job: Job, entries: [Entry], survey: Survey?) -> Bool {
+  if survey is some(sizes) {
+    every point: Point { finally_reads(job, entries, point, sizes.at(point)) }
+  } else {
+    any point: Point { not is_measured_at(job, entries, point) }
   }
 }
 

@@ -45,7 +45,11 @@ pub fn Sheet.reading(self, point: Point) -> Reading? {
   if last.standing == :cut_since { none } else { last }
 }
 
-pub fn Sheet.survey(self) -> Survey? { journal.final_survey(@job, @entries) }
+pub fn Sheet.survey(self) -> Survey? {
+  claim requirements.is_survey_of(@job, @entries, result)
+
+  journal.final_survey(@job, @entries)
+}
 
 pub fn Sheet.conforms(self) -> Bool {
   claim result == requirements.conforms(@job, @entries)

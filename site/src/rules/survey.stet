@@ -42,10 +42,20 @@ pub fn Survey.is_within(self, limits: Limits) -> Bool {
 }
 
 // Front less back, in whichever direction is worse.
-pub fn Survey.taper(self) -> Int { @difference(@most_tapered()) }
+pub fn Survey.taper(self) -> Int {
+  claim result == @front_0 - @back_0 or result == @front_90 - @back_90
+  claim result.abs() == max((@front_0 - @back_0).abs(), (@front_90 - @back_90).abs())
+
+  @difference(@most_tapered())
+}
 
 // 0° less 90°, at whichever end is worse.
-pub fn Survey.ovality(self) -> Int { @difference(@most_oval()) }
+pub fn Survey.ovality(self) -> Int {
+  claim result == @front_0 - @front_90 or result == @back_0 - @back_90
+  claim result.abs() == max((@front_0 - @front_90).abs(), (@back_0 - @back_90).abs())
+
+  @difference(@most_oval())
+}
 
 pub fn Survey.most_tapered(self) -> (Point, Point) {
   @worse((:front_0, :back_0), (:front_90, :back_90))
