@@ -1,4 +1,5 @@
 // Reads the journal a cut at a time, and compares what was dialed with what came off.
+import ./correction
 import ./job { Job }
 import ./journal { Entry }
 import ./plan { Growth, Response }
@@ -27,6 +28,9 @@ pub fn rounded_percent(part: Int, whole: Int) -> Int { (200 * part + whole).floo
 // A cut, and all that followed it until the next. Stage 0 is the bore as it was roughed.
 pub data Stage {
   key number: Int,
+  // Its entries in the journal are start..end.
+  start: Size,
+  end: Size,
   cut_at: Moment,
   setting: Setting?,
   survey: Survey?,
@@ -40,34 +44,72 @@ pub fn Stage.title(self) -> Text {
 }
 
 pub fn stages(sheet: Sheet) -> List<Stage> {
+  claim correction.are_stages_of(sheet.job, sheet.entries, result)
+
   var found = List<Stage>()
   for start, cut in sheet.entries {
-    if not cut.is_cut() { continue }
-    end = end_of_stage(sheet.entries, start)
-    var stage = Stage {
-      number: found.size,
-      cut_at: cut.at,
-      setting: last_setting(sheet.job, sheet.entries[start..end]),
-      survey: journal.final_survey(sheet.job, sheet.entries[..end]),
-      outcome: none,
-      has_failed_check: sheet.entries[start..end].any(entry => entry.is_failed_check(sheet.job)),
-      has_gap: sheet.entries[start..end].any(entry => entry.event is :gap),
+    invariant (found.size == 0) == (start == 0)
+    invariant if found.last() is some(last) {
+      found[0].start == 0
+        and start <= last.end <= sheet.entries.size
+        and every index in start..last.end { not sheet.entries[index].is_cut() }
+        and (last.end == sheet.entries.size or sheet.entries[last.end].is_cut())
     }
 
-    stage.outcome = compare(found, stage)
-    found.push(stage)
+    invariant every next in 1..found.size { found[next].start == found[next - 1].end }
+    invariant every number, done in found {
+      done.number == number
+        and correction.is_stage_of(sheet.job, sheet.entries, done)
+        and correction.is_compared(found[..number], done, done.outcome)
+    }
+
+    if cut.is_cut() {
+      found.push(read_stage(sheet.job, sheet.entries, start, found))
+    }
   }
 
   found
 }
 
+fn read_stage(job: Job, entries: [Entry], start: Size, earlier: [Stage]) -> Stage {
+  proved require start < entries.size and entries[start].is_cut()
+  claim result.number == earlier.size
+  claim result.start == start and result.end == end_of_stage(entries, start)
+  claim correction.is_stage_of(job, entries, result)
+  claim correction.is_compared(earlier, result, result.outcome)
+
+  end = end_of_stage(entries, start)
+  own = entries[start..end]
+  var stage = Stage {
+    number: earlier.size,
+    start,
+    end,
+    cut_at: entries[start].at,
+    setting: last_setting(job, own),
+    survey: journal.final_survey(job, entries[..end]),
+    outcome: none,
+    has_failed_check: own.any(entry => entry.is_failed_check(job)),
+    has_gap: own.any(entry => entry.event is :gap),
+  }
+
+  stage.outcome = compare(earlier, stage)
+  stage
+}
+
 // Where the first cut after this entry is, or else where the journal ends.
 pub fn end_of_stage(entries: [Entry], index: Size) -> Size {
+  require index < entries.size
+  claim index < result <= entries.size
+  claim every between in index + 1..result { not entries[between].is_cut() }
+  claim result == entries.size or entries[result].is_cut()
+
   later = entries[index + 1..]
   index + 1 + (later.find_where(entry => entry.is_cut()) else later.size)
 }
 
 fn last_setting(job: Job, entries: [Entry]) -> Setting? {
+  claim correction.was_dialed(job, entries, result)
+
   for entry in reverse entries {
     if entry.event is :cut(dialed) | :correction(dialed) { return job.dial.setting(dialed) }
   }
@@ -76,6 +118,8 @@ fn last_setting(job: Job, entries: [Entry]) -> Setting? {
 }
 
 fn compare(earlier: [Stage], stage: Stage) -> Outcome? {
+  claim correction.is_compared(earlier, stage, result)
+
   baseline = try earlier.find_last_where(other => other.survey is not none)
   (before, after) = (try earlier[baseline].survey, try stage.survey)
   between = earlier[baseline + 1..] + [stage]
@@ -93,6 +137,8 @@ fn compare(earlier: [Stage], stage: Stage) -> Outcome? {
 
 // The outcome that the next setting is corrected by. A spring pass says nothing about the dial.
 pub fn guiding_outcome(all: [Stage]) -> Outcome? {
+  claim correction.is_latest_reliable(all, result)
+
   for stage in reverse all {
     outcome = stage.outcome else continue
     if outcome.dialed > 0 and not outcome.is_doubtful { return outcome }
@@ -102,6 +148,8 @@ pub fn guiding_outcome(all: [Stage]) -> Outcome? {
 }
 
 pub fn response(all: [Stage]) -> Response {
+  claim correction.follows(guiding_outcome(all), result)
+
   outcome = guiding_outcome(all) else return plan.as_dialed
   dialed = Growth.of(outcome.dialed) else return plan.as_dialed
   Response.seen(dialed, outcome.removed)
