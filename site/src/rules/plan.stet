@@ -194,6 +194,25 @@ pub proof fn passes_keep_to_the_heaviest(
   claim pass.setting.amount == pass.divisions * job.dial.division
 }
 
+// The passes don't aim past the middle when they're taken together, either.
+pub proof fn first_passes_stop_at_the_middle(
+  job: Job,
+  survey: Survey,
+  response: Response,
+  plan: Plan,
+  made: Int,
+) {
+  require plan_passes(job, survey, response) == plan and 0 <= made <= plan.count
+
+  spec step = job.dial.division * (if job.dial.sense == :radius { 2 } else { 1 })
+  spec stock = (job.limits.lower + job.limits.upper) / 2 - survey.largest()
+  spec growth = plan.divisions_in_first(made) * step
+
+  claim growth >= 0 and growth * response.removed <= stock * response.dialed
+
+  prove 0 <= plan.divisions_in_first(made) <= plan.divisions
+}
+
 // A plan that stopped far short, or understated its aims, would be safe by the rules above.
 pub proof fn passes_add_up_to_the_stock(
   job: Job,

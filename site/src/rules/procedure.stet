@@ -1,9 +1,12 @@
 // Decides what the machinist should do next.
-import ./history
+import ./correction
+import ./history { Outcome, Stage }
 import ./journal { Entry }
-import ./plan { Plan }
+import ./length
+import ./plan { Plan, Response }
 import ./requirements
 import ./sheet { Sheet }
+import ./survey { Survey }
 
 pub table Operation | number: Int | title: Str {
   check             | 10          | "Check the gauge"
@@ -71,4 +74,42 @@ pub proof fn a_reading_in_turn_counts(sheet: Sheet, reading: Entry, with_reading
   require with_reading == sheet.entries + [reading]
 
   claim requirements.counts(sheet.job, with_reading, sheet.entries.size)
+}
+
+// From the journal to the dial: if the machine answers just as it did in the latest reliable
+// comparison, then no reading goes past the middle, however many of the passes are made.
+pub proof fn corrected_passes_stop_at_the_middle(
+  sheet: Sheet,
+  stages: [Stage],
+  seen: Outcome,
+  survey: Survey,
+  passes: Plan,
+  made: Int,
+) {
+  require finding(sheet) == :undersize(passes) and 0 <= made <= passes.count
+  require sheet.survey() == survey
+  require history.stages(sheet) == stages and correction.is_latest_reliable(stages, seen)
+
+  spec job = sheet.job
+  spec step = job.dial.division * (if job.dial.sense == :radius { 2 } else { 1 })
+  spec growth = passes.divisions_in_first(made) * step
+  spec stock = (job.limits.lower + job.limits.upper) / 2 - survey.largest()
+
+  claim growth * seen.removed <= stock * seen.dialed
+
+  spec response = history.response(stages)
+  prove history.guiding_outcome(stages) == seen
+  prove plan.plan_passes(job, survey, response) == passes
+  plan.first_passes_stop_at_the_middle(job, survey, response, passes, made)
+  prove seen.removed <= length.max_length
+  prove seen.removed * response.dialed <= response.removed * seen.dialed
+  less_comes_off(growth, stock, seen, response)
+}
+
+// A growth that fits the stock by one ratio also fits it by a smaller one.
+proof fn less_comes_off(growth: Int, stock: Int, seen: Outcome, response: Response) {
+  require growth >= 0 and seen.dialed > 0
+  require seen.removed * response.dialed <= response.removed * seen.dialed
+  require growth * response.removed <= stock * response.dialed
+  claim growth * seen.removed <= stock * seen.dialed
 }
