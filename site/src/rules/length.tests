@@ -24,3 +24,21 @@ test "nothing is rounded or guessed" {
 test "what's written reads back" (unit: Unit, length: Length) {
   expect unit.parse(unit.figure(length)) == length
 }
+
+type Digit = Int where 0 <= it <= 9
+type Decimals = List<Digit> where it.size <= 6
+
+test "a figure is read exactly, or refused" (unit: Unit, whole: u8, decimals: Decimals) {
+  var text = "{whole}{each(".", ",")}", millionths = Int(whole) * 1_000_000
+  for place, digit in decimals {
+    text.add("{digit}")
+    millionths += digit * 10.pow(5 - place)
+  }
+
+  one_count = if unit == :inch { 100 } else { 1_000 }
+  if millionths % one_count == 0 {
+    expect unit.parse(text) == millionths / one_count
+  } else {
+    expect unit.parse(text) fails :too_fine
+  }
+}

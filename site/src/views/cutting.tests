@@ -54,6 +54,24 @@ test "a slip in what was dialed is noticed, and can be corrected without a new w
   expect text(tab, ".setting") == "Advance 0.020 mm on radius" and text(tab, "#op-cut .alert") == ""
 }
 
+test "a cut that took far too little is queried, and raises the next setting by only half" {
+  tab = ready_to_measure()
+  measure(tab, "51.975 51.975 51.975 51.975")
+  cut(tab, "0.020")
+  wait(11s)
+  measure(tab, "51.995 51.995 51.995 51.995")
+  expect text(tab, ".setting") == "Advance 0.015 mm on radius"
+  expect text(tab, ".comparison").ends_with("raised by about 50% to suit.")
+  expect text(tab, "#op-cut .alert").starts_with("Far less came off than was dialed.")
+}
+
+test "of two uneven passes, the first is both suggested and filled in" {
+  tab = ready_to_measure()
+  measure(tab, "51.917 51.917 51.917 51.917")
+  expect text(tab, ".setting") == "Advance 0.025 mm on radius"
+  expect tab.value("What you dialed") == "0.025"
+}
+
 test "measuring a point again changes the figure that's filled in" {
   tab = ready_to_measure()
   measure(tab, "51.975 51.975 51.975 51.975")

@@ -1,5 +1,7 @@
 import test_tabs { css, wait }
-import ../machinist { check_gauge, cut, measure, open_practice, ready_to_measure, sign, text }
+import ../machinist {
+  check_gauge, cut, measure, open_practice, ready_to_measure, sign, start_in_the_shop, text,
+}
 
 with test_tabs
 
@@ -28,6 +30,18 @@ test "signing opens the record, which has the final readings and all that led to
     "Front 0° | 52.029 mm | Warm: doesn't count (retaken)",
     "Front 0° | 52.016 mm | Within limits",
   ]
+}
+
+test "the record's times say when each entry was made, and when the sheet was signed" {
+  tab = start_in_the_shop()
+  wait(2s)
+  measure(tab, "52.010 52.010 52.010 52.010")
+  wait(1m)
+  sign(tab, "R. Ode")
+  times = tab.texts(css(".journal tbody tr > :nth-child(2)")).map(time => time.first_bytes(7))
+  expect times.join(" ") == "8:15:00 9:00:00 9:00:02 9:00:02 9:00:02 9:00:02"
+  [roughed, _, signed] = tab.texts(css(".verdict dd")) else panic("the verdict has three facts")
+  expect roughed.contains("8:15") and signed.contains("9:01")
 }
 
 test "an unfinished record says so, and so does a scrapped one" {

@@ -51,6 +51,29 @@ test "a real job waits in real time, even across a reload" {
   expect text(tab, "[role=timer]") == "3:00"
 }
 
+test "each figure of the form reaches the sheet, and the gauge is checked against its own size" {
+  tab = fill_in_inch_job()
+  tab.type("Reference size", "1.2")
+  tab.click("Start on the shop clock")
+  expect tab.texts(css(".title-block dd")) == [
+    "Ø 1.2500 – 1.2509 in",
+    "3 min after each cut",
+    "0.0030 in on diameter",
+    "1.2000 ± 0.0001 in",
+    "A check lasts 60 min",
+    "0.0002 in on diameter",
+  ]
+
+  expect text(tab, "#op-check .body > p")
+    == "Wipe the gauge and try it in the 1.2000 in reference. It has to agree within 0.0001 in."
+  check_gauge(tab, "1.1998")
+  check_gauge(tab, "1.1999")
+  tab.click("Inspection record")
+  expect text(tab, ".journal tbody tr:nth-child(n + 2) > :nth-child(4)")
+    == "Failed, error −0.0002 | Good, error −0.0001"
+  expect tab.count(css(".practice-notice")) == 0
+}
+
 test "any job can be rehearsed" {
   tab = fill_in_inch_job()
   tab.click("Rehearse on the practice clock")
