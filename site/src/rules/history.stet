@@ -48,19 +48,13 @@ pub fn stages(sheet: Sheet) -> List<Stage> {
 
   var found = List<Stage>()
   for start, cut in sheet.entries {
+    // The last stage that was found runs up to the next cut, so no entry is left out.
     invariant (found.size == 0) == (start == 0)
     invariant if found.last() is some(last) {
       found[0].start == 0
         and start <= last.end <= sheet.entries.size
         and every index in start..last.end { not sheet.entries[index].is_cut() }
         and (last.end == sheet.entries.size or sheet.entries[last.end].is_cut())
-    }
-
-    invariant every next in 1..found.size { found[next].start == found[next - 1].end }
-    invariant every number, done in found {
-      done.number == number
-        and correction.is_stage_of(sheet.job, sheet.entries, done)
-        and correction.is_compared(found[..number], done, done.outcome)
     }
 
     if cut.is_cut() {

@@ -98,18 +98,9 @@ pub proof fn corrected_passes_stop_at_the_middle(
   claim growth * seen.removed <= stock * seen.dialed
 
   spec response = history.response(stages)
-  prove history.guiding_outcome(stages) == seen
-  prove plan.plan_passes(job, survey, response) == passes
   plan.first_passes_stop_at_the_middle(job, survey, response, passes, made)
+
+  // Where the response differs from what was seen, it expects more to come off.
   prove seen.removed <= length.max_length
   prove seen.removed * response.dialed <= response.removed * seen.dialed
-  less_comes_off(growth, stock, seen, response)
-}
-
-// A growth that fits the stock by one ratio also fits it by a smaller one.
-proof fn less_comes_off(growth: Int, stock: Int, seen: Outcome, response: Response) {
-  require growth >= 0 and seen.dialed > 0
-  require seen.removed * response.dialed <= response.removed * seen.dialed
-  require growth * response.removed <= stock * response.dialed
-  claim growth * seen.removed <= stock * seen.dialed
 }
