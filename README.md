@@ -26,29 +26,60 @@ A check, a cut or a reading can be recorded out of turn, until the sheet is sign
 
 ## The rules, and what's proved
 
-These are proved for every input, of the code in site/src/rules, for calls that don't panic.
-requirements.stet states the first two apart from the code that keeps them.
+The proofs cover every input, for calls that don't panic. requirements.stet and correction.stet, in
+site/src/rules, state the rules on readings, sign-off and the correction apart from the code that
+keeps them. No proof covers what the page draws or what the browser saves.
 
-- **A reading counts** exactly when it was taken at least the cooling time after the latest cut, the
-  last gauge check before it was good and hadn't lapsed, and no check has failed since.
-- **An open sheet can be signed** exactly when the last reading at each of the four points counts
-  and lies within the limits. A signed sheet takes no more entries, and a saved one whose readings
-  don't earn its signature isn't loaded.
-- **No suggested pass aims beyond the middle of the tolerance,** going by the largest reading and
-  the correction in use. Working out that correction from earlier cuts is only tested.
-- **No suggested setting would take any reading over the upper limit,** even if the correction was
-  needless and all that's dialed came off.
-- Passes are planned only from four final readings that count, and the passes of one plan differ by
-  at most a division. The planner only refuses when a single division would be too much.
-- **A suggested setting is in the dial's own sense,** and a setting's text always ends in "on
-  radius" or "on diameter" to match. That the page shows that text is only tested.
+**Readings and sign-off**
+
+- A reading counts exactly when it was taken at least the cooling time after the latest cut, the
+  last gauge check before it was good and hadn't lapsed, and no check has failed since. A gap in the
+  journal, where entries were lost, is taken for both a cut and the end of the gauge check.
+- Measuring is only due when a reading that's taken then will count.
+- An open sheet can be signed exactly when the last reading at each of the four points counts and
+  lies within the limits. It then has that name and time, and the same job and entries.
+- Taper and ovality are each the worse of their two differences.
+
+**Passes**
+
+- A plan needs four final readings that count, with some undersize and none oversize. It's then
+  withheld only if one division would aim past the middle, or has no room below the upper limit.
+- The correction is what came off, for what was dialed, in the latest reliable comparison. What came
+  off is the change in the mean of four readings that counted. What was dialed is the sum, on
+  diameter, of the last figure entered for each cut in between. A comparison isn't reliable if
+  nothing was dialed, or if a failed check or a gap followed any of its cuts. Without one, the dial
+  is taken at its word, and a correction never adds more than half.
+- No pass aims beyond the middle of the tolerance, and nor do the passes together. So no reading
+  goes past the middle if the machine answers as it did in that comparison.
+- No setting would take a reading from its present size to over the upper limit, even if the
+  correction was needless and all that's dialed came off.
+- No pass is expected to take more than the job's heaviest pass, **unless it's a single division.**
+  That happens when the dial is too coarse, or the last cut took much more than was dialed, and the
+  page then shows a warning, which is only tested. The limit is on what should come off, so a
+  corrected setting may itself be larger.
+- The passes differ by at most a division, and end within a division of the middle. Each one's
+  stated aim is where it and those before it should bring the largest reading.
+- A suggested setting is in the dial's own sense. A setting's text, and the words after a field for
+  what was dialed, end in "on radius" or "on diameter" to match. Showing them is only tested.
+
+**The record**
+
+- On either clock, an open sheet takes each entry at its end, with that clock's time, and its job
+  and earlier entries stay as they were. A signed sheet takes nothing more.
 - A sheet on the shop clock goes by the time that it's given, and recording or signing never turns
   it into a practice sheet, or the reverse.
+- A saved sheet whose readings don't earn its signature isn't loaded, which is checked at each load.
+  That check refuses no sheet that the page could have made. Its JSON is only tested.
+- Whatever opens a sheet, signs it or records anything but a reading takes the time from the clock
+  itself, and not from the page's last tick. Delete only goes ahead once it's confirmed. These two
+  rest on Stet's experimental model of a page.
 
-**Only tested:** reading and writing figures, the job form, taper and ovality, the number of passes,
-the order of operations, the practice clock and part, saving, the times that the page gives the
-rules, and all that it draws. **Not tested:** the chime's sound, page breaks on real paper, and
-browsers other than Chromium.
+**Only tested:** reading and writing figures, the job form, the number of passes, the rest of the
+order of operations, the practice clock's speed and the practice part, the time that a reading is
+given, that a form sends what was typed, saving, noticing that a save failed, and all that the page
+draws. notepad.tests also compares generated runs with a plain model.
+**Not tested:** the chime's sound, page breaks on real paper, a crash of the browser, and browsers
+other than Chromium.
 
 ## Decisions where the brief is silent
 
@@ -60,17 +91,29 @@ browsers other than Chromium.
   recorded as ending when the sheet was opened.
 - A reading that doesn't count is still logged, and still replaces the one before it at that point.
 - A cut can't be taken back, though what was dialed for the latest one can be corrected.
-- The correction comes from the latest measured cut, leaving out spring passes and any comparison
-  across a failed check. It never adds more than half to a setting.
-- Taper and ovality are the worse of their two differences. They're flagged above half the
-  tolerance, but don't stop a sign-off.
+- A reading was taken before it was typed, so it gets the time that the page was showing, which is
+  normally under a second old. It's judged by the wait and the gauge check as they were shown.
+- Taper and ovality are flagged above half the tolerance, but don't stop a sign-off.
+
+## Limits
 
 The page trusts the device's clock, so setting that forward shortens a wait. It can't know of a cut
-that wasn't entered, or foresee a bar that takes much more than was dialed.
+that wasn't entered, or foresee a bar that takes much more than was dialed. If two tabs save within
+a few milliseconds, one's entry can be lost unnoticed.
+
+**When the browser's storage is full,** new entries exist only in their tab. A warning stays up, and
+the page tries to save every two seconds, so deleting an old sheet mends it. If the tab is reloaded
+or closed first, those entries are lost. Their sheet is then shut, as it is meanwhile in other tabs,
+and offers no pass or sign-off. Going on needs room to save a gap in the journal, and after that a
+new wait, a new check and four new readings. A sheet that was never saved at all is simply gone.
+
+A tab with unsaved entries doesn't see other tabs' work, and can't save once one of them has. That's
+why the warning says to work in no other.
 
 ## The code
 
 site/src/rules has the rules, with no vars or views. desk.stet has the saved sheets and the time,
-and views/ draws them. The tables, tabs, dialog, icons and look are Stet's own. Toasts and tooltips
-were left out, since a warning here has to stay in sight while the machinist is at the machine. The
-scale and the drawings are hand-written SVG.
+seals.stet remembers a failed save, and views/ draws them. The tables, tabs, dialog, icons and look
+are Stet's own. Toasts, tooltips and Stet's notice of a failed save were left out, since a warning
+here has to stay in sight while the machinist is at the machine. The scale and the drawings are
+hand-written SVG.
