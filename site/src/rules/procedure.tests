@@ -1,5 +1,6 @@
 import ./examples { entry, moment, readings, sheet_with }
 import ./job { sample_job }
+import ./journal { Event }
 
 test "the sheet goes round: check, measure, cut, wait, measure, sign" {
   expect due_operation(Sheet(sample_job, moment(0s)), moment(0s)) == :check
@@ -25,4 +26,18 @@ test "no pass is planned for a bore that's oversize anywhere" {
 
 test "no pass is planned for a bore that's past the middle at one end" {
   expect finding(sheet_with(readings(1m, [52_020, 52_020, 51_998, 51_998]))) is :no_safe_pass
+}
+
+test "a cut that took double still halves the next setting after a failed check or a gap" {
+  on_the_way: List<length.Length> = [51_975, 51_975, 51_975, 51_975]
+  sheet = sheet_with(
+    readings(0s, [51_895, 51_895, 51_895, 51_895])
+      + [entry(1m, :cut(20))]
+      + readings(11m, on_the_way)
+      + [entry(12m, each(Event.check(52_003), Event.gap)), entry(13m, :check(52_000))]
+      + readings(22m, on_the_way)
+  )
+
+  // At the dial's word the setting would be 0.020, and the bore would end at 52.055.
+  expect finding(sheet) is :undersize(passes) and passes.pass(0).setting.amount == 10
 }
