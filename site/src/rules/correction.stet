@@ -85,6 +85,20 @@ pub spec fn is_latest_reliable(stages: [Stage], outcome: Outcome?) -> Bool {
   }
 }
 
+// It's the latest comparison in which anything was dialed, whether or not that's reliable.
+pub spec fn is_latest(stages: [Stage], outcome: Outcome?) -> Bool {
+  if outcome is none {
+    return every stage in stages { not is_dialed(stage.outcome) }
+  }
+
+  is_dialed(outcome) and any latest in 0..stages.size {
+    stages[latest].outcome == outcome
+      and every later in latest + 1..stages.size { not is_dialed(stages[later].outcome) }
+  }
+}
+
+spec fn is_dialed(outcome: Outcome?) -> Bool { outcome is some(found) and found.dialed > 0 }
+
 // The machine is expected to answer the dial just as it did then, but to take at least two thirds
 // of what's dialed. With nothing to go by, or a total that no dial could reach, it takes it all.
 pub spec fn follows(outcome: Outcome?, response: Response) -> Bool {

@@ -138,3 +138,26 @@ fn expect_same_finding(sheet: Sheet, notepad: Notepad) {
   growth = notepad.on_diameter(settings.sum())
   expect sizes.all(size => growth * removed <= (52_015 - size) * dialed)
 }
+
+type Removed = Int where 0 <= it <= 90
+
+test "whatever happens between two surveys, a cut like the last stops at the middle" (
+  sense: Sense,
+  amount: Amount,
+  removed: Removed,
+  meanwhile: Steps,
+) {
+  var sheet = Sheet(Job { ..sample_job, dial: Dial { sense, division: 1 } }, moment(0s))
+  var now = 0
+  steps = [Step.measure(51_940), Step.cut(max(amount, 1))]
+    + meanwhile.filter(step => step is not :cut(_) | :cut_and_measure(_, _) | :correct(_))
+    + [Step.measure(51_940 + removed)]
+  for (minutes, happening) in steps.flat_map(step => step.events()) {
+    now += minutes
+    if happening is some(event) { expect sheet.record(entry(1m * now, event)) }
+  }
+
+  :undersize(plan) = procedure.finding(sheet) else return
+  to_dial = List.filled_by(plan.count, index => Int(plan.pass(index).setting.amount)).sum()
+  expect to_dial * removed <= (52_015 - 51_940 - removed) * max(amount, 1)
+}

@@ -76,8 +76,8 @@ pub proof fn a_reading_in_turn_counts(sheet: Sheet, reading: Entry, with_reading
   claim requirements.counts(sheet.job, with_reading, sheet.entries.size)
 }
 
-// From the journal to the dial: if the machine answers just as it did in the latest reliable
-// comparison, then no reading goes past the middle, however many of the passes are made.
+// From the journal to the dial: if the machine answers just as it did in the latest comparison, or
+// in the latest reliable one, then the bore stops at the middle, however many passes are made.
 pub proof fn corrected_passes_stop_at_the_middle(
   sheet: Sheet,
   stages: [Stage],
@@ -88,7 +88,8 @@ pub proof fn corrected_passes_stop_at_the_middle(
 ) {
   require finding(sheet) == :undersize(passes) and 0 <= made <= passes.count
   require sheet.survey() == survey
-  require history.stages(sheet) == stages and correction.is_latest_reliable(stages, seen)
+  require history.stages(sheet) == stages
+  require correction.is_latest(stages, seen) or correction.is_latest_reliable(stages, seen)
 
   spec job = sheet.job
   spec step = job.dial.division * (if job.dial.sense == :radius { 2 } else { 1 })
