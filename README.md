@@ -49,8 +49,11 @@ keeps them. No proof covers what the page draws or what the browser saves.
   diameter, of the last figure entered for each cut in between. A comparison isn't reliable if
   nothing was dialed, or if a failed check or a gap followed any of its cuts. Without one, the dial
   is taken at its word, and a correction never adds more than half.
+- If the latest comparison is in doubt, it's used exactly when more came off for what was dialed
+  than would otherwise be expected. So it can lower a setting, and can't raise one.
 - No pass aims beyond the middle of the tolerance, and nor do the passes together. So no reading
-  goes past the middle if the machine answers as it did in that comparison.
+  goes past the middle if each grows as the mean did in the latest comparison, or in the latest
+  reliable one. **One that grows faster than the mean can,** as when the taper is getting worse.
 - No setting would take a reading from its present size to over the upper limit, even if the
   correction was needless and all that's dialed came off.
 - No pass is expected to take more than the job's heaviest pass, **unless it's a single division.**

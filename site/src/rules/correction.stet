@@ -49,15 +49,16 @@ pub spec fn is_compared(earlier: [Stage], stage: Stage, outcome: Outcome?) -> Bo
   baseline = earlier.find_last_where(other => other.survey is not none) else return outcome is none
   (some(before), some(after)) = (earlier[baseline].survey, stage.survey) else return outcome is none
   unmeasured = earlier[baseline + 1..]
-  if stage.has_gap or any cut in unmeasured { cut.has_gap } { return outcome is none }
+  has_gap = stage.has_gap or any cut in unmeasured { cut.has_gap }
+  has_failed_check = stage.has_failed_check or any cut in unmeasured { cut.has_failed_check }
 
   outcome is some(found)
     and found.first_cut == baseline + 1
     and found.last_cut == stage.number
     and found.dialed == unmeasured.sum(cut => growth(cut.setting)) + growth(stage.setting)
     and found.removed == mean(after) - mean(before)
-    and found.is_doubtful
-      == (stage.has_failed_check or any cut in unmeasured { cut.has_failed_check })
+    and (found.doubt is not none) == (has_gap or has_failed_check)
+    and (found.doubt == :gap) == has_gap
 }
 
 pub spec fn growth(setting: Setting?) -> Int {
@@ -69,9 +70,9 @@ spec fn mean(sizes: Survey) -> Int {
   (sizes.front_0 + sizes.front_90 + sizes.back_0 + sizes.back_90 + 2) / 4
 }
 
-// It isn't a spring pass, and the gauge failed no check during it.
+// It isn't a spring pass, and there was no failed check or gap during it.
 spec fn is_reliable(outcome: Outcome?) -> Bool {
-  outcome is some(found) and found.dialed > 0 and not found.is_doubtful
+  outcome is some(found) and found.dialed > 0 and found.doubt is none
 }
 
 pub spec fn is_latest_reliable(stages: [Stage], outcome: Outcome?) -> Bool {
@@ -98,6 +99,19 @@ pub spec fn is_latest(stages: [Stage], outcome: Outcome?) -> Bool {
 }
 
 spec fn is_dialed(outcome: Outcome?) -> Bool { outcome is some(found) and found.dialed > 0 }
+
+// Of the two, it's the one that took more for what was dialed. With no reliable one, the dial's
+// word stands in for that.
+pub spec fn is_heavier_of(latest: Outcome?, reliable: Outcome?, chosen: Outcome?) -> Bool {
+  last = latest else return chosen is none
+  took_more = if reliable is some(sure) {
+    last.removed * sure.dialed > sure.removed * last.dialed
+  } else {
+    last.removed > last.dialed
+  }
+
+  chosen == (if took_more { latest } else { reliable })
+}
 
 // The machine is expected to answer the dial just as it did then, but to take at least two thirds
 // of what's dialed. With nothing to go by, or a total that no dial could reach, it takes it all.

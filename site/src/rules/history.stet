@@ -2,21 +2,19 @@
 import ./correction
 import ./job { Job }
 import ./journal { Entry }
+import ./length { max_length }
 import ./plan { Growth, Response }
 import ./setting { Setting }
 import ./sheet { Sheet }
 import ./survey { Survey }
 
+// Why a comparison can't be relied on: the gauge failed a check between its two surveys, or entries
+// were lost there, so that more may have been dialed than is known.
+pub type Doubt = failed_check | gap
+
 // What happened to the diameter between two surveys. It spans several cuts if the bore wasn't
 // measured between them.
-pub data Outcome {
-  first_cut: Int,
-  last_cut: Int,
-  dialed: Int,
-  removed: Int,
-  // The gauge failed a check between the two surveys, so their difference can't be relied on.
-  is_doubtful: Bool,
-}
+pub data Outcome { first_cut: Int, last_cut: Int, dialed: Int, removed: Int, doubt: Doubt? }
 
 // How much of what was dialed came off. A spring pass has no such figure.
 pub fn Outcome.percent(self) -> Int? {
@@ -117,25 +115,49 @@ fn compare(earlier: [Stage], stage: Stage) -> Outcome? {
   baseline = try earlier.find_last_where(other => other.survey is not none)
   (before, after) = (try earlier[baseline].survey, try stage.survey)
   between = earlier[baseline + 1..] + [stage]
-
-  // Nobody knows what was dialed during a gap.
-  if between.any(cut => cut.has_gap) { return none }
   Outcome {
     first_cut: baseline + 1,
     last_cut: stage.number,
     dialed: between.sum(cut => cut.setting?.on_diameter() else 0),
     removed: after.mean() - before.mean(),
-    is_doubtful: between.any(cut => cut.has_failed_check),
+    doubt: doubt_about(between),
   }
 }
 
-// The outcome that the next setting is corrected by. A spring pass says nothing about the dial.
+fn doubt_about(cuts: [Stage]) -> Doubt? {
+  if cuts.any(cut => cut.has_gap) { return :gap }
+  if cuts.any(cut => cut.has_failed_check) { :failed_check } else { none }
+}
+
+// The outcome that the next setting is corrected by. One that's in doubt may still be true, and
+// metal can't be put back, so it's heeded if it calls for a lighter setting.
 pub fn guiding_outcome(all: [Stage]) -> Outcome? {
+  claim correction.is_heavier_of(latest_outcome(all), latest_reliable_outcome(all), result)
+
+  latest = try latest_outcome(all)
+  reliable = latest_reliable_outcome(all)
+  (dialed, removed) = (reliable?.dialed else 1, reliable?.removed else 1)
+  if latest.removed * dialed > removed * latest.dialed { latest } else { reliable }
+}
+
+// A spring pass says nothing about the dial.
+fn latest_outcome(all: [Stage]) -> Outcome? {
+  claim correction.is_latest(all, result)
+
+  for stage in reverse all {
+    outcome = stage.outcome else continue
+    if outcome.dialed > 0 { return outcome }
+  }
+
+  none
+}
+
+fn latest_reliable_outcome(all: [Stage]) -> Outcome? {
   claim correction.is_latest_reliable(all, result)
 
   for stage in reverse all {
     outcome = stage.outcome else continue
-    if outcome.dialed > 0 and not outcome.is_doubtful { return outcome }
+    if outcome.dialed > 0 and outcome.doubt is none { return outcome }
   }
 
   none
@@ -147,4 +169,23 @@ pub fn response(all: [Stage]) -> Response {
   outcome = guiding_outcome(all) else return plan.as_dialed
   dialed = Growth.of(outcome.dialed) else return plan.as_dialed
   Response.seen(dialed, outcome.removed)
+}
+
+// Where the response differs from what was seen, it expects more to come off.
+pub proof fn response_expects_no_less(all: [Stage], seen: Outcome, expected: Response) {
+  require response(all) == expected
+  require correction.is_latest(all, seen) or correction.is_latest_reliable(all, seen)
+  require every stage in all {
+    if stage.outcome is some(found) { found.removed <= max_length }
+  }
+
+  claim seen.removed * expected.dialed <= expected.removed * seen.dialed
+
+  prove latest_outcome(all) == seen or latest_reliable_outcome(all) == seen
+
+  if guiding_outcome(all) is some(guide) {
+    prove guide.dialed > 0 and guide.removed <= max_length
+    prove seen.removed * guide.dialed <= guide.removed * seen.dialed
+    prove guide.removed * expected.dialed <= expected.removed * guide.dialed
+  }
 }

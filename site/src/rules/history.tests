@@ -26,7 +26,7 @@ test "cuts that weren't measured apart are compared together" {
   all = after_roughing(cuts + readings(12m, [51_945, 51_945, 51_945, 51_945]))
   expect all[1].outcome is none
   expect all[2].outcome
-    == Outcome { first_cut: 1, last_cut: 2, dialed: 50, removed: 45, is_doubtful: false }
+    == Outcome { first_cut: 1, last_cut: 2, dialed: 50, removed: 45, doubt: none }
 }
 
 test "warm readings correct nothing" {
@@ -41,10 +41,10 @@ test "a spring pass leaves the correction as it was" {
   expect response(all) == Response { dialed: 40, removed: 34 }
 }
 
-test "a comparison across a failed gauge check corrects nothing" {
+test "a comparison across a failed gauge check doesn't raise the setting" {
   checks = [entry(1m, :cut(20)), entry(2m, :check(52_010)), entry(3m, :check(52_000))]
   all = after_roughing(checks + readings(11m, [51_930, 51_930, 51_930, 51_930]))
-  expect all[1].outcome?.is_doubtful == true and response(all) == plan.as_dialed
+  expect all[1].outcome?.doubt == :failed_check and response(all) == plan.as_dialed
 }
 
 test "a failed check after any of the cuts that are compared together casts doubt on them all" {
@@ -58,14 +58,15 @@ test "a failed check after any of the cuts that are compared together casts doub
   entries.push(entry(4m, :check(52_000)))
   all = after_roughing(entries + readings(13m, [51_950, 51_950, 51_950, 51_950]))
   expect all[3].outcome
-    == Outcome { first_cut: 1, last_cut: 3, dialed: 60, removed: 50, is_doubtful: true }
+    == Outcome { first_cut: 1, last_cut: 3, dialed: 60, removed: 50, doubt: :failed_check }
   expect response(all) == plan.as_dialed
 }
 
-test "nothing is compared across a gap, though a survey after it starts the next comparison" {
+test "a comparison across a gap is in doubt, and a survey after it starts the next" {
   lost = [entry(1m, :cut(20)), entry(2m, :gap), entry(3m, :check(52_000))]
     + readings(12m, [51_970, 51_970, 51_970, 51_970])
   next = [entry(13m, :cut(10))] + readings(23m, [51_988, 51_988, 51_988, 51_988])
-  expect after_roughing(lost)[1].outcome is none
+  expect after_roughing(lost)[1].outcome
+    == Outcome { first_cut: 1, last_cut: 1, dialed: 40, removed: 70, doubt: :gap }
   expect response(after_roughing(lost + next)) == Response { dialed: 20, removed: 18 }
 }

@@ -1,7 +1,7 @@
 // A plain model of a sheet: the notes that a machinist would keep as he goes, crossing out what no
 // longer counts. It never looks back through a journal, and calls none of the rules.
 import ./examples { entry, moment }
-import ./history { Outcome }
+import ./history { Doubt, Outcome }
 import ./job { Job, sample_job }
 import ./journal { Event }
 import ./procedure
@@ -20,24 +20,22 @@ type Notepad {
   // The last mean that was in hand when a cut was made, and what has happened since.
   earlier_mean: Int? = none,
   dialed: List<Int> = [],
-  has_gauge_failed: Bool = false,
-  earlier_guide: Outcome? = none,
+  doubt: Doubt? = none,
+  earlier_comparisons: List<Outcome> = [],
 }
 
 fn Notepad.note(edit self, event: Event) {
   match event {
     :check(51_998..=52_002) => @check_ends = @now + 30
     :check(_) => {
-      (@check_ends, @has_gauge_failed) = (0, true)
+      (@check_ends, @doubt) = (0, @doubt else :failed_check)
       @sizes.clear()
     }
     :reading(point, size) if @cool_at <= @now < @check_ends => @sizes[point] = size
     :reading(point, _) => _ = @sizes.swap_remove(point)
     :cut(amount) => {
-      @earlier_guide = @guide()
-      if @mean() is some(mean) {
-        (@earlier_mean, @dialed, @has_gauge_failed) = (mean, [], false)
-      }
+      @earlier_comparisons = @comparisons()
+      if @mean() is some(mean) { (@earlier_mean, @dialed, @doubt) = (mean, [], none) }
 
       @dialed.push(amount)
       (@cuts, @cool_at) = (@cuts + 1, @now + 10)
@@ -45,7 +43,7 @@ fn Notepad.note(edit self, event: Event) {
     }
     :correction(amount) => if @dialed.pop() is not none { @dialed.push(amount) }
     :gap | :roughing => {
-      (@earlier_mean, @check_ends, @cool_at) = (none, 0, @now + 10)
+      (@doubt, @check_ends, @cool_at) = (:gap, 0, @now + 10)
       @sizes.clear()
     }
   }
@@ -55,17 +53,27 @@ fn Notepad.mean(self) -> Int? {
   if @sizes.size == 4 { (@sizes.values().sum() + 2) / 4 } else { none }
 }
 
-// The comparison to correct the next setting by.
-fn Notepad.guide(self) -> Outcome? {
-  (some(before), some(after)) = (@earlier_mean, @mean()) else return @earlier_guide
-  if @has_gauge_failed or @dialed.sum() == 0 { return @earlier_guide }
-  Outcome {
+fn Notepad.comparisons(self) -> List<Outcome> {
+  (some(before), some(after)) = (@earlier_mean, @mean()) else return @earlier_comparisons
+  if @dialed.sum() == 0 { return @earlier_comparisons }
+  latest = Outcome {
     first_cut: @cuts - @dialed.size + 1,
     last_cut: @cuts,
     dialed: @on_diameter(@dialed.sum()),
     removed: after - before,
-    is_doubtful: false,
+    doubt: @doubt,
   }
+
+  @earlier_comparisons + [latest]
+}
+
+// The comparison to correct the next setting by.
+fn Notepad.guide(self) -> Outcome? {
+  all = @comparisons()
+  last = try all.last()
+  sure = all.last_where(outcome => outcome.doubt is none)
+  is_heavier = last.removed * (sure?.dialed else 1) > (sure?.removed else 1) * last.dialed
+  if is_heavier { last } else { sure }
 }
 
 fn Notepad.on_diameter(self, amount: Int) -> Int {

@@ -2,7 +2,6 @@
 import ./correction
 import ./history { Outcome, Stage }
 import ./journal { Entry }
-import ./length
 import ./plan { Plan, Response }
 import ./requirements
 import ./sheet { Sheet }
@@ -100,8 +99,5 @@ pub proof fn corrected_passes_stop_at_the_middle(
 
   spec response = history.response(stages)
   plan.first_passes_stop_at_the_middle(job, survey, response, passes, made)
-
-  // Where the response differs from what was seen, it expects more to come off.
-  prove seen.removed <= length.max_length
-  prove seen.removed * response.dialed <= response.removed * seen.dialed
+  history.response_expects_no_less(stages, seen, response)
 }

@@ -1,6 +1,7 @@
 import ./examples { entry, moment, readings, sheet_with }
 import ./job { sample_job }
 import ./journal { Event }
+import ./length
 
 test "the sheet goes round: check, measure, cut, wait, measure, sign" {
   expect due_operation(Sheet(sample_job, moment(0s)), moment(0s)) == :check

@@ -69,5 +69,9 @@ fn asked(unit: Unit, outcome: Outcome) -> Text {
 }
 
 fn difference(unit: Unit, outcome: Outcome) -> Text {
-  if outcome.is_doubtful { "gauge failed" } else { unit.signed(outcome.removed - outcome.dialed) }
+  match outcome.doubt {
+    some(:failed_check) => "gauge failed"
+    some(:gap) => "entries lost"
+    none => unit.signed(outcome.removed - outcome.dialed)
+  }
 }

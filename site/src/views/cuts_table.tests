@@ -32,3 +32,8 @@ test "the table says when a figure covers two cuts, or spans a failed check" {
   measure(tab, "51.945 51.945 51.945 51.945")
   expect row(tab, 3).starts_with("0.005 mm on radius | cuts 1–2: 0.050 | 0.045 | gauge failed")
 }
+
+test "no difference is given across a gap" {
+  outcome = Outcome { first_cut: 1, last_cut: 1, dialed: 40, removed: 70, doubt: :gap }
+  expect difference(:millimeter, outcome) == "entries lost"
+}

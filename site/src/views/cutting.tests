@@ -1,5 +1,5 @@
 import test_tabs { wait }
-import ../machinist { cut, due, measure, ready_to_measure, start_in_the_shop, text }
+import ../machinist { check_gauge, cut, due, measure, ready_to_measure, start_in_the_shop, text }
 
 with test_tabs
 
@@ -63,6 +63,21 @@ test "a cut that took far too little is queried, and raises the next setting by 
   expect text(tab, ".setting") == "Advance 0.015 mm on radius"
   expect text(tab, ".comparison").ends_with("raised by about 50% to suit.")
   expect text(tab, "#op-cut .alert").starts_with("Far less came off than was dialed.")
+}
+
+test "a comparison that's in doubt still lowers the setting, and keeps its warning" {
+  set_time_limit(120s)
+  tab = ready_to_measure()
+  measure(tab, "51.895 51.895 51.895 51.895")
+  cut(tab, "0.020")
+  tab.click("Check now")
+  check_gauge(tab, "52.003")
+  check_gauge(tab, "52.000")
+  wait(11s)
+  measure(tab, "51.975 51.975 51.975 51.975")
+  expect text(tab, ".setting") == "Advance 0.010 mm on radius"
+  expect text(tab, ".comparison").contains("by about 50% to suit. Those figures are in doubt")
+  expect text(tab, "#op-cut .alert").starts_with("Far more came off than was dialed.")
 }
 
 test "of two uneven passes, the first is both suggested and filled in" {

@@ -33,6 +33,9 @@ pub view Suggestion(job: Job, plan: Plan, stages: List<Stage>) {
       <b>"{words.cuts(outcome)}: "</b>
       "you dialed {words.on_diameter(unit, outcome.dialed)}, and {unit.show(outcome.removed)} "
       "came off. {correction(history.response(stages))}"
+      if outcome.doubt is not none {
+        " Those figures are in doubt, but it's safer to go by them than to ignore them."
+      }
     } else {
       "There's no reliably measured cut to go by yet, so this setting takes the dial at its word."
     }
