@@ -1,5 +1,5 @@
-import test_tabs { BrowserTab, wait }
-import ../machinist { due, start_in_the_shop, text }
+import test_tabs { BrowserTab, css, open_tab, wait }
+import ../machinist { check_gauge, due, start_in_the_shop, text }
 
 with test_tabs
 
@@ -23,4 +23,32 @@ test "a reading that's typed as the check lapses isn't taken for a check" {
   wait(61s)
   type_without_looking(tab, "52.001")
   expect due(tab) == "Check the gauge"
+}
+
+test "whatever falls due meanwhile, a figure is only recorded as what it was meant for" {
+  set_time_limit(120s)
+
+  // The wait ends, or the check lapses, or both.
+  (since_cut, check_life, pause) = each(("9", "30", 2s), ("45", "1", 61s), ("8", "1", 3s))
+  (operation, opener, entry) = each(
+    ("check", "Check now", "Gauge check"),
+    ("cut", "Record a cut", "Cut 1"),
+    ("measure", "Measure now", "Front 0°"),
+  )
+
+  tab = open_tab("/?job=new")
+  tab.click("Fill in the sample job")
+  tab.type("Time since the last cut", since_cut)
+  tab.type("A check lasts", check_life)
+  tab.click("Rehearse on the practice clock")
+  check_gauge(tab, "52.000")
+  if tab.is_visible(opener) { tab.press_in(opener, "enter") }
+  tab.focus(css("#op-{operation} input"))
+  wait(pause)
+  type_without_looking(tab, if operation == "cut" { "0" } else { "52" })
+
+  // A reading may be dropped, since it's to be taken again once conditions have changed.
+  tab.click("Inspection record")
+  recorded = text(tab, ".journal tbody tr:nth-child(n + 3) > :first-child")
+  expect recorded == entry or (operation == "measure" and recorded == "")
 }
