@@ -22,7 +22,8 @@ highlighted operation:
 - **40 Measure** at 0° and 90°, front and back. Choose a point to take it again.
 - **50 Sign off,** and print the record.
 
-A check, a cut or a reading can be recorded out of turn, until the sheet is signed.
+A check, a cut or a reading can be recorded out of turn, until the sheet is signed. The end of a
+wait or of a check never moves the focus from one field to another.
 
 ## The rules, and what's proved
 

@@ -5,7 +5,7 @@ import ../rules/journal
 import ../rules/run { Run }
 import ./length_form { LengthForm, Likely }
 
-pub view Checking(run: Run, now: Moment, on.done) {
+pub view Checking(run: Run, now: Moment, takes_focus: Bool, on.done) {
   job = run.sheet.job
   gauge = job.gauge
   leeway = gauge.allowed_error + job.limits.tolerance()
@@ -30,6 +30,7 @@ pub view Checking(run: Run, now: Moment, on.done) {
     suffix={job.unit.symbol}
     button="Record the check"
     likely={likely}
+    takes_focus={takes_focus}
     practice_reading={if run.is_practice() { bench.reference_reading(job) } else { none }}
     on.enter={
       desk.record(run.id, :check(value))

@@ -9,12 +9,17 @@ import ../rules/survey { Point }
 import ./length_form { LengthForm, Likely }
 import ./status { reading_status }
 
-pub view Measuring(run: Run, now: Moment) {
+pub view Measuring(run: Run, now: Moment, takes_focus: Bool) {
   var point = next_to_measure(run.sheet, :back_90)
 
   fn record(size: Length) {
     desk.record(run.id, :reading(@point, size))
-    @point = next_to_measure(run.sheet, @point)
+    go_to(next_to_measure(run.sheet, @point))
+  }
+
+  fn go_to(next: Point) {
+    @point = next
+    Window.focus_match("#op-measure input", 0)
   }
 
   (job, entries) = (run.sheet.job, run.sheet.entries)
@@ -39,7 +44,7 @@ pub view Measuring(run: Run, now: Moment) {
         sheet={run.sheet}
         point={choice}
         is_chosen={choice == @point}
-        on.choose={@point = choice}
+        on.choose={go_to(choice)}
       />
     }
   </div>
@@ -53,6 +58,7 @@ pub view Measuring(run: Run, now: Moment) {
     suffix={job.unit.symbol}
     button="Record the reading"
     likely={likely}
+    takes_focus={takes_focus}
     practice_reading={
       if run.is_practice() { bench.bore_reading(run.sheet, @point, now) } else { none }
     }

@@ -1,4 +1,5 @@
 // The numbered operations. The one that's due is always open, and one other can be opened too.
+import ../rules/journal
 import ../rules/procedure { Operation }
 import ../rules/run { Run }
 import ./checking { Checking }
@@ -12,12 +13,15 @@ pub view Operations(run: Run, now: Moment) {
   live due = procedure.due_operation(run.sheet, now)
   live is_signed = run.sheet.is_signed()
   var out_of_turn: Operation? = none
+  live gauge = journal.gauge_state(run.sheet.job, run.sheet.entries, now)
+  live focus = place_of_focus(@out_of_turn, @due, @gauge)
 
   task close_when_the_sheet_moves_on {
     restart on @due, @is_signed
 
-    // A cut that's being entered stays open, since one that went unrecorded would skip its wait.
-    if @out_of_turn != :cut or @is_signed { @out_of_turn = none }
+    // A cut or a check that's being entered stays open. One that went unrecorded would leave
+    // readings counting that shouldn't.
+    if @out_of_turn == :measure or @is_signed { @out_of_turn = none }
   }
 
   // A signed sheet shows how things stood when it was signed.
@@ -30,14 +34,20 @@ pub view Operations(run: Run, now: Moment) {
         status={status_of(operation, run.sheet, as_of)}
         is_due={operation == @due}
         is_open={operation == @due or operation == @out_of_turn}
+        takes_focus={@focus == :step(operation)}
         can_toggle={operation != @due and not @is_signed}
         on.toggle={@out_of_turn = if operation == @out_of_turn { none } else { operation }}
       >
         match operation {
-          :check => <Checking run={run} now={now} on.done={@out_of_turn = none}/>
+          :check => <Checking
+            run={run}
+            now={now}
+            takes_focus={@focus == :check_field}
+            on.done={@out_of_turn = none}
+          />
           :cut => <Cutting run={run} on.done={@out_of_turn = none}/>
           :wait => <Cooling run={run} now={now}/>
-          :measure => <Measuring run={run} now={now}/>
+          :measure => <Measuring run={run} now={now} takes_focus={@focus == :reading_field}/>
           :sign => <Signing run={run}/>
         }
       </Step>
@@ -45,18 +55,30 @@ pub view Operations(run: Run, now: Moment) {
   </ol>
 }
 
+type Focus = check_field | reading_field | step(Operation)
+
+// A wait can end or a check lapse while he's typing. That mustn't move the focus from one field to
+// another, since a check and a reading are much the same figure.
+table place_of_focus(out_of_turn: Operation?, due: Operation, gauge: journal.GaugeState) -> Focus? {
+  some(:check)   | _        | _       => :check_field
+  some(:measure) | _        | _       => :reading_field
+  some(_)        | _        | _       => none
+  none           | :check   | :lapsed => :step(:check)
+  none           | :check   | _       => :check_field
+  none           | :measure | _       => :reading_field
+  none           | _        | _       => :step(due)
+}
+
 view Step(
   operation: Operation,
   status: Status,
   is_due: Bool,
   is_open: Bool,
+  takes_focus: Bool,
   can_toggle: Bool,
   on.toggle,
   children: view(),
 ) {
-  // The other operations give the focus to their own field.
-  takes_focus = is_due and operation is :cut | :wait | :sign
-
   <li
     id="op-{operation.name}"
     aria-current={if is_due { "step" }}

@@ -10,6 +10,7 @@ fn type_without_looking(tab: BrowserTab, figure: Str) {
 }
 
 test "a gauge check that's typed as the wait ends isn't taken for a reading" {
+  set_time_limit(120s)
   tab = start_in_the_shop([("Time since the last cut", "9")])
   tab.click("Check now")
   wait(61s)
@@ -51,4 +52,12 @@ test "whatever falls due meanwhile, a figure is only recorded as what it was mea
   tab.click("Inspection record")
   recorded = text(tab, ".journal tbody tr:nth-child(n + 3) > :first-child")
   expect recorded == entry or (operation == "measure" and recorded == "")
+}
+
+test "Enter still goes round the points while a cut is open" {
+  tab = start_in_the_shop()
+  tab.click("Record a cut")
+  tab.focus("Reading at Front 0°")
+  for _ in 0..2 { type_without_looking(tab, "52") }
+  expect text(tab, "#op-measure .standing") == "2 of 4 readings count"
 }
