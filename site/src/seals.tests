@@ -1,0 +1,53 @@
+// These fill Chromium's real storage, where a sheet may fit though its seal doesn't.
+import test_tabs { BrowserTab, css, open_tab, wait }
+import ./machinist { check_gauge, cut, start_in_the_shop, text }
+
+with test_tabs
+
+const quota = 5 * 1024 * 1024
+
+// Leaves a few hundred characters. The keys, and what Stet itself keeps, take the rest.
+fn nearly_fill(tab: BrowserTab) {
+  used = tab.stored(:unsent, "close-bore")?.size else 0
+  tab.store(:device, "filler", "x".repeat(quota - used - 600))
+}
+
+// Frees less than a seal takes, and waits for the page to try again.
+fn make_a_little_room(tab: BrowserTab) {
+  filler = tab.stored(:device, "filler") else panic("storage was filled first")
+  tab.store(:device, "filler", "x".repeat(filler.size - 30))
+  wait(2.1s)
+}
+
+fn is_warned(tab: BrowserTab) -> Bool { tab.is_visible(css(".unsaved")) }
+
+test "a sheet that only just fitted still knows when it has lost a cut" {
+  set_time_limit(180s)
+  tab = open_tab("/?job=new")
+  tab.click("Fill in the sample job")
+  tab.type("Part", "Housing ".repeat(15))
+  nearly_fill(tab)
+  tab.click("Start on the shop clock")
+  expect is_warned(tab)
+  while tab.stored(:unsent, "close-bore") is none { make_a_little_room(tab) }
+  tab.click("Record a cut")
+  cut(tab, "0.020")
+  tab.reload()
+  expect tab.is_visible("Entries are missing")
+}
+
+test "an entry that's saved in the room its seal left isn't called lost" {
+  set_time_limit(180s)
+  tab = start_in_the_shop()
+  nearly_fill(tab)
+  while not is_warned(tab) {
+    tab.press_in("Check now", "enter")
+    check_gauge(tab, "52.000")
+  }
+
+  wait(2.1s)
+  while is_warned(tab) { make_a_little_room(tab) }
+  expect not tab.is_visible("Entries are missing")
+  tab.reload()
+  expect not tab.is_visible("Entries are missing")
+}
