@@ -51,3 +51,24 @@ test "an entry that's saved in the room its seal left isn't called lost" {
   tab.reload()
   expect not tab.is_visible("Entries are missing")
 }
+
+test "however little room there is, another tab sees every entry or none of the sheet" {
+  set_time_limit(180s)
+  steps_between_entries = each(3, 4)
+  tab = open_tab("/?job=new")
+  tab.click("Fill in the sample job")
+  tab.type("Part", "Housing ".repeat(15))
+  nearly_fill(tab)
+  tab.click("Start on the shop clock")
+  other = open_tab("/?sheet=1")
+  for step in 1..=18 {
+    make_a_little_room(tab)
+    if step % steps_between_entries == 0 { check_gauge(tab, "52.0{step + 10}") }
+    expect tab.is_visible(css(".operations"))
+    if other.is_visible(css(".operations")) or not is_warned(tab) {
+      expect text(other, "#op-check .standing") == text(tab, "#op-check .standing")
+    }
+  }
+
+  expect not is_warned(tab)
+}
