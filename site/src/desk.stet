@@ -6,7 +6,14 @@ import ./rules/journal { Event }
 import ./rules/run { Run }
 import ./seals
 
-data Saved { runs: List<Run> = [], next_id: Int = 1 }
+data Saved {
+  runs: List<Run> = [],
+  next_id: Int = 1,
+  // From this number on, a sheet isn't trusted without a seal, even if there was never room for
+  // one.
+  needs_seal_from: Int? = none,
+}
+
 Saved is Json
 
 // This area outlasts a crash of the browser. Forgetting a cut would make stale readings count.
@@ -14,9 +21,9 @@ live store = storage.slot("close-bore", Saved {}, area: :unsent, shows_notice: f
 
 pub live runs = @store.value.runs
 pub live is_unreadable = @store.is_unreadable
-pub live is_unsaved = @store.has_failed
+pub live is_unsaved = @store.has_failed or not @held.is_empty()
 
-// The sheets whose seals this tab broke. It still has their unsaved entries, so it can go on.
+// The sheets that this tab has yet to seal. It has all their entries, so it can go on.
 var held = Set<Int>()
 
 // The real time, as the page last drew it.
@@ -36,7 +43,7 @@ task keep_time {
 
 task seal_sheets_that_have_no_seal {
   for run in @runs {
-    if not run.sheet.is_signed() and not seals.is_broken(run.id) { seals.seal(run.id) }
+    if not run.sheet.is_signed() and not needs_seal(run.id) { seals.seal(run.id) }
   }
 }
 
@@ -53,7 +60,11 @@ task save_once_there_is_room {
 // Something was entered on this sheet that this tab doesn't have. It may have been a cut.
 pub fn has_lost_entries(run: Run) -> Bool { not run.sheet.is_signed() and not is_whole(run.id) }
 
-fn is_whole(id: Int) -> Bool { @held.has(id) or not seals.is_broken(id) }
+fn is_whole(id: Int) -> Bool { @held.has(id) or seals.is_intact(id) or not needs_seal(id) }
+
+fn needs_seal(id: Int) -> Bool {
+  seals.was_sealed(id) or (@store.value.needs_seal_from is some(first) and id >= first)
+}
 
 pub fn find(number: Str) -> Run? { @runs.first_where(run => run.id == number.to_int()) }
 
@@ -64,6 +75,7 @@ pub fn open_sheet(job: Job, since_roughing: Duration, is_practice: Bool) -> Int 
     id = saved.next_id
     saved.runs.push(Run(id, job, since_roughing, is_practice, real))
     saved.next_id += 1
+    saved.needs_seal_from = saved.needs_seal_from else id
     id
   })
 
@@ -88,7 +100,9 @@ pub fn record(id: Int, event: Event) {
 // The sheet stays shut until its gap has been saved.
 pub fn go_on_after_loss(id: Int) {
   record(id, :gap)
-  if not @is_unsaved { seals.seal(id) }
+  if @store.has_failed { return }
+  @held.add(id)
+  seal_if_saved()
 }
 
 pub fn sign(id: Int, name: Str) {
@@ -108,13 +122,14 @@ pub fn sign(id: Int, name: Str) {
 
 pub fn delete(id: Int) {
   @store.change(saved => saved.runs.retain(run => run.id != id))
+  _ = @held.swap_remove(id)
+  if not @store.has_failed { seals.forget(id) }
   seal_if_saved()
-  if not @is_unsaved { seals.forget(id) }
 }
 
 fn note_change(id: Int) {
   seals.look_again()
-  if @is_unsaved and is_whole(id) {
+  if @store.has_failed and is_whole(id) {
     @held.add(id)
     seals.break_seal(id)
   }
@@ -123,9 +138,9 @@ fn note_change(id: Int) {
 }
 
 fn seal_if_saved() {
-  if @is_unsaved { return }
+  if @store.has_failed { return }
   for id in @held { seals.seal(id) }
-  @held = Set()
+  @held.retain(id => not seals.is_intact(id))
 }
 
 fn read_clock() -> Moment {

@@ -14,8 +14,11 @@ live other_tabs = storage.watch(prefix, on.outside_change: look_again())
 
 pub fn look_again() { @keys = Storage.keys(:unsent) }
 
-pub fn is_broken(id: Int) -> Bool { @keys.has(sealed_key(id)) and not @keys.has(intact_key(id)) }
+pub fn is_intact(id: Int) -> Bool { @keys.has(intact_key(id)) }
 
+pub fn was_sealed(id: Int) -> Bool { @keys.has(sealed_key(id)) }
+
+// There may be no room for it, so ask `is_intact` afterward.
 pub fn seal(id: Int) {
   if Storage.set(:unsent, intact_key(id), "") { _ = Storage.set(:unsent, sealed_key(id), "") }
   look_again()

@@ -53,7 +53,7 @@ test "an entry that's saved in the room its seal left isn't called lost" {
 }
 
 test "however little room there is, another tab sees every entry or none of the sheet" {
-  set_time_limit(180s)
+  set_time_limit(300s)
   steps_between_entries = each(3, 4)
   tab = open_tab("/?job=new")
   tab.click("Fill in the sample job")

@@ -84,6 +84,8 @@ test "a failed check that couldn't be saved stops the sign-off, even of a sheet 
   measure(tab, on_size)
   if each(false, true) {
     for key in ["intact", "sealed"] { tab.store(:unsent, "close-bore-seals/1/{key}", none) }
+    saved = tab.stored(:unsent, "close-bore") else panic("nothing was saved")
+    tab.store(:unsent, "close-bore", saved.replace(`,"needs_seal_from":1`, ""))
     tab.reload()
   }
 
