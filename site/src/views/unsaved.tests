@@ -104,3 +104,27 @@ test "a tab that slept through a failed save can't sign the sheet" {
   sign(tab, "R. Ode")
   expect is_shut(tab)
 }
+
+test "a tab with an unsaved reading can't sign once another tab has cut" {
+  tab = ready_to_measure()
+  measure(tab, "52.010 52.010 52.010")
+  tab.set_storage_full(true)
+  measure(tab, "52.010")
+  other = open_tab("/?sheet=1")
+  tab.set_storage_full(false)
+  other.click("Go on with a new wait")
+  other.click("Record a cut")
+  cut(other, "0.020")
+  expect is_shut(tab)
+}
+
+test "a cut that another tab's save wrote over isn't suggested again" {
+  tab = ready_to_measure()
+  measure(tab, undersize)
+  uncut = tab.stored(:unsent, "close-bore")
+  cut(tab, "0.020")
+  tab.store(:unsent, "close-bore", uncut)
+  expect is_shut(tab)
+  tab.reload()
+  expect is_shut(tab)
+}
