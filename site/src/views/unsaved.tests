@@ -128,3 +128,33 @@ test "a cut that another tab's save wrote over isn't suggested again" {
   tab.reload()
   expect is_shut(tab)
 }
+
+fn enter(tab: BrowserTab, opener: Str) {
+  tab.press_in(opener, "enter")
+  match opener {
+    "Check now" => check_gauge(tab, "52.005")
+    "Record a cut" => cut(tab, "0")
+    else => measure(tab, "52.040")
+  }
+}
+
+test "whichever entry a tab comes to lack, it shuts that sheet and no other" {
+  set_time_limit(120s)
+  (opener, is_written_over) = (each("Check now", "Record a cut", "Measure now"), each(false, true))
+  first = ready_to_measure()
+  second = ready_to_measure()
+  measure(second, on_size)
+  before = second.stored(:unsent, "close-bore")
+  if is_written_over {
+    enter(second, opener)
+    second.store(:unsent, "close-bore", before)
+  } else {
+    first.set_storage_full(true)
+    measure(first, "51.975")
+    first.set_storage_full(false)
+    enter(second, opener)
+  }
+
+  first.click("All sheets")
+  expect text(first, ".sheets tbody tr > :nth-child(4)") == "Entries are missing | Next: measure"
+}
