@@ -16,8 +16,18 @@ data Saved {
 
 Saved is Json
 
+const store_key = "close-bore"
+
 // This area outlasts a crash of the browser. Forgetting a cut would make stale readings count.
-live store = storage.slot("close-bore", Saved {}, area: :unsent, shows_notice: false)
+live store = storage.slot(
+  store_key,
+  Saved {},
+  area: :unsent,
+  shows_notice: false,
+  on.outside_change: notice_overwrite(),
+)
+
+live other_tabs = storage.watch(store_key, on.outside_change: look_again())
 
 pub live runs = @store.value.runs
 pub live is_unreadable = @store.is_unreadable
@@ -25,6 +35,13 @@ pub live is_unsaved = @store.has_failed or not @held.is_empty()
 
 // The sheets that this tab has yet to seal. It has all their entries, so it can go on.
 var held = Set<Int>()
+
+// The sheets that have entries in storage which this tab lacks. Once a save has failed, the slot
+// takes nothing more from other tabs.
+var behind = Set<Int>()
+
+// The sheet that this tab last changed, as it left it.
+var last_changed: Run? = none
 
 // The real time, as the page last drew it.
 pub var now = Clock.now()
@@ -58,7 +75,9 @@ task save_once_there_is_room {
 }
 
 // Something was entered on this sheet that this tab doesn't have. It may have been a cut.
-pub fn has_lost_entries(run: Run) -> Bool { not run.sheet.is_signed() and not is_whole(run.id) }
+pub fn has_lost_entries(run: Run) -> Bool {
+  @behind.has(run.id) or (not run.sheet.is_signed() and not is_whole(run.id))
+}
 
 fn is_whole(id: Int) -> Bool { @held.has(id) or seals.is_intact(id) or not needs_seal(id) }
 
@@ -107,8 +126,8 @@ pub fn go_on_after_loss(id: Int) {
 
 pub fn sign(id: Int, name: Str) {
   // A tab that was asleep may not have heard of a loss.
-  seals.look_again()
-  if not is_whole(id) { return }
+  look_again()
+  if @behind.has(id) or not is_whole(id) { return }
 
   real = read_clock()
   @store.change(saved => {
@@ -127,8 +146,30 @@ pub fn delete(id: Int) {
   seal_if_saved()
 }
 
-fn note_change(id: Int) {
+fn look_again() {
   seals.look_again()
+  unseen: List<Run> = if @store.has_failed { stored()?.runs else [] } else { [] }
+  @behind = Set.of(unseen.filter(run => lacks_some_of(run)).map(run => run.id))
+}
+
+fn stored() -> Saved? { json.try_decode<Saved>(try Storage.get(:unsent, store_key)) }
+
+fn lacks_some_of(known: Run) -> Bool {
+  @runs.any(run => run.id == known.id and not run.sheet.has_all_of(known.sheet))
+}
+
+// Storage has no lock, so of two tabs that save together, one can write over the other's entry.
+fn notice_overwrite() {
+  if @last_changed is some(ours) and lacks_some_of(ours) {
+    _ = @held.swap_remove(ours.id)
+    seals.break_seal(ours.id)
+    @last_changed = none
+  }
+}
+
+fn note_change(id: Int) {
+  @last_changed = @runs.first_where(run => run.id == id)
+  look_again()
   if @store.has_failed and is_whole(id) {
     @held.add(id)
     seals.break_seal(id)

@@ -51,7 +51,8 @@ test "a tab that slept through another's cut can't sign the sheet" {
   cut(tab, "0.005")
   with_cut = tab.stored(:unsent, "close-bore")
 
-  tab.store(:unsent, "close-bore", uncut)
+  tab.store(:unsent, "close-bore", uncut, is_heard: false)
+  tab.reload()
   tab.store(:unsent, "close-bore", with_cut, is_heard: false)
   machinist.sign(tab, "R. Ode")
   expect due(tab) == "Let it cool"

@@ -35,6 +35,12 @@ pub fn Sheet.record(edit self, entry: Entry) -> Bool {
   true
 }
 
+// Whether this is the other sheet, or a later state of it.
+pub fn Sheet.has_all_of(self, other: Sheet) -> Bool {
+  if other.is_signed() { return self == other }
+  @job == other.job and @entries.starts_with(other.entries)
+}
+
 pub fn Sheet.wait_left(self, now: Moment) -> Duration {
   max((journal.cool_at(@job, @entries) else now) - now, 0s)
 }

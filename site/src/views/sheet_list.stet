@@ -79,8 +79,8 @@ fn sheet_row(run: Run, real: Moment) -> SheetRow {
 }
 
 fn state(run: Run, now: Moment) -> Text {
-  if run.sheet.is_signed() { return "Signed off" }
   if desk.has_lost_entries(run) { return "Entries are missing" }
+  if run.sheet.is_signed() { return "Signed off" }
   if procedure.finding(run.sheet) is :oversize { return "Oversize" }
   match procedure.due_operation(run.sheet, now) {
     :wait => "Cooling, {words.countdown(run.sheet.wait_left(now))} left"

@@ -18,7 +18,7 @@ pub view LostEntries(run: Run) {
     <section class="paper panel">
       <h2 class="caption">"Entries are missing"</h2>
       <p class="alert danger" role="alert">
-        "Something was entered on this sheet that the browser couldn't save. It may have been a "
+        "Something was entered on this sheet that this tab doesn't have. It may have been a "
         "cut, so don't cut or sign by the readings below."
       </p>
       <p>
