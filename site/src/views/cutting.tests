@@ -95,6 +95,16 @@ test "measuring a point again changes the figure that's filled in" {
   expect tab.value("What you dialed") == "0.015"
 }
 
+test "what he typed isn't swapped for the suggestion when he looks at the record" {
+  tab = ready_to_measure()
+  measure(tab, rough)
+  tab.type("What you dialed", "0.012")
+  tab.click("Inspection record")
+  expect not tab.is_visible("What you dialed")
+  tab.click("Process sheet")
+  expect tab.value("What you dialed") == "0.012"
+}
+
 test "with one end past the middle, he's left to choose a pass for himself" {
   tab = ready_to_measure()
   measure(tab, "52.020 52.020 51.998 51.998")

@@ -158,3 +158,11 @@ test "whichever entry a tab comes to lack, it shuts that sheet and no other" {
   first.click("All sheets")
   expect text(first, ".sheets tbody tr > :nth-child(4)") == "Entries are missing | Next: measure"
 }
+
+test "the browser asks before a reload loses a sheet that was never saved" {
+  tab = open_tab("/")
+  tab.set_storage_full(true)
+  tab.click("Practice on the sample job")
+  tab.reload()
+  expect tab.browser_messages() == ["Leave site?"]
+}
