@@ -95,3 +95,38 @@ test "fumbling with a sheet never breaks the page" {
   measure(tab, each("51.975 51.975", "51.975 51.975 51.975 51.975", "52.01 52.01 52.01 52.01"))
   tab.run_random_steps(40)
 }
+
+test "he's asked before he leaves exactly when that would lose something" {
+  set_time_limit(120s)
+  work = each("blank form", "filled form", "saved sheet", "unsaved sheet", "unsaved entry")
+  is_reload = each(true, false)
+  tab = open_tab("/?job=new")
+  if work != "blank form" { tab.click("Fill in the sample job") }
+  if not work.ends_with("form") {
+    tab.set_storage_full(work == "unsaved sheet")
+    tab.click("Start on the shop clock")
+    tab.set_storage_full(work != "saved sheet")
+    check_gauge(tab, "52.000")
+  }
+
+  if is_reload { tab.reload() } else { tab.click(css(`a[href$="?"]`)) }
+
+  // Unsaved entries outlast a link, which he has to follow to make room for them.
+  would_lose = work == "filled form" or (is_reload and work.starts_with("unsaved"))
+  expect tab.browser_messages().size == (if would_lose { 1 } else { 0 })
+  expect tab.is_visible("Set up your own job") == (not is_reload and not would_lose)
+}
+
+test "any figure or name that's half typed outlasts a look at the record" {
+  field = each("Gauge in the reference", "What you dialed", "Reading at Front 0°", "Your name")
+  tab = ready_to_measure()
+  measure(tab, "52.010 52.010 52.010 52.010")
+  for opener in ["Check now", "Record a cut", "Measure now"] {
+    if not tab.is_visible(field) { tab.click(opener) }
+  }
+
+  tab.type(field, "5")
+  tab.click("Inspection record")
+  tab.click("Process sheet")
+  expect tab.value(field) == "5"
+}
