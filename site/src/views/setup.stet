@@ -6,9 +6,16 @@ import ../rules/job { Job, sample_job }
 import ../rules/length { Unit }
 
 pub view SetupScreen(like: Job?) {
-  var entered = like.map(job => Draft.from_job(job)) else Draft {}
+  live untouched = like.map(job => Draft.from_job(job)) else Draft {}
+  var entered = @untouched
   var was_tried = false
   live problems = if @was_tried { problems_in(@entered) } else { Map<Field, Text>() }
+
+  task ask_before_losing_the_form {
+    run while @entered != @untouched
+
+    await router.ask_before_leaving("Leave, and lose what you've entered for this job?")
+  }
 
   fn start(is_practice: Bool) {
     setup = @entered.finish() catch found {

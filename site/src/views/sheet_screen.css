@@ -29,6 +29,7 @@
 }
 
 .bench { display: grid; grid-template-columns: minmax(0, 1.15fr) minmax(0, 1fr); align-items: start; gap: 1.25rem }
+.bench[hidden] { display: none }
 
 @media (max-width: 60rem) {
   .bench { grid-template-columns: minmax(0, 1fr) }

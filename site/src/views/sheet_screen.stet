@@ -64,13 +64,14 @@ view Papers(run: Run, now: Moment) {
       }
     </div>
     <tabs.Panel id="paper" class="pages">
+      // The operations are only hidden, so that they keep what's been typed.
+      <div class="bench" hidden={@paper == :record}>
+        <Operations run={run} now={now}/>
+        if @paper == :process { <Bore sheet={run.sheet}/> }
+      </div>
       if @paper == :record {
         <Record run={run}/>
       } else {
-        <div class="bench">
-          <Operations run={run} now={now}/>
-          <Bore sheet={run.sheet}/>
-        </div>
         <div class="paper"><CutsTable sheet={run.sheet}/></div>
       }
     </tabs.Panel>

@@ -1,10 +1,20 @@
 // What's shown while entries can't be saved, and once some have been lost.
+import router
 import ../desk
 import ../rules/run { Run }
 import ./journal_table { JournalTable }
 import ./title_block { TitleBlock }
 
 pub view UnsavedWarning() {
+  live leaving = router.hold_before_leaving(true, "Leave, and lose your latest entries?")
+
+  // The browser asks before a reload or a close. The page's own links lose nothing.
+  task follow_links {
+    run while @leaving.is_held
+
+    @leaving.go_on()
+  }
+
   <p class="alert danger unsaved" role="alert">
     "This browser couldn't save your latest entries. Keep this tab open, and work in no other. "
     "To make room, print an old sheet and delete it."
