@@ -9,7 +9,8 @@ const quota = 5 * 1024 * 1024
 // Leaves a few hundred characters. The keys, and what Stet itself keeps, take the rest.
 fn nearly_fill(tab: BrowserTab) {
   used = tab.stored(:unsent, "close-bore")?.size else 0
-  tab.store(:device, "filler", "x".repeat(quota - used - 600))
+  tab.store(:device, "ballast", "x".repeat(quota - used - 1_600))
+  tab.store(:device, "filler", "x".repeat(1_000))
 }
 
 // Frees less than a seal takes, and waits for the page to try again.
