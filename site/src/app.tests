@@ -79,6 +79,16 @@ test "a double click records one cut" {
   expect text(tab, "#op-cut .standing") == "Cut 1: dialed 0.020 mm on radius"
 }
 
+test "a double click doesn't answer the query about an unlikely figure" {
+  tab = open_practice()
+  tab.type("Gauge in the reference", "0.001")
+  tab.double_click("Record the check")
+  expect text(tab, "#op-check .standing") == "Not checked yet"
+  wait(1s)
+  tab.click("Record it anyway")
+  expect text(tab, "#op-check .standing") == "Failed: it showed 0.001 mm"
+}
+
 test "absurd readings that he insists on are still drawn" {
   tab = ready_to_measure()
   for size in ["0", "0", "0", each("0", "10000")] {
