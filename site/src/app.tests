@@ -89,6 +89,23 @@ test "a double click doesn't answer the query about an unlikely figure" {
   expect text(tab, "#op-check .standing") == "Failed: it showed 0.001 mm"
 }
 
+test "on any form, a double click records what a single click would" {
+  set_time_limit(120s)
+  (operation, opener, likely) = each(
+    ("check", "Check now", "52.003"),
+    ("cut", "Record a cut", "0.010"),
+    ("measure", "Measure now", "52.010"),
+  )
+
+  is_likely = each(false, true)
+  tab = open_practice()
+  if tab.is_visible(opener) { tab.click(opener) }
+  tab.type(css("#op-{operation} input"), if is_likely { likely } else { "20" })
+  tab.double_click(css("#op-{operation} .primary"))
+  tab.click("Inspection record")
+  expect tab.count(css(".journal tbody tr")) == (if is_likely { 2 } else { 1 })
+}
+
 test "absurd readings that he insists on are still drawn" {
   tab = ready_to_measure()
   for size in ["0", "0", "0", each("0", "10000")] {
