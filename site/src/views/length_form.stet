@@ -59,7 +59,8 @@ pub view LengthForm(
         <span class="suffix">{suffix}</span>
       </span>
     </label>
-    <button class="primary">
+    // The second half of a double click would answer the query before he'd seen it.
+    <button class="primary" on.click={if @is_queried and event.click_count > 1 { event.prevent_default() }}>
       if @is_queried { "Record it anyway" } else { {button} }
     </button>
     if not @problem.is_empty() { <p class="danger" role="alert">{@problem}</p> }
