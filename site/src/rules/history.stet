@@ -181,11 +181,7 @@ pub proof fn response_expects_no_less(all: [Stage], seen: Outcome, expected: Res
 
   claim seen.removed * expected.dialed <= expected.removed * seen.dialed
 
-  prove latest_outcome(all) == seen or latest_reliable_outcome(all) == seen
-
   if guiding_outcome(all) is some(guide) {
-    prove guide.dialed > 0 and guide.removed <= max_length
     prove seen.removed * guide.dialed <= guide.removed * seen.dialed
-    prove guide.removed * expected.dialed <= expected.removed * guide.dialed
   }
 }
