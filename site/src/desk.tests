@@ -1,6 +1,7 @@
 // The page's clock ticks once a second, starting from the latest entry. These act between ticks.
 import test_tabs { css, open_tab, wait }
 import ./machinist { check_gauge, cut, due, measure, start_in_the_shop, text }
+import ./rules/job { sample_job }
 
 with test_tabs
 
@@ -57,4 +58,27 @@ test "a tab that slept through another's cut can't sign the sheet" {
   machinist.sign(tab, "R. Ode")
   expect due(tab) == "Let it cool"
   expect text(tab, "#op-cut .standing") == "Cut 1: dialed 0.005 mm on radius"
+}
+
+test "sheets are read from the text that an earlier build would have saved" {
+  sample = """
+    \{"runs":[\{"id":1, "sheet":\{"job":\{"part":"Bearing housing", "drawing":"BH-6205 rev C",
+    "unit":"millimeter", "limits":\{"lower":52000, "upper":52030}, "cooling_minutes":10,
+    "dial":\{"sense":"radius", "division":1}, "heaviest_pass":50,
+    "gauge":\{"name":"Bore gauge BG-14", "reference":52000, "allowed_error":2,
+    "check_minutes":30}}, "entries":[\{"at":"2027-01-08T10:05:03.604Z",
+    "event":"roughing"}, \{"at":"2027-01-08T10:50:04.044Z", "event":\{"check":52000}},
+    \{"at":"2027-01-08T10:50:04.046Z", "event":\{"reading":["front_0", 51975]}},
+    \{"at":"2027-01-08T10:50:04.391Z", "event":\{"reading":["front_90", 51975]}},
+    \{"at":"2027-01-08T10:50:04.719Z", "event":\{"reading":["back_0", 51975]}},
+    \{"at":"2027-01-08T10:50:05.048Z", "event":\{"reading":["back_90", 51975]}},
+    \{"at":"2027-01-08T10:50:05.734Z", "event":\{"cut":20}}]}, "clock":"shop"}],
+    "next_id":2}
+    """
+
+  saved = json.decode<Saved>(sample)
+  expect (saved.runs.size, saved.next_id) == (1, 2) and saved.needs_seal_from is none
+  expect saved.runs[0].sheet.job == sample_job and not saved.runs[0].is_practice()
+  expect saved.runs[0].sheet.entries[5..].map(entry => entry.event)
+    == [:reading(:back_90, 51_975), :cut(20)]
 }
