@@ -9,6 +9,26 @@ no server, and keeps its sheets in the browser. It's written in Stet, whose page
     stet prove
     stet release        # writes site/dist, for any folder of a file host
 
+## Questions for the owner
+
+The first three can spoil a part, so please settle them before a release.
+
+1. **Should a very light cut set the correction?** The latest comparison does, however small. After
+   a cut that took double, a skim of 0.002 mm that takes 0.001 raises the next setting by half, with
+   a warning. If the machine takes double again, the sample bore goes from 51.976 to 52.036. The
+   alternative is a least cut, below which a comparison may only lower a setting.
+2. **Should the correction go by the mean?** It does. If 0.040 mm took 0.040 at the front and 0.032
+   at the back, a like cut takes the front 0.004 past the middle. Going by the reading that grew
+   most is safer, but follows the gauge's scatter and may cost a pass.
+3. **May the device's clock be trusted?** It is, so setting it forward ends a wait, and setting it
+   back can revive a check. A page can't tell a jump forward from sleep, so the alternative is to
+   count no time while the device sleeps or the page is closed.
+4. **Must the gauge check still be current at sign-off?** It need only be when each reading is taken.
+5. **Should a division that's over the heaviest pass be suggested?** It is, with a warning.
+6. **Should "Next part" copy the drawing or serial number?** It does, so two records may share one.
+7. **Should each sheet be stored by itself?** They're one value, with the limits below. Storing them
+   apart would lift most of those, but an earlier build could then read none of them.
+
 ## Using it
 
 **Practice on the sample job** finishes a made-up 52 H7 bearing housing in a couple of minutes. Its
@@ -47,9 +67,10 @@ keeps them. No proof covers what the page draws or what the browser saves.
   withheld only if one division would aim past the middle, or has no room below the upper limit.
 - The correction is what came off, for what was dialed, in the latest reliable comparison. What came
   off is the change in the mean of four readings that counted. What was dialed is the sum, on
-  diameter, of the last figure entered for each cut in between. A comparison isn't reliable if
-  nothing was dialed, or if a failed check or a gap followed any of its cuts. Without one, the dial
-  is taken at its word, and a correction never adds more than half.
+  diameter, of the last figure entered for each cut in between. A comparison is left out if
+  nothing was dialed, and is in doubt if a failed check or a gap came between its two sets of
+  readings. With no reliable one, the dial is taken at its word. A correction never adds more than
+  half.
 - If the latest comparison is in doubt, it's used exactly when more came off for what was dialed
   than would otherwise be expected. So it can lower a setting, and can't raise one.
 - No pass aims beyond the middle of the tolerance, and nor do the passes together. So no reading
@@ -80,10 +101,11 @@ keeps them. No proof covers what the page draws or what the browser saves.
 
 **Only tested:** reading and writing figures, the job form, the number of passes, the rest of the
 order of operations, the practice clock's speed and the practice part, the time that a reading is
-given, that a form sends what was typed, saving, noticing that a save failed, and all that the page
-draws. notepad.tests also compares generated runs with a plain model.
-**Not tested:** the chime's sound, page breaks on real paper, a crash of the browser, and browsers
-other than Chromium.
+given, that a form sends what was typed, the focus, saving, noticing that a save failed or was
+written over, and all that the page draws. notepad.tests also compares generated runs with a plain
+model.
+**Only tried by hand:** killing the browser just after a cut, and a record of three pages as a PDF.
+**Not tested:** the chime's sound, a real printer, and browsers other than Chromium.
 
 ## Decisions where the brief is silent
 
@@ -101,18 +123,23 @@ other than Chromium.
 
 ## Limits
 
-The page trusts the device's clock, so setting that forward shortens a wait. It can't know of a cut
-that wasn't entered, or foresee a bar that takes much more than was dialed. If two tabs save within
-a few milliseconds, one's entry can be lost unnoticed.
+The page can't know of a cut that wasn't entered, or foresee a bar that takes much more than was
+dialed. It asks before a filled-in job form is left, but a reload drops a figure that was typed and
+not recorded.
+
+If two tabs save at the same moment, one's entry can be lost. That tab notices, if it's still open,
+and shuts the sheet as below. If one saved sheet can't be read, as after an edit by hand, none is
+shown, and the next new sheet starts a new list. The old text is kept as "close-bore.unread".
 
 **When the browser's storage is full,** new entries exist only in their tab. A warning stays up, and
-the page tries to save every two seconds, so deleting an old sheet mends it. If the tab is reloaded
-or closed first, those entries are lost. Their sheet is then shut, as it is meanwhile in other tabs,
-and offers no pass or sign-off. Going on needs room to save a gap in the journal, and after that a
-new wait, a new check and four new readings. A sheet that was never saved at all is simply gone.
+the page tries to save every two seconds, so deleting an old sheet mends it. The browser asks before
+the tab is reloaded or closed, since that loses those entries. Their sheet is then shut, as it is
+meanwhile in other tabs, and offers no pass or sign-off. Going on needs room to save a gap in the
+journal, and after that a new wait, a new check and four new readings. A sheet that was never saved
+at all is simply gone.
 
-A tab with unsaved entries doesn't see other tabs' work, and can't save once one of them has. That's
-why the warning says to work in no other.
+A tab with unsaved entries can't save once another tab has, which is why the warning says to work in
+no other. It shuts any sheet that another tab has added to.
 
 ## The code
 
