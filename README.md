@@ -72,7 +72,7 @@ keeps them. No proof covers what the page draws or what the browser saves.
   readings. With no reliable one, the dial is taken at its word. A correction never adds more than
   half.
 - If the latest comparison is in doubt, it's used exactly when more came off for what was dialed
-  than would otherwise be expected. So it can lower a setting, and can't raise one.
+  than would otherwise be expected. So it can lower the correction, and can't raise it.
 - No pass aims beyond the middle of the tolerance, and nor do the passes together. So no reading
   goes past the middle if each grows as the mean did in the latest comparison, or in the latest
   reliable one. **One that grows faster than the mean can,** as when the taper is getting worse.
