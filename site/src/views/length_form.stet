@@ -60,7 +60,10 @@ pub view LengthForm(
       </span>
     </label>
     // The second half of a double click would answer the query before he'd seen it.
-    <button class="primary" on.click={if @is_queried and event.click_count > 1 { event.prevent_default() }}>
+    <button
+      class="primary"
+      on.click={if @is_queried and event.click_count > 1 { event.prevent_default() }}
+    >
       if @is_queried { "Record it anyway" } else { {button} }
     </button>
     if not @problem.is_empty() { <p class="danger" role="alert">{@problem}</p> }
