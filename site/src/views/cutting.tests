@@ -1,4 +1,4 @@
-import test_tabs { wait }
+import test_tabs { BrowserTab, wait }
 import ../machinist { check_gauge, cut, due, measure, ready_to_measure, start_in_the_shop, text }
 
 with test_tabs
@@ -150,4 +150,35 @@ test "a division that's just the heaviest pass needs no warning" {
   tab = start_in_the_shop([("One division", "0.025")])
   measure(tab, rough)
   expect text(tab, ".setting") == "Advance 0.025 mm on radius" and text(tab, "#op-cut .alert") == ""
+}
+
+fn measure_round(tab: BrowserTab, size: Str) { measure(tab, "{size} {size} {size} {size}") }
+
+// The check keeps the gauge current, however many waits there are.
+fn cool_and_measure(tab: BrowserTab, size: Str) {
+  wait(10m + 1s)
+  tab.click("Check now")
+  check_gauge(tab, "52.000")
+  measure_round(tab, size)
+}
+
+// The next setting, and where it aims.
+fn next_pass(tab: BrowserTab) -> Text {
+  "{text(tab, ".setting b")} to {text(tab, ".aim").cut_text("reading at ").1 else "nowhere"}"
+}
+
+test "a skim after a cut that took double doesn't raise the setting" {
+  set_time_limit(120s)
+  tab = start_in_the_shop()
+  measure_round(tab, "51.895")
+  cut(tab, "0.020")
+  cool_and_measure(tab, "51.975")
+  cut(tab, "0.001")
+  cool_and_measure(tab, "51.976")
+  expect next_pass(tab) == "0.009 mm on radius to 52.012 mm."
+  expect text(tab, ".comparison")
+    == "Cut 1: you dialed 0.040 mm on diameter, and 0.080 mm came off. "
+      + "This setting is lowered by about 50% to suit. Cut 2 was too light to go by."
+  expect text(tab, "#op-cut .alert").starts_with("Far more came off than was dialed.")
+  expect text(tab, ".cuts tbody tr > :nth-child(5)") == "— | 0.080 | 0.001"
 }
