@@ -3,7 +3,7 @@
 import ./examples { entry, moment }
 import ./history { Doubt, Outcome }
 import ./job { Job, sample_job }
-import ./journal { Event }
+import ./journal { Entry, Event }
 import ./procedure
 import ./setting { Dial, Sense }
 import ./sheet { Sheet }
@@ -156,16 +156,48 @@ test "whatever happens between two surveys, a cut like the last stops at the mid
   meanwhile: Steps,
 ) {
   var sheet = Sheet(Job { ..sample_job, dial: Dial { sense, division: 1 } }, moment(0s))
-  var now = 0
   steps = [Step.measure(51_940), Step.cut(max(amount, 1))]
     + meanwhile.filter(step => step is not :cut(_) | :cut_and_measure(_, _) | :correct(_))
     + [Step.measure(51_940 + removed)]
-  for (minutes, happening) in steps.flat_map(step => step.events()) {
-    now += minutes
-    if happening is some(event) { expect sheet.record(entry(1m * now, event)) }
-  }
+  work(edit sheet, steps)
 
   :undersize(plan) = procedure.finding(sheet) else return
   to_dial = List.filled_by(plan.count, index => Int(plan.pass(index).setting.amount)).sum()
   expect to_dial * removed <= (52_015 - 51_940 - removed) * max(amount, 1)
+}
+
+// The sample job's heaviest pass is 0.050, so up to 0.006 on radius is light.
+type Skim = Int where 0 <= it <= 6
+type Unreliable = light(Skim) | across_a_failed_check(Amount) | across_a_gap(Amount)
+type UnreliableCuts = List<(Unreliable, Diameter)> where it.size <= 6
+
+fn Unreliable.steps(self) -> List<Step> {
+  match self {
+    :light(amount) => [:cut(amount)]
+    :across_a_failed_check(amount) => [:cut(amount), :failed_check]
+    :across_a_gap(amount) => [:cut(amount), :lose_entries]
+  }
+}
+
+test "after any history, no run of light or doubted cuts makes the page expect less" (
+  earlier: Steps,
+  start: Diameter,
+  cuts: UnreliableCuts,
+) {
+  var sheet = Sheet(sample_job, moment(0s))
+  work(edit sheet, earlier + [Step.measure(start)])
+  for (cut, size) in cuts {
+    before = history.response(history.stages(sheet))
+    work(edit sheet, cut.steps() + [Step.measure(size)])
+    after = history.response(history.stages(sheet))
+    expect after.removed * before.dialed >= before.removed * after.dialed
+  }
+}
+
+fn work(edit sheet: Sheet, steps: [Step]) {
+  var now = sheet.entries[sheet.entries.size - 1].at
+  for (minutes, happening) in steps.flat_map(step => step.events()) {
+    now += 1m * minutes
+    if happening is some(event) { expect sheet.record(Entry { at: now, event }) }
+  }
 }

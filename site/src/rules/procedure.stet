@@ -101,3 +101,21 @@ pub proof fn corrected_passes_stop_at_the_middle(
   plan.first_passes_stop_at_the_middle(job, survey, response, passes, made)
   history.response_expects_no_less(stages, seen, response)
 }
+
+// Once a light or doubted comparison is added to the earlier stages, the page expects at least as
+// much to come off, for what's dialed, as it did without it.
+pub proof fn only_a_reliable_comparison_raises_the_correction(
+  sheet: Sheet,
+  stages: [Stage],
+  number: Size,
+  seen: Outcome,
+) {
+  require history.stages(sheet) == stages and number < stages.size
+  require stages[number].outcome == seen
+  require 4 * seen.dialed < sheet.job.heaviest_pass or seen.doubt is not none
+
+  spec before = history.response(stages[..number])
+  spec after = history.response(stages[..number + 1])
+
+  claim after.removed * before.dialed >= before.removed * after.dialed
+}
