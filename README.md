@@ -11,12 +11,8 @@ no server, and keeps its sheets in the browser. It's written in Stet, whose page
 
 ## Questions for the owner
 
-The first three can spoil a part, so please settle them before a release.
+Questions 2 and 3 can spoil a part, so please settle them before a release.
 
-1. **Should a very light cut set the correction?** The latest comparison does, however small. After
-   a cut that took double, a skim of 0.002 mm that takes 0.001 raises the next setting by half, with
-   a warning. If the machine takes double again, the sample bore goes from 51.976 to 52.036. The
-   alternative is a least cut, below which a comparison may only lower a setting.
 2. **Should the correction go by the mean?** It does. If 0.040 mm took 0.040 at the front and 0.032
    at the back, a like cut takes the front 0.004 past the middle. Going by the reading that grew
    most is safer, but follows the gauge's scatter and may cost a pass.
@@ -65,17 +61,21 @@ keeps them. No proof covers what the page draws or what the browser saves.
 
 - A plan needs four final readings that count, with some undersize and none oversize. It's then
   withheld only if one division would aim past the middle, or has no room below the upper limit.
-- The correction is what came off, for what was dialed, in the latest reliable comparison. What came
-  off is the change in the mean of four readings that counted. What was dialed is the sum, on
-  diameter, of the last figure entered for each cut in between. A comparison is left out if
-  nothing was dialed, and is in doubt if a failed check or a gap came between its two sets of
-  readings. With no reliable one, the dial is taken at its word. A correction never adds more than
-  half.
-- If the latest comparison is in doubt, it's used exactly when more came off for what was dialed
-  than would otherwise be expected. So it can lower the correction, and can't raise it.
+- A comparison holds what came off against what was dialed. What came off is the change in the mean
+  of four final readings that counted. What was dialed is the sum, on diameter, of the last figure
+  entered for each cut in between. If that's nothing, there's no comparison to go by.
+- A comparison is light if what was dialed is under a quarter of the job's heaviest pass. It's in
+  doubt if a failed check or a gap came between its two sets of readings. Otherwise it's reliable.
+- The correction goes by whichever took most for what was dialed, among the latest reliable
+  comparison (or the dial's word, if there is none) and every light or doubted one since. On a tie
+  the earlier stands. A correction never adds more than half.
+- So a light or doubted comparison never makes the page expect less to come off than it did by the
+  earlier comparisons. Measuring again, or correcting what was dialed, replaces the latest cut's
+  comparison, and the old one then has no say. That the suggestion names what it goes by, and says
+  when the latest comparison was too light, is only tested.
 - No pass aims beyond the middle of the tolerance, and nor do the passes together. So no reading
-  goes past the middle if each grows as the mean did in the latest comparison, or in the latest
-  reliable one. **One that grows faster than the mean can,** as when the taper is getting worse.
+  goes past the middle if each grows as the mean did in the latest reliable comparison, or in any
+  since. **One that grows faster than the mean can,** as when the taper is getting worse.
 - No setting would take a reading from its present size to over the upper limit, even if the
   correction was needless and all that's dialed came off.
 - No pass is expected to take more than the job's heaviest pass, **unless it's a single division.**

@@ -3,7 +3,6 @@
 import ./history { Outcome, Stage }
 import ./job { Job }
 import ./journal { Entry }
-import ./length { max_length }
 import ./plan { Response }
 import ./requirements
 import ./setting { Setting }
@@ -18,7 +17,7 @@ pub spec fn are_stages_of(job: Job, entries: [Entry], stages: [Stage]) -> Bool {
     and every number, stage in stages {
       stage.number == number
         and is_stage_of(job, entries, stage)
-        and is_compared(stages[..number], stage, stage.outcome)
+        and is_compared(job, stages[..number], stage, stage.outcome)
     }
 }
 
@@ -45,7 +44,7 @@ pub spec fn was_dialed(job: Job, own: [Entry], setting: Setting?) -> Bool {
 }
 
 // A stage is compared with the latest one before it that was measured, if there is one.
-pub spec fn is_compared(earlier: [Stage], stage: Stage, outcome: Outcome?) -> Bool {
+pub spec fn is_compared(job: Job, earlier: [Stage], stage: Stage, outcome: Outcome?) -> Bool {
   baseline = earlier.find_last_where(other => other.survey is not none) else return outcome is none
   (some(before), some(after)) = (earlier[baseline].survey, stage.survey) else return outcome is none
   unmeasured = earlier[baseline + 1..]
@@ -57,6 +56,7 @@ pub spec fn is_compared(earlier: [Stage], stage: Stage, outcome: Outcome?) -> Bo
     and found.last_cut == stage.number
     and found.dialed == unmeasured.sum(cut => growth(cut.setting)) + growth(stage.setting)
     and found.removed == mean(after) - mean(before)
+    and found.is_light == (found.dialed > 0 and 4 * found.dialed < job.heaviest_pass)
     and (found.doubt is not none) == (has_gap or has_failed_check)
     and (found.doubt == :gap) == has_gap
 }
@@ -70,20 +70,9 @@ spec fn mean(sizes: Survey) -> Int {
   (sizes.front_0 + sizes.front_90 + sizes.back_0 + sizes.back_90 + 2) / 4
 }
 
-// It isn't a spring pass, and there was no failed check or gap during it.
+// It isn't a spring pass or light, and there was no failed check or gap during it.
 spec fn is_reliable(outcome: Outcome?) -> Bool {
-  outcome is some(found) and found.dialed > 0 and found.doubt is none
-}
-
-pub spec fn is_latest_reliable(stages: [Stage], outcome: Outcome?) -> Bool {
-  if outcome is none {
-    return every stage in stages { not is_reliable(stage.outcome) }
-  }
-
-  is_reliable(outcome) and any latest in 0..stages.size {
-    stages[latest].outcome == outcome
-      and every later in latest + 1..stages.size { not is_reliable(stages[later].outcome) }
-  }
+  outcome is some(found) and found.dialed > 0 and not found.is_light and found.doubt is none
 }
 
 // It's the latest comparison in which anything was dialed, whether or not that's reliable.
@@ -100,29 +89,56 @@ pub spec fn is_latest(stages: [Stage], outcome: Outcome?) -> Bool {
 
 spec fn is_dialed(outcome: Outcome?) -> Bool { outcome is some(found) and found.dialed > 0 }
 
-// Of the two, it's the one that took more for what was dialed. With no reliable one, the dial's
-// word stands in for that.
-pub spec fn is_heavier_of(latest: Outcome?, reliable: Outcome?, chosen: Outcome?) -> Bool {
-  last = latest else return chosen is none
-  took_more = if reliable is some(sure) {
-    last.removed * sure.dialed > sure.removed * last.dialed
-  } else {
-    last.removed > last.dialed
+// This stage has the latest reliable comparison, or a light or doubted one that no reliable one has
+// followed.
+pub spec fn is_in_play(stages: [Stage], number: Int) -> Bool {
+  require 0 <= number < stages.size
+
+  is_dialed(stages[number].outcome)
+    and every later in number + 1..stages.size { not is_reliable(stages[later].outcome) }
+}
+
+// Of the comparisons in play, it's the earliest that took most for what was dialed. Until there's a
+// reliable one, the dial's word is in play too, as none, and comes before them all.
+pub spec fn is_guide(stages: [Stage], chosen: Outcome?) -> Bool {
+  has_reliable = any stage in stages { is_reliable(stage.outcome) }
+  is_unbeaten = every number, stage in stages {
+    if is_in_play(stages, number) { not took_more(stage.outcome, chosen) }
   }
 
-  chosen == (if took_more { latest } else { reliable })
+  if chosen is none { return is_unbeaten and not has_reliable }
+  is_unbeaten and (has_reliable or took_more(chosen, none)) and any number in 0..stages.size {
+    stages[number].outcome == chosen and is_in_play(stages, number) and every earlier in 0..number {
+      if is_in_play(stages, earlier) { took_more(chosen, stages[earlier].outcome) }
+    }
+  }
+}
+
+spec fn took_more(one: Outcome?, other: Outcome?) -> Bool {
+  (one?.removed else 1) * (other?.dialed else 1) > (other?.removed else 1) * (one?.dialed else 1)
 }
 
 // The machine is expected to answer the dial just as it did then, but to take at least two thirds
-// of what's dialed. With nothing to go by, or a total that no dial could reach, it takes it all.
+// of what's dialed. With nothing to go by, it takes it all.
 pub spec fn follows(outcome: Outcome?, response: Response) -> Bool {
-  if outcome is some(found) and found.dialed <= 2 * max_length {
-    if 3 * found.removed < 2 * found.dialed {
-      response.dialed == 3 and response.removed == 2
-    } else {
-      response.dialed == found.dialed and response.removed == found.removed
-    }
+  found = outcome else return response.dialed == response.removed
+  if 3 * found.removed < 2 * found.dialed {
+    response.dialed == 3 and response.removed == 2
   } else {
-    response.dialed == response.removed
+    response.dialed == found.dialed and response.removed == found.removed
   }
+}
+
+// The old guide is still in play after a comparison that isn't reliable.
+pub proof fn new_guide_took_no_less(
+  stages: [Stage],
+  number: Size,
+  before: Outcome?,
+  after: Outcome?,
+) {
+  require number < stages.size and not is_reliable(stages[number].outcome)
+  require is_guide(stages[..number], before) and is_guide(stages[..number + 1], after)
+
+  claim not took_more(before, after)
+  claim (before?.dialed else 1) > 0 and (after?.dialed else 1) > 0
 }

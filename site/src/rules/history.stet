@@ -2,8 +2,7 @@
 import ./correction
 import ./job { Job }
 import ./journal { Entry }
-import ./length { max_length }
-import ./plan { Growth, Response }
+import ./plan { Response }
 import ./setting { Setting }
 import ./sheet { Sheet }
 import ./survey { Survey }
@@ -14,7 +13,15 @@ pub type Doubt = failed_check | gap
 
 // What happened to the diameter between two surveys. It spans several cuts if the bore wasn't
 // measured between them.
-pub data Outcome { first_cut: Int, last_cut: Int, dialed: Int, removed: Int, doubt: Doubt? }
+pub data Outcome {
+  first_cut: Int,
+  last_cut: Int,
+  dialed: Int,
+  removed: Int,
+  // So little was dialed that the gauge's scatter and the bar's spring could swamp it.
+  is_light: Bool,
+  doubt: Doubt?,
+}
 
 // How much of what was dialed came off. A spring pass has no such figure.
 pub fn Outcome.percent(self) -> Int? {
@@ -68,7 +75,7 @@ fn read_stage(job: Job, entries: [Entry], start: Size, earlier: [Stage]) -> Stag
   claim result.number == earlier.size
   claim result.start == start and result.end == end_of_stage(entries, start)
   claim correction.is_stage_of(job, entries, result)
-  claim correction.is_compared(earlier, result, result.outcome)
+  claim correction.is_compared(job, earlier, result, result.outcome)
 
   end = end_of_stage(entries, start)
   own = entries[start..end]
@@ -84,7 +91,7 @@ fn read_stage(job: Job, entries: [Entry], start: Size, earlier: [Stage]) -> Stag
     has_gap: own.any(entry => entry.event is :gap),
   }
 
-  stage.outcome = compare(earlier, stage)
+  stage.outcome = compare(job, earlier, stage)
   stage
 }
 
@@ -109,17 +116,19 @@ fn last_setting(job: Job, entries: [Entry]) -> Setting? {
   none
 }
 
-fn compare(earlier: [Stage], stage: Stage) -> Outcome? {
-  claim correction.is_compared(earlier, stage, result)
+fn compare(job: Job, earlier: [Stage], stage: Stage) -> Outcome? {
+  claim correction.is_compared(job, earlier, stage, result)
 
   baseline = try earlier.find_last_where(other => other.survey is not none)
   (before, after) = (try earlier[baseline].survey, try stage.survey)
   between = earlier[baseline + 1..] + [stage]
+  dialed = between.sum(cut => cut.setting?.on_diameter() else 0)
   Outcome {
     first_cut: baseline + 1,
     last_cut: stage.number,
-    dialed: between.sum(cut => cut.setting?.on_diameter() else 0),
+    dialed,
     removed: after.mean() - before.mean(),
+    is_light: 0 < 4 * dialed < job.heaviest_pass,
     doubt: doubt_about(between),
   }
 }
@@ -129,15 +138,35 @@ fn doubt_about(cuts: [Stage]) -> Doubt? {
   if cuts.any(cut => cut.has_failed_check) { :failed_check } else { none }
 }
 
-// The outcome that the next setting is corrected by. One that's in doubt may still be true, and
-// metal can't be put back, so it's heeded if it calls for a lighter setting.
+// The outcome that the next setting is corrected by. One that's light or in doubt may still be
+// true, and metal can't be put back, so it's heeded if it calls for a lighter setting.
 pub fn guiding_outcome(all: [Stage]) -> Outcome? {
-  claim correction.is_heavier_of(latest_outcome(all), latest_reliable_outcome(all), result)
+  claim correction.is_guide(all, result)
 
+  var guide: Outcome? = none
+  for number, stage in all {
+    invariant correction.is_guide(all[..number], guide)
+
+    outcome = stage.outcome else continue
+    if outcome.dialed > 0 and (outcome.is_reliable() or outcome.took_more_than(guide)) {
+      guide = outcome
+    }
+  }
+
+  guide
+}
+
+fn Outcome.is_reliable(self) -> Bool { not @is_light and @doubt is none }
+
+// With no other outcome, it's held against the dial's word.
+fn Outcome.took_more_than(self, other: Outcome?) -> Bool {
+  @removed * (other?.dialed else 1) > (other?.removed else 1) * @dialed
+}
+
+// The latest outcome, if it's light and the correction doesn't go by it.
+pub fn passed_over_as_light(all: [Stage]) -> Outcome? {
   latest = try latest_outcome(all)
-  reliable = latest_reliable_outcome(all)
-  (dialed, removed) = (reliable?.dialed else 1, reliable?.removed else 1)
-  if latest.removed * dialed > removed * latest.dialed { latest } else { reliable }
+  if latest.is_light and guiding_outcome(all) != latest { latest } else { none }
 }
 
 // A spring pass says nothing about the dial.
@@ -152,32 +181,22 @@ fn latest_outcome(all: [Stage]) -> Outcome? {
   none
 }
 
-fn latest_reliable_outcome(all: [Stage]) -> Outcome? {
-  claim correction.is_latest_reliable(all, result)
-
-  for stage in reverse all {
-    outcome = stage.outcome else continue
-    if outcome.dialed > 0 and outcome.doubt is none { return outcome }
-  }
-
-  none
-}
-
 pub fn response(all: [Stage]) -> Response {
   claim correction.follows(guiding_outcome(all), result)
 
   outcome = guiding_outcome(all) else return plan.as_dialed
-  dialed = Growth.of(outcome.dialed) else return plan.as_dialed
-  Response.seen(dialed, outcome.removed)
+  Response.seen(outcome.dialed, outcome.removed)
 }
 
 // Where the response differs from what was seen, it expects more to come off.
-pub proof fn response_expects_no_less(all: [Stage], seen: Outcome, expected: Response) {
+pub proof fn response_expects_no_less(
+  all: [Stage],
+  number: Size,
+  seen: Outcome,
+  expected: Response,
+) {
   require response(all) == expected
-  require correction.is_latest(all, seen) or correction.is_latest_reliable(all, seen)
-  require every stage in all {
-    if stage.outcome is some(found) { found.removed <= max_length }
-  }
+  require number < all.size and all[number].outcome == seen and correction.is_in_play(all, number)
 
   claim seen.removed * expected.dialed <= expected.removed * seen.dialed
 

@@ -1,4 +1,5 @@
 import ./examples { entry, readings, sheet_with }
+import ./length { Length, max_length }
 
 fn after_roughing(entries: [Entry]) -> List<Stage> {
   stages(sheet_with(readings(0s, [51_900, 51_900, 51_900, 51_900]) + entries))
@@ -26,7 +27,7 @@ test "cuts that weren't measured apart are compared together" {
   all = after_roughing(cuts + readings(12m, [51_945, 51_945, 51_945, 51_945]))
   expect all[1].outcome is none
   expect all[2].outcome
-    == Outcome { first_cut: 1, last_cut: 2, dialed: 50, removed: 45, doubt: none }
+    == Outcome { first_cut: 1, last_cut: 2, dialed: 50, removed: 45, is_light: false, doubt: none }
 }
 
 test "warm readings correct nothing" {
@@ -57,8 +58,15 @@ test "a failed check after any of the cuts that are compared together casts doub
 
   entries.push(entry(4m, :check(52_000)))
   all = after_roughing(entries + readings(13m, [51_950, 51_950, 51_950, 51_950]))
-  expect all[3].outcome
-    == Outcome { first_cut: 1, last_cut: 3, dialed: 60, removed: 50, doubt: :failed_check }
+  expect all[3].outcome == Outcome {
+    first_cut: 1,
+    last_cut: 3,
+    dialed: 60,
+    removed: 50,
+    is_light: false,
+    doubt: :failed_check,
+  }
+
   expect response(all) == plan.as_dialed
 }
 
@@ -67,6 +75,47 @@ test "a comparison across a gap is in doubt, and a survey after it starts the ne
     + readings(12m, [51_970, 51_970, 51_970, 51_970])
   next = [entry(13m, :cut(10))] + readings(23m, [51_988, 51_988, 51_988, 51_988])
   expect after_roughing(lost)[1].outcome
-    == Outcome { first_cut: 1, last_cut: 1, dialed: 40, removed: 70, doubt: :gap }
+    == Outcome { first_cut: 1, last_cut: 1, dialed: 40, removed: 70, is_light: false, doubt: :gap }
   expect response(after_roughing(lost + next)) == Response { dialed: 20, removed: 18 }
+}
+
+// Each is what's dialed on radius, and the size that's measured after it.
+fn after_cuts(cuts: [(Length, Length)]) -> List<Stage> {
+  var entries = List<Entry>()
+  for index, (dialed, size) in cuts {
+    (cut_at, cool_at) = (10m * index, 10m * (index + 1))
+    entries += [entry(cut_at, :cut(dialed)), entry(cool_at, :check(52_000))]
+    entries += readings(cool_at, [size, size, size, size])
+  }
+
+  after_roughing(entries)
+}
+
+test "on a tie the earlier stands, and so does the dial's word" {
+  tied = after_cuts([(20, 51_960), (2, 51_966)])
+  expect guiding_outcome(tied)?.last_cut == 1 and passed_over_as_light(tied)?.last_cut == 2
+  expect guiding_outcome(after_cuts([(2, 51_906), (4, 51_918)]))?.last_cut == 1
+  expect guiding_outcome(after_cuts([(2, 51_904)])) is none
+}
+
+test "a spring pass isn't light, and doesn't hide that the cut before it was" {
+  expect passed_over_as_light(after_cuts([(0, 51_901)])) is none
+  expect passed_over_as_light(after_cuts([(1, 51_901), (0, 51_902)]))?.last_cut == 1
+}
+
+test "a doubted cut that took less doesn't undo a doubted one that took more" {
+  first = [entry(1m, :cut(10)), entry(1m, :check(52_010)), entry(1m, :check(52_000))]
+    + readings(11m, [51_940, 51_940, 51_940, 51_940])
+  second = [entry(12m, :cut(10)), entry(12m, :check(52_010)), entry(12m, :check(52_000))]
+    + readings(22m, [51_950, 51_950, 51_950, 51_950])
+  all = after_roughing(first + second)
+  expect response(all) == Response { dialed: 20, removed: 40 }
+  expect passed_over_as_light(all) is none
+}
+
+test "a skim doesn't raise the correction even after a total that no dial could reach" {
+  absurd = [entry(1m, :cut(max_length)), entry(1m, :cut(max_length))]
+    + readings(11m, [51_940, 51_940, 51_940, 51_940])
+  skim = [entry(12m, :cut(1))] + readings(22m, [51_941, 51_941, 51_941, 51_941])
+  expect response(after_roughing(absurd + skim)) == response(after_roughing(absurd))
 }

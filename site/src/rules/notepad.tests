@@ -61,6 +61,7 @@ fn Notepad.comparisons(self) -> List<Outcome> {
     last_cut: @cuts,
     dialed: @on_diameter(@dialed.sum()),
     removed: after - before,
+    is_light: @on_diameter(@dialed.sum()) <= 12,
     doubt: @doubt,
   }
 
@@ -70,10 +71,18 @@ fn Notepad.comparisons(self) -> List<Outcome> {
 // The comparison to correct the next setting by.
 fn Notepad.guide(self) -> Outcome? {
   all = @comparisons()
-  last = try all.last()
-  sure = all.last_where(outcome => outcome.doubt is none)
-  is_heavier = last.removed * (sure?.dialed else 1) > (sure?.removed else 1) * last.dialed
-  if is_heavier { last } else { sure }
+  sure = all.find_last_where(outcome => outcome.doubt is none and not outcome.is_light)
+
+  // None stands for the dial's word.
+  since = all[sure else 0..].map(outcome => some(outcome))
+  choices: List<Outcome?> = if sure is none { [none] + since } else { since }
+  most = try choices.map(choice => share_taken(choice)).max()
+  try choices.first_where(choice => share_taken(choice) == most)
+}
+
+// It's in trillionths, which is fine enough to tell any two of these comparisons apart.
+fn share_taken(outcome: Outcome?) -> Int {
+  1_000_000_000_000 * (outcome?.removed else 1) / (outcome?.dialed else 1)
 }
 
 fn Notepad.on_diameter(self, amount: Int) -> Int {

@@ -18,7 +18,7 @@ const springing_back = Response { dialed: 10, removed: 11 }
 
 // A cut that took much less than was dialed was probably taking up backlash, and the next one won't
 // be. So a correction never adds more than half to a setting.
-pub fn Response.seen(dialed: Growth, removed: Int) -> Response {
+pub fn Response.seen(dialed: Int, removed: Int) -> Response {
   claim 2 * result.dialed <= 3 * result.removed
 
   if 3 * removed < 2 * dialed { return Response { dialed: 3, removed: 2 } }

@@ -75,11 +75,12 @@ pub proof fn a_reading_in_turn_counts(sheet: Sheet, reading: Entry, with_reading
   claim requirements.counts(sheet.job, with_reading, sheet.entries.size)
 }
 
-// From the journal to the dial: if the machine answers just as it did in the latest comparison, or
-// in the latest reliable one, then the bore stops at the middle, however many passes are made.
+// From the journal to the dial: if the machine answers just as it did in the latest reliable
+// comparison, or in any since, then the bore stops at the middle, however many passes are made.
 pub proof fn corrected_passes_stop_at_the_middle(
   sheet: Sheet,
   stages: [Stage],
+  number: Size,
   seen: Outcome,
   survey: Survey,
   passes: Plan,
@@ -87,8 +88,8 @@ pub proof fn corrected_passes_stop_at_the_middle(
 ) {
   require finding(sheet) == :undersize(passes) and 0 <= made <= passes.count
   require sheet.survey() == survey
-  require history.stages(sheet) == stages
-  require correction.is_latest(stages, seen) or correction.is_latest_reliable(stages, seen)
+  require history.stages(sheet) == stages and number < stages.size
+  require stages[number].outcome == seen and correction.is_in_play(stages, number)
 
   spec job = sheet.job
   spec step = job.dial.division * (if job.dial.sense == :radius { 2 } else { 1 })
@@ -99,7 +100,7 @@ pub proof fn corrected_passes_stop_at_the_middle(
 
   spec response = history.response(stages)
   plan.first_passes_stop_at_the_middle(job, survey, response, passes, made)
-  history.response_expects_no_less(stages, seen, response)
+  history.response_expects_no_less(stages, number, seen, response)
 }
 
 // Once a light or doubted comparison is added to the earlier stages, the page expects at least as
@@ -109,13 +110,18 @@ pub proof fn only_a_reliable_comparison_raises_the_correction(
   stages: [Stage],
   number: Size,
   seen: Outcome,
+  before: Response,
+  after: Response,
 ) {
   require history.stages(sheet) == stages and number < stages.size
   require stages[number].outcome == seen
   require 4 * seen.dialed < sheet.job.heaviest_pass or seen.doubt is not none
-
-  spec before = history.response(stages[..number])
-  spec after = history.response(stages[..number + 1])
+  require history.response(stages[..number]) == before
+  require history.response(stages[..number + 1]) == after
 
   claim after.removed * before.dialed >= before.removed * after.dialed
+
+  spec guide_before = history.guiding_outcome(stages[..number])
+  spec guide_after = history.guiding_outcome(stages[..number + 1])
+  correction.new_guide_took_no_less(stages, number, guide_before, guide_after)
 }

@@ -34,6 +34,14 @@ test "the table says when a figure covers two cuts, or spans a failed check" {
 }
 
 test "no difference is given across a gap" {
-  outcome = Outcome { first_cut: 1, last_cut: 1, dialed: 40, removed: 70, doubt: :gap }
+  outcome = Outcome {
+    first_cut: 1,
+    last_cut: 1,
+    dialed: 40,
+    removed: 70,
+    is_light: false,
+    doubt: :gap,
+  }
+
   expect difference(:millimeter, outcome) == "entries lost"
 }

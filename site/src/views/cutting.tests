@@ -182,3 +182,94 @@ test "a skim after a cut that took double doesn't raise the setting" {
   expect text(tab, "#op-cut .alert").starts_with("Far more came off than was dialed.")
   expect text(tab, ".cuts tbody tr > :nth-child(5)") == "— | 0.080 | 0.001"
 }
+
+test "a cut under a quarter of the heaviest pass is passed over, and one of just a quarter isn't" {
+  set_time_limit(120s)
+  (heaviest, pass, planned, comparison) = each(
+    (
+      "0.050",
+      "0.023 mm on radius to 52.015 mm.",
+      "Next: cut 2 of 2 planned",
+      "There's no reliably measured cut to go by yet, so this setting takes the dial at its word. "
+        + "Cut 1 was too light to go by.",
+    ),
+    (
+      "0.048",
+      "0.015 mm on radius to 51.992 mm.",
+      "Next: cut 2 of 3 planned",
+      "Cut 1: you dialed 0.012 mm on diameter, and 0.009 mm came off. "
+        + "This setting is raised by about 33% to suit.",
+    ),
+  )
+
+  tab = start_in_the_shop([("Heaviest pass", heaviest)])
+  measure_round(tab, "51.960")
+  cut(tab, "0.006")
+  cool_and_measure(tab, "51.969")
+  expect next_pass(tab) == pass and text(tab, ".suggestion .caption") == planned
+  expect text(tab, ".comparison") == comparison
+}
+
+test "a light cut that took more lowers the setting, until there's a reliable one" {
+  set_time_limit(180s)
+  tab = start_in_the_shop()
+  measure_round(tab, "51.900")
+  cut(tab, "0.020")
+  cool_and_measure(tab, "51.940")
+  cut(tab, "0.005")
+  cool_and_measure(tab, "51.955")
+  by_cut_2 = "Cut 2: you dialed 0.010 mm on diameter, and 0.015 mm came off. "
+    + "This setting is lowered by about 33% to suit."
+  expect next_pass(tab) == "0.010 mm on radius to 51.985 mm."
+  expect text(tab, ".comparison") == by_cut_2
+
+  cut(tab, "0.001")
+  cool_and_measure(tab, "51.956")
+  expect next_pass(tab) == "0.010 mm on radius to 51.986 mm."
+  expect text(tab, ".comparison") == "{by_cut_2} Cut 3 was too light to go by."
+
+  cut(tab, "0.010")
+  cool_and_measure(tab, "51.976")
+  expect next_pass(tab) == "0.019 mm on radius to 52.014 mm."
+  expect text(tab, ".comparison")
+    == "Cut 4: you dialed 0.020 mm on diameter, and 0.020 mm came off. "
+      + "This setting needs no correction."
+}
+
+test "cuts that are compared together are light or not by their sum" {
+  set_time_limit(120s)
+  (dialed, size, pass, ending) = each(
+    ("0.004", "51.972", "0.014 mm on radius to 51.993 mm.", "raised by about 33% to suit."),
+    ("0.003", "51.969", "0.023 mm on radius to 52.015 mm.", "together were too light to go by."),
+  )
+
+  tab = start_in_the_shop()
+  measure_round(tab, "51.960")
+  cut(tab, dialed)
+  tab.click("Record a cut")
+  cut(tab, dialed)
+  cool_and_measure(tab, size)
+  expect next_pass(tab) == pass
+  expect text(tab, ".comparison").contains("Cuts 1 to 2 together")
+  expect text(tab, ".comparison").ends_with(ending)
+}
+
+test "a doubted cut still guides after a skim" {
+  set_time_limit(180s)
+  tab = start_in_the_shop()
+  measure_round(tab, "51.900")
+  cut(tab, "0.020")
+  cool_and_measure(tab, "51.940")
+  cut(tab, "0.010")
+  tab.click("Check now")
+  check_gauge(tab, "52.003")
+  check_gauge(tab, "52.000")
+  cool_and_measure(tab, "51.970")
+  cut(tab, "0.001")
+  cool_and_measure(tab, "51.971")
+  expect next_pass(tab) == "0.014 mm on radius to 52.013 mm."
+  expect text(tab, ".comparison")
+    == "Cut 2: you dialed 0.020 mm on diameter, and 0.030 mm came off. "
+      + "This setting is lowered by about 33% to suit. Those figures are in doubt, but it's safer "
+      + "to go by them than to ignore them. Cut 3 was too light to go by."
+}

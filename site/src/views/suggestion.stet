@@ -39,6 +39,10 @@ pub view Suggestion(job: Job, plan: Plan, stages: List<Stage>) {
     } else {
       "There's no reliably measured cut to go by yet, so this setting takes the dial at its word."
     }
+    if history.passed_over_as_light(stages) is some(light) {
+      " {words.cuts(light)} {if light.first_cut == light.last_cut { "was" } else { "were" }} "
+      "too light to go by."
+    }
   </p>
   if history.guiding_outcome(stages) is some(outcome)
       and suspicion(outcome.percent() else 100) is some(warning) {
