@@ -1,5 +1,5 @@
-import test_tabs { open_tab }
-import ../machinist { due, measure, ready_to_measure, sign, text }
+import test_tabs { BrowserTab, css, open_tab }
+import ../machinist { check_gauge, due, measure, ready_to_measure, sign, start_in_the_shop, text }
 
 with test_tabs
 
@@ -45,4 +45,51 @@ test "a signed sheet whose saved readings were altered isn't believed" {
   tab.store(:unsent, "close-bore", saved.replace("52011", "52041"))
   tab.visit("/")
   expect tab.is_visible("The sheets that were saved in this browser can't be read.")
+}
+
+fn alter_saved(tab: BrowserTab, from: Str, to: Str) {
+  saved = tab.stored(:unsent, "close-bore") else panic("nothing was saved")
+  expect saved.contains(from)
+  tab.store(:unsent, "close-bore", saved.replace(from, to), is_heard: false)
+  tab.visit("/")
+}
+
+// Each sheet's name and state.
+fn listed(tab: BrowserTab) -> Text {
+  text(tab, ".sheets tbody tr > :first-child, .sheets tbody tr > :nth-child(4)")
+}
+
+fn start_sample(tab: BrowserTab) {
+  tab.visit("/?job=new")
+  tab.click("Fill in the sample job")
+  tab.click("Start on the shop clock")
+}
+
+const one_unreadable = "1 saved sheet can't be read. It's kept as it is, but can't be shown."
+
+test "a damaged sheet hides no other, and is kept until it's mended" {
+  set_time_limit(120s)
+  tab = start_in_the_shop()
+  measure(tab, "52.010 52.010 52.010 52.010")
+  sign(tab, "R. Ode")
+  start_sample(tab)
+  check_gauge(tab, "52.000")
+  alter_saved(tab, "52010", "52050")
+  expect listed(tab) == "No. 2, Bearing housing | Cooling, 10:00 left"
+  expect text(tab, ".unreadable") == one_unreadable
+  tab.visit("/?sheet=1")
+  expect text(tab, "h1, .unreadable") == "That sheet isn't here | {one_unreadable}"
+
+  start_sample(tab)
+  tab.click("All sheets")
+  expect listed(tab).starts_with("No. 3, ") and text(tab, ".unreadable") == one_unreadable
+  tab.click("Delete sheet 3")
+  tab.click("Delete")
+  tab.reload()
+  expect text(tab, ".unreadable") == one_unreadable
+
+  alter_saved(tab, "52050", "52010")
+  expect listed(tab).starts_with("No. 2, Bearing housing | Cooling")
+  expect listed(tab).ends_with(" left | No. 1, Bearing housing | Signed off")
+  expect tab.count(css(".unreadable")) == 0
 }
