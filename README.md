@@ -22,8 +22,6 @@ Questions 2 and 3 can spoil a part, so please settle them before a release.
 4. **Must the gauge check still be current at sign-off?** It need only be when each reading is taken.
 5. **Should a division that's over the heaviest pass be suggested?** It is, with a warning.
 6. **Should "Next part" copy the drawing or serial number?** It does, so two records may share one.
-7. **Should each sheet be stored by itself?** They're one value, with the limits below. Storing them
-   apart would lift most of those, but an earlier build could then read none of them.
 
 ## Using it
 
@@ -94,7 +92,8 @@ keeps them. No proof covers what the page draws or what the browser saves.
 - A sheet on the shop clock goes by the time that it's given, and recording or signing never turns
   it into a practice sheet, or the reverse.
 - A saved sheet whose readings don't earn its signature isn't loaded, which is checked at each load.
-  That check refuses no sheet that the page could have made. Its JSON is only tested.
+  That check refuses no sheet that the page could have made. Its JSON is only tested, and so is that
+  a sheet which can't be read never hides, changes or costs one that can.
 - Whatever opens a sheet, signs it or records anything but a reading takes the time from the clock
   itself, and not from the page's last tick. Delete only goes ahead once it's confirmed. These two
   rest on Stet's experimental model of a page.
@@ -128,8 +127,17 @@ dialed. It asks before a filled-in job form is left, but a reload drops a figure
 not recorded.
 
 If two tabs save at the same moment, one's entry can be lost. That tab notices, if it's still open,
-and shuts the sheet as below. If one saved sheet can't be read, as after an edit by hand, none is
-shown, and the next new sheet starts a new list. The old text is kept as "close-bore.unread".
+and shuts the sheet as below.
+
+**A saved sheet that can't be read,** as after an edit by hand, is counted above the list and is
+never shown. The others work as usual. Its text is kept and its number isn't used again, so it comes
+back if it's mended, though shut as below if it missed an entry meanwhile. The page can't delete it.
+Of two saved sheets with one number, the later counts as unreadable. If the saved count of sheets is
+damaged, a number that no saved sheet shows can be given out again.
+
+If the text is so damaged that sheets can't be told apart, which one missing bracket or quote can
+do, none is shown, and the next new sheet starts a new list from no. 1. The old text is kept as
+"close-bore.unread".
 
 **When the browser's storage is full,** new entries exist only in their tab. A warning stays up, and
 the page tries to save every two seconds, so deleting an old sheet mends it. The browser asks before
@@ -144,7 +152,7 @@ no other. It shuts any sheet that another tab has added to.
 ## The code
 
 site/src/rules has the rules, with no vars or views. desk.stet has the saved sheets and the time,
-seals.stet remembers a failed save, and views/ draws them. The tables, tabs, dialog, icons and look
-are Stet's own. Toasts, tooltips and Stet's notice of a failed save were left out, since a warning
-here has to stay in sight while the machinist is at the machine. The scale and the drawings are
-hand-written SVG.
+filing.stet reads and writes their text, seals.stet remembers a failed save, and views/ draws them.
+The tables, tabs, dialog, icons and look are Stet's own. Toasts, tooltips and Stet's notice of a
+failed save were left out, since a warning here has to stay in sight while the machinist is at the
+machine. The scale and the drawings are hand-written SVG.

@@ -6,6 +6,7 @@ import ./desk
 import ./rules/run { Run }
 import ./views/home { Home }
 import ./views/setup { SetupScreen }
+import ./views/sheet_list { UnreadableNotice }
 import ./views/sheet_screen { SheetScreen }
 import ./views/unsaved { UnsavedWarning }
 
@@ -41,5 +42,6 @@ view MissingSheet() {
   <main>
     <h1>"That sheet isn't here"</h1>
     <p>"A sheet is kept only in the browser that opened it. " <a href="?">"All sheets"</a></p>
+    <UnreadableNotice/>
   </main>
 }

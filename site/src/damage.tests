@@ -1,6 +1,7 @@
 // Damages saved sheets in each way that leaves them told apart, and then goes on working.
 import json
 import test_tabs { BrowserTab, css, open_tab }
+import ./filing
 import ./machinist { check_gauge, text }
 import ./rules/examples { moment }
 import ./rules/job { sample_job }
@@ -64,21 +65,17 @@ test "whatever is damaged and whatever is done next, no sheet is hidden, changed
   actions: Actions,
 ) {
   set_time_limit(120s)
-  var ids = List<Int>(), signed = Set<Int>(), unreadable = List<Text>()
+  var ids = List<Int>(), signed = Set<Int>()
   var untouched = Map<Int, Text>(), next_id = shelf.size + 1
   for index, kept in shelf {
     untouched[index + 1] = saved_text(index + 1, kept)
-    if kept is :open | :signed {
-      ids.push(index + 1)
-    } else {
-      unreadable.push(untouched[index + 1])
-    }
-
+    if kept is :open | :signed { ids.push(index + 1) }
     if kept is :signed { signed.add(index + 1) }
   }
 
+  unreadable = shelf.size - ids.size
   tab = open_with(untouched.values(), ",\"next_id\":{next_id}")
-  expect_listed(tab, ids, unreadable.size)
+  expect_listed(tab, ids, unreadable)
   for action in actions {
     match action {
       :add => {
@@ -104,8 +101,88 @@ test "whatever is damaged and whatever is done next, no sheet is hidden, changed
       :reload => tab.reload()
     }
 
-    expect_listed(tab, ids, unreadable.size)
+    expect_listed(tab, ids, unreadable)
     stored = tab.stored(:unsent, "close-bore") else panic("it was stored above")
     expect untouched.all((_, sheet) => stored.contains(sheet))
+
+    // A copy of them all would take the room that later entries need.
+    expect not tab.stored_keys(:unsent).any(key => key.starts_with("close-bore."))
   }
+}
+
+test "each kind of damage is kept in its place between sound sheets" {
+  damaged = saved_text(2, each(Damage.all.map(damage => Kept.damaged(damage)) + [:replaced(:null)]))
+  sheets = [saved_text(1, :signed), damaged, damaged, saved_text(3, :open)].join(",")
+  stored = "\{\"runs\":[{sheets}],\"next_id\":9,\"needs_seal_from\":3}"
+  saved = filing.read(stored) else panic("the sheets can be told apart")
+  expect saved.runs.map(run => run.id) == [1, 3] and saved.unreadable.size == 2
+  expect filing.write(saved) == stored and saved.unused_id() == 9
+}
+
+test "a damaged count hides no sheet, and gives out no number that's in use" {
+  sheets = [saved_text(1, :damaged(:unearned)), saved_text(2, :signed)]
+  tab = open_with(sheets, each("", `,"next_id":1`, `,"next_id":"three"`, `,"next_id":null`))
+  add_sheet(tab)
+  expect_listed(tab, [2, 3], 1)
+}
+
+test "if the note of which sheets need a seal is damaged, one without a seal isn't trusted" {
+  tab = open_with([saved_text(1, :open)], `,"next_id":2,"needs_seal_from":"one"`)
+  expect text(tab, ".sheets tbody tr > :nth-child(4)") == "Entries are missing"
+}
+
+test "a second sheet with the same number is kept, and isn't deleted with the first" {
+  twin = saved_text(1, :signed)
+  tab = open_with([saved_text(1, :open), twin, twin], `,"next_id":2`)
+  expect_listed(tab, [1], 2)
+  expect text(tab, ".unreadable")
+    == "2 saved sheets can't be read. They're kept as they are, but can't be shown."
+  tab.click("Delete sheet 1")
+  tab.click("Delete")
+  tab.reload()
+  expect_listed(tab, [1], 1)
+  expect text(tab, ".sheets tbody tr > :nth-child(4)") == "Signed off"
+}
+
+test "text in which sheets can't be told apart is reported, and set aside at the next save" {
+  tab = open_with([saved_text(1, :signed).first_bytes(200)], `,"next_id":2`)
+  broken = tab.stored(:unsent, "close-bore")
+  expect tab.is_visible("The sheets that were saved in this browser can't be read.")
+  add_sheet(tab)
+  expect tab.stored(:unsent, "close-bore.unread") == broken
+}
+
+test "beside a damaged sheet, two tabs' sheets are both kept, and a missed entry is noticed" {
+  first = open_with([saved_text(1, :damaged(:unearned))], `,"next_id":2`)
+  second = open_tab("/")
+  first.click("Practice on the sample job")
+  second.click("Practice on the sample job")
+  first.set_storage_full(true)
+  check_gauge(first, "52.000")
+  first.set_storage_full(false)
+  check_gauge(second, "52.000")
+  first.click("All sheets")
+  expect_listed(first, [2, 3], 1)
+  expect text(first, ".sheets tbody tr > :nth-child(4)") == "Entries are missing | Next: measure"
+}
+
+test "a tab that slept through a sheet's damage doesn't write over it or sign it" {
+  tab = open_with([saved_text(1, :open)], `,"next_id":2`)
+  tab.visit("/?sheet=1")
+  damaged = "\{\"runs\":[{saved_text(1, :damaged(:unknown_event))}],\"next_id\":2}"
+  tab.store(:unsent, "close-bore", damaged, is_heard: false)
+  machinist.sign(tab, "R. Ode")
+  expect tab.stored(:unsent, "close-bore") == damaged
+  expect tab.is_visible("That sheet isn't here") and tab.count(css(".unreadable")) == 1
+}
+
+test "a sheet that missed an entry while it was damaged is shut once it's mended" {
+  tab = open_with([saved_text(1, :open)], `,"next_id":2`)
+  tab.visit("/?sheet=1")
+  sound = tab.stored(:unsent, "close-bore") else panic("it was stored above")
+  tab.store(:unsent, "close-bore", sound.replace("roughing", "ruffing"), is_heard: false)
+  tab.click("Check now")
+  check_gauge(tab, "52.003")
+  tab.store(:unsent, "close-bore", sound)
+  expect tab.is_visible("Entries are missing")
 }

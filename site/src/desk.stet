@@ -1,20 +1,10 @@
 // The page's state: the sheets that are saved in this browser, and the time.
-import json { Json }
 import storage
+import ./filing { Saved }
 import ./rules/job { Job }
 import ./rules/journal { Event }
 import ./rules/run { Run }
 import ./seals
-
-data Saved {
-  runs: List<Run> = [],
-  next_id: Int = 1,
-  // From this number on, a sheet isn't trusted without a seal, even if there was never room for
-  // one.
-  needs_seal_from: Int? = none,
-}
-
-Saved is Json
 
 const store_key = "close-bore"
 
@@ -22,6 +12,8 @@ const store_key = "close-bore"
 live store = storage.slot(
   store_key,
   Saved {},
+  from_text: filing.read,
+  to_text: filing.write,
   area: :unsent,
   shows_notice: false,
   on.outside_change: notice_overwrite(),
@@ -31,6 +23,7 @@ live other_tabs = storage.watch(store_key, on.outside_change: look_again())
 
 pub live runs = @store.value.runs
 pub live is_unreadable = @store.is_unreadable
+pub live unreadable_sheets = @store.value.unreadable.size
 pub live is_unsaved = @store.has_failed or not @held.is_empty()
 
 // The sheets that this tab has yet to seal. It has all their entries, so it can go on.
@@ -91,9 +84,9 @@ pub fn find(number: Str) -> Run? { @runs.first_where(run => run.id == number.to_
 pub fn open_sheet(job: Job, since_roughing: Duration, is_practice: Bool) -> Int {
   real = read_clock()
   opened = @store.change(saved => {
-    id = saved.next_id
+    id = saved.unused_id()
     saved.runs.push(Run(id, job, since_roughing, is_practice, real))
-    saved.next_id += 1
+    saved.next_id = id + 1
     saved.needs_seal_from = saved.needs_seal_from else id
     id
   })
@@ -152,7 +145,7 @@ fn look_again() {
   @behind = Set.of(unseen.filter(run => lacks_some_of(run)).map(run => run.id))
 }
 
-fn stored() -> Saved? { json.try_decode<Saved>(try Storage.get(:unsent, store_key)) }
+fn stored() -> Saved? { filing.read(try Storage.get(:unsent, store_key)) }
 
 fn lacks_some_of(known: Run) -> Bool {
   @runs.any(run => run.id == known.id and not run.sheet.has_all_of(known.sheet))
@@ -161,14 +154,21 @@ fn lacks_some_of(known: Run) -> Bool {
 // Storage has no lock, so of two tabs that save together, one can write over the other's entry.
 fn notice_overwrite() {
   if @last_changed is some(ours) and lacks_some_of(ours) {
-    _ = @held.swap_remove(ours.id)
-    seals.break_seal(ours.id)
+    note_loss(ours.id)
     @last_changed = none
   }
 }
 
+fn note_loss(id: Int) {
+  _ = @held.swap_remove(id)
+  seals.break_seal(id)
+}
+
 fn note_change(id: Int) {
   @last_changed = @runs.first_where(run => run.id == id)
+
+  // A sheet that has just become unreadable took no entry, which matters if it's ever mended.
+  if @last_changed is none { note_loss(id) }
   look_again()
   if @store.has_failed and is_whole(id) {
     @held.add(id)

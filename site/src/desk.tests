@@ -76,7 +76,7 @@ test "sheets are read from the text that an earlier build would have saved" {
     "next_id":2}
     """
 
-  saved = json.decode<Saved>(sample)
+  saved = filing.read(sample) else panic("it has to be read")
   expect (saved.runs.size, saved.next_id) == (1, 2) and saved.needs_seal_from is none
   expect saved.runs[0].sheet.job == sample_job and not saved.runs[0].is_practice()
   expect saved.runs[0].sheet.entries[5..].map(entry => entry.event)

@@ -6,7 +6,7 @@ import ../rules/job { sample_job }
 import ../rules/procedure { Operation }
 import ../rules/run { practice_speed }
 import ./bore { Bore }
-import ./sheet_list { SheetList }
+import ./sheet_list { SheetList, UnreadableNotice }
 import ./words
 
 pub view Home() {
@@ -38,6 +38,7 @@ pub view Home() {
         "The sheets that were saved in this browser can't be read."
       </p>
     }
+    <UnreadableNotice/>
     if not desk.runs.is_empty() { <SheetList/> }
     <ol class="paper outline">
       for operation in Operation.all {

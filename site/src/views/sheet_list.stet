@@ -42,6 +42,18 @@ pub view SheetList() {
   </section>
 }
 
+pub view UnreadableNotice() {
+  count = desk.unreadable_sheets
+
+  if count > 0 {
+    <p class="alert danger unreadable" role="alert">
+      "{count.with_noun("saved sheet", "saved sheets")} can't be read. "
+      if count == 1 { "It's kept as it is" } else { "They're kept as they are" }
+      ", but can't be shown."
+    </p>
+  }
+}
+
 view Actions(row: SheetRow) {
   <a class="button ghost small" href="?job={row.id}" aria-label="Next part like sheet {row.id}">
     "Next part"

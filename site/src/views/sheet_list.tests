@@ -44,7 +44,7 @@ test "a signed sheet whose saved readings were altered isn't believed" {
   saved = tab.stored(:unsent, "close-bore") else panic("nothing was saved")
   tab.store(:unsent, "close-bore", saved.replace("52011", "52041"))
   tab.visit("/")
-  expect tab.is_visible("The sheets that were saved in this browser can't be read.")
+  expect text(tab, ".unreadable") == one_unreadable and listed(tab) == ""
 }
 
 fn alter_saved(tab: BrowserTab, from: Str, to: Str) {
