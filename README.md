@@ -21,7 +21,6 @@ Questions 2 and 3 can spoil a part, so please settle them before a release.
    count no time while the device sleeps or the page is closed.
 4. **Must the gauge check still be current at sign-off?** It need only be when each reading is taken.
 5. **Should a division that's over the heaviest pass be suggested?** It is, with a warning.
-6. **Should "Next part" copy the drawing or serial number?** It does, so two records may share one.
 
 ## Using it
 
@@ -37,7 +36,8 @@ highlighted operation:
 - **50 Sign off,** and print the record.
 
 A check, a cut or a reading can be recorded out of turn, until the sheet is signed. The end of a
-wait or of a check never moves the focus from one field to another.
+wait or of a check never moves the focus from one field to another. **Next part,** in the list of
+sheets, fills in the form with that sheet's job, and leaves its drawing or serial number empty.
 
 ## The rules, and what's proved
 

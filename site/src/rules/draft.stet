@@ -32,6 +32,9 @@ pub fn Draft.from_job(job: Job) -> Draft {
   Draft { unit: job.unit, typed: Map.of(Field.all, field => (field, written(job, field))) }
 }
 
+// Nor is the drawing or serial number, or two records could share one.
+pub fn Draft.for_next_part(job: Job) -> Draft { Draft.from_job(Job { ..job, drawing: "" }) }
+
 fn written(job: Job, field: Field) -> Text {
   match field {
     :part => job.part

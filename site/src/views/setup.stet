@@ -6,7 +6,7 @@ import ../rules/job { Job, sample_job }
 import ../rules/length { Unit }
 
 pub view SetupScreen(like: Job?) {
-  live untouched = like.map(job => Draft.from_job(job)) else Draft {}
+  live untouched = like.map(job => Draft.for_next_part(job)) else Draft {}
   var entered = @untouched
   var was_tried = false
   live problems = if @was_tried { problems_in(@entered) } else { Map<Field, Text>() }

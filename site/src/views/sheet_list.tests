@@ -1,5 +1,6 @@
 import test_tabs { BrowserTab, css, open_tab }
 import ../machinist { check_gauge, due, measure, ready_to_measure, sign, start_in_the_shop, text }
+import ../rules/draft { Field }
 
 with test_tabs
 
@@ -24,6 +25,21 @@ test "the next part starts from the same job, and leaves the signed record alone
   tab.back()
   expect text(tab, ".sheets tbody tr > :nth-child(4)") == "Next: check the gauge | Signed off"
   expect text(tab, ".sheets .badge") == "Practice"
+}
+
+test "the next part has all of the job but its drawing or serial number" {
+  tab = start_in_the_shop()
+  tab.click("All sheets")
+  tab.click("Next part like sheet 1")
+  expect Field.all.map(field => tab.value(css("#field-{field.name}"))) == [
+    "Bearing housing", "", "52.000", "52.030", "10", "", "radius", "0.001", "0.050",
+    "Bore gauge BG-14", "52.000", "0.002", "30",
+  ]
+
+  tab.click("Start on the shop clock")
+  expect not tab.is_visible("BH-6205 rev C")
+  tab.visit("/?sheet=1")
+  expect tab.is_visible("BH-6205 rev C")
 }
 
 test "a sheet is only deleted once that's confirmed" {
