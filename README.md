@@ -9,18 +9,21 @@ no server, and keeps its sheets in the browser. It's written in Stet, whose page
     stet prove
     stet release        # writes site/dist, for any folder of a file host
 
-## Questions for the owner
+## The owner's decisions, and their limits
 
-Questions 2 and 3 can spoil a part, so please settle them before a release.
-
-2. **Should the correction go by the mean?** It does. If 0.040 mm took 0.040 at the front and 0.032
-   at the back, a like cut takes the front 0.004 past the middle. Going by the reading that grew
-   most is safer, but follows the gauge's scatter and may cost a pass.
-3. **May the device's clock be trusted?** It is, so setting it forward ends a wait, and setting it
-   back can revive a check. A page can't tell a jump forward from sleep, so the alternative is to
-   count no time while the device sleeps or the page is closed.
-4. **Must the gauge check still be current at sign-off?** It need only be when each reading is taken.
-5. **Should a division that's over the heaviest pass be suggested?** It is, with a warning.
+- **A light cut may lower the next setting, and never raises it.** So one skim that reads large
+  keeps the settings light until there's a reliable comparison, which may cost passes. A cut of a
+  quarter of the heaviest pass or more is believed, even just after one that took double.
+- **The correction goes by the mean.** If 0.040 mm took 0.040 at the front and 0.032 at the back, a
+  like cut takes the front 0.004 past the middle.
+- **The device's clock is trusted.** Setting it forward ends a wait, and setting it back can revive
+  a check.
+- **The gauge check needn't be current at sign-off,** but only when each reading is taken. A gauge
+  that drifted after its last check isn't caught.
+- **A single division that's over the heaviest pass is suggested,** with a warning.
+- **"Next part" leaves the drawing or serial number empty.** Nothing stops one being typed twice.
+- **A sheet that can't be read hides no other,** so long as the saved sheets can be told apart.
+  They're still stored as one value, with the limits below.
 
 ## Using it
 
@@ -37,7 +40,7 @@ highlighted operation:
 
 A check, a cut or a reading can be recorded out of turn, until the sheet is signed. The end of a
 wait or of a check never moves the focus from one field to another. **Next part,** in the list of
-sheets, fills in the form with that sheet's job, and leaves its drawing or serial number empty.
+sheets, fills in the form with that sheet's job.
 
 ## The rules, and what's proved
 
@@ -110,8 +113,7 @@ model.
 
 - Lengths are whole counts of 0.001 mm or 0.0001 in. A finer figure is refused and never rounded.
   A reading on a limit is within it.
-- The shop says how long a gauge check lasts. It has to be current when a reading is taken, but not
-  at sign-off. A failed check voids the readings since the latest cut.
+- The shop says how long a gauge check lasts. A failed check voids the readings since the latest cut.
 - The last roughing cut needs its wait too. Unless the machinist says how long ago it was, it's
   recorded as ending when the sheet was opened.
 - A reading that doesn't count is still logged, and still replaces the one before it at that point.
