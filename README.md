@@ -11,9 +11,10 @@ no server, and keeps its sheets in the browser. It's written in Stet, whose page
 
 ## The owner's decisions, and their limits
 
-- **A light cut may lower the next setting, and never raises it.** So one skim that reads large
-  keeps the settings light until there's a reliable comparison, which may cost passes. A cut of a
-  quarter of the heaviest pass or more is believed, even just after one that took double.
+- **A light cut may lower the correction, and never raises it.** So one skim that reads large keeps
+  the settings light until there's a reliable comparison. That may cost passes, or leave none to
+  suggest. A cut of a quarter of the heaviest pass or more is believed, even just after one that
+  took double.
 - **The correction goes by the mean.** If 0.040 mm took 0.040 at the front and 0.032 at the back, a
   like cut takes the front 0.004 past the middle.
 - **The device's clock is trusted.** Setting it forward ends a wait, and setting it back can revive
@@ -80,9 +81,9 @@ keeps them. No proof covers what the page draws or what the browser saves.
 - No setting would take a reading from its present size to over the upper limit, even if the
   correction was needless and all that's dialed came off.
 - No pass is expected to take more than the job's heaviest pass, **unless it's a single division.**
-  That happens when the dial is too coarse, or the last cut took much more than was dialed, and the
-  page then shows a warning, which is only tested. The limit is on what should come off, so a
-  corrected setting may itself be larger.
+  That happens when the dial is too coarse, or the cut that it goes by took much more than was
+  dialed, and the page then shows a warning, which is only tested. The limit is on what should come
+  off, so a corrected setting may itself be larger.
 - The passes differ by at most a division, and end within a division of the middle. Each one's
   stated aim is where it and those before it should bring the largest reading.
 - A suggested setting is in the dial's own sense. A setting's text, and the words after a field for
