@@ -43,6 +43,33 @@ A check, a cut or a reading can be recorded out of turn, until the sheet is sign
 wait or of a check never moves the focus from one field to another. **Next part,** in the list of
 sheets, fills in the form with that sheet's job.
 
+## Planning the finish
+
+A job has two optional choices. They show on its sheet and its record, and "Next part" copies them.
+The sample job has neither, and nor has a sheet that was saved before they existed.
+
+**Allow for spring** is for a slender bar, which springs away and gives it back later. The *reach*
+is where the largest reading would end if the bar gave everything back, and the spring *held* is the
+reach less the largest reading.
+
+- At the first four readings that count, the reach is the largest. **The page can't know what
+  roughing left in the bar,** so end roughing with spring passes until nothing comes off.
+- Each comparison adds what was dialed, on diameter. If that's nothing, no more is then held than
+  the largest reading grew, unless the comparison is in doubt. The reach is never below the largest
+  reading, and follows the record when it's corrected or a point is measured again.
+- Passes are planned from the reach. The correction leaves out the spring that was held before a
+  comparison, and never raises a setting. The table of cuts shows all that came off.
+- If the bore is undersize, no dialed pass fits and spring is held, a spring pass is suggested,
+  aimed at the reach. If the reach is beyond the middle, no pass is, and the page says where a
+  spring pass could end.
+
+**Indicator step** is the smallest advance that can be set with an indicator, in the dial's own
+sense. It's above zero and less than a division. The page plans in these steps when the dial's plan
+has one pass or none, or when one division should take more than the heaviest pass.
+
+**On every job,** the suggestion warns if the whole plan should leave the smallest reading below the
+lower limit, unless the indicator has yet to take over.
+
 ## The rules, and what's proved
 
 The proofs cover every input, for calls that don't panic. requirements.stet and correction.stet, in
