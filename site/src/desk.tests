@@ -82,3 +82,39 @@ test "sheets are read from the text that an earlier build would have saved" {
   expect saved.runs[0].sheet.entries[5..].map(entry => entry.event)
     == [:reading(:back_90, 51_975), :cut(20)]
 }
+
+// An open sheet, just as it was saved before a job could allow for spring or an indicator.
+const sheet_with_no_choices = """
+  \{"runs":[\{"id":1,"sheet":\{"job":\{"part":"Bearing housing","drawing":"BH-6205 rev C",
+  "unit":"millimeter","limits":\{"lower":52000,"upper":52030},"cooling_minutes":10,
+  "dial":\{"sense":"radius","division":1},"heaviest_pass":50,"gauge":\{"name":"Bore gauge BG-14",
+  "reference":52000,"allowed_error":2,"check_minutes":30}},"entries":[
+  \{"at":"2027-03-01T08:15:00.000252Z","event":"roughing"},
+  \{"at":"2027-03-01T09:00:00.000252Z","event":\{"check":52000}},
+  \{"at":"2027-03-01T09:00:00.000252Z","event":\{"reading":["front_0",51895]}},
+  \{"at":"2027-03-01T09:00:00.000252Z","event":\{"reading":["front_90",51893]}},
+  \{"at":"2027-03-01T09:00:00.000252Z","event":\{"reading":["back_0",51891]}},
+  \{"at":"2027-03-01T09:00:00.000252Z","event":\{"reading":["back_90",51889]}},
+  \{"at":"2027-03-01T09:00:00.000252Z","event":\{"cut":25}},
+  \{"at":"2027-03-01T09:10:01.000252Z","event":\{"reading":["front_0",51935]}},
+  \{"at":"2027-03-01T09:10:01.000252Z","event":\{"reading":["front_90",51933]}},
+  \{"at":"2027-03-01T09:10:01.000252Z","event":\{"reading":["back_0",51931]}},
+  \{"at":"2027-03-01T09:10:01.000252Z","event":\{"reading":["back_90",51929]}}
+  ]},"clock":"shop"}],"next_id":2,"needs_seal_from":1}
+  """
+
+test "a sheet from before the two choices has neither, and suggests what it did" {
+  tab = open_tab("/?sheet=1")
+  wait(11m)
+  tab.store(:unsent, "close-bore", sheet_with_no_choices, is_heard: false)
+  tab.store(:unsent, "close-bore-seals/1/intact", "", is_heard: false)
+  tab.reload()
+  expect text(tab, ".title-block dt").ends_with("| One dial division")
+  expect text(tab, ".setting") == "Advance 0.025 mm on radius"
+  expect text(tab, ".aim").ends_with("It aims the largest reading at 51.975 mm.")
+}
+
+test "a sheet with neither choice is saved just as it was before them" {
+  expect filing.read(sheet_with_no_choices).map(filing.write)
+    == sheet_with_no_choices.replace("\n", "")
+}

@@ -9,11 +9,15 @@ pub fn open_practice() -> BrowserTab {
 
 // The sample job on the shop clock, cool and with its gauge checked. Each change is a field of the
 // form, and what to type in it.
-pub fn start_in_the_shop(changes: [(Str, Str)] = []) -> BrowserTab {
+pub fn start_in_the_shop(
+  changes: [(Str, Str)] = [],
+  allows_for_spring: Bool = false,
+) -> BrowserTab {
   tab = open_tab("/?job=new")
   tab.click("Fill in the sample job")
   tab.type("Time since the last cut", "45")
   for (field, typed) in changes { tab.type(field, typed) }
+  if allows_for_spring { tab.click("Allow for spring") }
   tab.click("Start on the shop clock")
   check_gauge(tab, "52.000")
   tab

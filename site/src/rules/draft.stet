@@ -1,6 +1,6 @@
 // A job as it's being typed, and what's wrong with it.
 import ./job { Gauge, Job, Limits, max_minutes }
-import ./length { Length, Unit }
+import ./length { Length, PositiveLength, Unit }
 import ./setting { Dial, Sense }
 
 // These are in the order of the form.
@@ -13,7 +13,9 @@ pub type Field =
   | since_roughing
   | sense
   | division
+  | indicator_step
   | heaviest_pass
+  | spring
   | gauge
   | reference
   | allowed_error
@@ -26,6 +28,13 @@ pub data Setup { job: Job, since_roughing: Duration }
 pub data Problems { by_field: Map<Field, Text> }
 
 pub fn Draft.text(self, field: Field) -> Text { @typed.get(field) else "" }
+
+// A box that's ticked has some text, and one that isn't has none.
+pub fn tick(is_ticked: Bool) -> Text {
+  if is_ticked { "yes" } else { "" }
+}
+
+pub fn Draft.is_ticked(self, field: Field) -> Bool { not @text(field).is_empty() }
 
 // The time since roughing belongs to one part, so it's never carried over to the next.
 pub fn Draft.from_job(job: Job) -> Draft {
@@ -45,7 +54,9 @@ fn written(job: Job, field: Field) -> Text {
     :since_roughing => ""
     :sense => job.dial.sense.name
     :division => job.unit.figure(job.dial.division)
+    :indicator_step => job.indicator_step.map(step => job.unit.figure(step)) else ""
     :heaviest_pass => job.unit.figure(job.heaviest_pass)
+    :spring => tick(job.allows_for_spring)
     :gauge => job.gauge.name
     :reference => job.unit.figure(job.gauge.reference)
     :allowed_error => job.unit.figure(job.gauge.allowed_error)
@@ -71,8 +82,12 @@ fn Reader.setup(edit self) -> Setup? {
   }
 
   dial = @dial()
+  has_indicator = not @draft.text(:indicator_step).is_blank()
+  indicator_step = if has_indicator { @indicator_step(dial) } else { none }
   heaviest_pass = @positive_length(:heaviest_pass)
   gauge = @gauge(limits)
+  if has_indicator and indicator_step is none { return none }
+
   job = Job {
     part: @name(:part, "Unnamed part"),
     drawing: @name(:drawing, ""),
@@ -82,6 +97,8 @@ fn Reader.setup(edit self) -> Setup? {
     dial: try dial,
     heaviest_pass: try heaviest_pass,
     gauge: try gauge,
+    allows_for_spring: @draft.is_ticked(:spring),
+    indicator_step,
   }
 
   Setup { job, since_roughing: 1m * (try since_roughing) }
@@ -101,6 +118,15 @@ fn Reader.dial(edit self) -> Dial? {
   sense =
     Sense.from_name(@draft.text(:sense)) else return @refuse(:sense, "Choose radius or diameter.")
   Dial { sense, division: try division }
+}
+
+fn Reader.indicator_step(edit self, dial: Dial?) -> PositiveLength? {
+  step = try @positive_length(:indicator_step)
+  if dial is some(known) and step >= known.division {
+    return @refuse(:indicator_step, "This has to be less than one division.")
+  }
+
+  step
 }
 
 fn Reader.gauge(edit self, limits: Limits?) -> Gauge? {

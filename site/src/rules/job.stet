@@ -1,4 +1,5 @@
 // What the drawing and the shop ask for. A job doesn't change once its sheet is open.
+import json { Json }
 import ./length { Length, PositiveLength, Unit }
 import ./setting { Dial }
 
@@ -38,7 +39,14 @@ pub data Job {
   // The most that one finishing pass should take off the diameter.
   heaviest_pass: PositiveLength,
   gauge: Gauge,
-}
+  // The bar springs away from the work, and gives that back on later passes.
+  allows_for_spring: Bool = false,
+  // The smallest advance that can be set with an indicator, in the dial's own sense.
+  indicator_step: PositiveLength? = none,
+} where (indicator_step else 0) < dial.division
+
+// A job with neither choice is saved as it always was, so older sheets take no more room.
+pub Job is Json { omits_defaults = true }
 
 pub fn Job.cooling(self) -> Duration { 1m * @cooling_minutes }
 

@@ -3,6 +3,7 @@ h1 { margin: 0 }
 form { display: block; max-width: none }
 .panel { padding: 1rem 1.25rem }
 .fields { display: grid; grid-template-columns: repeat(auto-fill, minmax(15rem, 1fr)); align-items: start; gap: 0.75rem 1.25rem }
+.tick-box { display: grid; grid-column: 1 / -1; justify-items: start; gap: 0.25rem }
 input { min-width: 0 }
 small { font-size: 0.8rem }
 small.danger { color: var(--destructive) }

@@ -42,11 +42,15 @@ pub view SetupScreen(like: Job?) {
           <div class="fields">
             if group == :part { <UnitChoice unit={edit @entered.unit}/> }
             for field in Field.all if group_of(field) == group {
-              <Question
-                field={field}
-                entered={edit @entered}
-                problem={@problems.get(field) else ""}
-              />
+              if field == :spring {
+                <TickBox field={field} entered={edit @entered}/>
+              } else {
+                <Question
+                  field={field}
+                  entered={edit @entered}
+                  problem={@problems.get(field) else ""}
+                />
+              }
             }
           </div>
         </section>
@@ -72,6 +76,24 @@ view UnitChoice(edit unit: Unit) {
       for choice in Unit.all { <option value={choice.name}>{choice.label}</option> }
     </select>
   </label>
+}
+
+view TickBox(field: Field, edit entered: Draft) {
+  (label, hint) = wording(field)
+
+  <div class="tick-box">
+    <label>
+      <input
+        type="checkbox"
+        id="field-{field.name}"
+        aria-describedby="hint-{field.name}"
+        checked={@entered.is_ticked(field)}
+        on.change={@entered.typed[field] = draft.tick(checked)}
+      />
+      {label}
+    </label>
+    <small id="hint-{field.name}" class="muted">{hint}</small>
+  </div>
 }
 
 view Question(field: Field, edit entered: Draft, problem: Str) {
@@ -122,7 +144,7 @@ fn suffix(field: Field, entered: Draft) -> Text {
     :part | :drawing | :gauge | :sense => ""
     :cooling | :since_roughing | :check_life => "min"
     :heaviest_pass => "{symbol} on diameter"
-    :division if not sense.is_empty() => "{symbol} on {sense}"
+    :division | :indicator_step if not sense.is_empty() => "{symbol} on {sense}"
     else => symbol
   }
 }
@@ -135,10 +157,10 @@ table Group | title: Str {
 }
 
 table group_of(field: Field) -> Group {
-  :part or :drawing or :lower or :upper                 => :part
-  :cooling or :since_roughing                           => :cooling
-  :sense or :division or :heaviest_pass                 => :machine
-  :gauge or :reference or :allowed_error or :check_life => :gauge
+  :part or :drawing or :lower or :upper                               => :part
+  :cooling or :since_roughing                                         => :cooling
+  :sense or :division or :indicator_step or :heaviest_pass or :spring => :machine
+  :gauge or :reference or :allowed_error or :check_life               => :gauge
 }
 
 // Each field's label and hint.
@@ -150,8 +172,10 @@ table wording(field: Field) -> (Str, Str) {
   :cooling        => ("Cooling time", "Your shop's wait after a cut.")
   :since_roughing => ("Time since the last cut", "Leave it blank to wait in full first.")
   :sense          => ("The dial reads", "On radius, the bore grows by double.")
-  :division       => ("One division", "The finest step that you can set.")
+  :division       => ("One division", "The finest step that the dial can set.")
+  :indicator_step => ("Indicator step", "Optional. The smallest advance that you can set with an indicator, in the dial's own sense.")
   :heaviest_pass  => ("Heaviest pass", "The most that one cut should take off.")
+  :spring         => ("Allow for spring", "Optional, for a slender bar. The page can't know what roughing left in the bar, so end roughing with spring passes until nothing comes off.")
   :gauge          => ("Gauge name or number", "Optional.")
   :reference      => ("Reference size", "Your setting ring or gauge blocks.")
   :allowed_error  => ("Allowed error", "Often a tenth of the tolerance.")

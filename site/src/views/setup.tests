@@ -1,5 +1,5 @@
 import test_tabs { BrowserTab, css, open_tab, wait }
-import ../machinist { check_gauge, cut, due, measure, text }
+import ../machinist { check_gauge, cut, due, measure, start_in_the_shop, text }
 
 with test_tabs
 
@@ -104,4 +104,55 @@ test "a reading entered under the warning of heat doesn't count, though the wait
   expect text(tab, "[role=timer]") == "0:01"
   measure(tab, "1.2505")
   expect tab.texts(css(".point small"))[0] == "Warm: doesn't count"
+}
+
+test "an indicator step has to be above zero and less than a division, or left empty" {
+  (typed, problem) = each(
+    ("0", "This has to be more than zero."),
+    ("0.010", "This has to be less than one division."),
+    ("0.0005", "Use at most 3 decimal places."),
+    ("0.009", ""),
+    ("", ""),
+  )
+
+  tab = open_tab("/?job=new")
+  tab.click("Fill in the sample job")
+  tab.type("One division", "0.010")
+  tab.type("Indicator step", typed)
+  tab.click("Start on the shop clock")
+  expect text(tab, "small.danger") == problem
+  expect if problem.is_empty() {
+    tab.is_visible("Shop clock")
+  } else {
+    tab.is_focused("Indicator step")
+  }
+}
+
+test "the form says the indicator step's sense, and how to end roughing" {
+  tab = fill_in_inch_job()
+  expect text(tab, "#unit-indicator_step") == "in on diameter"
+  tab.type("The dial reads", "Radius")
+  expect text(tab, "#unit-indicator_step") == "in on radius"
+  expect text(tab, "#hint-spring")
+    .ends_with("end roughing with spring passes until nothing comes off.")
+}
+
+test "both choices outlast a reload, show on the record, and go to the next part" {
+  tab = start_in_the_shop(
+    [("One division", "0.010"), ("Indicator step", "0.009")],
+    allows_for_spring: true,
+  )
+  both = "0.010 mm on radius | Indicator step | 0.009 mm on radius | Allow for spring | Yes"
+  tab.reload()
+  expect text(tab, ".title-block :is(dt, dd)").ends_with(both)
+  tab.click("Inspection record")
+  tab.set_printing(true)
+  expect text(tab, ".title-block :is(dt, dd)").ends_with(both)
+  tab.set_printing(false)
+
+  tab.click("All sheets")
+  tab.click("Next part like sheet 1")
+  expect tab.value("Indicator step") == "0.009" and tab.is_checked("Allow for spring")
+  tab.click("Fill in the sample job")
+  expect tab.value("Indicator step") == "" and not tab.is_checked("Allow for spring")
 }

@@ -31,11 +31,13 @@ test "the next part has all of the job but its drawing or serial number" {
   tab = start_in_the_shop()
   tab.click("All sheets")
   tab.click("Next part like sheet 1")
-  expect Field.all.map(field => tab.value(css("#field-{field.name}"))) == [
-    "Bearing housing", "", "52.000", "52.030", "10", "", "radius", "0.001", "0.050",
+  typed = Field.all.filter(field => field != :spring)
+  expect typed.map(field => tab.value(css("#field-{field.name}"))) == [
+    "Bearing housing", "", "52.000", "52.030", "10", "", "radius", "0.001", "", "0.050",
     "Bore gauge BG-14", "52.000", "0.002", "30",
   ]
 
+  expect not tab.is_checked("Allow for spring")
   tab.click("Start on the shop clock")
   expect not tab.is_visible("BH-6205 rev C")
   tab.visit("/?sheet=1")

@@ -25,6 +25,10 @@ pub view TitleBlock(run: Run, kind: Str) {
       />
       <Fact term={job.gauge.name} text="A check lasts {job.gauge.check_minutes} min"/>
       <Fact term="One dial division" text={job.dial.setting(job.dial.division).show(job.unit)}/>
+      if job.indicator_step is some(step) {
+        <Fact term="Indicator step" text={job.dial.setting(step).show(job.unit)}/>
+      }
+      if job.allows_for_spring { <Fact term="Allow for spring" text="Yes"/> }
     </dl>
   </section>
 }
