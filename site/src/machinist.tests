@@ -1,5 +1,5 @@
 // The steps that page tests share.
-import test_tabs { BrowserTab, css, open_tab }
+import test_tabs { BrowserTab, css, open_tab, wait }
 
 pub fn open_practice() -> BrowserTab {
   tab = open_tab("/")
@@ -55,4 +55,19 @@ pub fn cut(tab: BrowserTab, dialed: Str) {
 pub fn sign(tab: BrowserTab, name: Str) {
   tab.type("Your name", name)
   tab.click("Sign and close the sheet")
+}
+
+pub fn measure_round(tab: BrowserTab, size: Str) { measure(tab, "{size} {size} {size} {size}") }
+
+// The check keeps the gauge current, however many waits there are.
+pub fn cool_and_measure(tab: BrowserTab, size: Str) {
+  wait(10m + 1s)
+  tab.click("Check now")
+  check_gauge(tab, "52.000")
+  measure_round(tab, size)
+}
+
+// The next setting, and where it aims.
+pub fn next_pass(tab: BrowserTab) -> Text {
+  "{text(tab, ".setting b")} to {text(tab, ".aim").cut_text("reading at ").1 else "nowhere"}"
 }

@@ -39,10 +39,12 @@ pub data Pass {
   aim: Int,
 }
 
-// A whole number of the dial's divisions, to be shared among `count` passes.
+// A whole number of the dial's divisions, or of the indicator's steps, to be shared among `count`
+// passes.
 pub type Plan {
   limits: Limits,
   dial: Dial,
+  pub readonly uses_indicator: Bool,
   response: Response,
   start: Length,
   divisions: Int,
@@ -54,25 +56,35 @@ pub type Plan {
   claim @divisions * @dial.step() * @response.removed
     <= (@limits.middle() - @start) * @response.dialed
 
-// There's no plan if even one division would be too much.
+// An indicator is slower to set than the dial, so it's kept for where the dial is too coarse.
 pub fn plan_passes(job: Job, survey: Survey, response: Response) -> Plan? {
+  by_dial = plan_with(job, job.dial, survey, response)
+  indicator = job.indicator() else return by_dial
+  is_too_heavy = divisions_to_remove(job.heaviest_pass, job.dial.step(), response) == 0
+  if by_dial is some(plan) and plan.count > 1 and not is_too_heavy { return by_dial }
+  plan_with(job, indicator, survey, response)
+}
+
+// There's no plan if even one division would be too much.
+fn plan_with(job: Job, dial: Dial, survey: Survey, response: Response) -> Plan? {
   claim if result is some(plan) {
     plan.limits == job.limits
-      and plan.dial == job.dial
+      and plan.dial == dial
+      and plan.uses_indicator == (dial != job.dial)
       and plan.response == response
       and plan.start == survey.largest()
   }
 
   claim if result is some(plan) and plan.most_in_a_pass > 1 {
-    plan.most_in_a_pass * job.dial.step() * response.removed <= job.heaviest_pass * response.dialed
+    plan.most_in_a_pass * dial.step() * response.removed <= job.heaviest_pass * response.dialed
   }
 
   claim if result is some(plan) {
-    (plan.divisions + 1) * job.dial.step() * response.removed
+    (plan.divisions + 1) * dial.step() * response.removed
       > (job.limits.middle() - plan.start) * response.dialed
   }
 
-  (limits, dial, start) = (job.limits, job.dial, survey.largest())
+  (limits, start) = (job.limits, survey.largest())
   if start >= limits.middle() { return none }
   divisions = divisions_to_remove(limits.middle() - start, dial.step(), response)
 
@@ -86,7 +98,8 @@ pub fn plan_passes(job: Job, survey: Survey, response: Response) -> Plan? {
   heaviest = divisions_to_remove(job.heaviest_pass, dial.step(), response)
   most_in_a_pass = min(heaviest, lighter_than_room).clamp(1, room)
   count = divisions.ceil_div(most_in_a_pass)
-  Plan { limits, dial, response, start, divisions, most_in_a_pass, count }
+  uses_indicator = dial != job.dial
+  Plan { limits, dial, uses_indicator, response, start, divisions, most_in_a_pass, count }
 }
 
 // The most divisions that are expected to take off no more than `stock`.
@@ -146,6 +159,11 @@ fn share_out(total: Int, count: Int, index: Int) -> (Int, Int) {
   (if index < left_over { share + 1 } else { share }, so_far)
 }
 
+// What the plan's settings are multiples of, in the dial's own sense.
+pub spec fn Plan.division(self, job: Job) -> Int {
+  if @uses_indicator { job.indicator_step else 0 } else { job.dial.division }
+}
+
 pub proof fn suggested_passes_are_safe(
   job: Job,
   survey: Survey,
@@ -168,8 +186,8 @@ pub proof fn suggested_passes_are_safe(
   claim every point: Point { survey.at(point) + growth <= job.limits.upper }
 
   // Each setting is in the dial's own sense, and within a division of the first.
-  claim pass.setting.sense == job.dial.sense and pass.setting.amount >= job.dial.division
-  claim 0 <= plan.pass(0).setting.amount - pass.setting.amount <= job.dial.division
+  claim pass.setting.sense == job.dial.sense and pass.setting.amount >= plan.division(job)
+  claim 0 <= plan.pass(0).setting.amount - pass.setting.amount <= plan.division(job)
 }
 
 pub proof fn passes_keep_to_the_heaviest(
@@ -184,14 +202,14 @@ pub proof fn passes_keep_to_the_heaviest(
   spec pass = plan.pass(index)
   spec growth = pass.setting.amount * (if job.dial.sense == :radius { 2 } else { 1 })
 
-  // No pass is expected to take more than the heaviest, unless the dial has no finer step.
+  // No pass is expected to take more than the heaviest, unless there's no finer step.
   claim growth * response.removed <= job.heaviest_pass * response.dialed
-    or pass.setting.amount == job.dial.division
+    or pass.setting.amount == (job.indicator_step else job.dial.division)
 
   // The page warns of such a pass by `removes`, which is over the heaviest in just those cases.
   claim (pass.removes > job.heaviest_pass)
     == (growth * response.removed > job.heaviest_pass * response.dialed)
-  claim pass.setting.amount == pass.divisions * job.dial.division
+  claim pass.setting.amount == pass.divisions * plan.division(job)
 }
 
 // The passes don't aim past the middle when they're taken together, either.
@@ -204,7 +222,7 @@ pub proof fn first_passes_stop_at_the_middle(
 ) {
   require plan_passes(job, survey, response) == plan and 0 <= made <= plan.count
 
-  spec step = job.dial.division * (if job.dial.sense == :radius { 2 } else { 1 })
+  spec step = plan.division(job) * (if job.dial.sense == :radius { 2 } else { 1 })
   spec stock = (job.limits.lower + job.limits.upper) / 2 - survey.largest()
   spec growth = plan.divisions_in_first(made) * step
 
@@ -223,7 +241,7 @@ pub proof fn passes_add_up_to_the_stock(
 ) {
   require plan_passes(job, survey, response) == plan and 0 <= index < plan.count
 
-  spec step = job.dial.division * (if job.dial.sense == :radius { 2 } else { 1 })
+  spec step = plan.division(job) * (if job.dial.sense == :radius { 2 } else { 1 })
   spec stock = (job.limits.lower + job.limits.upper) / 2 - survey.largest()
   spec growth_so_far = plan.divisions_in_first(index + 1) * step
 
@@ -235,14 +253,29 @@ pub proof fn passes_add_up_to_the_stock(
     > stock * response.dialed
 }
 
-// A plan is only withheld when a single division would aim past the middle, or has no room below
-// the upper limit.
+// A plan is only withheld when the finest step would aim past the middle, or has no room below the
+// upper limit.
 pub proof fn a_safe_pass_is_offered(job: Job, survey: Survey, response: Response) {
-  spec growth = job.dial.division * (if job.dial.sense == :radius { 2 } else { 1 })
+  spec finest = job.indicator_step else job.dial.division
+  spec growth = finest * (if job.dial.sense == :radius { 2 } else { 1 })
   spec middle = (job.limits.lower + job.limits.upper) / 2
 
   require growth * response.removed <= (middle - survey.largest()) * response.dialed
   require survey.largest() + growth <= job.limits.upper
 
   claim plan_passes(job, survey, response) is not none
+}
+
+// The indicator takes over exactly when the same job without it would get one pass or none, or when
+// a division should take more than the heaviest pass. Until then it changes nothing.
+pub proof fn the_indicator_takes_over(job: Job, survey: Survey, response: Response, plan: Plan) {
+  require plan_passes(job, survey, response) == plan
+
+  spec by_dial = plan_passes(Job { ..job, indicator_step: none }, survey, response)
+  spec step = job.dial.division * (if job.dial.sense == :radius { 2 } else { 1 })
+  spec is_too_coarse =
+    (by_dial?.count else 0) <= 1 or step * response.removed > job.heaviest_pass * response.dialed
+
+  claim plan.uses_indicator == (job.indicator_step is not none and is_too_coarse)
+  claim plan.uses_indicator or by_dial == plan
 }

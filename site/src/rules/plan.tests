@@ -60,3 +60,22 @@ test "a dial that's coarser than the heaviest pass goes a division at a time" {
   coarse = Job { ..sample_job, dial: Dial { sense: :radius, division: 50 } }
   expect passes(round_bore(51_800), as_dialed, coarse) == [(50, 51_900), (50, 52_000)]
 }
+
+fn with_indicator(division: Length, step: Length) -> Job {
+  Job { ..sample_job, dial: Dial { sense: :radius, division }, indicator_step: step }
+}
+
+test "the indicator takes over once the dial has one pass or none" {
+  job = with_indicator(10, 1)
+  expect passes(round_bore(51_955), as_dialed, job) == [(20, 51_995), (10, 52_015)]
+  expect passes(round_bore(51_956), as_dialed, job) == [(15, 51_986), (14, 52_014)]
+  expect passes(round_bore(52_013), as_dialed, job) == [(1, 52_015)]
+  expect passes(round_bore(52_014), as_dialed, job) == []
+}
+
+test "the indicator takes over when the correction makes a division too heavy" {
+  job = with_indicator(25, 5)
+  expect passes(round_bore(51_900), as_dialed, job) == [(25, 51_950), (25, 52_000)]
+  expect passes(round_bore(51_900), Response.seen(50, 51), job)
+    == [(20, 51_941), (20, 51_982), (15, 52_013)]
+}

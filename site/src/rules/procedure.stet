@@ -19,7 +19,7 @@ pub table Operation | number: Int | title: Str {
 pub type Finding =
   | unmeasured
   | undersize(Plan)
-  // Part of the bore is undersize, but even one division would be too much for another part.
+  // Part of the bore is undersize, but even the finest step would be too much for another part.
   | no_safe_pass
   | oversize
   | within_limits
@@ -92,7 +92,7 @@ pub proof fn corrected_passes_stop_at_the_middle(
   require stages[number].outcome == seen and correction.is_in_play(stages, number)
 
   spec job = sheet.job
-  spec step = job.dial.division * (if job.dial.sense == :radius { 2 } else { 1 })
+  spec step = passes.division(job) * (if job.dial.sense == :radius { 2 } else { 1 })
   spec growth = passes.divisions_in_first(made) * step
   spec stock = (job.limits.lower + job.limits.upper) / 2 - survey.largest()
 

@@ -18,6 +18,10 @@ pub view Cutting(run: Run, on.done) {
 
   match @finding {
     :undersize(plan) => <Suggestion job={job} plan={plan} stages={@stages}/>
+    :no_safe_pass if job.indicator_step is not none => <p class="alert warning">
+      "No pass is suggested. Part of the bore is undersize, but one step of the indicator would be "
+      "too much for its largest reading. Consider a spring pass (dial 0), or a hone."
+    </p>
     :no_safe_pass => <p class="alert warning">
       "No pass is suggested. Part of the bore is undersize, but one division of the dial would be "
       "too much for its largest reading. Consider a spring pass (dial 0), a finer advance set "

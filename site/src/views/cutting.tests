@@ -1,5 +1,8 @@
-import test_tabs { BrowserTab, wait }
-import ../machinist { check_gauge, cut, due, measure, ready_to_measure, start_in_the_shop, text }
+import test_tabs { wait }
+import ../machinist {
+  check_gauge, cool_and_measure, cut, due, measure, measure_round, next_pass, ready_to_measure,
+  start_in_the_shop, text,
+}
 
 with test_tabs
 
@@ -150,21 +153,6 @@ test "a division that's just the heaviest pass needs no warning" {
   tab = start_in_the_shop([("One division", "0.025")])
   measure(tab, rough)
   expect text(tab, ".setting") == "Advance 0.025 mm on radius" and text(tab, "#op-cut .alert") == ""
-}
-
-fn measure_round(tab: BrowserTab, size: Str) { measure(tab, "{size} {size} {size} {size}") }
-
-// The check keeps the gauge current, however many waits there are.
-fn cool_and_measure(tab: BrowserTab, size: Str) {
-  wait(10m + 1s)
-  tab.click("Check now")
-  check_gauge(tab, "52.000")
-  measure_round(tab, size)
-}
-
-// The next setting, and where it aims.
-fn next_pass(tab: BrowserTab) -> Text {
-  "{text(tab, ".setting b")} to {text(tab, ".aim").cut_text("reading at ").1 else "nowhere"}"
 }
 
 test "a skim after a cut that took double doesn't raise the setting" {

@@ -10,22 +10,30 @@ pub view Suggestion(job: Job, plan: Plan, stages: List<Stage>) {
   <div class="suggestion">
     <div>
       <p class="caption">"Next: cut {stages.size} of {stages.size + plan.count - 1} planned"</p>
-      <p class="setting">"Advance " <b>{pass.setting.show(unit)}</b></p>
+      <p class="setting">
+        "Advance " <b>{pass.setting.show(unit)}</b>
+        if plan.uses_indicator { " with the indicator" }
+      </p>
       <p class="aim">
-        "That's {pass.divisions.with_noun("division", "divisions")} on from the last cut"
+        if plan.uses_indicator {
+          "Set it with the indicator, that far on from the last cut"
+        } else {
+          "That's {pass.divisions.with_noun("division", "divisions")} on from the last cut"
+        }
         if pass.setting.sense == :radius {
           ", or {words.on_diameter(unit, pass.setting.on_diameter())}"
         }
         ". It aims the largest reading at {unit.show(pass.aim)}."
       </p>
     </div>
-    <Collar divisions={pass.divisions}/>
+    if not plan.uses_indicator { <Collar divisions={pass.divisions}/> }
   </div>
   if pass.removes > job.heaviest_pass {
     <p class="alert warning">
-      "Even one division should take {words.on_diameter(unit, pass.removes)}, which is more than "
-      "your heaviest pass of {words.on_diameter(unit, job.heaviest_pass)}. Consider a finer "
-      "advance, set with an indicator."
+      "Even one {if plan.uses_indicator { "step of the indicator" } else { "division" }} should "
+      "take {words.on_diameter(unit, pass.removes)}, which is more than your heaviest pass of "
+      "{words.on_diameter(unit, job.heaviest_pass)}."
+      if not plan.uses_indicator { " Consider a finer advance, set with an indicator." }
     </p>
   }
   <p class="comparison">

@@ -1,0 +1,69 @@
+import test_tabs { BrowserTab, css }
+import ../machinist {
+  cool_and_measure, cut, measure, measure_round, next_pass, start_in_the_shop, text,
+}
+
+with test_tabs
+
+const coarse_dial: List<(Str, Str)> = [("One division", "0.010")]
+const with_indicator: List<(Str, Str)> = [("One division", "0.010"), ("Indicator step", "0.001")]
+
+fn warnings(tab: BrowserTab) -> Text { text(tab, "#op-cut .alert") }
+
+fn has_collar(tab: BrowserTab) -> Bool { tab.count(css(".suggestion svg")) > 0 }
+
+test "the dial does the early passes, and the indicator the last" {
+  set_time_limit(120s)
+  tab = start_in_the_shop(with_indicator)
+  measure_round(tab, "51.898")
+  expect text(tab, ".setting") == "Advance 0.020 mm on radius" and warnings(tab) == ""
+  expect text(tab, ".aim").starts_with("That's 2 divisions") and has_collar(tab)
+  cut(tab, "0.020")
+  cool_and_measure(tab, "51.938")
+  expect text(tab, ".setting") == "Advance 0.020 mm on radius" and warnings(tab) == ""
+  cut(tab, "0.020")
+  cool_and_measure(tab, "51.978")
+  expect text(tab, ".setting") == "Advance 0.018 mm on radius with the indicator"
+  expect text(tab, ".aim")
+    == "Set it with the indicator, that far on from the last cut, or 0.036 mm on diameter. "
+      + "It aims the largest reading at 52.014 mm."
+  expect tab.value("What you dialed") == "0.018" and not has_collar(tab)
+}
+
+test "where no division fits, there's only a pass if there's an indicator" {
+  tab = start_in_the_shop(coarse_dial)
+  measure_round(tab, "51.998")
+  expect warnings(tab).starts_with("No pass is suggested.") and next_pass(tab) == " to nowhere"
+
+  other = start_in_the_shop(with_indicator)
+  measure_round(other, "51.998")
+  expect text(other, ".setting") == "Advance 0.008 mm on radius with the indicator"
+  expect next_pass(other) == "0.008 mm on radius to 52.014 mm."
+}
+
+test "an indicator's setting is in the dial's own sense" {
+  tab = start_in_the_shop(with_indicator + [("The dial reads", "Diameter")])
+  measure_round(tab, "51.998")
+  expect text(tab, ".setting") == "Advance 0.017 mm on diameter with the indicator"
+}
+
+test "the indicator takes over from a division that's heavier than the heaviest pass" {
+  tab = start_in_the_shop([("One division", "0.050"), ("Indicator step", "0.005")])
+  measure(tab, "51.799 51.800 51.800 51.801")
+  expect text(tab, ".setting") == "Advance 0.025 mm on radius with the indicator"
+  expect text(tab, ".suggestion .caption") == "Next: cut 1 of 5 planned"
+  expect next_pass(tab) == "0.025 mm on radius to 51.851 mm." and warnings(tab) == ""
+}
+
+test "when even the indicator is too coarse, he isn't told to use one" {
+  tab = start_in_the_shop([("One division", "0.050"), ("Indicator step", "0.030")])
+  measure_round(tab, "51.895")
+  expect warnings(tab)
+    == "Even one step of the indicator should take 0.060 mm on diameter, which is more than your "
+      + "heaviest pass of 0.050 mm on diameter."
+  tab.click("Measure now")
+  measure(tab, "51.960")
+  expect warnings(tab)
+    == "No pass is suggested. Part of the bore is undersize, but one step of the indicator would "
+      + "be too much for its largest reading. Consider a spring pass (dial 0), or a hone."
+}
