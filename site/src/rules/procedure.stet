@@ -49,6 +49,18 @@ pub fn finding(sheet: Sheet) -> Finding {
   :undersize(plan.plan_passes(sheet.job, survey, response) else return :no_safe_pass)
 }
 
+// Where the suggested passes should leave the smallest reading, if that's undersize.
+pub fn undersize_ending(sheet: Sheet) -> Int? {
+  :undersize(passes) = finding(sheet) else return none
+
+  // The indicator's passes will go on from where the dial's stop.
+  if sheet.job.indicator_step is not none and not passes.uses_indicator { return none }
+
+  survey = try sheet.survey()
+  ending = survey.smallest() + passes.pass(passes.count - 1).aim - survey.largest()
+  if ending < sheet.job.limits.lower { ending } else { none }
+}
+
 pub fn due_operation(sheet: Sheet, now: Moment) -> Operation {
   match finding(sheet) {
     :within_limits | :oversize => :sign

@@ -12,12 +12,18 @@ import ./suggestion { Suggestion }
 pub view Cutting(run: Run, on.done) {
   live stages = history.stages(run.sheet)
   live finding = procedure.finding(run.sheet)
+  live ending = procedure.undersize_ending(run.sheet)
 
   job = run.sheet.job
   suggested: Length? = if @finding is :undersize(plan) { plan.pass(0).setting.amount } else { none }
 
   match @finding {
-    :undersize(plan) => <Suggestion job={job} plan={plan} stages={@stages}/>
+    :undersize(plan) => <Suggestion
+      job={job}
+      plan={plan}
+      stages={@stages}
+      undersize_ending={@ending}
+    />
     :no_safe_pass if job.indicator_step is not none => <p class="alert warning">
       "No pass is suggested. Part of the bore is undersize, but one step of the indicator would be "
       "too much for its largest reading. Consider a spring pass (dial 0), or a hone."

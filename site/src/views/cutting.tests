@@ -146,13 +146,16 @@ test "a division that's heavier than the heaviest pass comes with a warning" {
   expect text(tab, ".setting") == "Advance 0.050 mm on radius"
   expect text(tab, "#op-cut .alert")
     == "Even one division should take 0.100 mm on diameter, which is more than your heaviest pass "
-      + "of 0.050 mm on diameter. Consider a finer advance, set with an indicator."
+      + "of 0.050 mm on diameter. Consider a finer advance, set with an indicator. | "
+      + "This plan should leave the smallest reading at 51.989 mm, which is undersize."
 }
 
-test "a division that's just the heaviest pass needs no warning" {
+test "a division that's just the heaviest pass isn't called too heavy" {
   tab = start_in_the_shop([("One division", "0.025")])
   measure(tab, rough)
-  expect text(tab, ".setting") == "Advance 0.025 mm on radius" and text(tab, "#op-cut .alert") == ""
+  expect text(tab, ".setting") == "Advance 0.025 mm on radius"
+  expect text(tab, "#op-cut .alert")
+    == "This plan should leave the smallest reading at 51.989 mm, which is undersize."
 }
 
 test "a skim after a cut that took double doesn't raise the setting" {

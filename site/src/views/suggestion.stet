@@ -4,7 +4,7 @@ import ../rules/job { Job }
 import ../rules/plan { Plan, Response }
 import ./words
 
-pub view Suggestion(job: Job, plan: Plan, stages: List<Stage>) {
+pub view Suggestion(job: Job, plan: Plan, stages: List<Stage>, undersize_ending: Int?) {
   (pass, unit) = (plan.pass(0), job.unit)
 
   <div class="suggestion">
@@ -36,6 +36,7 @@ pub view Suggestion(job: Job, plan: Plan, stages: List<Stage>) {
       if not plan.uses_indicator { " Consider a finer advance, set with an indicator." }
     </p>
   }
+  <EndingWarning job={job} ending={undersize_ending}/>
   <p class="comparison">
     if history.guiding_outcome(stages) is some(outcome) {
       <b>"{words.cuts(outcome)}: "</b>
@@ -56,6 +57,14 @@ pub view Suggestion(job: Job, plan: Plan, stages: List<Stage>) {
       and suspicion(outcome.percent() else 100) is some(warning) {
     <p class="alert warning">{warning}</p>
   }
+}
+
+view EndingWarning(job: Job, ending: Int?) {
+  size = ending else return
+
+  <p class="alert warning">
+    "This plan should leave the smallest reading at {job.unit.show(size)}, which is undersize."
+  </p>
 }
 
 fn correction(response: Response) -> Text {

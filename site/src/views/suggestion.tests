@@ -67,3 +67,30 @@ test "when even the indicator is too coarse, he isn't told to use one" {
     == "No pass is suggested. Part of the bore is undersize, but one step of the indicator would "
       + "be too much for its largest reading. Consider a spring pass (dial 0), or a hone."
 }
+
+fn leaves(size: Str) -> Text {
+  "This plan should leave the smallest reading at {size} mm, which is undersize."
+}
+
+test "a plan that should end undersize says so from its first pass" {
+  tab = start_in_the_shop(coarse_dial)
+  measure_round(tab, "51.898")
+  expect text(tab, ".setting") == "Advance 0.020 mm on radius" and warnings(tab) == leaves("51.998")
+}
+
+test "a plan's end goes by the smallest reading, and one on the limit needs no warning" {
+  tab = start_in_the_shop([("One division", "0.050")])
+  measure(tab, "51.799 51.800 51.800 51.801")
+  expect text(tab, ".setting") == "Advance 0.050 mm on radius"
+  expect warnings(tab).starts_with("Even one division")
+    and warnings(tab).ends_with(leaves("51.999"))
+  tab.click("Measure now")
+  measure(tab, "51.800")
+  expect warnings(tab).ends_with("set with an indicator.")
+}
+
+test "once the indicator has taken over, a taper that it can't mend is warned of" {
+  tab = start_in_the_shop(with_indicator)
+  measure(tab, "51.990 51.990 51.970 51.970")
+  expect next_pass(tab) == "0.012 mm on radius to 52.014 mm." and warnings(tab) == leaves("51.994")
+}
