@@ -1,5 +1,5 @@
-// The rule that ties a correction to what was dialed and what came off. Like requirements.stet, it
-// shares no function with the code that is proved against it.
+// The rules that tie the correction and the bar's spring to what was dialed and what came off. Like
+// requirements.stet, they share no function with the code that is proved against them.
 import ./history { Outcome, Stage }
 import ./job { Job }
 import ./journal { Entry }
@@ -18,6 +18,7 @@ pub spec fn are_stages_of(job: Job, entries: [Entry], stages: [Stage]) -> Bool {
       stage.number == number
         and is_stage_of(job, entries, stage)
         and is_compared(job, stages[..number], stage, stage.outcome)
+        and is_held(job, stages[..number], stage, stage.held)
     }
 }
 
@@ -56,9 +57,28 @@ pub spec fn is_compared(job: Job, earlier: [Stage], stage: Stage, outcome: Outco
     and found.last_cut == stage.number
     and found.dialed == unmeasured.sum(cut => growth(cut.setting)) + growth(stage.setting)
     and found.removed == mean(after) - mean(before)
+    and found.held_before == earlier[baseline].held
     and found.is_light == (found.dialed > 0 and 4 * found.dialed < job.heaviest_pass)
     and (found.doubt is not none) == (has_gap or has_failed_check)
     and (found.doubt == :gap) == has_gap
+}
+
+// The reach starts at the largest reading, gains all that's dialed, and is never below the largest.
+// After a spring pass that's not in doubt, it's no further above the largest than that grew.
+pub spec fn is_held(job: Job, earlier: [Stage], stage: Stage, held: Int) -> Bool {
+  if not job.allows_for_spring { return held == 0 }
+  baseline = earlier.find_last_where(other => other.survey is not none) else return held == 0
+  (some(before), some(after), some(found)) =
+    (earlier[baseline].survey, stage.survey, stage.outcome) else return held == 0
+
+  carried = largest(before) + earlier[baseline].held + found.dialed
+  written_off = min(carried, largest(after) + (largest(after) - largest(before)))
+  reach = if found.dialed == 0 and found.doubt is none { written_off } else { carried }
+  largest(after) + held == max(reach, largest(after))
+}
+
+spec fn largest(sizes: Survey) -> Int {
+  max(sizes.front_0, max(sizes.front_90, max(sizes.back_0, sizes.back_90)))
 }
 
 pub spec fn growth(setting: Setting?) -> Int {
@@ -115,17 +135,25 @@ pub spec fn is_guide(stages: [Stage], chosen: Outcome?) -> Bool {
 }
 
 spec fn took_more(one: Outcome?, other: Outcome?) -> Bool {
-  (one?.removed else 1) * (other?.dialed else 1) > (other?.removed else 1) * (one?.dialed else 1)
+  net(one) * (other?.dialed else 1) > net(other) * (one?.dialed else 1)
+}
+
+// For the correction, the spring that was held before a comparison is taken from what came off.
+pub spec fn net(outcome: Outcome?) -> Int {
+  found = outcome else return 1
+  found.removed - found.held_before
 }
 
 // The machine is expected to answer the dial just as it did then, but to take at least two thirds
-// of what's dialed. With nothing to go by, it takes it all.
-pub spec fn follows(outcome: Outcome?, response: Response) -> Bool {
+// of what's dialed, or all of it if spring is allowed for. With nothing to go by, it takes it all.
+pub spec fn follows(job: Job, outcome: Outcome?, response: Response) -> Bool {
   found = outcome else return response.dialed == response.removed
-  if 3 * found.removed < 2 * found.dialed {
+  if job.allows_for_spring and net(found) < found.dialed {
+    response.dialed == response.removed
+  } else if 3 * net(found) < 2 * found.dialed {
     response.dialed == 3 and response.removed == 2
   } else {
-    response.dialed == found.dialed and response.removed == found.removed
+    response.dialed == found.dialed and response.removed == net(found)
   }
 }
 

@@ -18,10 +18,15 @@ pub data Outcome {
   last_cut: Int,
   dialed: Int,
   removed: Int,
+  // The spring that the bar held at the first of the two surveys.
+  held_before: Int = 0,
   // So little was dialed that the gauge's scatter and the bar's spring could swamp it.
   is_light: Bool,
   doubt: Doubt?,
 }
+
+// What came off, less what the bar may only have been giving back.
+pub fn Outcome.net_removed(self) -> Int { @removed - @held_before }
 
 // How much of what was dialed came off. A spring pass has no such figure.
 pub fn Outcome.percent(self) -> Int? {
@@ -29,6 +34,9 @@ pub fn Outcome.percent(self) -> Int? {
 }
 
 pub fn rounded_percent(part: Int, whole: Int) -> Int { (200 * part + whole).floor_div(2 * whole) }
+
+// How much more would come off the largest reading if the bar gave everything back.
+pub type Held = Int where it >= 0
 
 // A cut, and all that followed it until the next. Stage 0 is the bore as it was roughed.
 pub data Stage {
@@ -40,6 +48,8 @@ pub data Stage {
   setting: Setting?,
   survey: Survey?,
   outcome: Outcome?,
+  // It's as of the survey, and zero unless the job allows for spring.
+  held: Held,
   has_failed_check: Bool,
   has_gap: Bool,
 }
@@ -76,6 +86,7 @@ fn read_stage(job: Job, entries: [Entry], start: Size, earlier: [Stage]) -> Stag
   claim result.start == start and result.end == end_of_stage(entries, start)
   claim correction.is_stage_of(job, entries, result)
   claim correction.is_compared(job, earlier, result, result.outcome)
+  claim correction.is_held(job, earlier, result, result.held)
 
   end = end_of_stage(entries, start)
   own = entries[start..end]
@@ -87,11 +98,13 @@ fn read_stage(job: Job, entries: [Entry], start: Size, earlier: [Stage]) -> Stag
     setting: last_setting(job, own),
     survey: journal.final_survey(job, entries[..end]),
     outcome: none,
+    held: 0,
     has_failed_check: own.any(entry => entry.is_failed_check(job)),
     has_gap: own.any(entry => entry.event is :gap),
   }
 
   stage.outcome = compare(job, earlier, stage)
+  if job.allows_for_spring { stage.held = held_after(earlier, stage) }
   stage
 }
 
@@ -128,6 +141,7 @@ fn compare(job: Job, earlier: [Stage], stage: Stage) -> Outcome? {
     last_cut: stage.number,
     dialed,
     removed: after.mean() - before.mean(),
+    held_before: earlier[baseline].held,
     is_light: 0 < 4 * dialed < job.heaviest_pass,
     doubt: doubt_about(between),
   }
@@ -136,6 +150,31 @@ fn compare(job: Job, earlier: [Stage], stage: Stage) -> Outcome? {
 fn doubt_about(cuts: [Stage]) -> Doubt? {
   if cuts.any(cut => cut.has_gap) { return :gap }
   if cuts.any(cut => cut.has_failed_check) { :failed_check } else { none }
+}
+
+// What was dialed and hasn't come off is taken to be still in the bar.
+fn held_after(earlier: [Stage], stage: Stage) -> Held {
+  before = earlier.last_where(other => other.survey is not none)?.survey else return 0
+  (some(after), some(outcome)) = (stage.survey, stage.outcome) else return 0
+  grew = after.largest() - before.largest()
+  var held = outcome.held_before + outcome.dialed - grew
+
+  // A bar that holds much gives much back on a spring pass, so the rest must have been backlash.
+  if outcome.dialed == 0 and outcome.doubt is none { held = min(held, grew) }
+  max(held, 0)
+}
+
+// The spring that's held at the final readings.
+pub fn held(all: [Stage]) -> Held { all.last()?.held else 0 }
+
+// The reach is where the largest reading would end if the bar gave everything back.
+pub data Spring { reach: Int, held: Held }
+
+// It's known if the job allows for it, and the four final readings count.
+pub fn spring(job: Job, all: [Stage]) -> Spring? {
+  if not job.allows_for_spring { return none }
+  latest = try all.last()
+  Spring { reach: (try latest.survey).largest() + latest.held, held: latest.held }
 }
 
 // The outcome that the next setting is corrected by. One that's light or in doubt may still be
@@ -160,7 +199,7 @@ fn Outcome.is_reliable(self) -> Bool { not @is_light and @doubt is none }
 
 // With no other outcome, it's held against the dial's word.
 fn Outcome.took_more_than(self, other: Outcome?) -> Bool {
-  @removed * (other?.dialed else 1) > (other?.removed else 1) * @dialed
+  @net_removed() * (other?.dialed else 1) > (other?.net_removed() else 1) * @dialed
 }
 
 // The latest outcome, if it's light and the correction doesn't go by it.
@@ -181,26 +220,30 @@ fn latest_outcome(all: [Stage]) -> Outcome? {
   none
 }
 
-pub fn response(all: [Stage]) -> Response {
-  claim correction.follows(guiding_outcome(all), result)
+pub fn response(job: Job, all: [Stage]) -> Response {
+  claim correction.follows(job, guiding_outcome(all), result)
 
   outcome = guiding_outcome(all) else return plan.as_dialed
-  Response.seen(outcome.dialed, outcome.removed)
+
+  // What a springing bar left behind will come off later, so dialing more would take it twice.
+  if job.allows_for_spring and outcome.net_removed() < outcome.dialed { return plan.as_dialed }
+  Response.seen(outcome.dialed, outcome.net_removed())
 }
 
 // Where the response differs from what was seen, it expects more to come off.
 pub proof fn response_expects_no_less(
+  job: Job,
   all: [Stage],
   number: Size,
   seen: Outcome,
   expected: Response,
 ) {
-  require response(all) == expected
+  require response(job, all) == expected
   require number < all.size and all[number].outcome == seen and correction.is_in_play(all, number)
 
-  claim seen.removed * expected.dialed <= expected.removed * seen.dialed
+  claim correction.net(seen) * expected.dialed <= expected.removed * seen.dialed
 
   if guiding_outcome(all) is some(guide) {
-    prove seen.removed * guide.dialed <= guide.removed * seen.dialed
+    prove correction.net(seen) * guide.dialed <= correction.net(guide) * seen.dialed
   }
 }

@@ -196,9 +196,9 @@ test "after any history, no run of light or doubted cuts makes the page expect l
   var sheet = Sheet(sample_job, moment(0s))
   work(edit sheet, earlier + [Step.measure(start)])
   for (cut, size) in cuts {
-    before = history.response(history.stages(sheet))
+    before = history.response(sample_job, history.stages(sheet))
     work(edit sheet, cut.steps() + [Step.measure(size)])
-    after = history.response(history.stages(sheet))
+    after = history.response(sample_job, history.stages(sheet))
     expect after.removed * before.dialed >= before.removed * after.dialed
   }
 }

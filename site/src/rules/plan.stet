@@ -1,14 +1,17 @@
 // Splits the remaining stock into similar passes.
 //
 // The stock is measured from the largest reading and not from the mean, since that is where the
-// bore would go oversize first.
+// bore would go oversize first. A plan starts from the reach, which is that reading and any spring
+// that the bar holds.
 import ./job { Job, Limits }
 import ./length { Length, max_length }
 import ./setting { Dial, Setting }
-import ./survey { Point, Survey }
 
 // An increase in diameter, which can be twice the largest setting.
 pub type Growth = Int where 1 <= it <= 2 * max_length
+
+// It has no upper bound, since any number of cuts can add to it.
+pub type Reach = Int where it >= 0
 
 // How the machine answers the dial: `removed` comes off the diameter for each `dialed`.
 pub data Response { dialed: Growth, removed: Growth }
@@ -35,7 +38,7 @@ pub data Pass {
   divisions: Int,
   // What's expected to come off the diameter, rounded up.
   removes: Int,
-  // What the largest reading is expected to be afterward.
+  // What the largest reading is expected to be afterward, once the bar has given everything back.
   aim: Int,
 }
 
@@ -57,22 +60,22 @@ pub type Plan {
     <= (@limits.middle() - @start) * @response.dialed
 
 // An indicator is slower to set than the dial, so it's kept for where the dial is too coarse.
-pub fn plan_passes(job: Job, survey: Survey, response: Response) -> Plan? {
-  by_dial = plan_with(job, job.dial, survey, response)
+pub fn plan_passes(job: Job, reach: Reach, response: Response) -> Plan? {
+  by_dial = plan_with(job, job.dial, reach, response)
   indicator = job.indicator() else return by_dial
   is_too_heavy = divisions_to_remove(job.heaviest_pass, job.dial.step(), response) == 0
   if by_dial is some(plan) and plan.count > 1 and not is_too_heavy { return by_dial }
-  plan_with(job, indicator, survey, response)
+  plan_with(job, indicator, reach, response)
 }
 
 // There's no plan if even one division would be too much.
-fn plan_with(job: Job, dial: Dial, survey: Survey, response: Response) -> Plan? {
+fn plan_with(job: Job, dial: Dial, reach: Reach, response: Response) -> Plan? {
   claim if result is some(plan) {
     plan.limits == job.limits
       and plan.dial == dial
       and plan.uses_indicator == (dial != job.dial)
       and plan.response == response
-      and plan.start == survey.largest()
+      and plan.start == reach
   }
 
   claim if result is some(plan) and plan.most_in_a_pass > 1 {
@@ -84,8 +87,9 @@ fn plan_with(job: Job, dial: Dial, survey: Survey, response: Response) -> Plan? 
       > (job.limits.middle() - plan.start) * response.dialed
   }
 
-  (limits, start) = (job.limits, survey.largest())
-  if start >= limits.middle() { return none }
+  limits = job.limits
+  if reach >= limits.middle() { return none }
+  start = Length(reach)
   divisions = divisions_to_remove(limits.middle() - start, dial.step(), response)
 
   // A bar that sprang away last time may not do so again. So whatever the correction, no pass dials
@@ -166,12 +170,12 @@ pub spec fn Plan.division(self, job: Job) -> Int {
 
 pub proof fn suggested_passes_are_safe(
   job: Job,
-  survey: Survey,
+  reach: Reach,
   response: Response,
   plan: Plan,
   index: Int,
 ) {
-  require plan_passes(job, survey, response) == plan and 0 <= index < plan.count
+  require plan_passes(job, reach, response) == plan and 0 <= index < plan.count
 
   spec pass = plan.pass(index)
   spec growth = pass.setting.amount * (if job.dial.sense == :radius { 2 } else { 1 })
@@ -179,11 +183,10 @@ pub proof fn suggested_passes_are_safe(
 
   // No pass aims beyond the middle, whether you go by its stated aim or by its setting.
   claim 2 * pass.aim <= twice_middle
-  claim 2 * (survey.largest() * response.dialed + growth * response.removed)
-    <= twice_middle * response.dialed
+  claim 2 * (reach * response.dialed + growth * response.removed) <= twice_middle * response.dialed
 
   // The part isn't scrapped even if the correction was needless, and all that's dialed comes off.
-  claim every point: Point { survey.at(point) + growth <= job.limits.upper }
+  claim reach + growth <= job.limits.upper
 
   // Each setting is in the dial's own sense, and within a division of the first.
   claim pass.setting.sense == job.dial.sense and pass.setting.amount >= plan.division(job)
@@ -192,12 +195,12 @@ pub proof fn suggested_passes_are_safe(
 
 pub proof fn passes_keep_to_the_heaviest(
   job: Job,
-  survey: Survey,
+  reach: Reach,
   response: Response,
   plan: Plan,
   index: Int,
 ) {
-  require plan_passes(job, survey, response) == plan and 0 <= index < plan.count
+  require plan_passes(job, reach, response) == plan and 0 <= index < plan.count
 
   spec pass = plan.pass(index)
   spec growth = pass.setting.amount * (if job.dial.sense == :radius { 2 } else { 1 })
@@ -215,15 +218,15 @@ pub proof fn passes_keep_to_the_heaviest(
 // The passes don't aim past the middle when they're taken together, either.
 pub proof fn first_passes_stop_at_the_middle(
   job: Job,
-  survey: Survey,
+  reach: Reach,
   response: Response,
   plan: Plan,
   made: Int,
 ) {
-  require plan_passes(job, survey, response) == plan and 0 <= made <= plan.count
+  require plan_passes(job, reach, response) == plan and 0 <= made <= plan.count
 
   spec step = plan.division(job) * (if job.dial.sense == :radius { 2 } else { 1 })
-  spec stock = (job.limits.lower + job.limits.upper) / 2 - survey.largest()
+  spec stock = (job.limits.lower + job.limits.upper) / 2 - reach
   spec growth = plan.divisions_in_first(made) * step
 
   claim growth >= 0 and growth * response.removed <= stock * response.dialed
@@ -234,19 +237,19 @@ pub proof fn first_passes_stop_at_the_middle(
 // A plan that stopped far short, or understated its aims, would be safe by the rules above.
 pub proof fn passes_add_up_to_the_stock(
   job: Job,
-  survey: Survey,
+  reach: Reach,
   response: Response,
   plan: Plan,
   index: Int,
 ) {
-  require plan_passes(job, survey, response) == plan and 0 <= index < plan.count
+  require plan_passes(job, reach, response) == plan and 0 <= index < plan.count
 
   spec step = plan.division(job) * (if job.dial.sense == :radius { 2 } else { 1 })
-  spec stock = (job.limits.lower + job.limits.upper) / 2 - survey.largest()
+  spec stock = (job.limits.lower + job.limits.upper) / 2 - reach
   spec growth_so_far = plan.divisions_in_first(index + 1) * step
 
-  // A pass's aim is where it and those before it should bring the largest reading.
-  claim response.rounds_up_to(growth_so_far, plan.pass(index).aim - survey.largest())
+  // A pass's aim is where it and those before it should bring the reach.
+  claim response.rounds_up_to(growth_so_far, plan.pass(index).aim - reach)
 
   // After the last pass, one more division would go past the middle.
   claim (plan.divisions_in_first(plan.count) + 1) * step * response.removed
@@ -255,23 +258,23 @@ pub proof fn passes_add_up_to_the_stock(
 
 // A plan is only withheld when the finest step would aim past the middle, or has no room below the
 // upper limit.
-pub proof fn a_safe_pass_is_offered(job: Job, survey: Survey, response: Response) {
+pub proof fn a_safe_pass_is_offered(job: Job, reach: Reach, response: Response) {
   spec finest = job.indicator_step else job.dial.division
   spec growth = finest * (if job.dial.sense == :radius { 2 } else { 1 })
   spec middle = (job.limits.lower + job.limits.upper) / 2
 
-  require growth * response.removed <= (middle - survey.largest()) * response.dialed
-  require survey.largest() + growth <= job.limits.upper
+  require growth * response.removed <= (middle - reach) * response.dialed
+  require reach + growth <= job.limits.upper
 
-  claim plan_passes(job, survey, response) is not none
+  claim plan_passes(job, reach, response) is not none
 }
 
 // The indicator takes over exactly when the same job without it would get one pass or none, or when
 // a division should take more than the heaviest pass. Until then it changes nothing.
-pub proof fn the_indicator_takes_over(job: Job, survey: Survey, response: Response, plan: Plan) {
-  require plan_passes(job, survey, response) == plan
+pub proof fn the_indicator_takes_over(job: Job, reach: Reach, response: Response, plan: Plan) {
+  require plan_passes(job, reach, response) == plan
 
-  spec by_dial = plan_passes(Job { ..job, indicator_step: none }, survey, response)
+  spec by_dial = plan_passes(Job { ..job, indicator_step: none }, reach, response)
   spec step = job.dial.division * (if job.dial.sense == :radius { 2 } else { 1 })
   spec is_too_coarse =
     (by_dial?.count else 0) <= 1 or step * response.removed > job.heaviest_pass * response.dialed

@@ -1,5 +1,6 @@
 // The sample job's middle is 52.015, its heaviest pass is 0.050, and its dial reads radius.
 import ./job { sample_job }
+import ./survey { Survey }
 
 fn round_bore(size: Length) -> Survey {
   Survey { front_0: size, front_90: size, back_0: size, back_90: size }
@@ -7,7 +8,7 @@ fn round_bore(size: Length) -> Survey {
 
 // Each pass's amount to dial, and its aim.
 fn passes(survey: Survey, response: Response, job: Job = sample_job) -> List<(Int, Int)> {
-  plan = plan_passes(job, survey, response) else return []
+  plan = plan_passes(job, survey.largest(), response) else return []
   List.filled_by(plan.count, index => (Int(plan.pass(index).setting.amount), plan.pass(index).aim))
 }
 

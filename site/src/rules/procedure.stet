@@ -1,6 +1,7 @@
 // Decides what the machinist should do next.
 import ./correction
 import ./history { Outcome, Stage }
+import ./job { Job }
 import ./journal { Entry }
 import ./plan { Plan, Response }
 import ./requirements
@@ -33,20 +34,22 @@ pub fn finding(sheet: Sheet) -> Finding {
   // A pass is only ever planned from four final readings that count.
   claim if result is :undersize(passes) {
     sheet.survey() is some(counted)
-      and plan.plan_passes(sheet.job, counted, history.response(history.stages(sheet))) == passes
+      and plan_for(sheet.job, history.stages(sheet), counted) == passes
   }
 
   claim if result is :no_safe_pass {
-    sheet.survey() is some(counted)
-      and plan.plan_passes(sheet.job, counted, history.response(history.stages(sheet))) is none
+    sheet.survey() is some(counted) and plan_for(sheet.job, history.stages(sheet), counted) is none
   }
 
   survey = sheet.survey() else return :unmeasured
   if survey.is_within(sheet.job.limits) { return :within_limits }
   if survey.largest() > sheet.job.limits.upper { return :oversize }
 
-  response = history.response(history.stages(sheet))
-  :undersize(plan.plan_passes(sheet.job, survey, response) else return :no_safe_pass)
+  :undersize(plan_for(sheet.job, history.stages(sheet), survey) else return :no_safe_pass)
+}
+
+fn plan_for(job: Job, stages: [Stage], survey: Survey) -> Plan? {
+  plan.plan_passes(job, survey.largest() + history.held(stages), history.response(job, stages))
 }
 
 // Where the suggested passes should leave the smallest reading, if that's undersize.
@@ -106,13 +109,14 @@ pub proof fn corrected_passes_stop_at_the_middle(
   spec job = sheet.job
   spec step = passes.division(job) * (if job.dial.sense == :radius { 2 } else { 1 })
   spec growth = passes.divisions_in_first(made) * step
-  spec stock = (job.limits.lower + job.limits.upper) / 2 - survey.largest()
+  spec reach = survey.largest() + history.held(stages)
+  spec stock = (job.limits.lower + job.limits.upper) / 2 - reach
 
-  claim growth * seen.removed <= stock * seen.dialed
+  claim growth * (seen.removed - seen.held_before) <= stock * seen.dialed
 
-  spec response = history.response(stages)
-  plan.first_passes_stop_at_the_middle(job, survey, response, passes, made)
-  history.response_expects_no_less(stages, number, seen, response)
+  spec response = history.response(job, stages)
+  plan.first_passes_stop_at_the_middle(job, reach, response, passes, made)
+  history.response_expects_no_less(job, stages, number, seen, response)
 }
 
 // Once a light or doubted comparison is added to the earlier stages, the page expects at least as
@@ -128,8 +132,8 @@ pub proof fn only_a_reliable_comparison_raises_the_correction(
   require history.stages(sheet) == stages and number < stages.size
   require stages[number].outcome == seen
   require 4 * seen.dialed < sheet.job.heaviest_pass or seen.doubt is not none
-  require history.response(stages[..number]) == before
-  require history.response(stages[..number + 1]) == after
+  require history.response(sheet.job, stages[..number]) == before
+  require history.response(sheet.job, stages[..number + 1]) == after
 
   claim after.removed * before.dialed >= before.removed * after.dialed
 

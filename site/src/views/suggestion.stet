@@ -1,5 +1,5 @@
 // The next setting, and the reasoning behind it.
-import ../rules/history { Stage }
+import ../rules/history { Outcome, Spring, Stage }
 import ../rules/job { Job }
 import ../rules/plan { Plan, Response }
 import ./words
@@ -25,6 +25,7 @@ pub view Suggestion(job: Job, plan: Plan, stages: List<Stage>, undersize_ending:
         }
         ". It aims the largest reading at {unit.show(pass.aim)}."
       </p>
+      if history.spring(job, stages) is some(spring) { <Reach job={job} spring={spring}/> }
     </div>
     if not plan.uses_indicator { <Collar divisions={pass.divisions}/> }
   </div>
@@ -41,7 +42,12 @@ pub view Suggestion(job: Job, plan: Plan, stages: List<Stage>, undersize_ending:
     if history.guiding_outcome(stages) is some(outcome) {
       <b>"{words.cuts(outcome)}: "</b>
       "you dialed {words.on_diameter(unit, outcome.dialed)}, and {unit.show(outcome.removed)} "
-      "came off. {correction(history.response(stages))}"
+      "came off. "
+      if outcome.held_before > 0 {
+        "Less the {unit.show(outcome.held_before)} of spring that was held before, that's "
+        "{unit.show(outcome.net_removed())}. "
+      }
+      {correction(job, outcome, history.response(job, stages))}
       if outcome.doubt is not none {
         " Those figures are in doubt, but it's safer to go by them than to ignore them."
       }
@@ -53,10 +59,17 @@ pub view Suggestion(job: Job, plan: Plan, stages: List<Stage>, undersize_ending:
       "too light to go by."
     }
   </p>
-  if history.guiding_outcome(stages) is some(outcome)
-      and suspicion(outcome.percent() else 100) is some(warning) {
+  if history.guiding_outcome(stages) is some(outcome) and suspicion(outcome) is some(warning) {
     <p class="alert warning">{warning}</p>
   }
+}
+
+view Reach(job: Job, spring: Spring) {
+  <p class="reach">
+    "The reach is {job.unit.show(spring.reach)}, with "
+    if spring.held == 0 { "no spring" } else { "{words.on_diameter(job.unit, spring.held)}" }
+    " held in the bar."
+  </p>
 }
 
 view EndingWarning(job: Job, ending: Int?) {
@@ -67,16 +80,26 @@ view EndingWarning(job: Job, ending: Int?) {
   </p>
 }
 
-fn correction(response: Response) -> Text {
+fn correction(job: Job, outcome: Outcome, response: Response) -> Text {
+  if job.allows_for_spring and outcome.net_removed() < outcome.dialed {
+    return "This setting isn't raised, since the bar may give the rest back."
+  }
+
   change = history.rounded_percent(response.dialed, response.removed) - 100
   if change == 0 { return "This setting needs no correction." }
   "This setting is {if change > 0 { "raised" } else { "lowered" }} by about {change.abs()}% to suit."
 }
 
-table suspicion(percent_removed: Int) -> Str? {
-  ..60  => "Far less came off than was dialed. Look for backlash or a dull edge, and make sure whether the dial reads radius or diameter."
-  160.. => "Far more came off than was dialed. Make sure whether the dial reads radius or diameter."
-  else  => none
+// Spring that came back explains a cut that took more, and can't make one look as if it took less.
+fn suspicion(outcome: Outcome) -> Str? {
+  net = Outcome { ..outcome, removed: outcome.net_removed() }
+  warning_for(outcome.percent() else 100, net.percent() else 100)
+}
+
+table warning_for(percent_removed: Int, percent_net: Int) -> Str? {
+  ..60 | _     => "Far less came off than was dialed. Look for backlash or a dull edge, and make sure whether the dial reads radius or diameter."
+  _    | 160.. => "Far more came off than was dialed. Make sure whether the dial reads radius or diameter."
+  _    | _     => none
 }
 
 // The dial's collar seen from the side, as it should stand if it was zeroed at the last cut.

@@ -18,6 +18,7 @@ test "the dial does the early passes, and the indicator the last" {
   measure_round(tab, "51.898")
   expect text(tab, ".setting") == "Advance 0.020 mm on radius" and warnings(tab) == ""
   expect text(tab, ".aim").starts_with("That's 2 divisions") and has_collar(tab)
+  expect text(tab, ".reach") == ""
   cut(tab, "0.020")
   cool_and_measure(tab, "51.938")
   expect text(tab, ".setting") == "Advance 0.020 mm on radius" and warnings(tab) == ""
@@ -93,4 +94,41 @@ test "once the indicator has taken over, a taper that it can't mend is warned of
   tab = start_in_the_shop(with_indicator)
   measure(tab, "51.990 51.990 51.970 51.970")
   expect next_pass(tab) == "0.012 mm on radius to 52.014 mm." and warnings(tab) == leaves("51.994")
+}
+
+test "the spring that was held is left out of the correction, but not out of the table" {
+  set_time_limit(120s)
+  tab = start_in_the_shop(allows_for_spring: true)
+  measure_round(tab, "51.900")
+  expect text(tab, ".reach") == "The reach is 51.900 mm, with no spring held in the bar."
+  cut(tab, "0.020")
+  cool_and_measure(tab, "51.930")
+  expect text(tab, ".reach") == "The reach is 51.940 mm, with 0.010 mm on diameter held in the bar."
+  expect next_pass(tab) == "0.019 mm on radius to 51.978 mm."
+  expect text(tab, ".comparison")
+    == "Cut 1: you dialed 0.040 mm on diameter, and 0.030 mm came off. "
+      + "This setting isn't raised, since the bar may give the rest back."
+
+  cut(tab, "0.020")
+  cool_and_measure(tab, "51.990")
+  expect text(tab, ".cuts tbody tr > :nth-child(5)") == "— | 0.030 | 0.060"
+  expect next_pass(tab) == "0.010 mm on radius to 52.015 mm."
+  expect text(tab, ".comparison")
+    == "Cut 2: you dialed 0.040 mm on diameter, and 0.060 mm came off. Less the 0.010 mm of spring "
+      + "that was held before, that's 0.050 mm. This setting is lowered by about 20% to suit."
+}
+
+test "spring that came back is no reason to suspect the dial" {
+  (removed, start) = each((40, ""), (25, ""), (11, "Far less"), (52, "Far more"))
+  outcome = Outcome {
+    first_cut: 2,
+    last_cut: 2,
+    dialed: 20,
+    removed,
+    held_before: 20,
+    is_light: false,
+    doubt: none,
+  }
+
+  expect (suspicion(outcome) else "").first_bytes(8) == start
 }
