@@ -64,9 +64,9 @@ pub fn rehearse(job: Job, most_cuts: Int) -> Sheet {
       _ = sheet.record(Entry { at, event: :reading(point, size) })
     }
 
-    :undersize(plan) = procedure.finding(sheet) else break
+    setting = procedure.finding(sheet).setting(job) else break
     if cuts_made == most_cuts { break }
-    _ = sheet.record(Entry { at, event: :cut(plan.pass(0).setting.amount) })
+    _ = sheet.record(Entry { at, event: :cut(setting.amount) })
   }
 
   sheet

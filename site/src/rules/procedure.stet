@@ -5,6 +5,7 @@ import ./job { Job }
 import ./journal { Entry }
 import ./plan { Plan, Response }
 import ./requirements
+import ./setting { Setting }
 import ./sheet { Sheet }
 import ./survey { Survey }
 
@@ -20,6 +21,8 @@ pub table Operation | number: Int | title: Str {
 pub type Finding =
   | unmeasured
   | undersize(Plan)
+  // No dialed pass fits, but the bar has spring to give back, and that stops by the middle.
+  | spring_pass(aim: Int)
   // Part of the bore is undersize, but even the finest step would be too much for another part.
   | no_safe_pass
   | oversize
@@ -37,7 +40,7 @@ pub fn finding(sheet: Sheet) -> Finding {
       and plan_for(sheet.job, history.stages(sheet), counted) == passes
   }
 
-  claim if result is :no_safe_pass {
+  claim if result is :spring_pass(_) | :no_safe_pass {
     sheet.survey() is some(counted) and plan_for(sheet.job, history.stages(sheet), counted) is none
   }
 
@@ -45,29 +48,45 @@ pub fn finding(sheet: Sheet) -> Finding {
   if survey.is_within(sheet.job.limits) { return :within_limits }
   if survey.largest() > sheet.job.limits.upper { return :oversize }
 
-  :undersize(plan_for(sheet.job, history.stages(sheet), survey) else return :no_safe_pass)
+  stages = history.stages(sheet)
+  if plan_for(sheet.job, stages, survey) is some(passes) { return :undersize(passes) }
+
+  reach = survey.largest() + history.held(stages)
+  if survey.largest() < reach <= sheet.job.limits.middle() { :spring_pass(reach) } else { :no_safe_pass }
 }
 
 fn plan_for(job: Job, stages: [Stage], survey: Survey) -> Plan? {
   plan.plan_passes(job, survey.largest() + history.held(stages), history.response(job, stages))
 }
 
+// What to dial next, if a pass is suggested.
+pub fn Finding.setting(self, job: Job) -> Setting? {
+  match self {
+    :undersize(passes) => passes.pass(0).setting
+    :spring_pass(_) => job.dial.setting(0)
+    else => none
+  }
+}
+
 // Where the suggested passes should leave the smallest reading, if that's undersize.
 pub fn undersize_ending(sheet: Sheet) -> Int? {
-  :undersize(passes) = finding(sheet) else return none
-
-  // The indicator's passes will go on from where the dial's stop.
-  if sheet.job.indicator_step is not none and not passes.uses_indicator { return none }
+  last_aim = match finding(sheet) {
+    // The indicator's passes will go on from where the dial's stop.
+    :undersize(passes) if sheet.job.indicator_step is not none and not passes.uses_indicator => return none
+    :undersize(passes) => passes.pass(passes.count - 1).aim
+    :spring_pass(aim) => aim
+    else => return none
+  }
 
   survey = try sheet.survey()
-  ending = survey.smallest() + passes.pass(passes.count - 1).aim - survey.largest()
+  ending = survey.smallest() + last_aim - survey.largest()
   if ending < sheet.job.limits.lower { ending } else { none }
 }
 
 pub fn due_operation(sheet: Sheet, now: Moment) -> Operation {
   match finding(sheet) {
     :within_limits | :oversize => :sign
-    :undersize(_) | :no_safe_pass => :cut
+    :undersize(_) | :spring_pass(_) | :no_safe_pass => :cut
     :unmeasured => toward_measuring(
       journal.gauge_state(sheet.job, sheet.entries, now),
       journal.is_cool(sheet.job, sheet.entries, now),

@@ -3,11 +3,10 @@ import ../chime
 import ../desk
 import ../rules/history { Stage }
 import ../rules/job { Job }
-import ../rules/length { Length }
 import ../rules/procedure
 import ../rules/run { Run }
 import ./length_form { LengthForm, Likely }
-import ./suggestion { Suggestion }
+import ./suggestion { Reach, SpringPass, Suggestion }
 
 pub view Cutting(run: Run, on.done) {
   live stages = history.stages(run.sheet)
@@ -15,7 +14,7 @@ pub view Cutting(run: Run, on.done) {
   live ending = procedure.undersize_ending(run.sheet)
 
   job = run.sheet.job
-  suggested: Length? = if @finding is :undersize(plan) { plan.pass(0).setting.amount } else { none }
+  suggested = @finding.setting(job)?.amount
 
   match @finding {
     :undersize(plan) => <Suggestion
@@ -24,18 +23,13 @@ pub view Cutting(run: Run, on.done) {
       stages={@stages}
       undersize_ending={@ending}
     />
-    :no_safe_pass if job.indicator_step is not none => <p class="alert warning">
-      "No pass is suggested. Part of the bore is undersize, but one step of the indicator would be "
-      "too much for its largest reading. Consider a spring pass (dial 0), or a hone."
-    </p>
-    :no_safe_pass => <p class="alert warning">
-      "No pass is suggested. Part of the bore is undersize, but one division of the dial would be "
-      "too much for its largest reading. Consider a spring pass (dial 0), a finer advance set "
-      "with an indicator, or a hone."
-    </p>
-    else => <p>
-      "No pass is suggested now. Any cut, even a spring pass (dial 0), starts the wait again."
-    </p>
+    :spring_pass(aim) => <SpringPass
+      job={job}
+      aim={aim}
+      stages={@stages}
+      undersize_ending={@ending}
+    />
+    else => <NoPass job={job} stages={@stages} is_undersize={@finding is :no_safe_pass}/>
   }
   <LengthForm
     key={suggested}
@@ -55,6 +49,31 @@ pub view Cutting(run: Run, on.done) {
   />
   if @stages.last() is some(latest) and latest.number > 0 {
     <Correction key={latest.setting} run={run} stage={latest} on.done={on.done()}/>
+  }
+}
+
+view NoPass(job: Job, stages: List<Stage>, is_undersize: Bool) {
+  if history.spring(job, stages) is some(spring) and spring.reach > job.limits.middle() {
+    is_oversize = spring.reach > job.limits.upper
+    <p class="alert {if is_oversize { "danger" } else { "warning" }}">
+      "No pass is suggested. The reach is beyond the middle of the tolerance. A spring pass could "
+      "end at {job.unit.show(spring.reach)}, which is "
+      if is_oversize { "oversize." } else { "within the limits." }
+    </p>
+    <Reach job={job} spring={spring}/>
+  } else if not is_undersize {
+    <p>"No pass is suggested now. Any cut, even a spring pass (dial 0), starts the wait again."</p>
+  } else if job.indicator_step is none {
+    <p class="alert warning">
+      "No pass is suggested. Part of the bore is undersize, but one division of the dial would be "
+      "too much for its largest reading. Consider a spring pass (dial 0), a finer advance set "
+      "with an indicator, or a hone."
+    </p>
+  } else {
+    <p class="alert warning">
+      "No pass is suggested. Part of the bore is undersize, but one step of the indicator would be "
+      "too much for its largest reading. Consider a spring pass (dial 0), or a hone."
+    </p>
   }
 }
 

@@ -63,7 +63,7 @@ fn sign_status(sheet: Sheet) -> Status {
   if sheet.signature is some(signature) { return Status(:success, "Signed by {signature.name}") }
   match procedure.finding(sheet) {
     :unmeasured => Status(:muted, "Needs four readings that count, all within limits")
-    :undersize(_) | :no_safe_pass => Status(:muted, "The bore is still undersize")
+    :undersize(_) | :spring_pass(_) | :no_safe_pass => Status(:muted, "The bore is still undersize")
     :oversize => Status(:danger, "The bore is oversize")
     :within_limits => Status(:success, "Ready to sign")
   }

@@ -64,7 +64,22 @@ pub view Suggestion(job: Job, plan: Plan, stages: List<Stage>, undersize_ending:
   }
 }
 
-view Reach(job: Job, spring: Spring) {
+pub view SpringPass(job: Job, aim: Int, stages: List<Stage>, undersize_ending: Int?) {
+  <div class="suggestion">
+    <div>
+      <p class="caption">"Next: cut {stages.size}, a spring pass"</p>
+      <p class="setting">"Advance " <b>{job.dial.setting(0).show(job.unit)}</b></p>
+      <p class="aim">
+        "Leave the tool as it was for the last cut, and run it through again. It aims the largest "
+        "reading at {job.unit.show(aim)}."
+      </p>
+      if history.spring(job, stages) is some(spring) { <Reach job={job} spring={spring}/> }
+    </div>
+  </div>
+  <EndingWarning job={job} ending={undersize_ending}/>
+}
+
+pub view Reach(job: Job, spring: Spring) {
   <p class="reach">
     "The reach is {job.unit.show(spring.reach)}, with "
     if spring.held == 0 { "no spring" } else { "{words.on_diameter(job.unit, spring.held)}" }

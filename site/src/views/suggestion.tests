@@ -1,6 +1,7 @@
 import test_tabs { BrowserTab, css }
 import ../machinist {
-  cool_and_measure, cut, measure, measure_round, next_pass, start_in_the_shop, text,
+  check_gauge, cool_and_measure, cut, due, measure, measure_round, next_pass, sign,
+  start_in_the_shop, text,
 }
 
 with test_tabs
@@ -131,4 +132,136 @@ test "spring that came back is no reason to suspect the dial" {
   }
 
   expect (suspicion(outcome) else "").first_bytes(8) == start
+}
+
+const slender_bar: List<(Str, Str)> = [
+  ("The dial reads", "Diameter"), ("One division", "0.002"), ("Heaviest pass", "0.200"),
+]
+
+fn is_spring_pass(tab: BrowserTab) -> Bool {
+  text(tab, ".suggestion .caption").ends_with("a spring pass")
+}
+
+test "a slender bar is brought to size by spring passes" {
+  set_time_limit(240s)
+  tab = start_in_the_shop(slender_bar, allows_for_spring: true)
+  measure_round(tab, "51.700")
+  expect next_pass(tab) == "0.158 mm on diameter to 51.858 mm."
+  cut(tab, "0.158")
+  cool_and_measure(tab, "51.811")
+  expect text(tab, ".reach") == "The reach is 51.858 mm, with 0.047 mm on diameter held in the bar."
+  expect next_pass(tab) == "0.156 mm on diameter to 52.014 mm." and not is_spring_pass(tab)
+  cut(tab, "0.156")
+  cool_and_measure(tab, "51.953")
+  expect next_pass(tab) == "0.000 mm on diameter to 52.014 mm." and is_spring_pass(tab)
+  expect tab.value("What you dialed") == "0.000" and warnings(tab) == ""
+  tab.click("Cut done, start the wait")
+  expect due(tab) == "Let it cool"
+  cool_and_measure(tab, "51.996")
+  expect text(tab, ".reach") == "The reach is 52.014 mm, with 0.018 mm on diameter held in the bar."
+  expect text(tab, ".suggestion .caption") == "Next: cut 4, a spring pass"
+  tab.click("Cut done, start the wait")
+  cool_and_measure(tab, "52.009")
+  sign(tab, "R. Ode")
+  expect text(tab, ".stamp") == "Accepted"
+}
+
+test "without the choice, the same bar has its setting raised" {
+  set_time_limit(120s)
+  tab = start_in_the_shop(slender_bar)
+  measure_round(tab, "51.700")
+  cut(tab, "0.158")
+  cool_and_measure(tab, "51.811")
+  expect next_pass(tab) == "0.146 mm on diameter to 51.914 mm."
+}
+
+test "a spring pass that takes nothing writes off backlash, unless it's in doubt" {
+  set_time_limit(120s)
+  is_doubted = each(false, true)
+  tab = start_in_the_shop(allows_for_spring: true)
+  measure_round(tab, "51.965")
+  cut(tab, "0.025")
+  cool_and_measure(tab, "51.985")
+  all_held = "The reach is 52.015 mm, with 0.030 mm on diameter held in the bar."
+  expect text(tab, ".reach") == all_held and is_spring_pass(tab)
+  cut(tab, "0")
+  if is_doubted {
+    tab.click("Check now")
+    check_gauge(tab, "52.003")
+    check_gauge(tab, "52.000")
+  }
+
+  cool_and_measure(tab, "51.985")
+  if is_doubted {
+    expect text(tab, ".reach") == all_held and is_spring_pass(tab)
+    expect next_pass(tab) == "0.000 mm on radius to 52.015 mm."
+  } else {
+    expect text(tab, ".reach") == "The reach is 51.985 mm, with no spring held in the bar."
+    expect next_pass(tab) == "0.015 mm on radius to 52.015 mm."
+  }
+}
+
+fn correct_cut_1(tab: BrowserTab, dialed: Str) {
+  tab.click("Was cut 1 entered wrongly?")
+  tab.type("Really dialed for cut 1", dialed)
+  tab.click("Correct the record")
+}
+
+fn could_end_at(ending: Str) -> Text {
+  "No pass is suggested. The reach is beyond the middle of the tolerance. "
+    + "A spring pass could end at {ending}."
+}
+
+test "with the reach beyond the middle, he's only told where a spring pass could end" {
+  set_time_limit(120s)
+  tab = start_in_the_shop(allows_for_spring: true)
+  measure_round(tab, "51.960")
+  cut(tab, "0.030")
+  cool_and_measure(tab, "51.995")
+  expect warnings(tab) == could_end_at("52.020 mm, which is within the limits")
+  expect text(tab, ".setting") == "" and tab.value("What you dialed") == ""
+  correct_cut_1(tab, "0.035")
+  expect warnings(tab) == could_end_at("52.030 mm, which is within the limits")
+  correct_cut_1(tab, "0.040")
+  expect warnings(tab) == could_end_at("52.040 mm, which is oversize")
+  correct_cut_1(tab, "0.025")
+  expect text(tab, ".reach").starts_with("The reach is 52.010 mm")
+  expect next_pass(tab) == "0.002 mm on radius to 52.014 mm."
+}
+
+test "a bore that's on size can be signed, and he's warned if one more pass could scrap it" {
+  set_time_limit(120s)
+  tab = start_in_the_shop(allows_for_spring: true)
+  measure_round(tab, "51.960")
+  cut(tab, "0.040")
+  cool_and_measure(tab, "52.005")
+  expect due(tab) == "Sign off"
+  tab.click("Record a cut")
+  expect warnings(tab) == could_end_at("52.040 mm, which is oversize")
+}
+
+test "a spring pass waits until no step of the indicator fits" {
+  set_time_limit(120s)
+  (changes, setting, aim) = each(
+    (with_indicator, "0.007 mm on radius with the indicator", "52.014"),
+    (coarse_dial, "0.000 mm on radius", "52.000"),
+  )
+
+  tab = start_in_the_shop(changes, allows_for_spring: true)
+  measure_round(tab, "51.960")
+  cut(tab, "0.020")
+  cool_and_measure(tab, "51.990")
+  expect text(tab, ".reach").starts_with("The reach is 52.000 mm") and warnings(tab) == ""
+  expect text(tab, ".setting") == "Advance {setting}" and next_pass(tab).ends_with("to {aim} mm.")
+}
+
+test "a spring pass that should leave the bore undersize says so" {
+  set_time_limit(120s)
+  tab = start_in_the_shop(coarse_dial, allows_for_spring: true)
+  measure_round(tab, "51.960")
+  cut(tab, "0.020")
+  cool_and_measure(tab, "51.990")
+  tab.click("Measure now")
+  measure(tab, "51.987")
+  expect is_spring_pass(tab) and warnings(tab) == leaves("51.997")
 }
