@@ -9,19 +9,25 @@ import ./axis { Axis }
 
 const most_planned_rows = 4
 
-type Mark = blank | measured(smallest: Int, largest: Int) | planned(aim: Int)
+type Mark =
+  | blank
+  | measured(smallest: Int, largest: Int)
+  | reach(largest: Int, reach: Int)
+  | planned(aim: Int)
 
 data Row { key label: Text, mark: Mark }
 
-// A row for each cut that has been made, and for those that are planned.
+// A row for each cut that has been made, for the reach, and for the cuts that are planned.
 pub view Approach(sheet: Sheet) {
   live stages = history.stages(sheet)
-  live rows = @stages.map(stage_row) + planned_rows(sheet, @stages.size)
+  live reach = reach_rows(sheet.job, @stages)
+  live rows = @stages.map(stage_row) + @reach + planned_rows(sheet, @stages.size)
 
   <div class="approach">
     <Scale job={sheet.job} rows={@rows} heading="Largest"/>
     <p class="legend muted">
       <span><i class="key-measured"></i>"Readings"</span>
+      if not @reach.is_empty() { <span><i class="key-held"></i>"Spring held"</span> }
       <span><i class="key-planned"></i>"Planned aim"</span>
       <span>
         <i class="key-limits"></i>
@@ -46,8 +52,18 @@ fn stage_row(stage: Stage) -> Row {
   Row { label: stage.title(), mark: :measured(survey.smallest(), survey.largest()) }
 }
 
+fn reach_rows(job: Job, stages: [Stage]) -> List<Row> {
+  spring = history.spring(job, stages) else return []
+  [Row { label: "Reach", mark: :reach(spring.reach - spring.held, spring.reach) }]
+}
+
 fn planned_rows(sheet: Sheet, next_cut: Int) -> List<Row> {
-  :undersize(plan) = procedure.finding(sheet) else return []
+  finding = procedure.finding(sheet)
+  if finding is :spring_pass(aim) {
+    return [Row { label: "Cut {next_cut}", mark: :planned(aim) }]
+  }
+
+  :undersize(plan) = finding else return []
   shown = min(plan.count, most_planned_rows)
   List.filled_by(shown, row => {
     // A long plan skips ahead to its last pass.
@@ -60,6 +76,7 @@ fn Mark.sizes(self) -> List<Int> {
   match self {
     :blank => []
     :measured(smallest, largest) => [smallest, largest]
+    :reach(largest, reach) => [largest, reach]
     :planned(aim) => [aim]
   }
 }
@@ -85,7 +102,7 @@ view Scale(job: Job, rows: List<Row>, heading: Str) {
         match row.mark {
           :blank => "—"
           :measured(_, largest) => "{job.unit.figure(largest)}"
-          :planned(aim) => "({job.unit.figure(aim)})"
+          :reach(_, size) | :planned(size) => "({job.unit.figure(size)})"
         }
       </span>
     </div>
@@ -104,6 +121,11 @@ view Track(job: Job, axis: Axis, mark: Mark) {
     <Upright class="limit middle" percent={axis.percent(job.limits.middle())}/>
     match mark {
       :blank => {}
+      :reach(largest, reach) => {
+        (from, to) = (axis.percent(largest), axis.percent(reach))
+        <line class="held" x1="{from}%" x2="{to}%" y1="50%" y2="50%"/>
+        <line class="reach-mark" x1="{to}%" x2="{to}%" y1="16%" y2="84%"/>
+      }
       :planned(aim) => {
         <line class="lead planned" x2="{axis.percent(aim)}%" y1="50%" y2="50%"/>
         <circle class="planned-aim" cx="{axis.percent(aim)}%" cy="50%" r="5"/>

@@ -1,5 +1,7 @@
 import test_tabs { css, wait }
-import ../machinist { cut, measure, ready_to_measure, text }
+import ../machinist {
+  cool_and_measure, cut, measure, measure_round, ready_to_measure, start_in_the_shop, text,
+}
 
 with test_tabs
 
@@ -36,4 +38,19 @@ test "a long plan shows its first passes and its last" {
   tab = ready_to_measure()
   measure(tab, "51.515 51.515 51.515 51.515")
   expect text(tab, ".approach .scale-row span").ends_with("Cut 3 | (51.665) | Cut 10 | (52.015)")
+}
+
+test "the scale marks the reach, and a spring pass that's aimed at it" {
+  set_time_limit(120s)
+  tab = start_in_the_shop(allows_for_spring: true)
+  measure_round(tab, "51.965")
+  cut(tab, "0.025")
+  expect text(tab, ".approach .scale-row span") == "As roughed | 51.965 | Cut 1 | —"
+  cool_and_measure(tab, "51.985")
+  expect text(tab, ".approach .scale-row span")
+    == "As roughed | 51.965 | Cut 1 | 51.985 | Reach | (52.015) | Cut 2 | (52.015)"
+
+  // The axis runs from 51.959 to 52.036.
+  expect tab.attribute(css(".approach .held"), "x1") == "33.7%"
+  expect tab.attribute(css(".approach .reach-mark"), "x1") == "72.7%"
 }
