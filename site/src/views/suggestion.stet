@@ -16,12 +16,13 @@ pub view Suggestion(job: Job, plan: Plan, stages: List<Stage>, undersize_ending:
       </p>
       <p class="aim">
         if plan.uses_indicator {
-          "Set it with the indicator, that far on from the last cut"
+          "Set it with the indicator, from where the tool was for the last cut"
         } else {
           "That's {pass.divisions.with_noun("division", "divisions")} on from the last cut"
         }
         if pass.setting.sense == :radius {
-          ", or {words.on_diameter(unit, pass.setting.on_diameter())}"
+          if plan.uses_indicator { ". That makes " } else { ", or " }
+          {words.on_diameter(unit, pass.setting.on_diameter())}
         }
         ". It aims the largest reading at {unit.show(pass.aim)}."
       </p>

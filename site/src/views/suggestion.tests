@@ -27,8 +27,8 @@ test "the dial does the early passes, and the indicator the last" {
   cool_and_measure(tab, "51.978")
   expect text(tab, ".setting") == "Advance 0.018 mm on radius with the indicator"
   expect text(tab, ".aim")
-    == "Set it with the indicator, that far on from the last cut, or 0.036 mm on diameter. "
-      + "It aims the largest reading at 52.014 mm."
+    == "Set it with the indicator, from where the tool was for the last cut. "
+      + "That makes 0.036 mm on diameter. It aims the largest reading at 52.014 mm."
   expect tab.value("What you dialed") == "0.018" and not has_collar(tab)
 }
 

@@ -6,6 +6,11 @@ dl { display: grid; grid-template-columns: repeat(3, minmax(0, 1fr)); gap: 0 }
 dl > div { padding: 0.4rem 0.75rem; border-inline-start: var(--hairline) }
 dl > div:nth-child(n + 4) { border-top: var(--hairline) }
 dd { font-size: 0.95rem }
+
+/* The job's choices may leave the last row short. */
+dl > div:last-child:nth-child(7) { grid-column: 1 / -1 }
+dl > div:last-child:nth-child(8) { grid-column: 2 / -1 }
+
 dl > div:first-child dd { font-weight: 700 }
 
 @media screen and (max-width: 50rem) {
