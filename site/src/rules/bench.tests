@@ -37,3 +37,20 @@ test "a wide tolerance with light passes can be rehearsed" {
 test "heavy passes don't spring back past a close limit" {
   expect suggestions_finish_the_bore(8, each(311, 500), :radius)
 }
+
+test "a job with spring and an indicator can be rehearsed" (
+  tolerance: Tolerance,
+  heaviest_pass: HeaviestPass,
+  sense: Sense,
+) {
+  job = Job {
+    ..sample_job,
+    limits: Limits { lower: 52_000, upper: 52_000 + tolerance },
+    heaviest_pass,
+    dial: Dial { sense, division: 10 },
+    allows_for_spring: true,
+    indicator_step: 1,
+  }
+
+  expect rehearse(job, 12).conforms()
+}

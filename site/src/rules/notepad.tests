@@ -4,14 +4,38 @@ import ./examples { entry, moment }
 import ./history { Doubt, Outcome }
 import ./job { Job, sample_job }
 import ./journal { Entry, Event }
+import ./length { PositiveLength }
 import ./procedure
 import ./setting { Dial, Sense }
 import ./sheet { Sheet }
 import ./survey { Point }
 
+type Feed = fine_dial | coarse_dial | indicator | too_heavy_a_dial
+
+// One division, and the indicator's step.
+table Feed.steps(self) -> (Int, Int?) {
+  :fine_dial        => (1, none)
+  :coarse_dial      => (10, none)
+  :indicator        => (10, some(1))
+  :too_heavy_a_dial => (26, some(3))
+}
+
+data Choices { feed: Feed, allows_for_spring: Bool }
+
+fn job_with(sense: Sense, choices: Choices) -> Job {
+  (division, step) = choices.feed.steps()
+  Job {
+    ..sample_job,
+    dial: Dial { sense, division },
+    indicator_step: step.map(size => PositiveLength(size)),
+    allows_for_spring: choices.allows_for_spring,
+  }
+}
+
 // Times are in minutes, and the figures are the sample job's.
 type Notepad {
   sense: Sense,
+  choices: Choices,
   now: Int = 0,
   cool_at: Int = 10,
   check_ends: Int = 0,
@@ -19,6 +43,8 @@ type Notepad {
   cuts: Int = 0,
   // The last mean that was in hand when a cut was made, and what has happened since.
   earlier_mean: Int? = none,
+  earlier_largest: Int = 0,
+  earlier_reach: Int = 0,
   dialed: List<Int> = [],
   doubt: Doubt? = none,
   earlier_comparisons: List<Outcome> = [],
@@ -35,7 +61,10 @@ fn Notepad.note(edit self, event: Event) {
     :reading(point, _) => _ = @sizes.swap_remove(point)
     :cut(amount) => {
       @earlier_comparisons = @comparisons()
-      if @mean() is some(mean) { (@earlier_mean, @dialed, @doubt) = (mean, [], none) }
+      if @mean() is some(mean) {
+        (@earlier_reach, @earlier_largest) = (@reach(), @largest())
+        (@earlier_mean, @dialed, @doubt) = (mean, [], none)
+      }
 
       @dialed.push(amount)
       (@cuts, @cool_at) = (@cuts + 1, @now + 10)
@@ -53,6 +82,18 @@ fn Notepad.mean(self) -> Int? {
   if @sizes.size == 4 { (@sizes.values().sum() + 2) / 4 } else { none }
 }
 
+fn Notepad.largest(self) -> Int { @sizes.values().max() else panic("nothing is measured") }
+
+fn Notepad.reach(self) -> Int {
+  if not @choices.allows_for_spring or @earlier_mean is none { return @largest() }
+  var reach = @earlier_reach + @on_diameter(@dialed.sum())
+  if @dialed.sum() == 0 and @doubt is none {
+    while reach - @largest() > @largest() - @earlier_largest { reach -= 1 }
+  }
+
+  max(reach, @largest())
+}
+
 fn Notepad.comparisons(self) -> List<Outcome> {
   (some(before), some(after)) = (@earlier_mean, @mean()) else return @earlier_comparisons
   if @dialed.sum() == 0 { return @earlier_comparisons }
@@ -61,6 +102,7 @@ fn Notepad.comparisons(self) -> List<Outcome> {
     last_cut: @cuts,
     dialed: @on_diameter(@dialed.sum()),
     removed: after - before,
+    held_before: @earlier_reach - @earlier_largest,
     is_light: @on_diameter(@dialed.sum()) <= 12,
     doubt: @doubt,
   }
@@ -82,7 +124,52 @@ fn Notepad.guide(self) -> Outcome? {
 
 // It's in trillionths, which is fine enough to tell any two of these comparisons apart.
 fn share_taken(outcome: Outcome?) -> Int {
-  1_000_000_000_000 * (outcome?.removed else 1) / (outcome?.dialed else 1)
+  (dialed, removed) = figures(outcome)
+  1_000_000_000_000 * removed / dialed
+}
+
+// What was dialed and what came off, for the correction.
+fn figures(outcome: Outcome?) -> (Int, Int) {
+  seen = outcome else return (1, 1)
+  (seen.dialed, seen.removed - seen.held_before)
+}
+
+// What should come off for an advance on diameter, rounded up.
+fn Notepad.expected(self, growth: Int) -> Int {
+  (dialed, removed) = figures(@guide())
+  at_least = if @choices.allows_for_spring { growth } else { (2 * growth).ceil_div(3) }
+  max((growth * removed).ceil_div(dialed), at_least)
+}
+
+// Deals out the divisions one at a time, among as few passes as will hold them.
+fn Notepad.settings_in(self, division: Int) -> List<Int> {
+  (step, reach) = (@on_diameter(division), @reach())
+  var total = 0, most = 1
+  while reach + @expected((total + 1) * step) <= 52_015 { total += 1 }
+  if total == 0 or reach + step > 52_030 { return [] }
+
+  while @expected((most + 1) * step) <= 50 and 11 * (most + 1) * step <= 10 * (52_030 - reach) {
+    most += 1
+  }
+
+  var settings = List.filled(total.ceil_div(most), 0)
+  for dealt in 0..total { settings[dealt % settings.size] += division }
+  settings
+}
+
+// Each setting that's planned, and whether they're for the indicator.
+fn Notepad.settings(self) -> (List<Int>, Bool) {
+  (division, indicator) = @choices.feed.steps()
+  by_dial = @settings_in(division)
+  is_too_coarse = by_dial.size <= 1 or @expected(@on_diameter(division)) > 50
+  (settings, uses_indicator) = if indicator is some(step) and is_too_coarse {
+    (@settings_in(step), true)
+  } else {
+    (by_dial, false)
+  }
+
+  if settings.is_empty() and @largest() < @reach() <= 52_015 { return ([0], uses_indicator) }
+  (settings, uses_indicator)
 }
 
 fn Notepad.on_diameter(self, amount: Int) -> Int {
@@ -124,20 +211,22 @@ fn Step.events(self) -> List<(Int, Event?)> {
 
 type Steps = List<Step> where it.size <= 24
 
-test "a sheet agrees with a machinist's notepad" (sense: Sense, steps: Steps) {
-  var sheet = Sheet(Job { ..sample_job, dial: Dial { sense, division: 1 } }, moment(0s))
-  var notepad = Notepad { sense }
-  for step in steps {
-    for (minutes, happening) in step.events() {
-      notepad.now += minutes
-      event = happening else continue
-      notepad.note(event)
-      expect sheet.record(entry(1m * notepad.now, event))
-    }
+test "a sheet agrees with a machinist's notepad" (sense: Sense, choices: Choices, steps: Steps) {
+  var sheet = Sheet(job_with(sense, choices), moment(0s))
+  var notepad = Notepad { sense, choices }
+  for step in steps { work_both(edit sheet, edit notepad, step) }
+}
 
-    expect history.guiding_outcome(history.stages(sheet)) == notepad.guide()
-    expect_same_finding(sheet, notepad)
+fn work_both(edit sheet: Sheet, edit notepad: Notepad, step: Step) {
+  for (minutes, happening) in step.events() {
+    notepad.now += minutes
+    event = happening else continue
+    notepad.note(event)
+    expect sheet.record(entry(1m * notepad.now, event))
   }
+
+  expect history.guiding_outcome(history.stages(sheet)) == notepad.guide()
+  expect_same_finding(sheet, notepad)
 }
 
 fn expect_same_finding(sheet: Sheet, notepad: Notepad) {
@@ -147,13 +236,70 @@ fn expect_same_finding(sheet: Sheet, notepad: Notepad) {
 
   expect (finding is :within_limits) == sizes.all(size => 52_000 <= size <= 52_030)
   expect (finding is :oversize) == sizes.any(size => size > 52_030)
+  spring = history.spring(sheet.job, history.stages(sheet))
+  expect spring?.reach
+    == (if notepad.choices.allows_for_spring { some(notepad.reach()) } else { none })
+  if finding is not :within_limits | :oversize { expect_same_passes(sheet, notepad) }
 
   // If the machine answers as it last did, the whole plan takes no reading past the middle.
   :undersize(plan) = finding else return
   settings = List.filled_by(plan.count, index => Int(plan.pass(index).setting.amount))
-  (dialed, removed) = (notepad.guide()?.dialed else 1, notepad.guide()?.removed else 1)
+  (dialed, removed) = figures(notepad.guide())
   growth = notepad.on_diameter(settings.sum())
   expect sizes.all(size => growth * removed <= (52_015 - size) * dialed)
+}
+
+fn expect_same_passes(sheet: Sheet, notepad: Notepad) {
+  finding = procedure.finding(sheet)
+  (settings, uses_indicator) = notepad.settings()
+  aims = List.filled_by(settings.size, index => {
+    notepad.reach() + notepad.expected(notepad.on_diameter(settings[..index + 1].sum()))
+  })
+
+  expect finding.setting(sheet.job).map(next => Int(next.amount)) == settings.first()
+  if finding is :spring_pass(aim) { expect aims == [aim] }
+  if finding is :undersize(plan) {
+    passes = List.filled_by(plan.count, index => plan.pass(index))
+    expect passes.map(pass => Int(pass.setting.amount)) == settings
+    expect passes.map(pass => pass.aim) == aims and plan.uses_indicator == uses_indicator
+  }
+
+  // Step.measure makes the readings differ, so this isn't just the last aim.
+  smallest = notepad.sizes.values().min() else panic("nothing is measured")
+  ending = aims.last().map(aim => smallest + aim - notepad.largest())
+  is_final = uses_indicator or sheet.job.indicator_step is none
+  is_warned = is_final and ending is some(size) and size < 52_000
+  expect procedure.undersize_ending(sheet) == (if is_warned { ending } else { none })
+}
+
+type Percent = Int where 0 <= it <= 100
+type Cuts = List<Percent> where it.size <= 12
+
+// Each cut takes any share of the metal in its path, and leaves the rest in the bar. A spring pass
+// takes at least half, since what it leaves beyond that is written off as backlash.
+test "however a bar springs, the suggestions never set it to cut past the middle" (
+  sense: Sense,
+  feed: Feed,
+  roughed: Diameter,
+  cuts: Cuts,
+) {
+  choices = Choices { feed, allows_for_spring: true }
+  var sheet = Sheet(job_with(sense, choices), moment(0s))
+  var notepad = Notepad { sense, choices }
+  var size = Int(roughed), in_the_bar = 0
+  work_both(edit sheet, edit notepad, :measure(roughed))
+  for percent in cuts {
+    setting = procedure.finding(sheet).setting(sheet.job) else return
+    in_the_bar += setting.on_diameter()
+    expect size + in_the_bar <= 52_015
+
+    taken =
+      (in_the_bar * (if setting.amount == 0 { max(percent, 50) } else { percent })).ceil_div(100)
+    (size, in_the_bar) = (size + taken, in_the_bar - taken)
+    notepad.note(:cut(setting.amount))
+    expect sheet.record(entry(1m * notepad.now, :cut(setting.amount)))
+    work_both(edit sheet, edit notepad, :measure(size))
+  }
 }
 
 type Removed = Int where 0 <= it <= 90
@@ -192,13 +338,14 @@ test "after any history, no run of light or doubted cuts makes the page expect l
   earlier: Steps,
   start: Diameter,
   cuts: UnreliableCuts,
+  allows_for_spring: Bool,
 ) {
-  var sheet = Sheet(sample_job, moment(0s))
+  var sheet = Sheet(Job { ..sample_job, allows_for_spring }, moment(0s))
   work(edit sheet, earlier + [Step.measure(start)])
   for (cut, size) in cuts {
-    before = history.response(sample_job, history.stages(sheet))
+    before = history.response(sheet.job, history.stages(sheet))
     work(edit sheet, cut.steps() + [Step.measure(size)])
-    after = history.response(sample_job, history.stages(sheet))
+    after = history.response(sheet.job, history.stages(sheet))
     expect after.removed * before.dialed >= before.removed * after.dialed
   }
 }
