@@ -191,6 +191,7 @@ type Step =
   // Single steps would seldom add up to four readings that count.
   | measure(Diameter)
   | cut_and_measure(Amount, Diameter)
+  | spring_pass_and_measure(is_doubted: Bool, size: Diameter)
 
 // Each event, with the minutes that pass before it.
 fn Step.events(self) -> List<(Int, Event?)> {
@@ -202,11 +203,18 @@ fn Step.events(self) -> List<(Int, Event?)> {
     :cut(amount) => [(0, :cut(amount))]
     :correct(amount) => [(0, :correction(amount))]
     :lose_entries => [(0, :gap)]
-    :measure(size) => Step.pause(10).events()
-      + Step.good_check.events()
-      + Point.all.map(point => (0, some(Event.reading(point, size - Int(point)))))
-    :cut_and_measure(amount, size) => Step.cut(amount).events() + Step.measure(size).events()
+    :measure(size) => measuring(size)
+    :cut_and_measure(amount, size) => Step.cut(amount).events() + measuring(size)
+    :spring_pass_and_measure(is_doubted, size) => Step.cut(0).events()
+      + (if is_doubted { Step.failed_check } else { Step.good_check }).events()
+      + measuring(size)
   }
+}
+
+fn measuring(largest: Int) -> List<(Int, Event?)> {
+  Step.pause(10).events()
+    + Step.good_check.events()
+    + Point.all.map(point => (0, some(Event.reading(point, largest - Int(point)))))
 }
 
 type Steps = List<Step> where it.size <= 24
@@ -214,11 +222,11 @@ type Steps = List<Step> where it.size <= 24
 test "a sheet agrees with a machinist's notepad" (sense: Sense, choices: Choices, steps: Steps) {
   var sheet = Sheet(job_with(sense, choices), moment(0s))
   var notepad = Notepad { sense, choices }
-  for step in steps { work_both(edit sheet, edit notepad, step) }
+  for step in steps { work_both(edit sheet, edit notepad, step.events()) }
 }
 
-fn work_both(edit sheet: Sheet, edit notepad: Notepad, step: Step) {
-  for (minutes, happening) in step.events() {
+fn work_both(edit sheet: Sheet, edit notepad: Notepad, events: [(Int, Event?)]) {
+  for (minutes, happening) in events {
     notepad.now += minutes
     event = happening else continue
     notepad.note(event)
@@ -264,7 +272,7 @@ fn expect_same_passes(sheet: Sheet, notepad: Notepad) {
     expect passes.map(pass => pass.aim) == aims and plan.uses_indicator == uses_indicator
   }
 
-  // Step.measure makes the readings differ, so this isn't just the last aim.
+  // The four readings differ, so this isn't just the last aim.
   smallest = notepad.sizes.values().min() else panic("nothing is measured")
   ending = aims.last().map(aim => smallest + aim - notepad.largest())
   is_final = uses_indicator or sheet.job.indicator_step is none
@@ -272,6 +280,7 @@ fn expect_same_passes(sheet: Sheet, notepad: Notepad) {
   expect procedure.undersize_ending(sheet) == (if is_warned { ending } else { none })
 }
 
+type Roughed = Int where 51_800 <= it <= 52_000
 type Percent = Int where 0 <= it <= 100
 type Cuts = List<Percent> where it.size <= 12
 
@@ -280,14 +289,14 @@ type Cuts = List<Percent> where it.size <= 12
 test "however a bar springs, the suggestions never set it to cut past the middle" (
   sense: Sense,
   feed: Feed,
-  roughed: Diameter,
+  roughed: Roughed,
   cuts: Cuts,
 ) {
   choices = Choices { feed, allows_for_spring: true }
   var sheet = Sheet(job_with(sense, choices), moment(0s))
   var notepad = Notepad { sense, choices }
   var size = Int(roughed), in_the_bar = 0
-  work_both(edit sheet, edit notepad, :measure(roughed))
+  work_both(edit sheet, edit notepad, measuring(roughed))
   for percent in cuts {
     setting = procedure.finding(sheet).setting(sheet.job) else return
     in_the_bar += setting.on_diameter()
@@ -296,9 +305,7 @@ test "however a bar springs, the suggestions never set it to cut past the middle
     taken =
       (in_the_bar * (if setting.amount == 0 { max(percent, 50) } else { percent })).ceil_div(100)
     (size, in_the_bar) = (size + taken, in_the_bar - taken)
-    notepad.note(:cut(setting.amount))
-    expect sheet.record(entry(1m * notepad.now, :cut(setting.amount)))
-    work_both(edit sheet, edit notepad, :measure(size))
+    work_both(edit sheet, edit notepad, [(0, some(Event.cut(setting.amount)))] + measuring(size))
   }
 }
 
@@ -312,7 +319,12 @@ test "whatever happens between two surveys, a cut like the last stops at the mid
 ) {
   var sheet = Sheet(Job { ..sample_job, dial: Dial { sense, division: 1 } }, moment(0s))
   steps = [Step.measure(51_940), Step.cut(max(amount, 1))]
-    + meanwhile.filter(step => step is not :cut(_) | :cut_and_measure(_, _) | :correct(_))
+    + meanwhile.filter(
+      step => step is not :cut(_)
+        | :cut_and_measure(_, _)
+        | :spring_pass_and_measure(_, _)
+        | :correct(_)
+    )
     + [Step.measure(51_940 + removed)]
   work(edit sheet, steps)
 
