@@ -222,6 +222,7 @@ fn latest_outcome(all: [Stage]) -> Outcome? {
 
 pub fn response(job: Job, all: [Stage]) -> Response {
   claim correction.follows(job, guiding_outcome(all), result)
+  claim if job.allows_for_spring { result.removed >= result.dialed }
 
   outcome = guiding_outcome(all) else return plan.as_dialed
 

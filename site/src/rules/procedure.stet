@@ -7,7 +7,7 @@ import ./plan { Plan, Response }
 import ./requirements
 import ./setting { Setting }
 import ./sheet { Sheet }
-import ./survey { Survey }
+import ./survey { Point, Survey }
 
 pub table Operation | number: Int | title: Str {
   check             | 10          | "Check the gauge"
@@ -44,6 +44,13 @@ pub fn finding(sheet: Sheet) -> Finding {
     sheet.survey() is some(counted) and plan_for(sheet.job, history.stages(sheet), counted) is none
   }
 
+  claim if result is :spring_pass(_) | :no_safe_pass and sheet.survey() is some(counted) {
+    held = history.held(history.stages(sheet))
+    reach = counted.largest() + held
+    is_safe = 2 * reach <= sheet.job.limits.lower + sheet.job.limits.upper
+    result == (if held > 0 and is_safe { :spring_pass(reach) } else { :no_safe_pass })
+  }
+
   survey = sheet.survey() else return :unmeasured
   if survey.is_within(sheet.job.limits) { return :within_limits }
   if survey.largest() > sheet.job.limits.upper { return :oversize }
@@ -52,7 +59,11 @@ pub fn finding(sheet: Sheet) -> Finding {
   if plan_for(sheet.job, stages, survey) is some(passes) { return :undersize(passes) }
 
   reach = survey.largest() + history.held(stages)
-  if survey.largest() < reach <= sheet.job.limits.middle() { :spring_pass(reach) } else { :no_safe_pass }
+  if survey.largest() < reach <= sheet.job.limits.middle() {
+    :spring_pass(reach)
+  } else {
+    :no_safe_pass
+  }
 }
 
 fn plan_for(job: Job, stages: [Stage], survey: Survey) -> Plan? {
@@ -61,6 +72,9 @@ fn plan_for(job: Job, stages: [Stage], survey: Survey) -> Plan? {
 
 // What to dial next, if a pass is suggested.
 pub fn Finding.setting(self, job: Job) -> Setting? {
+  claim (result is not none) == (self is :undersize(_) | :spring_pass(_))
+  claim if self is :spring_pass(_) { result?.amount == 0 }
+
   match self {
     :undersize(passes) => passes.pass(0).setting
     :spring_pass(_) => job.dial.setting(0)
@@ -72,7 +86,8 @@ pub fn Finding.setting(self, job: Job) -> Setting? {
 pub fn undersize_ending(sheet: Sheet) -> Int? {
   last_aim = match finding(sheet) {
     // The indicator's passes will go on from where the dial's stop.
-    :undersize(passes) if sheet.job.indicator_step is not none and not passes.uses_indicator => return none
+    :undersize(passes) if sheet.job.indicator_step is not none and not passes.uses_indicator =>
+      return none
     :undersize(passes) => passes.pass(passes.count - 1).aim
     :spring_pass(aim) => aim
     else => return none
@@ -159,4 +174,67 @@ pub proof fn only_a_reliable_comparison_raises_the_correction(
   spec guide_before = history.guiding_outcome(stages[..number])
   spec guide_after = history.guiding_outcome(stages[..number + 1])
   correction.new_guide_took_no_less(stages, number, guide_before, guide_after)
+}
+
+// Whether it's for the dial, the indicator or a spring pass.
+pub proof fn every_setting_is_in_the_dials_sense(sheet: Sheet, next: Setting) {
+  require finding(sheet).setting(sheet.job) == next
+
+  claim next.sense == sheet.job.dial.sense
+}
+
+// The reach that the page shows is the one that it plans from.
+pub proof fn the_reach_is_of_the_final_readings(sheet: Sheet, survey: Survey) {
+  require sheet.job.allows_for_spring and sheet.survey() == survey
+
+  spec stages = history.stages(sheet)
+  claim history.spring(sheet.job, stages) is some(spring)
+    and spring.held == history.held(stages)
+    and spring.reach == survey.largest() + spring.held
+}
+
+// With spring allowed for, no reading passes the middle if the bar gives back all that it holds and
+// all of the next setting comes off as well.
+pub proof fn the_next_pass_leaves_room_for_the_spring(sheet: Sheet, survey: Survey, next: Setting) {
+  require sheet.job.allows_for_spring and sheet.survey() == survey
+  require finding(sheet).setting(sheet.job) == next
+
+  spec to_come = history.held(history.stages(sheet)) + correction.growth(next)
+  claim every point: Point {
+    2 * (survey.at(point) + to_come) <= sheet.job.limits.lower + sheet.job.limits.upper
+  }
+
+  if finding(sheet) is :undersize(passes) {
+    the_plan_leaves_room_for_the_spring(sheet, survey, passes, 1)
+    prove correction.growth(next) == passes.divisions_in_first(1) * passes.division(sheet.job) * (if sheet.job.dial.sense == :radius { 2 } else { 1 })
+  }
+}
+
+// The same goes for all the planned passes together.
+pub proof fn the_plan_leaves_room_for_the_spring(
+  sheet: Sheet,
+  survey: Survey,
+  passes: Plan,
+  made: Int,
+) {
+  require sheet.job.allows_for_spring and sheet.survey() == survey
+  require finding(sheet) == :undersize(passes) and 0 <= made <= passes.count
+
+  spec job = sheet.job
+  spec stages = history.stages(sheet)
+  spec reach = survey.largest() + history.held(stages)
+  spec step = passes.division(job) * (if job.dial.sense == :radius { 2 } else { 1 })
+
+  claim 2 * (reach + passes.divisions_in_first(made) * step) <= job.limits.lower + job.limits.upper
+
+  plan.first_passes_stop_at_the_middle(job, reach, history.response(job, stages), passes, made)
+}
+
+// So such a job is planned from its largest reading, and corrected by all that came off.
+pub proof fn nothing_is_held_unless_the_job_allows_for_it(sheet: Sheet) {
+  require not sheet.job.allows_for_spring
+
+  spec stages = history.stages(sheet)
+  claim history.held(stages) == 0 and finding(sheet) is not :spring_pass(_)
+  claim every stage in stages { (stage.outcome?.held_before else 0) == 0 }
 }
