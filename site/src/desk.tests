@@ -118,3 +118,11 @@ test "a sheet with neither choice is saved just as it was before them" {
   expect filing.read(sheet_with_no_choices).map(filing.write)
     == sheet_with_no_choices.replace("\n", "")
 }
+
+test "a saved indicator step is only read if it's less than a division" {
+  (step, readable) = each((0, 0), (9, 1), (10, 0))
+  edited = sheet_with_no_choices
+    .replace(`"division":1`, `"division":10`)
+    .replace(`"heaviest_pass"`, `"indicator_step":` + "{step}" + `,"heaviest_pass"`)
+  expect filing.read(edited)?.runs.size == readable
+}

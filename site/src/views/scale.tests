@@ -54,3 +54,14 @@ test "the scale marks the reach, and a spring pass that's aimed at it" {
   expect tab.attribute(css(".approach .held"), "x1") == "33.7%"
   expect tab.attribute(css(".approach .reach-mark"), "x1") == "72.7%"
 }
+
+test "a reach past the largest length that can be typed is still drawn" {
+  tab = start_in_the_shop([("Cooling time", "1")], allows_for_spring: true)
+  measure_round(tab, "51.965")
+  cut(tab, "10000")
+  tab.click("Record it anyway")
+  wait(61s)
+  measure_round(tab, "51.985")
+  expect text(tab, ".approach .scale-row span").ends_with("Reach | (20051.965)")
+  expect text(tab, "#op-cut .alert").ends_with("could end at 20051.965 mm, which is oversize.")
+}
