@@ -165,7 +165,11 @@ fn held_after(earlier: [Stage], stage: Stage) -> Held {
 }
 
 // The spring that's held at the final readings.
-pub fn held(all: [Stage]) -> Held { all.last()?.held else 0 }
+pub fn held(all: [Stage]) -> Held {
+  claim if all.size > 0 { result == all[all.size - 1].held }
+
+  all.last()?.held else 0
+}
 
 // The reach is where the largest reading would end if the bar gave everything back.
 pub data Spring { reach: Int, held: Held }

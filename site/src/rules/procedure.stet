@@ -34,21 +34,17 @@ pub fn finding(sheet: Sheet) -> Finding {
   claim (result is :oversize)
     == (sheet.survey() is some(counted) and counted.largest() > sheet.job.limits.upper)
 
-  // A pass is only ever planned from four final readings that count.
-  claim if result is :undersize(passes) {
-    sheet.survey() is some(counted)
-      and plan_for(sheet.job, history.stages(sheet), counted) == passes
-  }
-
-  claim if result is :spring_pass(_) | :no_safe_pass {
-    sheet.survey() is some(counted) and plan_for(sheet.job, history.stages(sheet), counted) is none
-  }
-
-  claim if result is :spring_pass(_) | :no_safe_pass and sheet.survey() is some(counted) {
-    held = history.held(history.stages(sheet))
-    reach = counted.largest() + held
-    is_safe = 2 * reach <= sheet.job.limits.lower + sheet.job.limits.upper
-    result == (if held > 0 and is_safe { :spring_pass(reach) } else { :no_safe_pass })
+  // Passes are planned from the reach, and a spring pass waits until none fits.
+  claim if result is :undersize(_) | :spring_pass(_) | :no_safe_pass
+      and sheet.survey() is some(counted) {
+    (job, all) = (sheet.job, history.stages(sheet))
+    start = counted.largest() + history.held(all)
+    match plan.plan_passes(job, start, history.response(job, all)) {
+      some(planned) => result == :undersize(planned)
+      none if history.held(all) > 0 and 2 * start <= job.limits.lower + job.limits.upper =>
+        result == :spring_pass(start)
+      none => result == :no_safe_pass
+    }
   }
 
   survey = sheet.survey() else return :unmeasured
@@ -56,18 +52,13 @@ pub fn finding(sheet: Sheet) -> Finding {
   if survey.largest() > sheet.job.limits.upper { return :oversize }
 
   stages = history.stages(sheet)
-  if plan_for(sheet.job, stages, survey) is some(passes) { return :undersize(passes) }
-
-  reach = survey.largest() + history.held(stages)
-  if survey.largest() < reach <= sheet.job.limits.middle() {
-    :spring_pass(reach)
-  } else {
-    :no_safe_pass
+  held = history.held(stages)
+  reach = survey.largest() + held
+  if plan.plan_passes(sheet.job, reach, history.response(sheet.job, stages)) is some(passes) {
+    return :undersize(passes)
   }
-}
 
-fn plan_for(job: Job, stages: [Stage], survey: Survey) -> Plan? {
-  plan.plan_passes(job, survey.largest() + history.held(stages), history.response(job, stages))
+  if held > 0 and reach <= sheet.job.limits.middle() { :spring_pass(reach) } else { :no_safe_pass }
 }
 
 // What to dial next, if a pass is suggested.
@@ -151,6 +142,11 @@ pub proof fn corrected_passes_stop_at_the_middle(
   spec response = history.response(job, stages)
   plan.first_passes_stop_at_the_middle(job, reach, response, passes, made)
   history.response_expects_no_less(job, stages, number, seen, response)
+
+  // The claim follows by way of the response, whose `dialed` then cancels.
+  spec expected = growth * response.removed * seen.dialed
+  prove growth * correction.net(seen) * response.dialed <= expected
+  prove expected <= stock * seen.dialed * response.dialed
 }
 
 // Once a light or doubted comparison is added to the earlier stages, the page expects at least as
@@ -206,7 +202,9 @@ pub proof fn the_next_pass_leaves_room_for_the_spring(sheet: Sheet, survey: Surv
 
   if finding(sheet) is :undersize(passes) {
     the_plan_leaves_room_for_the_spring(sheet, survey, passes, 1)
-    prove correction.growth(next) == passes.divisions_in_first(1) * passes.division(sheet.job) * (if sheet.job.dial.sense == :radius { 2 } else { 1 })
+    prove correction.growth(next)
+      == passes.divisions_in_first(1) * passes.division(sheet.job)
+        * (if sheet.job.dial.sense == :radius { 2 } else { 1 })
   }
 }
 
