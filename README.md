@@ -9,6 +9,12 @@ no server, and keeps its sheets in the browser. It's written in Stet, whose page
     stet prove
     stet release        # writes site/dist, for any folder of a file host
 
+## A question for the owner
+
+- **Should a cut that's recorded before any four readings count add to the reach?** As the ticket
+  says, it doesn't. So if a failed check voids the first readings, and the cut that they led to is
+  made before they're taken again, the page knows nothing of the spring that it left.
+
 ## The owner's decisions, and their limits
 
 - **A light cut may lower the correction, and never raises it.** So one skim that reads large keeps
@@ -61,7 +67,14 @@ reach less the largest reading.
   comparison, and never raises a setting. The table of cuts shows all that came off.
 - If the bore is undersize, no dialed pass fits and spring is held, a spring pass is suggested,
   aimed at the reach. If the reach is beyond the middle, no pass is, and the page says where a
-  spring pass could end.
+  spring pass could end. It says so for a bore that's within limits too, under "Record a cut".
+- The warning that far more came off than was dialed leaves out the spring that was held. The one
+  that far less did goes by all that came off.
+
+The page can underrate what's held. A bar that gives back less than half on a spring pass has some
+of the rest written off as backlash, and a cut that was lost in a gap never adds to the reach.
+Backlash is taken for spring until a spring pass writes it off, so it can put the reach beyond the
+middle. The heaviest pass doesn't count the spring that comes back with a cut.
 
 **Indicator step** is the smallest advance that can be set with an indicator, in the dial's own
 sense. It's above zero and less than a division. The page plans in these steps when the dial's plan
@@ -73,8 +86,8 @@ lower limit, unless the indicator has yet to take over.
 ## The rules, and what's proved
 
 The proofs cover every input, for calls that don't panic. requirements.stet and correction.stet, in
-site/src/rules, state the rules on readings, sign-off and the correction apart from the code that
-keeps them. No proof covers what the page draws or what the browser saves.
+site/src/rules, state the rules on readings, sign-off, the correction and the reach apart from the
+code that keeps them. No proof covers what the page draws or what the browser saves.
 
 **Readings and sign-off**
 
@@ -88,11 +101,24 @@ keeps them. No proof covers what the page draws or what the browser saves.
 
 **Passes**
 
-- A plan needs four final readings that count, with some undersize and none oversize. It's then
-  withheld only if one division would aim past the middle, or has no room below the upper limit.
+A *step* is a division of the dial, or the indicator's step once that has taken over.
+
+- A plan needs four final readings that count, with some undersize and none oversize. It starts from
+  the reach, and is withheld only if the job's finest step would aim past the middle from there, or
+  has no room below the upper limit.
+- The reach follows the rules above. Unless the job allows for spring, nothing is ever held, so the
+  reach is the largest reading and the correction goes by all that came off. That a job with neither
+  choice gets just the settings and aims that it did before them is only tested.
+- A spring pass is suggested exactly when that plan is withheld, spring is held, and the reach isn't
+  beyond the middle. It's a setting of zero, aimed at the reach.
+- With spring allowed for, no reading goes past the middle even if it grows by all that's held and
+  all that the suggested passes dial. The correction never raises a setting.
+- The indicator takes over exactly when the dial's plan has one pass or none, or a division should
+  take more than the heaviest pass. Until then the plan is the dial's.
 - A comparison holds what came off against what was dialed. What came off is the change in the mean
   of four final readings that counted. What was dialed is the sum, on diameter, of the last figure
   entered for each cut in between. If that's nothing, there's no comparison to go by.
+  Below, what a comparison took leaves out the spring that was held before it.
 - A comparison is light if what was dialed is under a quarter of the job's heaviest pass. It's in
   doubt if a failed check or a gap came between its two sets of readings. Otherwise it's reliable.
 - The correction goes by whichever took most for what was dialed, among the latest reliable
@@ -105,16 +131,17 @@ keeps them. No proof covers what the page draws or what the browser saves.
 - No pass aims beyond the middle of the tolerance, and nor do the passes together. So no reading
   goes past the middle if each grows as the mean did in the latest reliable comparison, or in any
   since. **One that grows faster than the mean can,** as when the taper is getting worse.
-- No setting would take a reading from its present size to over the upper limit, even if the
+- No dialed setting would take the reach, or any reading, over the upper limit, even if the
   correction was needless and all that's dialed came off.
-- No pass is expected to take more than the job's heaviest pass, **unless it's a single division.**
-  That happens when the dial is too coarse, or the cut that it goes by took much more than was
-  dialed, and the page then shows a warning, which is only tested. The limit is on what should come
-  off, so a corrected setting may itself be larger.
-- The passes differ by at most a division, and end within a division of the middle. Each one's
-  stated aim is where it and those before it should bring the largest reading.
-- A suggested setting is in the dial's own sense. A setting's text, and the words after a field for
-  what was dialed, end in "on radius" or "on diameter" to match. Showing them is only tested.
+- No pass is expected to take more than the job's heaviest pass, **unless it's the job's finest
+  step.** That happens when the step is too coarse, or the cut that it goes by took much more than
+  was dialed, and the page then shows a warning, which is only tested. The limit is on what the
+  setting should take, so a corrected one may itself be larger, and spring may come back on top.
+- The passes differ by at most a step, and end within a step of the middle. Each one's stated aim is
+  where it and those before it should bring the reach.
+- A suggested setting is in the dial's own sense, even a spring pass or an indicator's. A setting's
+  text, and the words after a field for what was dialed, end in "on radius" or "on diameter" to
+  match. Showing them is only tested.
 
 **The record**
 
@@ -129,11 +156,11 @@ keeps them. No proof covers what the page draws or what the browser saves.
   itself, and not from the page's last tick. Delete only goes ahead once it's confirmed. These two
   rest on Stet's experimental model of a page.
 
-**Only tested:** reading and writing figures, the job form, the number of passes, the rest of the
-order of operations, the practice clock's speed and the practice part, the time that a reading is
-given, that a form sends what was typed, the focus, saving, noticing that a save failed or was
-written over, and all that the page draws. notepad.tests also compares generated runs with a plain
-model.
+**Only tested:** reading and writing figures, the job form, the number of passes, the warning that a
+plan should end undersize, the rest of the order of operations, the practice clock's speed and the
+practice part, the time that a reading is given, that a form sends what was typed, the focus,
+saving, noticing that a save failed or was written over, and all that the page draws. notepad.tests
+also compares generated runs with a plain model.
 **Only tried by hand:** killing the browser just after a cut, and a record of three pages as a PDF.
 **Not tested:** the chime's sound, a real printer, and browsers other than Chromium.
 
@@ -155,6 +182,9 @@ model.
 The page can't know of a cut that wasn't entered, or foresee a bar that takes much more than was
 dialed. It asks before a filled-in job form is left, but a reload drops a figure that was typed and
 not recorded.
+
+A tab that's still running the page from before the two choices drops them from every sheet when it
+saves, so reload any such tab.
 
 If two tabs save at the same moment, one's entry can be lost. That tab notices, if it's still open,
 and shuts the sheet as below.
