@@ -11,9 +11,11 @@ no server, and keeps its sheets in the browser. It's written in Stet, whose page
 
 ## A question for the owner
 
-- **Should a cut that's recorded before any four readings count add to the reach?** As the ticket
-  says, it doesn't. So if a failed check voids the first readings, and the cut that they led to is
-  made before they're taken again, the page knows nothing of the spring that it left.
+- **Should a cut be taken if its minutes put its end before an earlier cut, a reading or a gap in
+  the journal?** The ticket doesn't say. It's refused, with the most minutes that would do. Before a
+  cut or a gap, it would shorten a wait that's still owed. Before a reading, a size that was taken
+  after the cut would stand as the size before it. So a cut that's remembered only after measuring
+  again, or that was lost in a gap, has to be recorded as ending later than it did.
 
 ## The owner's decisions, and their limits
 
@@ -23,6 +25,9 @@ no server, and keeps its sheets in the browser. It's written in Stet, whose page
   took double.
 - **The correction goes by the mean.** If 0.040 mm took 0.040 at the front and 0.032 at the back, a
   like cut takes the front 0.004 past the middle.
+- **A cut that's recorded before any four readings count adds nothing to the reach.** With no size
+  to start from, it's like roughing. So the page knows nothing of the spring that it left, even if
+  it was a suggested cut whose readings a failed check had voided.
 - **The device's clock is trusted.** Setting it forward ends a wait, and setting it back can revive
   a check.
 - **The gauge check needn't be current at sign-off,** but only when each reading is taken. A gauge
@@ -40,7 +45,8 @@ cooling time, dial and gauge, in millimeters or inches, and runs on either clock
 highlighted operation:
 
 - **10 Check the gauge** against its reference.
-- **20 Cut.** Advance the dial as suggested, and enter what you really dialed.
+- **20 Cut.** Advance the dial as suggested, and enter what you really dialed. If the cut ended a
+  while ago, say how many minutes.
 - **30 Let it cool.** The wait goes on through a reload, and the open sheet chimes at its end.
 - **40 Measure** at 0° and 90°, front and back. Choose a point to take it again.
 - **50 Sign off,** and print the record.
@@ -48,6 +54,21 @@ highlighted operation:
 A check, a cut or a reading can be recorded out of turn, until the sheet is signed. The end of a
 wait or of a check never moves the focus from one field to another. **Next part,** in the list of
 sheets, fills in the form with that sheet's job.
+
+## Entering a cut late
+
+**Minutes since it ended** takes whole minutes on the sheet's own clock, up to a week, for any cut.
+Empty or 0 means just now, and it's empty again for each cut.
+
+- The wait runs from when the cut ended. If it's already over, the sheet goes straight to what's due
+  next, with no chime.
+- The table of cuts and the journal give the time that the cut ended. If it was entered later, the
+  journal gives both times. Correcting what was dialed changes neither.
+- A cut can't have ended before the roughing, an earlier cut, a reading or a gap in the journal.
+  Such a figure is refused, as is one that can't be read. The page says why, records nothing, and
+  keeps what was typed.
+- A cut can have ended before a gauge check or a correction. The journal stays in the order of
+  entry, so a check that failed before the cut was entered voids the readings that led to the cut.
 
 ## Planning the finish
 
