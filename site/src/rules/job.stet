@@ -6,6 +6,7 @@ import ./setting { Dial }
 pub const max_minutes = 7 * 24 * 60
 
 pub type Minutes = Int where 1 <= it <= max_minutes
+pub type MinutesAgo = Int where 0 <= it <= max_minutes
 
 pub data Limits { lower: Length, upper: Length } where lower < upper
 

@@ -17,7 +17,30 @@ pub type Event =
   // a cut or a failed check.
   | gap
 
-pub data Entry { at: Moment, event: Event }
+// A cut is at the time that it ended. It has `entered_at` only if it was entered later than that.
+pub data Entry { at: Moment, event: Event, entered_at: Moment? = none }
+
+pub data SavedEntry { at: Moment?, event: Event, ended_at: Moment?, entered_at: Moment? }
+
+// A late cut is saved with no `at`. A tab that's still on an older page then can't read its sheet,
+// and keeps the text as it is. Otherwise that tab would drop `entered_at` at its next save.
+pub Entry is StandIn {
+  fn stand_in(self) -> SavedEntry {
+    if @entered_at is none {
+      SavedEntry { at: @at, event: @event, ended_at: none, entered_at: none }
+    } else {
+      SavedEntry { at: none, event: @event, ended_at: @at, entered_at: @entered_at }
+    }
+  }
+
+  fn from_stand_in(take saved: SavedEntry) -> Entry? {
+    match (saved.at, saved.ended_at, saved.entered_at) {
+      (some(at), none, none) => Entry { at, event: saved.event }
+      (none, some(at), some(entered_at)) => Entry { at, event: saved.event, entered_at }
+      else => none
+    }
+  }
+}
 
 pub fn Entry.is_cut(self) -> Bool { @event is :roughing | :cut(_) }
 
@@ -35,6 +58,14 @@ pub fn cool_at(job: Job, entries: [Entry]) -> Moment? {
 
 pub fn is_cool(job: Job, entries: [Entry], now: Moment) -> Bool {
   cool_at(job, entries) is some(cool) and now >= cool
+}
+
+// The latest entry that a new cut has to have come after. Ending before a cut or a gap would cut
+// their wait short, and a reading from after the cut would be taken for the size before it.
+pub fn cut_must_follow(entries: [Entry]) -> Entry? {
+  entries
+    .filter(entry => entry.starts_a_wait() or entry.event is :reading(_, _))
+    .max_by(entry => entry.at)
 }
 
 pub type GaugeState = unchecked | failed(shown: Length) | lapsed | current(until: Moment)

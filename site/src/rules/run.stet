@@ -1,15 +1,17 @@
 // A run is a sheet together with the clock that it's worked by. The clock is chosen once, so a real
 // part's wait can't be hurried by switching to the practice clock.
 import json { Json }
-import ./job { Job }
+import ./job { Job, MinutesAgo }
 import ./journal { Entry, Event }
+import ./length { Length }
 import ./sheet { Sheet, Signature }
 
 // The practice clock runs this many times faster while the part cools. The rest of the time it runs
 // normally, or the gauge check would lapse while the readings were being typed.
 pub const practice_speed = 60
 
-// A practice clock is reckoned from what it showed at the latest cut, and when that really was.
+// A practice clock is reckoned from what it showed as the latest cut was entered, and when that
+// really was.
 type Timekeeping = shop | practice(shown: Moment, real: Moment)
 
 pub type Run { pub readonly id: Int, pub readonly sheet: Sheet, clock: Timekeeping }
@@ -64,9 +66,30 @@ pub fn Run.record(edit self, event: Event, real: Moment) -> Bool {
     @sheet.entries == old @sheet.entries + [Entry { at: real, event }]
   }
 
-  entry = Entry { at: @time(real), event }
+  @add(Entry { at: @time(real), event }, real)
+}
+
+// The cut would have ended before this entry, unless it was at most this many minutes ago.
+pub data TooEarly { entry: Entry, most_minutes: Int }
+
+// The minutes are on this run's own clock.
+pub fn Run.record_cut(edit self, dialed: Length, minutes_ago: MinutesAgo, real: Moment) -> Bool {
+  // This is never refused, even if the clock has been set back.
+  if minutes_ago == 0 { return @record(:cut(dialed), real) }
+
+  now = @time(real)
+  ended_at = now - 1m * minutes_ago
+  if journal.cut_must_follow(@sheet.entries) is some(entry) and ended_at < entry.at {
+    fail TooEarly { entry, most_minutes: max(now - entry.at, 0s) / 1m }
+  }
+
+  @add(Entry { at: ended_at, event: :cut(dialed), entered_at: now }, real)
+}
+
+fn Run.add(edit self, entry: Entry, real: Moment) -> Bool {
+  shown = @time(real)
   if not @sheet.record(entry) { return false }
-  if @is_practice() and entry.starts_a_wait() { @clock = :practice(entry.at, real) }
+  if @is_practice() and entry.starts_a_wait() { @clock = :practice(shown, real) }
   true
 }
 
