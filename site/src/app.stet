@@ -2,6 +2,7 @@
 import router
 import site
 import widgets/dialog
+import ./chime { Bell, Loudspeaker }
 import ./desk
 import ./rules/run { Run }
 import ./views/home { Home }
@@ -9,6 +10,8 @@ import ./views/setup { SetupScreen }
 import ./views/sheet_list { UnreadableNotice }
 import ./views/sheet_screen { SheetScreen }
 import ./views/unsaved { UnsavedWarning }
+
+with Bell = Loudspeaker {}
 
 const config = site.Config { base: "./" }
 

@@ -15,7 +15,21 @@ pub fn prepare() {
 }
 
 pub fn ring() {
-  if not @is_on { return }
+  if @is_on { Bell.ring() }
+}
+
+// It's a port so that a test can count the chimes.
+pub port Bell {
+  ring()
+}
+
+pub data Loudspeaker {}
+
+pub Loudspeaker is Bell {
+  fn ring(self) { sound() }
+}
+
+fn sound() {
   prepare()
   context = @audio else return
   strike(context, 880.0, context.current_time)

@@ -1,5 +1,12 @@
 // The steps that page tests share.
 import test_tabs { BrowserTab, css, open_tab, wait }
+import ./chime { Bell }
+
+pub data SilentBell {}
+
+pub SilentBell is Bell {
+  fn ring(self) {}
+}
 
 pub fn open_practice() -> BrowserTab {
   tab = open_tab("/")

@@ -1,5 +1,6 @@
 import test_tabs { BrowserTab, css, open_tab, wait }
-import ../machinist { cut, due, measure, ready_to_measure, text }
+import ../chime { Bell }
+import ../machinist { SilentBell, cut, due, measure, ready_to_measure, text }
 
 with test_tabs
 
@@ -70,4 +71,14 @@ test "a cut that's half entered outlasts the end of the wait" {
   tab.click("Cut done, start the wait")
   expect text(tab, "#op-cut .standing") == "Cut 2: dialed 0.002 mm on radius"
   expect text(tab, "[role=timer]") == "10:00"
+}
+
+test "the end of a wait chimes once, unless the chime is off" with Bell = SilentBell {} {
+  is_on = each(true, false)
+  tab = just_cut()
+  if not is_on { tab.click("Chime when the wait is over") }
+  wait(9s)
+  expect Bell.ring.calls.size == 0
+  wait(3s)
+  expect Bell.ring.calls.size == (if is_on { 1 } else { 0 })
 }
