@@ -19,6 +19,7 @@ const config = site.Config { base: "./" }
 // time. Only a reading is let off, since it gets the time that was showing.
 claim before Run.new(_, _, _, _, real) { Clock.now() returned real }
 claim before Run.record(_, event, real) { event is :reading(_, _) or Clock.now() returned real }
+claim before Run.record_cut(_, _, _, real) { Clock.now() returned real }
 claim before Run.sign(_, _, real) { Clock.now() returned real }
 
 // A sheet is only deleted once the machinist has agreed.

@@ -100,7 +100,7 @@ test "on any form, a double click records what a single click would" {
   is_likely = each(false, true)
   tab = open_practice()
   if tab.is_visible(opener) { tab.click(opener) }
-  tab.type(css("#op-{operation} input"), if is_likely { likely } else { "20" })
+  tab.type(css("#op-{operation} .input input"), if is_likely { likely } else { "20" })
   tab.double_click(css("#op-{operation} .primary"))
   tab.click("Inspection record")
   expect tab.count(css(".journal tbody tr")) == (if is_likely { 2 } else { 1 })
@@ -145,7 +145,13 @@ test "he's asked before he leaves exactly when that would lose something" {
 }
 
 test "any figure or name that's half typed outlasts a look at the record" {
-  field = each("Gauge in the reference", "What you dialed", "Reading at Front 0°", "Your name")
+  field = each(
+    "Gauge in the reference",
+    "What you dialed",
+    "Minutes since it ended",
+    "Reading at Front 0°",
+    "Your name",
+  )
   tab = ready_to_measure()
   measure(tab, "52.010 52.010 52.010 52.010")
   for opener in ["Check now", "Record a cut", "Measure now"] {

@@ -1,9 +1,10 @@
 // The page's state: the sheets that are saved in this browser, and the time.
 import storage
 import ./filing { Saved }
-import ./rules/job { Job }
+import ./rules/job { Job, MinutesAgo }
 import ./rules/journal { Event }
-import ./rules/run { Run }
+import ./rules/length { Length }
+import ./rules/run { Run, TooEarly }
 import ./seals
 
 const store_key = "close-bore"
@@ -107,6 +108,21 @@ pub fn record(id: Int, event: Event) {
   })
 
   note_change(id)
+}
+
+// Returns why it was refused, if it was. That goes by the newest saved sheet, and not the one drawn.
+pub fn record_cut(id: Int, dialed: Length, minutes_ago: MinutesAgo) -> TooEarly? {
+  real = read_clock()
+  refusal: TooEarly? = @store.change(saved => {
+    for edit run in saved.runs {
+      if run.id == id { _ = run.record_cut(dialed, minutes_ago, real) catch why { return why } }
+    }
+
+    none
+  })
+
+  if refusal is none { note_change(id) }
+  refusal
 }
 
 // The sheet stays shut until its gap has been saved.

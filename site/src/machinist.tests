@@ -59,6 +59,11 @@ pub fn cut(tab: BrowserTab, dialed: Str) {
   tab.click("Cut done, start the wait")
 }
 
+pub fn late_cut(tab: BrowserTab, minutes: Str) {
+  tab.type("Minutes since it ended", minutes)
+  tab.click("Cut done, start the wait")
+}
+
 pub fn sign(tab: BrowserTab, name: Str) {
   tab.type("Your name", name)
   tab.click("Sign and close the sheet")

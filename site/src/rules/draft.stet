@@ -1,5 +1,5 @@
 // A job as it's being typed, and what's wrong with it.
-import ./job { Gauge, Job, Limits, max_minutes }
+import ./job { Gauge, Job, Limits, Minutes, MinutesAgo }
 import ./length { Length, PositiveLength, Unit }
 import ./setting { Dial, Sense }
 
@@ -74,13 +74,8 @@ type Reader { draft: Draft, problems: Map<Field, Text> = Map() }
 
 fn Reader.setup(edit self) -> Setup? {
   limits = @limits()
-  cooling = @minutes(:cooling, 1)
-  since_roughing = if @draft.text(:since_roughing).is_blank() {
-    some(0)
-  } else {
-    @minutes(:since_roughing, 0)
-  }
-
+  cooling = @minutes(:cooling)
+  since_roughing = @minutes_ago(:since_roughing)
   dial = @dial()
   has_indicator = not @draft.text(:indicator_step).is_blank()
   indicator_step = if has_indicator { @indicator_step(dial) } else { none }
@@ -131,7 +126,7 @@ fn Reader.indicator_step(edit self, dial: Dial?) -> PositiveLength? {
 
 fn Reader.gauge(edit self, limits: Limits?) -> Gauge? {
   reference = @positive_length(:reference)
-  check_life = @minutes(:check_life, 1)
+  check_life = @minutes(:check_life)
   allowed_error = try @length(:allowed_error)
   if limits is some(known) and allowed_error >= known.tolerance() {
     return @refuse(:allowed_error, "This has to be less than the bore's tolerance.")
@@ -160,15 +155,27 @@ fn Reader.positive_length(edit self, field: Field) -> Length? {
   if size > 0 { size } else { @refuse(field, "This has to be more than zero.") }
 }
 
-fn Reader.minutes(edit self, field: Field, least: Int) -> Int? {
-  if @draft.text(field).trim().to_int() is some(count) and least <= count <= max_minutes {
-    return count
+fn Reader.minutes(edit self, field: Field) -> Int? {
+  if @draft.text(field).trim().to_int() is some(count) and Minutes.of(count) is some(minutes) {
+    return minutes
   }
 
-  @refuse(field, "Enter whole minutes, from {least} up to a week.")
+  @refuse(field, minutes_advice(1))
+}
+
+fn Reader.minutes_ago(edit self, field: Field) -> Int? {
+  if parse_minutes_ago(@draft.text(field)) is some(minutes) { return minutes }
+  @refuse(field, minutes_advice(0))
 }
 
 fn Reader.refuse<T>(edit self, field: Field, why: Str) -> T? {
   @problems[field] = why
   none
 }
+
+// How long ago a cut ended, on this form or on the sheet. Blank means just now.
+pub fn parse_minutes_ago(typed: Str) -> MinutesAgo? {
+  MinutesAgo.of(if typed.is_blank() { 0 } else { try typed.trim().to_int() })
+}
+
+pub fn minutes_advice(least: Int) -> Text { "Enter whole minutes, from {least} up to a week." }

@@ -1,12 +1,15 @@
 // Operation 20.
 import ../chime
 import ../desk
+import ../rules/draft
 import ../rules/history { Stage }
 import ../rules/job { Job }
+import ../rules/length { Length }
 import ../rules/procedure
-import ../rules/run { Run }
+import ../rules/run { Run, TooEarly }
 import ./length_form { LengthForm, Likely }
 import ./suggestion { Reach, SpringPass, Suggestion }
+import ./words
 
 pub view Cutting(run: Run, on.done) {
   live stages = history.stages(run.sheet)
@@ -31,6 +34,33 @@ pub view Cutting(run: Run, on.done) {
     />
     else => <NoPass job={job} stages={@stages} is_undersize={@finding is :no_safe_pass}/>
   }
+  <CutForm run={run} suggested={suggested} on.done={on.done()}/>
+  if @stages.last() is some(latest) and latest.number > 0 {
+    <Correction key={latest.setting} run={run} stage={latest} on.done={on.done()}/>
+  }
+}
+
+view CutForm(run: Run, suggested: Length?, on.done) {
+  var minutes = ""
+  var problem = ""
+
+  fn record(dialed: Length) {
+    minutes_ago = draft.parse_minutes_ago(@minutes) else {
+      @problem = draft.minutes_advice(0)
+      return
+    }
+
+    if desk.record_cut(run.id, dialed, minutes_ago) is some(refusal) {
+      @problem = explain(refusal, run.time(desk.now))
+      return
+    }
+
+    chime.prepare()
+    on.done()
+  }
+
+  job = run.sheet.job
+
   <LengthForm
     key={suggested}
     label="What you dialed"
@@ -41,15 +71,39 @@ pub view Cutting(run: Run, on.done) {
     suggested={suggested}
     // If this had the focus, one Enter too many after the last reading would record a cut.
     takes_focus={false}
-    on.enter={
-      desk.record(run.id, :cut(value))
-      chime.prepare()
-      on.done()
-    }
-  />
-  if @stages.last() is some(latest) and latest.number > 0 {
-    <Correction key={latest.setting} run={run} stage={latest} on.done={on.done()}/>
+    keeps_figure={true}
+    on.enter={record(value)}
+  >
+    <label class="minutes">
+      "Minutes since it ended"
+      <input
+        class="figure"
+        aria-invalid={not @problem.is_empty()}
+        inputmode="numeric"
+        autocomplete="off"
+        placeholder="just now"
+        value={edit @minutes}
+        on.input={@problem = ""}
+      />
+    </label>
+  </LengthForm>
+  if not @problem.is_empty() { <p class="danger" role="alert">{@problem}</p> }
+}
+
+fn explain(refusal: TooEarly, now: Moment) -> Text {
+  earlier = match refusal.entry.event {
+    :reading(_, _) => "the reading"
+    :gap => "the new wait that followed the lost entries"
+    else => "the last cut, which ended"
   }
+
+  advice = if refusal.most_minutes == 0 {
+    "Leave the minutes empty."
+  } else {
+    "Enter at most {refusal.most_minutes.with_noun("minute", "minutes")}."
+  }
+
+  "This cut can't be put before {earlier} at {words.when(refusal.entry.at, now)}. {advice}"
 }
 
 view NoPass(job: Job, stages: List<Stage>, is_undersize: Bool) {

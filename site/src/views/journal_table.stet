@@ -3,7 +3,7 @@ import fields
 import extra/data_table
 import ../rules/history
 import ../rules/job { Job }
-import ../rules/journal { Reading }
+import ../rules/journal { Entry, Reading }
 import ../rules/length { Length }
 import ../rules/sheet { Sheet }
 import ../rules/survey { Point }
@@ -39,7 +39,7 @@ fn journal_row(sheet: Sheet, index: Size) -> JournalRow {
     :cut(dialed) => (
       "Cut {cut}",
       job.dial.setting(dialed).show(job.unit),
-      if dialed == 0 { "Spring pass" } else { "" },
+      cut_remark(sheet, sheet.entries[index], dialed),
     )
     :correction(dialed) => ("Cut {cut} corrected", job.dial.setting(dialed).show(job.unit), "")
     :reading(point, size) =>
@@ -50,6 +50,13 @@ fn journal_row(sheet: Sheet, index: Size) -> JournalRow {
   (entry, figure, remark) = described
   time = words.when(sheet.entries[index].at, sheet.entries[0].at)
   JournalRow { number: index, time, entry, figure, remark }
+}
+
+fn cut_remark(sheet: Sheet, cut: Entry, dialed: Length) -> Text {
+  entered_at = cut.entered_at else return if dialed == 0 { "Spring pass" } else { "" }
+  start = sheet.entries[0].at
+  times = "Ended at {words.when(cut.at, start)}, entered at {words.when(entered_at, start)}"
+  if dialed == 0 { "Spring pass. {times}" } else { times }
 }
 
 fn check_remark(job: Job, shown: Length) -> Text {

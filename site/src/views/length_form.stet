@@ -15,6 +15,10 @@ pub view LengthForm(
   suggested: Length? = none,
   practice_reading: Length? = none,
   takes_focus: Bool = true,
+  // For a caller that may refuse the entry, and otherwise closes the form.
+  keeps_figure: Bool = false,
+  // Any other field that's entered with the length.
+  children: view(),
 ) {
   var typed = suggested.map(length => unit.figure(length)) else ""
   var problem = ""
@@ -32,7 +36,7 @@ pub view LengthForm(
   }
 
   fn enter(length: Length) {
-    @typed = ""
+    if not keeps_figure { @typed = "" }
     forget_problem()
     on.enter(length)
   }
@@ -59,6 +63,7 @@ pub view LengthForm(
         <span class="suffix">{suffix}</span>
       </span>
     </label>
+    children()
     // The second half of a double click would answer the query before he'd seen it.
     <button
       class="primary"

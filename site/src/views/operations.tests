@@ -44,7 +44,7 @@ test "whatever falls due meanwhile, a figure is only recorded as what it was mea
   tab.click("Rehearse on the practice clock")
   check_gauge(tab, "52.000")
   if tab.is_visible(opener) { tab.press_in(opener, "enter") }
-  tab.focus(css("#op-{operation} input"))
+  tab.focus(css("#op-{operation} .input input"))
   wait(pause)
   type_without_looking(tab, if operation == "cut" { "0" } else { "52" })
 

@@ -1,0 +1,152 @@
+// Cuts that are entered some minutes after they ended. A test's clock starts at 9:00.
+import test_tabs { BrowserTab, css, open_tab, wait }
+import ./chime { Bell }
+import ./machinist {
+  SilentBell, check_gauge, cut, due, late_cut, measure_round, next_pass, ready_to_measure,
+  start_in_the_shop, text,
+}
+
+with test_tabs, Bell = SilentBell {}
+
+// It was roughed at 8:15, and checked and measured at 9:00.
+fn ready_to_cut() -> BrowserTab {
+  tab = start_in_the_shop()
+  measure_round(tab, "51.900")
+  expect tab.value("What you dialed") == "0.019"
+  tab
+}
+
+// The text, with its times as plain as they'd be said.
+fn said(tab: BrowserTab, selector: Str) -> Text {
+  text(tab, selector).replace("\u{202f}", " ").replace(":00 AM", "")
+}
+
+fn first_cut_in_the_journal(tab: BrowserTab) -> Text {
+  tab.click("Inspection record")
+  row = said(tab, ".journal tbody tr:nth-child(7) > *")
+  tab.click("Process sheet")
+  row
+}
+
+fn cut_times(tab: BrowserTab) -> Text { said(tab, ".cuts tbody tr > :nth-child(2)") }
+
+fn refusal(tab: BrowserTab) -> Text { said(tab, "#op-cut [role=alert]") }
+
+test "the wait runs from when the cut ended, and the journal gives both times" {
+  set_time_limit(120s)
+  tab = ready_to_cut()
+  wait(6m)
+  late_cut(tab, "4")
+  expect text(tab, "[role=timer]") == "6:00" and tab.title() == "6:00 · Bearing housing"
+  expect cut_times(tab) == "8:15 | 9:02"
+  expect first_cut_in_the_journal(tab)
+    == "Cut 1 | 9:02 | 0.019 mm on radius | Ended at 9:02, entered at 9:06"
+  wait(6m - 1s)
+  expect due(tab) == "Let it cool" and Bell.ring.calls.size == 0
+  wait(1.1s)
+  expect due(tab) == "Measure" and Bell.ring.calls.size == 1
+}
+
+test "with the minutes empty or 0, the cut ended just now and has the one time" {
+  set_time_limit(120s)
+  tab = ready_to_cut()
+  wait(6m)
+  late_cut(tab, each("", "0"))
+  expect said(tab, "#op-wait .standing") == "Warm until 9:16"
+  expect first_cut_in_the_journal(tab) == "Cut 1 | 9:06 | 0.019 mm on radius | "
+}
+
+test "a wait that's already over leads straight to measuring, with no chime" {
+  set_time_limit(120s)
+  tab = ready_to_cut()
+  wait(20m)
+  late_cut(tab, each("15", "10"))
+  expect due(tab) == "Measure" and text(tab, "#op-measure .standing") == "0 of 4 readings count"
+  wait(2s)
+  measure_round(tab, "51.938")
+  expect next_pass(tab) == "0.019 mm on radius to 51.976 mm."
+  expect tab.value("Minutes since it ended") == "" and Bell.ring.calls.size == 0
+}
+
+test "a late cut doesn't revive a gauge check that has lapsed" {
+  set_time_limit(120s)
+  tab = ready_to_cut()
+  wait(45m)
+  late_cut(tab, "40")
+  expect said(tab, "#op-wait .standing") == "Cool since 9:15" and due(tab) == "Check the gauge"
+}
+
+test "minutes that can't be taken are refused, and what was typed is kept" {
+  set_time_limit(120s)
+  tab = ready_to_cut()
+  wait(6m)
+  saved = tab.stored(:unsent, "close-bore")
+  unreadable = "Enter whole minutes, from 0 up to a week."
+  too_early = "This cut can't be put before the reading at 9:00. Enter at most 6 minutes."
+  for (typed, why) in [
+    ("-1", unreadable), ("2.5", unreadable), ("soon", unreadable), ("10081", unreadable),
+    ("7", too_early), ("10080", too_early),
+  ] {
+    late_cut(tab, typed)
+    expect refusal(tab) == why and tab.stored(:unsent, "close-bore") == saved
+    expect tab.value("What you dialed") == "0.019" and tab.value("Minutes since it ended") == typed
+  }
+
+  tab.type("Minutes since it ended", "6")
+  expect refusal(tab) == ""
+  tab.press("enter")
+  expect cut_times(tab) == "8:15 | 9:00"
+}
+
+test "the minutes outlast a setting that's refused or queried" {
+  set_time_limit(120s)
+  tab = ready_to_cut()
+  wait(6m)
+  tab.type("Minutes since it ended", "4")
+  cut(tab, "0.0191")
+  cut(tab, "0.300")
+  tab.click("Record it anyway")
+  expect cut_times(tab) == "8:15 | 9:02"
+}
+
+test "a reload and a correction leave both times alone" {
+  set_time_limit(120s)
+  tab = ready_to_cut()
+  wait(6m)
+  late_cut(tab, "4")
+  wait(2m)
+  tab.reload()
+  tab.click("Record a cut")
+  tab.click("Was cut 1 entered wrongly?")
+  tab.type("Really dialed for cut 1", "0.020")
+  tab.click("Correct the record")
+  expect text(tab, "#op-cut .standing") == "Cut 1: dialed 0.020 mm on radius"
+  expect said(tab, "#op-wait .standing") == "Warm until 9:12" and cut_times(tab) == "8:15 | 9:02"
+  expect first_cut_in_the_journal(tab)
+    == "Cut 1 | 9:02 | 0.019 mm on radius | Ended at 9:02, entered at 9:06"
+}
+
+test "on the practice clock, the eight minutes that are left take eight seconds" {
+  set_time_limit(120s)
+  tab = ready_to_measure()
+  measure_round(tab, "51.900")
+  wait(3m)
+  late_cut(tab, "2")
+  expect text(tab, "[role=timer]") == "8:00" and said(tab, ".clock-bar .time") == "9:03"
+  wait(7.8s)
+  expect due(tab) == "Let it cool"
+  wait(0.4s)
+  expect due(tab) == "Measure" and Bell.ring.calls.size == 1
+}
+
+test "a spring pass can be late, and the minutes are empty again for the next cut" {
+  set_time_limit(120s)
+  tab = ready_to_cut()
+  wait(6m)
+  tab.type("What you dialed", "0")
+  late_cut(tab, "4")
+  expect first_cut_in_the_journal(tab)
+    == "Cut 1 | 9:02 | 0.000 mm on radius | Spring pass. Ended at 9:02, entered at 9:06"
+  tab.click("Record a cut")
+  expect tab.value("Minutes since it ended") == ""
+}
