@@ -150,3 +150,72 @@ test "a spring pass can be late, and the minutes are empty again for the next cu
   tab.click("Record a cut")
   expect tab.value("Minutes since it ended") == ""
 }
+
+test "a late cut can't shorten the wait of a cut that another tab has entered" {
+  set_time_limit(120s)
+  tab = ready_to_cut()
+  uncut = tab.stored(:unsent, "close-bore")
+  wait(3m)
+  cut(tab, "0.019")
+  with_cut = tab.stored(:unsent, "close-bore")
+
+  // This tab hasn't heard of that cut.
+  tab.store(:unsent, "close-bore", uncut, is_heard: false)
+  tab.reload()
+  wait(1m)
+  tab.store(:unsent, "close-bore", with_cut, is_heard: false)
+  late_cut(tab, "2")
+  expect tab.stored(:unsent, "close-bore") == with_cut and cut_times(tab) == "8:15 | 9:03"
+  expect refusal(tab)
+    == "This cut can't be put before the last cut, which ended at 9:03. Enter at most 1 minute."
+  expect tab.value("What you dialed") == "0.019" and tab.value("Minutes since it ended") == "2"
+}
+
+test "another tab follows a late cut, and only chimes if some of the wait was left" {
+  set_time_limit(120s)
+  (minutes, chimes) = each(("1", 2), ("2", 0))
+  tab = start_in_the_shop([("Cooling time", "2")])
+  measure_round(tab, "51.900")
+  other = open_tab("/?sheet=1")
+
+  // That's between two of the other tab's ticks.
+  wait(3m + 500ms)
+  late_cut(tab, minutes)
+  wait(62s)
+  expect due(other) == "Measure" and Bell.ring.calls.size == chimes
+}
+
+test "a cut that was lost can't shorten the wait that follows the gap" {
+  set_time_limit(120s)
+  tab = ready_to_cut()
+  wait(2m)
+  tab.set_storage_full(true)
+  late_cut(tab, "1")
+  expect tab.is_visible(css(".unsaved"))
+  tab.reload()
+  tab.set_storage_full(false)
+  tab.click("Go on with a new wait")
+  tab.click("Record a cut")
+  tab.type("What you dialed", "0.019")
+  late_cut(tab, "1")
+  expect refusal(tab)
+    == "This cut can't be put before the new wait that followed the lost entries at 9:02. "
+      + "Leave the minutes empty."
+  expect said(tab, "#op-wait .standing") == "Warm until 9:12"
+}
+
+test "a cut that ended a week ago has its dates, and they fit on paper" {
+  set_time_limit(120s)
+  tab = start_in_the_shop([("Time since the last cut", "10080")])
+  wait(1m)
+  tab.click("Record a cut")
+  tab.type("What you dialed", "0")
+  late_cut(tab, "10080")
+  tab.click("Inspection record")
+  expect said(tab, ".journal tbody tr:last-child > :last-child")
+    == "Spring pass. Ended at 9:01, entered at Mar 1, 9:01"
+  tab.resize(700, 1000)
+  tab.set_printing(true)
+  remark = tab.bounding_box(css(".journal tbody tr:last-child > :last-child"))
+  expect remark.x + remark.width <= 700.0
+}

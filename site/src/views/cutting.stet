@@ -11,7 +11,7 @@ import ./length_form { LengthForm, Likely }
 import ./suggestion { Reach, SpringPass, Suggestion }
 import ./words
 
-pub view Cutting(run: Run, on.done) {
+pub view Cutting(run: Run, on.done, on.refuse) {
   live stages = history.stages(run.sheet)
   live finding = procedure.finding(run.sheet)
   live ending = procedure.undersize_ending(run.sheet)
@@ -34,15 +34,18 @@ pub view Cutting(run: Run, on.done) {
     />
     else => <NoPass job={job} stages={@stages} is_undersize={@finding is :no_safe_pass}/>
   }
-  <CutForm run={run} suggested={suggested} on.done={on.done()}/>
+  <CutForm run={run} suggested={suggested} on.done={on.done()} on.refuse={on.refuse()}/>
   if @stages.last() is some(latest) and latest.number > 0 {
     <Correction key={latest.setting} run={run} stage={latest} on.done={on.done()}/>
   }
 }
 
-view CutForm(run: Run, suggested: Length?, on.done) {
+view CutForm(run: Run, suggested: Length?, on.done, on.refuse) {
   var minutes = ""
   var problem = ""
+
+  // A refusal can bring news from another tab, which changes the suggestion. His figure stays.
+  var refused: Length? = none
 
   fn record(dialed: Length) {
     minutes_ago = draft.parse_minutes_ago(@minutes) else {
@@ -52,7 +55,8 @@ view CutForm(run: Run, suggested: Length?, on.done) {
 
     if desk.record_cut(run.id, dialed, minutes_ago) is some(refusal) {
       @problem = explain(refusal, run.time(desk.now))
-      return
+      @refused = dialed
+      return on.refuse()
     }
 
     chime.prepare()
@@ -68,7 +72,7 @@ view CutForm(run: Run, suggested: Length?, on.done) {
     suffix={job.dial.suffix(job.unit)}
     button="Cut done, start the wait"
     likely={likely_setting(job)}
-    suggested={suggested}
+    suggested={if @refused is none { suggested } else { @refused }}
     // If this had the focus, one Enter too many after the last reading would record a cut.
     takes_focus={false}
     keeps_figure={true}

@@ -45,7 +45,12 @@ pub view Operations(run: Run, now: Moment) {
             takes_focus={@focus == :check_field}
             on.done={@out_of_turn = none}
           />
-          :cut => <Cutting run={run} on.done={@out_of_turn = none}/>
+          :cut => <Cutting
+            run={run}
+            on.done={@out_of_turn = none}
+            // It stays open to say why, even if it turns out that cutting is no longer due.
+            on.refuse={@out_of_turn = :cut}
+          />
           :wait => <Cooling run={run} now={now}/>
           :measure => <Measuring run={run} now={now} takes_focus={@focus == :reading_field}/>
           :sign => <Signing run={run}/>
