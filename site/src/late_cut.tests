@@ -2,7 +2,7 @@
 import test_tabs { BrowserTab, css, open_tab, wait }
 import ./chime { Bell }
 import ./machinist {
-  SilentBell, check_gauge, cut, due, late_cut, measure_round, next_pass, ready_to_measure,
+  SilentBell, check_gauge, cut, due, late_cut, measure, measure_round, next_pass, ready_to_measure,
   start_in_the_shop, text,
 }
 
@@ -218,4 +218,16 @@ test "a cut that ended a week ago has its dates, and they fit on paper" {
   tab.set_printing(true)
   remark = tab.bounding_box(css(".journal tbody tr:last-child > :last-child"))
   expect remark.x + remark.width <= 700.0
+}
+
+test "a reading that was typed before a late cut is gone, though there's no wait to clear it" {
+  set_time_limit(120s)
+  tab = start_in_the_shop([("Cooling time", "1")])
+  measure(tab, "51.900")
+  tab.type("Reading at Front 90°", "52.010")
+  wait(2m)
+  tab.click("Record a cut")
+  tab.type("What you dialed", "0.019")
+  late_cut(tab, "1")
+  expect tab.value(css("#op-measure input")) == "" and tab.is_focused("Reading at Front 0°")
 }

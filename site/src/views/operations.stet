@@ -52,7 +52,13 @@ pub view Operations(run: Run, now: Moment) {
             on.refuse={@out_of_turn = :cut}
           />
           :wait => <Cooling run={run} now={now}/>
-          :measure => <Measuring run={run} now={now} takes_focus={@focus == :reading_field}/>
+          :measure => <Measuring
+            // A late cut may have no wait to close this, and a figure from before it mustn't stay.
+            key={run.sheet.entries.count(entry => entry.is_cut())}
+            run={run}
+            now={now}
+            takes_focus={@focus == :reading_field}
+          />
           :sign => <Signing run={run}/>
         }
       </Step>
