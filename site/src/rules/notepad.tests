@@ -1,11 +1,12 @@
 // A plain model of a sheet: the notes that a machinist would keep as he goes, crossing out what no
 // longer counts. It never looks back through a journal, and calls none of the rules.
-import ./examples { entry, moment }
+import ./examples { moment }
 import ./history { Doubt, Outcome }
 import ./job { Job, sample_job }
 import ./journal { Entry, Event }
 import ./length { PositiveLength }
 import ./procedure
+import ./run { Run, TooEarly }
 import ./setting { Dial, Sense }
 import ./sheet { Sheet }
 import ./survey { Point }
@@ -39,6 +40,8 @@ type Notepad {
   now: Int = 0,
   cool_at: Int = 10,
   check_ends: Int = 0,
+  // When the part was last cut or measured, or may have been.
+  handled_at: Int = 0,
   sizes: Map<Point, Int> = Map(),
   cuts: Int = 0,
   // The last mean that was in hand when a cut was made, and what has happened since.
@@ -51,6 +54,7 @@ type Notepad {
 }
 
 fn Notepad.note(edit self, event: Event) {
+  if event is not :check(_) | :correction(_) { @handled_at = @now }
   match event {
     :check(51_998..=52_002) => @check_ends = @now + 30
     :check(_) => {
@@ -76,6 +80,15 @@ fn Notepad.note(edit self, event: Event) {
       @sizes.clear()
     }
   }
+}
+
+// Returns false if the cut can't have ended that long ago.
+fn Notepad.note_late_cut(edit self, amount: Amount, minutes_ago: Int) -> Bool {
+  if @now - minutes_ago < @handled_at { return false }
+  @now -= minutes_ago
+  @note(:cut(amount))
+  @now += minutes_ago
+  true
 }
 
 fn Notepad.mean(self) -> Int? {
@@ -220,21 +233,50 @@ fn measuring(largest: Int) -> List<(Int, Event?)> {
 type Steps = List<Step> where it.size <= 24
 
 test "a sheet agrees with a machinist's notepad" (sense: Sense, choices: Choices, steps: Steps) {
-  var sheet = Sheet(job_with(sense, choices), moment(0s))
+  var run = Run(1, job_with(sense, choices), 0s, false, moment(0s))
   var notepad = Notepad { sense, choices }
-  for step in steps { work_both(edit sheet, edit notepad, step.events()) }
+  for step in steps { work_both(edit run, edit notepad, step.events()) }
 }
 
-fn work_both(edit sheet: Sheet, edit notepad: Notepad, events: [(Int, Event?)]) {
+// After a pause, a cut is entered with its minutes, and then the bore is measured at once.
+data LateCut { pause: Pause, amount: Amount, minutes_ago: Pause, size: Diameter }
+type StepsAndLateCuts = List<(Step, LateCut)> where it.size <= 8
+
+test "it still agrees when cuts are entered late" (
+  sense: Sense,
+  choices: Choices,
+  steps: StepsAndLateCuts,
+) {
+  var run = Run(1, job_with(sense, choices), 0s, false, moment(0s))
+  var notepad = Notepad { sense, choices }
+  for (step, late) in steps {
+    work_both(edit run, edit notepad, step.events() + Step.pause(late.pause).events())
+    now = moment(1m * notepad.now)
+    if notepad.note_late_cut(late.amount, late.minutes_ago) {
+      expect run.record_cut(late.amount, late.minutes_ago, now)
+    } else {
+      expect run.record_cut(late.amount, late.minutes_ago, now) fails TooEarly {
+        most_minutes: notepad.now - notepad.handled_at,
+        ..,
+      }
+    }
+
+    expect run.sheet.wait_left(now) == 1m * max(notepad.cool_at - notepad.now, 0)
+    work_both(edit run, edit notepad, [])
+    work_both(edit run, edit notepad, measuring(late.size)[1..])
+  }
+}
+
+fn work_both(edit run: Run, edit notepad: Notepad, events: [(Int, Event?)]) {
   for (minutes, happening) in events {
     notepad.now += minutes
     event = happening else continue
     notepad.note(event)
-    expect sheet.record(entry(1m * notepad.now, event))
+    expect run.record(event, moment(1m * notepad.now))
   }
 
-  expect history.guiding_outcome(history.stages(sheet)) == notepad.guide()
-  expect_same_finding(sheet, notepad)
+  expect history.guiding_outcome(history.stages(run.sheet)) == notepad.guide()
+  expect_same_finding(run.sheet, notepad)
 }
 
 fn expect_same_finding(sheet: Sheet, notepad: Notepad) {
@@ -293,19 +335,19 @@ test "however a bar springs, the suggestions never set it to cut past the middle
   cuts: Cuts,
 ) {
   choices = Choices { feed, allows_for_spring: true }
-  var sheet = Sheet(job_with(sense, choices), moment(0s))
+  var run = Run(1, job_with(sense, choices), 0s, false, moment(0s))
   var notepad = Notepad { sense, choices }
   var size = Int(roughed), in_the_bar = 0
-  work_both(edit sheet, edit notepad, measuring(roughed))
+  work_both(edit run, edit notepad, measuring(roughed))
   for percent in cuts {
-    setting = procedure.finding(sheet).setting(sheet.job) else return
+    setting = procedure.finding(run.sheet).setting(run.sheet.job) else return
     in_the_bar += setting.on_diameter()
     expect size + in_the_bar <= 52_015
 
     taken =
       (in_the_bar * (if setting.amount == 0 { max(percent, 50) } else { percent })).ceil_div(100)
     (size, in_the_bar) = (size + taken, in_the_bar - taken)
-    work_both(edit sheet, edit notepad, [(0, some(Event.cut(setting.amount)))] + measuring(size))
+    work_both(edit run, edit notepad, [(0, some(Event.cut(setting.amount)))] + measuring(size))
   }
 }
 
