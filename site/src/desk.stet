@@ -110,12 +110,15 @@ pub fn record(id: Int, event: Event) {
   note_change(id)
 }
 
-// Returns why it was refused, if it was. That goes by the newest saved sheet, and not the one drawn.
+// Returns why it was refused, if it was. That goes by the newest saved sheet, and not the one
+// drawn.
 pub fn record_cut(id: Int, dialed: Length, minutes_ago: MinutesAgo) -> TooEarly? {
   real = read_clock()
   refusal: TooEarly? = @store.change(saved => {
     for edit run in saved.runs {
-      if run.id == id { _ = run.record_cut(dialed, minutes_ago, real) catch why { return why } }
+      if run.id == id {
+        _ = run.record_cut(dialed, minutes_ago, real) catch why { return why }
+      }
     }
 
     none

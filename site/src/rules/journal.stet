@@ -42,6 +42,11 @@ pub Entry is StandIn {
   }
 }
 
+// Saving and loading never loses the time that a cut was entered.
+pub proof fn every_entry_loads_again(entry: Entry) {
+  claim Entry.from_stand_in(entry.stand_in()) == entry
+}
+
 pub fn Entry.is_cut(self) -> Bool { @event is :roughing | :cut(_) }
 
 pub fn Entry.starts_a_wait(self) -> Bool { @is_cut() or @event is :gap }

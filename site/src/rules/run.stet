@@ -4,6 +4,7 @@ import json { Json }
 import ./job { Job, MinutesAgo }
 import ./journal { Entry, Event }
 import ./length { Length }
+import ./requirements
 import ./sheet { Sheet, Signature }
 
 // The practice clock runs this many times faster while the part cools. The rest of the time it runs
@@ -74,6 +75,35 @@ pub data TooEarly { entry: Entry, most_minutes: Int }
 
 // The minutes are on this run's own clock.
 pub fn Run.record_cut(edit self, dialed: Length, minutes_ago: MinutesAgo, real: Moment) -> Bool {
+  spec shown = old @time(real)
+  spec ended = shown - 1m * minutes_ago
+
+  claim fails
+    == (minutes_ago > 0 and any earlier in old @sheet.entries {
+      earlier.event is not :check(_) | :correction(_) and earlier.at > ended
+    })
+
+  claim if succeeds { result == (old @sheet.signature is none) }
+  claim if succeeds and result {
+    entered_at = if minutes_ago > 0 { some(shown) } else { none }
+    @sheet.entries == old @sheet.entries + [Entry { at: ended, event: :cut(dialed), entered_at }]
+  } else {
+    identical(self, old self)
+  }
+
+  claim @is_practice() == old @is_practice() and @time(real) == shown
+  claim @id == old @id and @sheet.job == old @sheet.job and @sheet.signature == old @sheet.signature
+
+  // Whatever is typed, a part that was warm isn't called cool any sooner.
+  claim if minutes_ago > 0 { @sheet.wait_left(shown) >= (old @sheet).wait_left(shown) }
+
+  // Nor does a reading that was entered before the cut count after it.
+  claim if succeeds and result {
+    every index in 0..(old @sheet.entries).size {
+      not requirements.counts(@sheet.job, @sheet.entries, index)
+    }
+  }
+
   // This is never refused, even if the clock has been set back.
   if minutes_ago == 0 { return @record(:cut(dialed), real) }
 
