@@ -168,6 +168,11 @@ A *step* is a division of the dial, or the indicator's step once that has taken 
 
 - On either clock, an open sheet takes each entry at its end, with that clock's time, and its job
   and earlier entries stay as they were. A signed sheet takes nothing more.
+- A cut that's given minutes is put that much earlier, and keeps the time that it was entered. It's
+  refused exactly when it would then have ended before the roughing, a cut, a reading or a gap, and
+  a refusal changes nothing. With no minutes it's never refused so, and has the one time.
+- A late cut never shortens a wait that's running, and no reading that was entered before it counts.
+  That both its times come back from the saved text and show in the journal is only tested.
 - A sheet on the shop clock goes by the time that it's given, and recording or signing never turns
   it into a practice sheet, or the reverse.
 - A saved sheet whose readings don't earn its signature isn't loaded, which is checked at each load.
@@ -177,11 +182,11 @@ A *step* is a division of the dial, or the indicator's step once that has taken 
   itself, and not from the page's last tick. Delete only goes ahead once it's confirmed. These two
   rest on Stet's experimental model of a page.
 
-**Only tested:** reading and writing figures, the job form, the number of passes, the warning that a
-plan should end undersize, the rest of the order of operations, the practice clock's speed and the
-practice part, the time that a reading is given, that a form sends what was typed, the focus,
-saving, noticing that a save failed or was written over, and all that the page draws. notepad.tests
-also compares generated runs with a plain model.
+**Only tested:** reading and writing figures and minutes, the job form, when the chime rings,
+the number of passes, the warning that a plan should end undersize, the rest of the order of
+operations, the practice clock's speed and the practice part, the time that a reading is given, that
+a form sends what was typed, the focus, saving, noticing that a save failed or was written over, and
+all that the page draws. notepad.tests also compares generated runs with a plain model.
 **Only tried by hand:** killing the browser just after a cut, and a record of three pages as a PDF.
 **Not tested:** the chime's sound, a real printer, and browsers other than Chromium.
 
@@ -205,7 +210,11 @@ dialed. It asks before a filled-in job form is left, but a reload drops a figure
 not recorded.
 
 A tab that's still running the page from before the two choices drops them from every sheet when it
-saves, so reload any such tab.
+saves, so reload any such tab. One from before "Minutes since it ended" counts a sheet with a late
+cut as unreadable, and leaves it as it is, until it's reloaded.
+
+The minutes since a cut are taken on trust. Too many shorten that cut's wait, and they can't be
+corrected afterward. Recording a spring pass starts a whole wait again.
 
 If two tabs save at the same moment, one's entry can be lost. That tab notices, if it's still open,
 and shuts the sheet as below.
