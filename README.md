@@ -106,89 +106,110 @@ lower limit, unless the indicator has yet to take over.
 
 ## The rules, and what's proved
 
-The proofs cover every input, for calls that don't panic. requirements.stet and correction.stet, in
-site/src/rules, state the rules on readings, sign-off, the correction and the reach apart from the
-code that keeps them. No proof covers what the page draws or what the browser saves.
+The rules below are proved for every input, in calls that don't panic, except where a line says that
+something is only tested. requirements.stet and correction.stet, in site/src/rules, state the rules
+on readings, sign-off, the correction and the reach apart from the code that keeps them.
+
+**The proofs are about what was entered, and not about the part.** A reading or a gauge check is
+timed when it's entered, so one that's taken warm and typed after the wait counts. A cut's minutes
+are believed, and a cut that was never entered, or was refused, is unknown. The spring that's *held*
+is the page's estimate, and the bar may hold more. No proof covers what the page draws or what the
+browser saves.
 
 **Readings and sign-off**
 
-- A reading counts exactly when it was taken at least the cooling time after the latest cut, the
-  last gauge check before it was good and hadn't lapsed, and no check has failed since. A gap in the
-  journal, where entries were lost, is taken for both a cut and the end of the gauge check.
-- Measuring is only due when a reading that's taken then will count.
+- A reading counts exactly when it was entered at least the cooling time after the latest cut ended,
+  the last gauge check before it was good and hadn't lapsed, and no check has failed since. A gap in
+  the journal, where entries were lost, starts a new wait and ends the gauge check.
+- Measuring is only due when a reading that's entered then will count.
 - An open sheet can be signed exactly when the last reading at each of the four points counts and
-  lies within the limits. It then has that name and time, and the same job and entries.
-- Taper and ovality are each the worse of their two differences.
+  lies within the limits. Signing adds the name and the time, and changes nothing else.
+- Taper is the larger of the two differences between front and back. Ovality is the larger of the
+  two between 0° and 90°.
+
+**The correction**
+
+- A *comparison* sets what came off against what was dialed, between two sets of four readings that
+  counted. What came off is the change in their mean, with each mean rounded to 0.001 mm or
+  0.0001 in. What was dialed is the sum, on diameter, of the last figure entered for each cut in
+  between. If that's nothing, there's no comparison to go by.
+- What a comparison *took* is what came off, less any spring that was held before it.
+- A comparison is *light* if what was dialed is under a quarter of the job's heaviest pass. It's *in
+  doubt* if a failed check or a gap came between its two sets of readings. Otherwise it's
+  *reliable*.
+- The correction goes by the latest reliable comparison, or by the dial's word if there's none. If a
+  light or doubted one since then took more for what was dialed, it goes by the one that took most,
+  or the earliest on a tie. So those never make the page expect less to come off.
+- A correction never adds more than half to a setting. With spring allowed for, it adds nothing.
+- Measuring again, or correcting what was dialed, replaces the latest cut's comparison.
 
 **Passes**
 
-A *step* is a division of the dial, or the indicator's step once that has taken over.
+A *step* is a division of the dial, or the indicator's step once that has taken over. Passes are
+planned from the reach, and their aims are for the largest reading.
 
-- A plan needs four final readings that count, with some undersize and none oversize. It starts from
-  the reach, and is withheld only if the job's finest step would aim past the middle from there, or
-  has no room below the upper limit.
-- The reach follows the rules above. Unless the job allows for spring, nothing is ever held, so the
-  reach is the largest reading and the correction goes by all that came off. That a job with neither
-  choice gets just the settings and aims that it did before them is only tested.
+- The reach and the spring that's held are worked out as "Planning the finish" says. Unless the job
+  allows for spring, nothing is held, and the reach is the largest reading.
+- Passes are planned when all four final readings count, with some undersize and none oversize. The
+  plan is withheld only if the job's finest step would aim past the middle of the tolerance, or has
+  no room below the upper limit.
 - A spring pass is suggested exactly when that plan is withheld, spring is held, and the reach isn't
   beyond the middle. It's a setting of zero, aimed at the reach.
-- With spring allowed for, no reading goes past the middle even if it grows by all that's held and
-  all that the suggested passes dial. The correction never raises a setting.
 - The indicator takes over exactly when the dial's plan has one pass or none, or a division should
   take more than the heaviest pass. Until then the plan is the dial's.
-- A comparison holds what came off against what was dialed. What came off is the change in the mean
-  of four final readings that counted. What was dialed is the sum, on diameter, of the last figure
-  entered for each cut in between. If that's nothing, there's no comparison to go by.
-  Below, what a comparison took leaves out the spring that was held before it.
-- A comparison is light if what was dialed is under a quarter of the job's heaviest pass. It's in
-  doubt if a failed check or a gap came between its two sets of readings. Otherwise it's reliable.
-- The correction goes by whichever took most for what was dialed, among the latest reliable
-  comparison (or the dial's word, if there is none) and every light or doubted one since. On a tie
-  the earlier stands. A correction never adds more than half.
-- So a light or doubted comparison never makes the page expect less to come off than it did by the
-  earlier comparisons. Measuring again, or correcting what was dialed, replaces the latest cut's
-  comparison, and the old one then has no say. That the suggestion names what it goes by, and says
-  when the latest comparison was too light, is only tested.
-- No pass aims beyond the middle of the tolerance, and nor do the passes together. So no reading
-  goes past the middle if each grows as the mean did in the latest reliable comparison, or in any
-  since. **One that grows faster than the mean can,** as when the taper is getting worse.
-- No dialed setting would take the reach, or any reading, over the upper limit, even if the
-  correction was needless and all that's dialed came off.
-- No pass is expected to take more than the job's heaviest pass, **unless it's the job's finest
-  step.** That happens when the step is too coarse, or the cut that it goes by took much more than
-  was dialed, and the page then shows a warning, which is only tested. The limit is on what the
-  setting should take, so a corrected one may itself be larger, and spring may come back on top.
-- The passes differ by at most a step, and end within a step of the middle. Each one's stated aim is
-  where it and those before it should bring the reach.
+- No pass aims beyond the middle, and nor do the passes together. So no reading goes past the middle
+  if it grows no faster than the rounded mean did, in the latest reliable comparison or in any
+  since. **One that grows faster can,** as when the taper is getting worse, or a skim took more than
+  its rounded figures show.
+- With spring allowed for, no reading goes past the middle even if it grows by all that's held and
+  all that the planned passes dial.
+- The next setting wouldn't take the reach, or any reading, over the upper limit, even if the
+  correction was needless and all that's dialed came off. **That's for one pass.** Several raised
+  settings together could, so measure after each.
+- No pass is expected to take more than the job's heaviest pass, **unless it's a single one of the
+  job's finest steps.** That happens when the step is too coarse, or an earlier cut took much more
+  than was dialed. The limit is on what should come off, so a raised setting may itself be larger,
+  and spring may come back on top.
+- The passes differ by at most a step, and one more step after the last would aim past the middle.
+  Each one's aim is where it and those before it should bring the reach.
 - A suggested setting is in the dial's own sense, even a spring pass or an indicator's. A setting's
   text, and the words after a field for what was dialed, end in "on radius" or "on diameter" to
-  match. Showing them is only tested.
+  match.
 
 **The record**
 
-- On either clock, an open sheet takes each entry at its end, with that clock's time, and its job
+- An open sheet adds each entry to the end of its journal, timed by the sheet's own clock. Its job
   and earlier entries stay as they were. A signed sheet takes nothing more.
-- A cut that's given minutes is put that much earlier, and keeps the time that it was entered. It's
-  refused exactly when it would then have ended before the roughing, a cut, a reading or a gap, and
-  a refusal changes nothing. With no minutes it's never refused so, and has the one time.
+- A cut that's given minutes is timed that much earlier, and also keeps the time that it was
+  entered. It's refused exactly when it would then have ended before the roughing, a cut, a reading
+  or a gap, and a refusal leaves the sheet as it was. A cut with no minutes has the one time, and is
+  never refused as too early.
 - A late cut never shortens a wait that's running, and no reading that was entered before it counts.
-  That both its times come back from the saved text and show in the journal is only tested.
-- A sheet on the shop clock goes by the time that it's given, and recording or signing never turns
-  it into a practice sheet, or the reverse.
+- The shop clock never runs fast: it shows the time that the page reads from the device. Recording
+  or signing never turns a shop sheet into a practice sheet, or the reverse.
 - A saved sheet whose readings don't earn its signature isn't loaded, which is checked at each load.
-  That check refuses no sheet that the page could have made. Its JSON is only tested, and so is that
-  a sheet which can't be read never hides, changes or costs one that can.
-- Whatever opens a sheet, signs it or records anything but a reading takes the time from the clock
-  itself, and not from the page's last tick. Delete only goes ahead once it's confirmed. These two
-  rest on Stet's experimental model of a page.
+  That check refuses no sheet that the page could have made.
+- Opening a sheet, signing it, and recording anything but a reading all read the clock afresh.
+  Delete only goes ahead once it's confirmed. These two rest on Stet's experimental model of a page.
 
-**Only tested:** reading and writing figures and minutes, the job form, when the chime rings,
-the number of passes, the warning that a plan should end undersize, the rest of the order of
-operations, the practice clock's speed and the practice part, the time that a reading is given, that
-a form sends what was typed, the focus, saving, noticing that a save failed or was written over, and
-all that the page draws. notepad.tests also compares generated runs with a plain model.
+**Only tested:**
+
+- **Entering:** reading and writing figures and minutes, the job form, the focus, the time that a
+  reading is given, and that a form holds and sends what was typed.
+- **Planning:** the number of passes, the order of operations apart from when measuring is due, and
+  that a job with neither spring nor an indicator gets the settings that it did before those
+  choices.
+- **Showing:** all that the page draws. That includes the countdown, every warning, the setting on
+  the screen, which cut the suggestion says it goes by, and a late cut's two times in the journal.
+  When the chime is rung, the practice clock's speed and the practice part are only tested too.
+- **Saving:** the saved text, with a late cut's two times, noticing that a save failed or was
+  written over, and that a sheet which can't be read never hides, changes or costs one that can.
+
+notepad.tests also compares generated runs with a plain model.
+
 **Only tried by hand:** killing the browser just after a cut, and a record of three pages as a PDF.
-**Not tested:** the chime's sound, a real printer, and browsers other than Chromium.
+
+**Not tested:** whether the chime is heard, a real printer, and browsers other than Chromium.
 
 ## Decisions where the brief is silent
 
