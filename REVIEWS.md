@@ -13,7 +13,7 @@ on the shop clock, roughed 45 minutes ago, with the gauge checked and 51.900 at 
 **1. A refused cut's figure comes back later, and is recorded for another cut.**
 
 - Input: record 0.019 with 5 minutes, which is refused. Empty the minutes, and type 0.017 in "What
-  you dialed". Choose "Measure now", and take Front 0° again as 51.950. The page now says "Advance
+  you dialed". Choose "Measure now", and take all four again as 51.950. The page now says "Advance
   0.016 mm on radius". Press "Cut done, start the wait".
 - Right: the field holds 0.016, as it does when there was no refusal, or else the 0.017 that was
   typed. The ticket says that the page "keeps what I typed".
