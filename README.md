@@ -158,9 +158,9 @@ planned from the reach, and their aims are for the largest reading.
 - The indicator takes over exactly when the dial's plan has one pass or none, or a division should
   take more than the heaviest pass. Until then the plan is the dial's.
 - No pass aims beyond the middle, and nor do the passes together. So no reading goes past the middle
-  if it grows no faster than the rounded mean did, in the latest reliable comparison or in any
-  since. **One that grows faster can,** as when the taper is getting worse, or a skim took more than
-  its rounded figures show.
+  if the passes take no more there, for what's dialed, than the latest reliable comparison took, or
+  any since. **A reading that grows faster than the rounded mean can,** as when the taper is getting
+  worse, or a skim took more than its rounded figures show.
 - With spring allowed for, no reading goes past the middle even if it grows by all that's held and
   all that the planned passes dial.
 - The next setting wouldn't take the reach, or any reading, over the upper limit, even if the
