@@ -25,6 +25,9 @@ claim before Run.sign(_, _, real) { Clock.now() returned real }
 // A sheet is only deleted once the machinist has agreed.
 claim before desk.delete(_) { dialog.confirm returned true }
 
+// Nothing goes round the rules on when the chime is rung.
+claim never uses Bell.ring except [chime.ring]
+
 view Page() {
   if router.query("sheet") is some(number) {
     if desk.find(number) is some(run) {

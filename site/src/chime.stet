@@ -14,7 +14,12 @@ pub fn prepare() {
   if @audio is none and window.supports("AudioContext") { @audio = AudioContext() }
 }
 
+fn can_sound() -> Bool { @audio is some(context) and context.state == :running }
+
 pub fn ring() {
+  // A browser would save up a chime that it can't sound, and play it later.
+  claim before Bell.ring() { last can_sound() returned true }
+
   if @is_on { Bell.ring() }
 }
 

@@ -1,5 +1,5 @@
 // These run in Chromium, which allows no sound after a reload until there's a click or a key press.
-import test_tabs { BrowserTab, becomes_true, css, wait }
+import test_tabs { BrowserTab, becomes_true, css, open_tab, wait }
 import ./machinist { SilentBell, cut, due, measure_round, start_in_the_shop, text }
 
 with test_tabs, Bell = SilentBell {}
@@ -40,5 +40,66 @@ test "a chime that was missed isn't played with the next" {
   wait(59s)
   expect notice(tab) == "" and Bell.ring.calls.size == 0
   wait(2s)
+  expect Bell.ring.calls.size == 1
+}
+
+// A new sheet's first wait runs while the gauge check is due, so its step isn't the one that's
+// open.
+fn five_seconds_into_the_first_wait() -> BrowserTab {
+  tab = open_tab("/?job=new")
+  tab.click("Fill in the sample job")
+  tab.type("Cooling time", "1")
+  tab.click("Start on the shop clock")
+  wait(5s)
+  tab
+}
+
+test "with the chime on, a wait either ends with one chime or says beforehand that it can't" {
+  set_time_limit(120s)
+  (arrival, touch) = each(
+    ("stays", "none"),
+    ("reloads", "none"),
+    ("reloads", "key"),
+    ("opens a new tab", "none"),
+    ("opens a new tab", "click"),
+  )
+
+  var tab = if each(true, false) {
+    five_seconds_into_a_wait()
+  } else {
+    five_seconds_into_the_first_wait()
+  }
+
+  if arrival == "reloads" { tab.reload() }
+  if arrival == "opens a new tab" {
+    tab.close()
+    tab = open_tab("/?sheet=1")
+  }
+
+  wait(1s)
+  expect notice(tab) == (if arrival == "stays" { "" } else { advice })
+  if touch == "key" { tab.press("a") }
+  if touch == "click" { tab.click(css("h1")) }
+  wait(50s)
+  is_heard = arrival == "stays" or touch != "none"
+  expect notice(tab) == (if is_heard { "" } else { advice })
+  wait(10s)
+  expect notice(tab) == "" and Bell.ring.calls.size == (if is_heard { 1 } else { 0 })
+
+  // Once the browser allows sound, nothing is made up for.
+  tab.click(css("h1"))
+  wait(5s)
+  expect Bell.ring.calls.size == (if is_heard { 1 } else { 0 })
+}
+
+test "with the chime off there's no notice, and turning it on lets it sound" {
+  set_time_limit(120s)
+  tab = five_seconds_into_a_wait()
+  tab.click("Chime when the wait is over")
+  tab.reload()
+  wait(1s)
+  expect notice(tab) == ""
+  tab.click("Chime when the wait is over")
+  wait(1m)
   expect Bell.ring.calls.size == 1
 }
