@@ -178,6 +178,9 @@ test "another tab follows a late cut, and only chimes if some of the wait was le
   measure_round(tab, "51.900")
   other = open_tab("/?sheet=1")
 
+  // The browser lets no tab chime until it's been touched.
+  other.click(css("h1"))
+
   // That's between two of the other tab's ticks.
   wait(3m + 500ms)
   late_cut(tab, minutes)

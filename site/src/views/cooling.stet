@@ -26,4 +26,9 @@ pub view Cooling(run: Run, now: Moment) {
     <input type="checkbox" role="switch" checked={chime.is_on} on.change={chime.turn(checked)}/>
     "Chime when the wait is over"
   </label>
+  if chime.is_silenced {
+    <p class="alert warning" role="alert">
+      "The browser won't let the chime sound yet. Click or tap anywhere on this page."
+    </p>
+  }
 }

@@ -1,4 +1,5 @@
 // The numbered operations. The one that's due is always open, and one other can be opened too.
+import ../chime
 import ../rules/journal
 import ../rules/procedure { Operation }
 import ../rules/run { Run }
@@ -24,6 +25,12 @@ pub view Operations(run: Run, now: Moment) {
     if @out_of_turn == :measure or @is_signed { @out_of_turn = none }
   }
 
+  fn is_open(operation: Operation) -> Bool {
+    // A gauge check can be due during the wait, which still has to say that it can't chime.
+    is_warning = operation == :wait and chime.is_silenced and run.sheet.wait_left(now) > 0s
+    operation == @due or operation == @out_of_turn or is_warning
+  }
+
   // A signed sheet shows how things stood when it was signed.
   as_of = run.sheet.signature?.at else now
 
@@ -33,7 +40,7 @@ pub view Operations(run: Run, now: Moment) {
         operation={operation}
         status={status_of(operation, run.sheet, as_of)}
         is_due={operation == @due}
-        is_open={operation == @due or operation == @out_of_turn}
+        is_open={is_open(operation)}
         takes_focus={@focus == :step(operation)}
         can_toggle={operation != @due and not @is_signed}
         on.toggle={@out_of_turn = if operation == @out_of_turn { none } else { operation }}

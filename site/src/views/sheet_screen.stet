@@ -17,6 +17,12 @@ pub view SheetScreen(run: Run) {
   live is_cooling = @wait_left > 0s
   var was_cooling = false
 
+  task prepare_to_chime {
+    run while @is_cooling and chime.is_on
+
+    chime.prepare()
+  }
+
   task chime_when_cool {
     restart on @is_cooling
 
