@@ -64,6 +64,19 @@ pub fn late_cut(tab: BrowserTab, minutes: Str) {
   tab.click("Cut done, start the wait")
 }
 
+// What's in the cut's two fields, if its form is open.
+pub fn cut_fields(tab: BrowserTab) -> (Text, Text)? {
+  if not tab.is_visible("What you dialed") { return none }
+  (tab.value("What you dialed"), tab.value("Minutes since it ended"))
+}
+
+pub fn correct(tab: BrowserTab, number: Int, dialed: Str) {
+  field = "Really dialed for cut {number}"
+  if not tab.is_visible(field) { tab.click("Was cut {number} entered wrongly?") }
+  tab.type(field, dialed)
+  tab.click("Correct the record")
+}
+
 pub fn sign(tab: BrowserTab, name: Str) {
   tab.type("Your name", name)
   tab.click("Sign and close the sheet")
