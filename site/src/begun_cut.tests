@@ -2,7 +2,8 @@
 import test_tabs { BrowserTab, css, open_tab, wait }
 import ./chime { Bell }
 import ./machinist {
-  SilentBell, check_gauge, correct, cut, cut_fields, due, measure_round, start_in_the_shop, text,
+  SilentBell, check_gauge, correct, cut, cut_fields, due, measure_round, next_pass,
+  start_in_the_shop, text,
 }
 
 with test_tabs, Bell = SilentBell {}
@@ -57,4 +58,43 @@ test "a begun cut outlasts a failed check, and starts afresh once it's closed" {
   expect cut_fields(tab) is none
   measure_round(tab, "51.900")
   expect cut_fields(tab) == ("0.019", "") and latest_cut(tab) == "No finishing cuts yet"
+}
+
+fn kept_line(tab: BrowserTab) -> Text { text(tab, "#op-cut .kept") }
+
+// Cut 1 was dialed at 0.019, but is on record as 0.022.
+fn after_a_slip() -> BrowserTab {
+  tab = measured("51.900")
+  cut(tab, "0.022")
+  wait(10m + 1s)
+  measure_round(tab, "51.938")
+  wait(5m)
+  expect cut_fields(tab) == ("0.022", "")
+  tab
+}
+
+test "correcting the last cut leaves the next one's figure, and says so" {
+  set_time_limit(180s)
+  tab = after_a_slip()
+  tab.type("What you dialed", "0.017")
+  tab.type("Minutes since it ended", "2")
+  expect kept_line(tab) == ""
+  correct(tab, 1, "0.019")
+  expect text(tab, ".setting") == "Advance 0.019 mm on radius" and cut_fields(tab) == ("0.017", "2")
+  expect kept_line(tab) == "The suggestion is now 0.019 mm on radius. Your figure was kept."
+  tab.click("Cut done, start the wait")
+  wait(8m + 1s)
+  measure_round(tab, "51.972")
+  expect text(tab, ".cuts tbody tr:last-child > :nth-child(6)") == "0.000"
+  expect next_pass(tab) == "0.021 mm on radius to 52.014 mm." and kept_line(tab) == ""
+}
+
+test "the field follows the suggestion until either field is typed in" {
+  set_time_limit(180s)
+  is_begun = each(true, false)
+  tab = after_a_slip()
+  if is_begun { tab.type("Minutes since it ended", "2") }
+  correct(tab, 1, "0.019")
+  expect tab.value("What you dialed") == (if is_begun { "0.022" } else { "0.019" })
+  expect kept_line(tab).ends_with("Your figure was kept.") == is_begun
 }
