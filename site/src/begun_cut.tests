@@ -2,7 +2,7 @@
 import test_tabs { BrowserTab, css, open_tab, wait }
 import ./chime { Bell }
 import ./machinist {
-  SilentBell, check_gauge, correct, cut, cut_fields, due, measure_round, next_pass,
+  SilentBell, check_gauge, correct, cut, cut_fields, due, late_cut, measure_round, next_pass,
   start_in_the_shop, text,
 }
 
@@ -97,4 +97,47 @@ test "the field follows the suggestion until either field is typed in" {
   correct(tab, 1, "0.019")
   expect tab.value("What you dialed") == (if is_begun { "0.022" } else { "0.019" })
   expect kept_line(tab).ends_with("Your figure was kept.") == is_begun
+}
+
+fn refusal(tab: BrowserTab) -> Text { text(tab, "#op-cut [role=alert]") }
+
+test "a refused cut's figure gives way to the one that's typed next" {
+  tab = measured("51.900")
+  late_cut(tab, "5")
+  expect refusal(tab).starts_with("This cut can't be put before the reading")
+  tab.type("Minutes since it ended", "")
+  tab.type("What you dialed", "0.017")
+  tab.click("Measure now")
+  measure_round(tab, "51.950")
+  expect text(tab, ".setting") == "Advance 0.016 mm on radius" and cut_fields(tab) == ("0.017", "")
+  expect kept_line(tab) == "The suggestion is now 0.016 mm on radius. Your figure was kept."
+  tab.click("Cut done, start the wait")
+  expect latest_cut(tab) == "Cut 1: dialed 0.017 mm on radius"
+}
+
+test "a refused cut starts afresh once it's recorded in another tab" {
+  set_time_limit(180s)
+  tab = measured("51.900")
+  other = open_tab("/?sheet=1")
+  wait(6m)
+  late_cut(tab, "9")
+  expect refusal(tab).ends_with("Enter at most 6 minutes.")
+  late_cut(other, "4")
+  wait(6m + 1s)
+  measure_round(other, "51.990")
+  expect text(tab, ".setting") == "Advance 0.005 mm on radius" and cut_fields(tab) == ("0.005", "")
+  expect refusal(tab) == "" and kept_line(tab) == ""
+}
+
+test "a correction that's half typed isn't offered for a later cut of the same size" {
+  tab = measured("51.900")
+  cut(tab, "0.019")
+  tab.click("Record a cut")
+  tab.click("Was cut 1 entered wrongly?")
+  tab.type("Really dialed for cut 1", "0.020")
+  other = open_tab("/?sheet=1")
+  other.click("Record a cut")
+  cut(other, "0.019")
+  if not tab.is_visible("Really dialed for cut 2") { tab.click("Was cut 2 entered wrongly?") }
+  expect tab.value("Really dialed for cut 2") == ""
 }
