@@ -141,3 +141,40 @@ test "a correction that's half typed isn't offered for a later cut of the same s
   if not tab.is_visible("Really dialed for cut 2") { tab.click("Was cut 2 entered wrongly?") }
   expect tab.value("Really dialed for cut 2") == ""
 }
+
+test "the end of a wait leaves the focus in a begun cut, whatever else has been opened" {
+  set_time_limit(120s)
+  tab = start_in_the_shop([("Cooling time", "1")])
+  measure_round(tab, "51.900")
+  cut(tab, "0.019")
+  tab.click("Record a cut")
+  tab.type("What you dialed", "0.00")
+  opener = each("Check now", "Measure now")
+  tab.click(opener)
+  if opener == "Check now" { check_gauge(tab, "52.000") }
+  tab.focus("What you dialed")
+  wait(61s)
+  expect due(tab) == "Measure" and tab.is_focused("What you dialed")
+}
+
+test "a cut that another tab's cut had refused stays until it's recorded, as the next one" {
+  set_time_limit(120s)
+  tab = start_in_the_shop([("Cooling time", "1")])
+  measure_round(tab, "51.900")
+  uncut = tab.stored(:unsent, "close-bore")
+  wait(1s)
+  cut(tab, "0.019")
+  with_cut = tab.stored(:unsent, "close-bore")
+  tab.store(:unsent, "close-bore", uncut, is_heard: false)
+  tab.reload()
+  tab.store(:unsent, "close-bore", with_cut, is_heard: false)
+  tab.type("What you dialed", "0.004")
+  late_cut(tab, "1")
+  tab.click("Check now")
+  check_gauge(tab, "52.000")
+  wait(61s)
+  expect cut_fields(tab) == ("0.004", "1")
+  expect refusal(tab).starts_with("This cut can't be put before the last cut")
+  tab.click("Cut done, start the wait")
+  expect latest_cut(tab) == "Cut 2: dialed 0.004 mm on radius" and cut_fields(tab) is none
+}

@@ -142,9 +142,7 @@ test "whatever else is done, the cut's form holds what was typed for that cut, a
   steps = Step.all[..] + [:type_figure, :type_minutes, :take_readings, :take_readings]
   var model = Model { tab }
   for _ in 0..30 {
-    step = steps[dice.below(steps.size)]
-    trace(step)
-    model.take_step(step, dice.below(3))
+    model.take_step(steps[dice.below(steps.size)], dice.below(3))
     model.expect_form()
   }
 

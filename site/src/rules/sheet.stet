@@ -41,6 +41,8 @@ pub fn Sheet.has_all_of(self, other: Sheet) -> Bool {
   @job == other.job and @entries.starts_with(other.entries)
 }
 
+pub fn Sheet.cuts(self) -> List<Entry> { @entries.filter(entry => entry.is_cut()) }
+
 pub fn Sheet.wait_left(self, now: Moment) -> Duration {
   max((journal.cool_at(@job, @entries) else now) - now, 0s)
 }

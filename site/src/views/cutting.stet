@@ -5,13 +5,14 @@ import ../rules/draft
 import ../rules/history { Stage }
 import ../rules/job { Job }
 import ../rules/length { Length }
+import ../rules/next_cut { NextCut }
 import ../rules/procedure
 import ../rules/run { Run, TooEarly }
 import ./length_form { LengthForm, Likely }
 import ./suggestion { Reach, SpringPass, Suggestion }
 import ./words
 
-pub view Cutting(run: Run, on.done, on.refuse) {
+pub view Cutting(run: Run, edit begun: NextCut?, on.done) {
   live stages = history.stages(run.sheet)
   live finding = procedure.finding(run.sheet)
   live ending = procedure.undersize_ending(run.sheet)
@@ -34,29 +35,27 @@ pub view Cutting(run: Run, on.done, on.refuse) {
     />
     else => <NoPass job={job} stages={@stages} is_undersize={@finding is :no_safe_pass}/>
   }
-  <CutForm run={run} suggested={suggested} on.done={on.done()} on.refuse={on.refuse()}/>
+  <CutForm run={run} suggested={suggested} begun={edit @begun} on.done={on.done()}/>
   if @stages.last() is some(latest) and latest.number > 0 {
-    <Correction key={latest.setting} run={run} stage={latest} on.done={on.done()}/>
+    <Correction key={(latest.number, latest.setting)} run={run} stage={latest} on.done={on.done()}/>
   }
 }
 
-view CutForm(run: Run, suggested: Length?, on.done, on.refuse) {
-  var minutes = ""
-  var problem = ""
-
-  // A refusal can bring news from another tab, which changes the suggestion. His figure stays.
-  var refused: Length? = none
+view CutForm(run: Run, suggested: Length?, edit begun: NextCut?, on.done) {
+  live cut = @begun else NextCut(run.sheet, suggested)
 
   fn record(dialed: Length) {
-    minutes_ago = draft.parse_minutes_ago(@minutes) else {
-      @problem = draft.minutes_advice(0)
+    minutes_ago = draft.parse_minutes_ago(@cut.minutes) else {
+      @begun = NextCut { ..@cut, problem: draft.minutes_advice(0) }
       return
     }
 
     if desk.record_cut(run.id, dialed, minutes_ago) is some(refusal) {
-      @problem = explain(refusal, run.time(desk.now))
-      @refused = dialed
-      return on.refuse()
+      // A refusal can bring news of another tab's cut. This one stays, as the cut after that.
+      newest = desk.find("{run.id}") else panic("only a sheet that's there can refuse a cut")
+      problem = explain(refusal, run.time(desk.now))
+      @begun = NextCut { ..@cut, problem, follows: newest.sheet.cuts() }
+      return
     }
 
     chime.prepare()
@@ -65,33 +64,39 @@ view CutForm(run: Run, suggested: Length?, on.done, on.refuse) {
 
   job = run.sheet.job
 
+  // The key clears any complaint about an earlier figure.
   <LengthForm
-    key={suggested}
+    key={(suggested, run.sheet.cuts().size)}
     label="What you dialed"
     unit={job.unit}
     suffix={job.dial.suffix(job.unit)}
     button="Cut done, start the wait"
     likely={likely_setting(job)}
-    suggested={if @refused is none { suggested } else { @refused }}
+    figure={@cut.dialed}
     // If this had the focus, one Enter too many after the last reading would record a cut.
     takes_focus={false}
-    keeps_figure={true}
+    on.type={@begun = NextCut { ..@cut, dialed: value, suggested }}
     on.enter={record(value)}
   >
     <label class="minutes">
       "Minutes since it ended"
       <input
         class="figure"
-        aria-invalid={not @problem.is_empty()}
+        aria-invalid={not @cut.problem.is_empty()}
         inputmode="numeric"
         autocomplete="off"
         placeholder="just now"
-        value={edit @minutes}
-        on.input={@problem = ""}
+        value={@cut.minutes}
+        on.input={@begun = NextCut { ..@cut, minutes: value, problem: "" }}
       />
     </label>
   </LengthForm>
-  if not @problem.is_empty() { <p class="danger" role="alert">{@problem}</p> }
+  if suggested is some(amount) and suggested != @cut.suggested {
+    <p class="warning kept" role="status">
+      "The suggestion is now {job.dial.setting(amount).show(job.unit)}. Your figure was kept."
+    </p>
+  }
+  if not @cut.problem.is_empty() { <p class="danger" role="alert">{@cut.problem}</p> }
 }
 
 fn explain(refusal: TooEarly, now: Moment) -> Text {

@@ -12,15 +12,16 @@ pub view LengthForm(
   button: Str,
   likely: Likely,
   on.enter: Length,
-  suggested: Length? = none,
+  // For a caller that keeps what's in the field itself, and follows it by `on.type`.
+  figure: Str? = none,
+  on.type: Text,
   practice_reading: Length? = none,
   takes_focus: Bool = true,
-  // For a caller that may refuse the entry, and otherwise closes the form.
-  keeps_figure: Bool = false,
   // Any other field that's entered with the length.
   children: view(),
 ) {
-  var typed = suggested.map(length => unit.figure(length)) else ""
+  var own_figure = ""
+  live typed: Text = figure else @own_figure
   var problem = ""
   var is_queried = false
 
@@ -36,7 +37,7 @@ pub view LengthForm(
   }
 
   fn enter(length: Length) {
-    if not keeps_figure { @typed = "" }
+    @own_figure = ""
     forget_problem()
     on.enter(length)
   }
@@ -57,8 +58,12 @@ pub view LengthForm(
           inputmode="decimal"
           autocomplete="off"
           autofocus={takes_focus}
-          value={edit @typed}
-          on.input={forget_problem()}
+          value={@typed}
+          on.input={
+            @own_figure = value
+            forget_problem()
+            on.type(value)
+          }
         />
         <span class="suffix">{suffix}</span>
       </span>

@@ -1,6 +1,8 @@
 // The numbered operations. The one that's due is always open, and one other can be opened too.
+// A begun cut stays open besides.
 import ../chime
 import ../rules/journal
+import ../rules/next_cut { NextCut }
 import ../rules/procedure { Operation }
 import ../rules/run { Run }
 import ./checking { Checking }
@@ -10,12 +12,14 @@ import ./measuring { Measuring }
 import ./signing { Signing }
 import ./status { Status, status_of }
 
-pub view Operations(run: Run, now: Moment) {
+pub view Operations(run: Run, now: Moment, edit begun: NextCut?) {
   live due = procedure.due_operation(run.sheet, now)
   live is_signed = run.sheet.is_signed()
   var out_of_turn: Operation? = none
   live gauge = journal.gauge_state(run.sheet.job, run.sheet.entries, now)
-  live focus = place_of_focus(@out_of_turn, @due, @gauge)
+  live is_cut_out_of_turn = @begun is not none and @due != :cut
+  live in_hand: Operation? = @out_of_turn else (if @is_cut_out_of_turn { :cut } else { none })
+  live focus = place_of_focus(@in_hand, @due, @gauge)
 
   task close_when_the_sheet_moves_on {
     restart on @due, @is_signed
@@ -26,9 +30,23 @@ pub view Operations(run: Run, now: Moment) {
   }
 
   fn is_open(operation: Operation) -> Bool {
-    // A gauge check can be due during the wait, which still has to say that it can't chime.
-    is_warning = operation == :wait and chime.is_silenced and run.sheet.wait_left(now) > 0s
-    operation == @due or operation == @out_of_turn or is_warning
+    if operation == @due or operation == @out_of_turn { return true }
+    match operation {
+      :cut => @begun is not none
+      // A gauge check can be due during the wait, which still has to say that it can't chime.
+      :wait => chime.is_silenced and run.sheet.wait_left(now) > 0s
+      else => false
+    }
+  }
+
+  fn toggle(operation: Operation) {
+    if not is_open(operation) {
+      @out_of_turn = operation
+      return
+    }
+
+    if operation == @out_of_turn { @out_of_turn = none }
+    if operation == :cut { @begun = none }
   }
 
   // A signed sheet shows how things stood when it was signed.
@@ -43,7 +61,7 @@ pub view Operations(run: Run, now: Moment) {
         is_open={is_open(operation)}
         takes_focus={@focus == :step(operation)}
         can_toggle={operation != @due and not @is_signed}
-        on.toggle={@out_of_turn = if operation == @out_of_turn { none } else { operation }}
+        on.toggle={toggle(operation)}
       >
         match operation {
           :check => <Checking
@@ -52,16 +70,11 @@ pub view Operations(run: Run, now: Moment) {
             takes_focus={@focus == :check_field}
             on.done={@out_of_turn = none}
           />
-          :cut => <Cutting
-            run={run}
-            on.done={@out_of_turn = none}
-            // It stays open to say why, even if it turns out that cutting is no longer due.
-            on.refuse={@out_of_turn = :cut}
-          />
+          :cut => <Cutting run={run} begun={edit @begun} on.done={@out_of_turn = none}/>
           :wait => <Cooling run={run} now={now}/>
           :measure => <Measuring
             // A late cut may have no wait to close this, and a figure from before it mustn't stay.
-            key={run.sheet.entries.count(entry => entry.is_cut())}
+            key={run.sheet.cuts().size}
             run={run}
             now={now}
             takes_focus={@focus == :reading_field}
@@ -77,7 +90,7 @@ type Focus = check_field | reading_field | step(Operation)
 
 // A wait can end or a check lapse while he's typing. That mustn't move the focus from one field to
 // another, since a check and a reading are much the same figure.
-table place_of_focus(out_of_turn: Operation?, due: Operation, gauge: journal.GaugeState) -> Focus? {
+table place_of_focus(in_hand: Operation?, due: Operation, gauge: journal.GaugeState) -> Focus? {
   some(:check)   | _        | _       => :check_field
   some(:measure) | _        | _       => :reading_field
   some(_)        | _        | _       => none

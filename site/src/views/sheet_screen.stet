@@ -2,6 +2,7 @@ import icons { Icon }
 import widgets/tabs
 import ../chime
 import ../desk
+import ../rules/next_cut { NextCut }
 import ../rules/run { Run, practice_speed }
 import ./bore { Bore }
 import ./cuts_table { CutsTable }
@@ -16,6 +17,15 @@ pub view SheetScreen(run: Run) {
   live wait_left = run.sheet.wait_left(@now)
   live is_cooling = @wait_left > 0s
   var was_cooling = false
+
+  // It's kept here, and not in its form, so that it lasts even while the sheet is shut.
+  var begun: NextCut? = none
+
+  task start_the_next_cut_afresh {
+    run while @begun is some(cut) and cut.is_over(run.sheet)
+
+    @begun = none
+  }
 
   task prepare_to_chime {
     run while @is_cooling and chime.is_on
@@ -32,7 +42,11 @@ pub view SheetScreen(run: Run) {
 
   <title>{tab_title(run, @wait_left)}</title>
   <ClockBar is_practice={run.is_practice()} now={@now}/>
-  if desk.has_lost_entries(run) { <LostEntries run={run}/> } else { <Papers run={run} now={@now}/> }
+  if desk.has_lost_entries(run) {
+    <LostEntries run={run}/>
+  } else {
+    <Papers run={run} now={@now} begun={edit @begun}/>
+  }
 }
 
 table Paper | title: Str {
@@ -40,7 +54,7 @@ table Paper | title: Str {
   record    | "Inspection record"
 }
 
-view Papers(run: Run, now: Moment) {
+view Papers(run: Run, now: Moment, edit begun: NextCut?) {
   live is_signed = run.sheet.is_signed()
   var paper = Paper.process
 
@@ -72,7 +86,7 @@ view Papers(run: Run, now: Moment) {
     <tabs.Panel id="paper" class="pages">
       // The operations are only hidden, so that they keep what's been typed.
       <div class="bench" hidden={@paper == :record}>
-        <Operations run={run} now={now}/>
+        <Operations run={run} now={now} begun={edit @begun}/>
         if @paper == :process { <Bore sheet={run.sheet}/> }
       </div>
       if @paper == :record {
