@@ -48,6 +48,12 @@ pub fn measure(tab: BrowserTab, sizes: Str) {
   }
 }
 
+// He has his eyes on the gauge, so the keys go wherever the focus is.
+pub fn type_without_looking(tab: BrowserTab, figure: Str) {
+  for key in figure.chars { tab.press("{key}") }
+  tab.press("enter")
+}
+
 pub fn ready_to_measure() -> BrowserTab {
   tab = open_practice()
   check_gauge(tab, "52.000")

@@ -1,13 +1,7 @@
-import test_tabs { BrowserTab, css, open_tab, wait }
-import ../machinist { check_gauge, due, start_in_the_shop, text }
+import test_tabs { css, open_tab, wait }
+import ../machinist { check_gauge, due, start_in_the_shop, text, type_without_looking }
 
 with test_tabs
-
-// He has his eyes on the gauge, so the keys go wherever the focus is.
-fn type_without_looking(tab: BrowserTab, figure: Str) {
-  for key in figure.chars { tab.press("{key}") }
-  tab.press("enter")
-}
 
 test "a gauge check that's typed as the wait ends isn't taken for a reading" {
   set_time_limit(120s)
