@@ -1,7 +1,8 @@
 // Going round the points out of turn.
-import test_tabs { BrowserTab, css, wait }
+import test_tabs { BrowserTab, css, open_tab, wait }
 import ./machinist {
-  check_gauge, due, measure, next_pass, start_in_the_shop, text, type_without_looking,
+  check_gauge, due, late_cut, measure, measure_round, next_pass, sign, start_in_the_shop, text,
+  type_without_looking,
 }
 
 with test_tabs
@@ -58,4 +59,59 @@ test "whatever was read before and whatever is read now, Enter goes round all fo
 
   expect last_four(tab, 3) == sizes.map(size => "{size.figure} mm")
   expect last_four(tab, 1).sorted() == ["Back 0°", "Back 90°", "Front 0°", "Front 90°"]
+}
+
+fn is_measuring(tab: BrowserTab) -> Bool { tab.is_visible(css("#op-measure input")) }
+
+test "after the fourth point, the form closes only if the sheet has moved on" {
+  (size, stays_open) = each(("52.010", false), ("51.950", true))
+  tab = start_in_the_shop()
+  measure_round(tab, "51.900")
+  tab.click("Measure now")
+  measure_round(tab, size)
+  expect is_measuring(tab) == stays_open
+}
+
+test "a point that's taken twice counts once, and another tab's readings not at all" {
+  tab = start_in_the_shop()
+  measure(tab, "51.999 52.002 52.002 52.002")
+  tab.click("Measure now")
+  measure(tab, "52.000 52.001 52.002")
+  tab.click(css(".point", showing: "Front 0°"))
+  measure(tab, "52.003")
+  other = open_tab("/?sheet=1")
+  other.click("Measure now")
+  measure_round(other, "51.990")
+  expect due(tab) == "Cut" and tab.is_visible("Reading at Back 90°")
+  measure(tab, "51.991")
+  expect not is_measuring(tab)
+}
+
+test "anything but a reading still closes a round that's unfinished" {
+  tab = start_in_the_shop()
+  measure(tab, "51.999 52.002 52.002 52.002")
+  tab.click("Measure now")
+  is_signing = each(true, false)
+  measure(tab, if is_signing { "52.000" } else { "51.998" })
+  if is_signing {
+    sign(tab, "R. Ode")
+    tab.click("Process sheet")
+  } else {
+    tab.click(each("Close", "Check now", "Cut done, start the wait"))
+  }
+
+  expect not is_measuring(tab)
+}
+
+test "a round starts again from the front after a cut" {
+  set_time_limit(120s)
+  tab = start_in_the_shop([("Cooling time", "1")])
+  measure_round(tab, "51.900")
+  tab.click("Measure now")
+  measure(tab, "51.900 51.900")
+  wait(2m)
+  late_cut(tab, "1")
+  measure(tab, "51.931 51.932 51.933 51.934")
+  expect text(tab, "#op-measure .standing") == "All 4 count: 51.931, 51.932, 51.933, 51.934"
+  expect not is_measuring(tab)
 }

@@ -3,18 +3,21 @@ import ../desk
 import ../rules/bench
 import ../rules/journal
 import ../rules/length { Length }
+import ../rules/round { Round }
 import ../rules/run { Run }
 import ../rules/sheet { Sheet }
 import ../rules/survey { Point }
 import ./length_form { LengthForm, Likely }
 import ./status { reading_status }
 
-pub view Measuring(run: Run, now: Moment, takes_focus: Bool) {
+pub view Measuring(run: Run, now: Moment, takes_focus: Bool, edit round: Round?) {
   var point = next_to_measure(run.sheet, :back_90)
 
   fn record(size: Length) {
     desk.record(run.id, :reading(@point, size))
-    go_to(next_to_measure(run.sheet, @point))
+    if edit @round is some(going) { going.enter(@point) }
+    left_in_round = points_after(@point).first_where(point => @round?.left.has(point) else false)
+    go_to(left_in_round else next_to_measure(run.sheet, @point))
   }
 
   fn go_to(next: Point) {
@@ -68,9 +71,13 @@ pub view Measuring(run: Run, now: Moment, takes_focus: Bool) {
 
 // Goes round from a point to the next that has no reading which counts, or else just to the next.
 fn next_to_measure(sheet: Sheet, after: Point) -> Point {
-  others = List.filled_by(4, step => Point.all[(Int(after) + 1 + step) % 4])
+  others = points_after(after)
   others.first_where(point => journal.counted_size(sheet.job, sheet.entries, point) is none)
     else others[0]
+}
+
+fn points_after(point: Point) -> List<Point> {
+  List.filled_by(4, step => Point.all[(Int(point) + 1 + step) % 4])
 }
 
 view PointButton(sheet: Sheet, point: Point, is_chosen: Bool, on.choose) {

@@ -4,6 +4,7 @@ import ../chime
 import ../rules/journal
 import ../rules/next_cut { NextCut }
 import ../rules/procedure { Operation }
+import ../rules/round { Round }
 import ../rules/run { Run }
 import ./checking { Checking }
 import ./cooling { Cooling }
@@ -15,18 +16,29 @@ import ./status { Status, status_of }
 pub view Operations(run: Run, now: Moment, edit begun: NextCut?) {
   live due = procedure.due_operation(run.sheet, now)
   live is_signed = run.sheet.is_signed()
+
+  // A check or a cut that he has opened. Measuring out of turn is a round.
   var out_of_turn: Operation? = none
+  var round: Round? = none
+
   live gauge = journal.gauge_state(run.sheet.job, run.sheet.entries, now)
-  live is_cut_out_of_turn = @begun is not none and @due != :cut
-  live in_hand: Operation? = @out_of_turn else (if @is_cut_out_of_turn { :cut } else { none })
-  live focus = place_of_focus(@in_hand, @due, @gauge)
+  live focus = place_of_focus(in_hand(), @due, @gauge)
 
   task close_when_the_sheet_moves_on {
-    restart on @due, @is_signed
+    restart on @due, @is_signed, run.sheet.entries.size
 
     // A cut or a check that's being entered stays open. One that went unrecorded would leave
     // readings counting that shouldn't.
-    if @out_of_turn == :measure or @is_signed { @out_of_turn = none }
+    if @is_signed { @out_of_turn = none }
+    stays_open = edit @round is some(going) and going.follow(run.sheet, @due)
+    if not stays_open { @round = none }
+  }
+
+  // What he's doing out of turn, if anything.
+  fn in_hand() -> Operation? {
+    if @out_of_turn is not none { return @out_of_turn }
+    if @round is not none { return :measure }
+    if @begun is not none and @due != :cut { :cut } else { none }
   }
 
   fn is_open(operation: Operation) -> Bool {
@@ -35,18 +47,25 @@ pub view Operations(run: Run, now: Moment, edit begun: NextCut?) {
       :cut => @begun is not none
       // A gauge check can be due during the wait, which still has to say that it can't chime.
       :wait => chime.is_silenced and run.sheet.wait_left(now) > 0s
+      :measure => @round is not none
       else => false
     }
   }
 
-  fn toggle(operation: Operation) {
-    if not is_open(operation) {
+  fn open(operation: Operation) {
+    if operation == :measure {
+      @out_of_turn = none
+      @round = Round(run.sheet, @due)
+    } else {
       @out_of_turn = operation
-      return
+      if @due != :measure { @round = none }
     }
+  }
 
+  fn close(operation: Operation) {
     if operation == @out_of_turn { @out_of_turn = none }
     if operation == :cut { @begun = none }
+    if operation == :measure { @round = none }
   }
 
   // A signed sheet shows how things stood when it was signed.
@@ -61,7 +80,7 @@ pub view Operations(run: Run, now: Moment, edit begun: NextCut?) {
         is_open={is_open(operation)}
         takes_focus={@focus == :step(operation)}
         can_toggle={operation != @due and not @is_signed}
-        on.toggle={toggle(operation)}
+        on.toggle={if is_open(operation) { close(operation) } else { open(operation) }}
       >
         match operation {
           :check => <Checking
@@ -78,6 +97,7 @@ pub view Operations(run: Run, now: Moment, edit begun: NextCut?) {
             run={run}
             now={now}
             takes_focus={@focus == :reading_field}
+            round={edit @round}
           />
           :sign => <Signing run={run}/>
         }

@@ -1,0 +1,50 @@
+// Measuring that he has chosen to do out of turn. Its form closes when the sheet moves on, but he
+// types with his eyes on the gauge, so a reading can't do that until he's been round all four points.
+import ./procedure { Operation }
+import ./sheet { Sheet }
+import ./survey { Point }
+
+pub type Round {
+  // The points that he has yet to enter.
+  pub readonly left: List<Point> = Point.all,
+  has_moved_on: Bool = false,
+  // How the sheet stood when it was last followed.
+  due: Operation,
+  entries_seen: Size,
+}
+
+pub fn Round.new(sheet: Sheet, due: Operation) -> Round {
+  claim every point: Point { result.left.has(point) }
+
+  Round { due, entries_seen: sheet.entries.size }
+}
+
+pub fn Round.enter(edit self, point: Point) {
+  claim every other: Point { @left.has(other) == (other != point and old @left.has(other)) }
+
+  @left.retain(other => other != point)
+}
+
+// Call this whenever the sheet or what's due has changed. It returns whether the form stays open.
+pub fn Round.follow(edit self, sheet: Sheet, due: Operation) -> Bool {
+  spec has_new_reading = any index in old @entries_seen..sheet.entries.size {
+    sheet.entries[index].event is :reading(_, _)
+  }
+
+  claim if has_new_reading and old @left.size > 0 { result == (sheet.signature is none) }
+  claim every point in old @left { @left.has(point) }
+
+  // There's nothing new if another tab's save has written over some entries.
+  news = sheet.entries[min(@entries_seen, sheet.entries.size)..]
+  is_by_reading = news.any(entry => entry.event is :reading(_, _))
+  has_just_moved = due != @due
+  @due = due
+  @entries_seen = sheet.entries.size
+  @has_moved_on = @has_moved_on or has_just_moved
+
+  if sheet.is_signed() { return false }
+  if has_just_moved and not is_by_reading and due != :measure { return false }
+  if @left.is_empty() and @has_moved_on { return false }
+  if @left.is_empty() or news.any(entry => entry.starts_a_wait()) { @left = Point.all }
+  true
+}
