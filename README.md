@@ -9,14 +9,6 @@ no server, and keeps its sheets in the browser. It's written in Stet, whose page
     stet prove
     stet release        # writes site/dist, for any folder of a file host
 
-## A question for the owner
-
-- **Should a cut be taken if its minutes put its end before an earlier cut, a reading or a gap in
-  the journal?** The ticket doesn't say. It's refused, with the most minutes that would do. Before a
-  cut or a gap, it would shorten a wait that's still owed. Before a reading, a size that was taken
-  after the cut would stand as the size before it. So a cut that's remembered only after measuring
-  again, or that was lost in a gap, has to be recorded as ending later than it did.
-
 ## The owner's decisions, and their limits
 
 - **A light cut may lower the correction, and never raises it.** So one skim that reads large keeps
@@ -36,6 +28,17 @@ no server, and keeps its sheets in the browser. It's written in Stet, whose page
 - **"Next part" leaves the drawing or serial number empty.** Nothing stops one being typed twice.
 - **A sheet that can't be read hides no other,** so long as the saved sheets can be told apart.
   They're still stored as one value, with the limits below.
+- **A cut that's dated before an earlier cut, a reading or a gap is refused,** with the most minutes
+  that would do. So one that's remembered only after measuring again has to be recorded as ending
+  later than it did. It then seems to have taken nothing, and can raise the next setting by half.
+- **A cut that's begun or refused, but not recorded, doesn't stop a sign-off.** So a bore can be
+  signed as Accepted on readings from before that cut, with no trace of it in the record.
+- **The roughing cut has one time in the journal,** which is when it ended. The record doesn't show
+  that it was entered later, though "Time since the last cut" can skip its whole wait.
+- **Each sheet has its own gauge checks.** A failure on one doesn't reach another that uses the same
+  gauge, whose readings go on counting and can be signed.
+- **A cut that's corrected to 0 is a spring pass,** even if it was never made. If nothing then comes
+  off, it writes off the spring that was held, and the next suggestion can end oversize.
 
 ## Using it
 
