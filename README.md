@@ -50,13 +50,32 @@ highlighted operation:
 - **10 Check the gauge** against its reference.
 - **20 Cut.** Advance the dial as suggested, and enter what you really dialed. If the cut ended a
   while ago, say how many minutes.
-- **30 Let it cool.** The wait goes on through a reload, and the open sheet chimes at its end.
+- **30 Let it cool.** The wait goes on through a reload, and the open sheet chimes at its end. If
+  the browser won't allow sound, as after a reload, the wait says so until a click or a key press
+  lets it. A chime that's missed is never played later.
 - **40 Measure** at 0° and 90°, front and back. Choose a point to take it again.
 - **50 Sign off,** and print the record.
 
 A check, a cut or a reading can be recorded out of turn, until the sheet is signed. The end of a
 wait or of a check never moves the focus from one field to another. **Next part,** in the list of
 sheets, fills in the form with that sheet's job.
+
+## What's being entered
+
+**A cut is *begun*** once either of its fields has been typed in. Until then, "What you dialed"
+follows the suggestion.
+
+- Its form stays open, with both fields as they were left, whatever else is opened or recorded and
+  whatever falls due. While the sheet is shut for missing entries, it's kept out of sight.
+- It ends only when a cut is recorded, in any tab, or the form is closed, or the sheet is left,
+  reloaded or signed. The form then starts afresh. While cutting is due, it can't be closed.
+- If the suggestion is now a different figure from when the cut was begun, or its figure was last
+  typed, a line under the form says that the figure was kept.
+- A cut that's refused because of another tab's cut keeps its figures and says why.
+
+**After "Measure now",** no reading closes the form or takes the focus from it until all four points
+have been entered there, and Enter goes on to one that hasn't been. If what's due changed on the
+way, the form closes after the fourth. Otherwise it stays open for another round.
 
 ## Entering a cut late
 
@@ -195,6 +214,17 @@ planned from the reach, and their aims are for the largest reading.
 - Opening a sheet, signing it, and recording anything but a reading all read the clock afresh.
   Delete only goes ahead once it's confirmed. These two rest on Stet's experimental model of a page.
 
+**Forms and the chime**
+
+- Of all that can be added to a sheet, only a cut or a signature ends a begun cut, and either always
+  does. That its form stays open and holds what was typed is only tested, as is a cut that's kept
+  after another tab's.
+- A new reading never ends a round of "Measure now" that still lacks a point, unless the sheet has
+  been signed. A round starts with all four, and loses only a point that's entered. That the form
+  and the focus follow the round is only tested.
+- The chime is only rung just after the page has asked whether it can sound, and been told yes. This
+  rests on Stet's experimental model of a page. That the answer is right is only tested.
+
 **Only tested:**
 
 - **Entering:** reading and writing figures and minutes, the job form, the focus, the time that a
@@ -204,11 +234,13 @@ planned from the reach, and their aims are for the largest reading.
   choices.
 - **Showing:** all that the page draws. That includes the countdown, every warning, the setting on
   the screen, which cut the suggestion says it goes by, and a late cut's two times in the journal.
-  When the chime is rung, the practice clock's speed and the practice part are only tested too.
+  That a wait ends with the chime, the practice clock's speed and the practice part are only tested
+  too.
 - **Saving:** the saved text, with a late cut's two times, noticing that a save failed or was
   written over, and that a sheet which can't be read never hides, changes or costs one that can.
 
-notepad.tests also compares generated runs with a plain model.
+notepad.tests also compares generated runs with a plain model, and begun_cut_model.tests does the
+same for the cut's form.
 
 **Only tried by hand:** killing the browser just after a cut, and a record of three pages as a PDF.
 
@@ -231,7 +263,8 @@ notepad.tests also compares generated runs with a plain model.
 
 The page can't know of a cut that wasn't entered, or foresee a bar that takes much more than was
 dialed. It asks before a filled-in job form is left, but a reload drops a figure that was typed and
-not recorded.
+not recorded. A gauge check that's typed out of turn and not recorded is also dropped when another
+operation is opened, or a cut or a correction is recorded.
 
 A tab that's still running the page from before the two choices drops them from every sheet when it
 saves, so reload any such tab. One from before "Minutes since it ended" counts a sheet with a late
