@@ -1,5 +1,6 @@
 // Measuring that he has chosen to do out of turn. Its form closes when the sheet moves on, but he
-// types with his eyes on the gauge, so a reading can't do that until he's been round all four points.
+// types with his eyes on the gauge, so a reading can't do that until he's been round all four
+// points.
 import ./procedure { Operation }
 import ./sheet { Sheet }
 import ./survey { Point }
@@ -15,12 +16,17 @@ pub type Round {
 
 pub fn Round.new(sheet: Sheet, due: Operation) -> Round {
   claim every point: Point { result.left.has(point) }
+  claim result.entries_seen == sheet.entries.size
 
   Round { due, entries_seen: sheet.entries.size }
 }
 
 pub fn Round.enter(edit self, point: Point) {
-  claim every other: Point { @left.has(other) == (other != point and old @left.has(other)) }
+  claim every other: Point {
+    @left.has(other) == (other != point and old @left.has(other))
+  }
+
+  claim @entries_seen == old @entries_seen
 
   @left.retain(other => other != point)
 }
@@ -33,6 +39,7 @@ pub fn Round.follow(edit self, sheet: Sheet, due: Operation) -> Bool {
 
   claim if has_new_reading and old @left.size > 0 { result == (sheet.signature is none) }
   claim every point in old @left { @left.has(point) }
+  claim @entries_seen == sheet.entries.size
 
   // There's nothing new if another tab's save has written over some entries.
   news = sheet.entries[min(@entries_seen, sheet.entries.size)..]
