@@ -25,39 +25,43 @@ test "a borderline bore that's taken again gets all four readings" {
   expect next_pass(tab) == "0.007 mm on radius to 52.014 mm."
 }
 
-table Bore | figure: Str {
-  under    | "51.998"
-  within   | "52.002"
-  over     | "52.031"
-}
+const under = "51.998"
+const within = "52.002"
+const over = "52.031"
 
 // How things stand with the gauge when he chooses to measure.
 type Gauge = current | lapsed | checked_after_choosing
 
-test "whatever was read before and whatever is read now, Enter goes round all four points" (
-  before: [Bore; 4],
-  is_last_missing: Bool,
-  gauge: Gauge,
-  sizes: [Bore; 4],
-) {
+test "whatever was read before and whatever is read now, Enter goes round all four points" {
   set_time_limit(120s)
-  tab = start_in_the_shop([("A check lasts", "1")])
 
   // With a current check and a point missing, measuring would be due, and not his choice.
-  taken = if is_last_missing and gauge != :current { 3 } else { 4 }
-  for size in before[..taken] { measure(tab, size.figure) }
+  (gauge, points_taken) = each(
+    (Gauge.current, 4),
+    (Gauge.lapsed, 4),
+    (Gauge.lapsed, 3),
+    (Gauge.checked_after_choosing, 3),
+  )
+
+  before = [each(under, within, over), within, within, within]
+  sizes = each(
+    [within, under, under, under],
+    [under, over, within, within],
+    [over, within, within, under],
+    [within, within, under, over],
+  )
+
+  tab = start_in_the_shop([("A check lasts", "1")])
+  for size in before[..points_taken] { measure(tab, size) }
   if gauge != :current { wait(61s) }
   tab.click("Measure now")
-  if gauge == :checked_after_choosing and due(tab) == "Check the gauge" {
-    check_gauge(tab, "52.000")
-  }
-
+  if gauge == :checked_after_choosing { check_gauge(tab, "52.000") }
   for size in sizes {
     expect tab.is_focused(css("#op-measure input"))
-    type_without_looking(tab, size.figure)
+    type_without_looking(tab, size)
   }
 
-  expect last_four(tab, 3) == sizes.map(size => "{size.figure} mm")
+  expect last_four(tab, 3) == sizes.map(size => "{size} mm")
   expect last_four(tab, 1).sorted() == ["Back 0°", "Back 90°", "Front 0°", "Front 90°"]
 }
 
