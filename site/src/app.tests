@@ -1,5 +1,8 @@
 import test_tabs { css, open_tab, wait }
-import ./machinist { check_gauge, due, measure, open_practice, ready_to_measure, sign, text }
+import ./machinist {
+  check_gauge, due, fill_in_the_sample, latest_cut, measure, measure_all, open_practice,
+  ready_to_measure, sign, text,
+}
 
 with test_tabs
 
@@ -74,9 +77,9 @@ test "the first screen and the form fit a phone" {
 
 test "a double click records one cut" {
   tab = ready_to_measure()
-  measure(tab, "51.975 51.975 51.975 51.975")
+  measure_all(tab, "51.975")
   tab.double_click("Cut done, start the wait")
-  expect text(tab, "#op-cut .standing") == "Cut 1: dialed 0.020 mm on radius"
+  expect latest_cut(tab) == "Cut 1: dialed 0.020 mm on radius"
 }
 
 test "a double click doesn't answer the query about an unlikely figure" {
@@ -119,7 +122,8 @@ test "absurd readings that he insists on are still drawn" {
 test "fumbling with a sheet never breaks the page" {
   set_time_limit(120s)
   tab = ready_to_measure()
-  measure(tab, each("51.975 51.975", "51.975 51.975 51.975 51.975", "52.01 52.01 52.01 52.01"))
+  (size, points) = each(("51.975", 2), ("51.975", 4), ("52.01", 4))
+  for _ in 0..points { measure(tab, size) }
   tab.run_random_steps(40)
 }
 
@@ -128,7 +132,7 @@ test "he's asked before he leaves exactly when that would lose something" {
   work = each("blank form", "filled form", "saved sheet", "unsaved sheet", "unsaved entry")
   is_reload = each(true, false)
   tab = open_tab("/?job=new")
-  if work != "blank form" { tab.click("Fill in the sample job") }
+  if work != "blank form" { fill_in_the_sample(tab) }
   if not work.ends_with("form") {
     tab.set_storage_full(work == "unsaved sheet")
     tab.click("Start on the shop clock")
@@ -153,7 +157,7 @@ test "any figure or name that's half typed outlasts a look at the record" {
     "Your name",
   )
   tab = ready_to_measure()
-  measure(tab, "52.010 52.010 52.010 52.010")
+  measure_all(tab, "52.010")
   for opener in ["Check now", "Record a cut", "Measure now"] {
     if not tab.is_visible(field) { tab.click(opener) }
   }

@@ -1,27 +1,19 @@
 // A cut that's been typed and not yet recorded. A test's clock starts at 9:00.
-import test_tabs { BrowserTab, css, open_tab, wait }
+import test_tabs { BrowserTab, open_tab, wait }
 import ./chime { Bell }
 import ./machinist {
-  SilentBell, check_gauge, correct, cut, cut_fields, due, late_cut, measure_round, next_pass,
-  start_in_the_shop, text,
+  SilentBell, check_gauge, correct, cut, cut_fields, due, late_cut, latest_cut, measure_all,
+  measured_at, next_pass, refusal, start_in_the_shop, text,
 }
 
 with test_tabs, Bell = SilentBell {}
 
-fn measured(size: Str) -> BrowserTab {
-  tab = start_in_the_shop()
-  measure_round(tab, size)
-  tab
-}
-
-fn latest_cut(tab: BrowserTab) -> Text { text(tab, "#op-cut .standing") }
-
 test "a begun cut outlasts a correction of the last one" {
   set_time_limit(180s)
-  tab = measured("51.965")
+  tab = measured_at("51.965")
   cut(tab, "0.022")
   wait(10m + 1s)
-  measure_round(tab, "52.003")
+  measure_all(tab, "52.003")
   wait(5m)
   tab.click("Record a cut")
   tab.type("What you dialed", "0.005")
@@ -35,7 +27,7 @@ test "a begun cut outlasts a correction of the last one" {
 
 test "a begun cut outlasts a gauge check that's due" {
   set_time_limit(180s)
-  tab = measured("51.900")
+  tab = measured_at("51.900")
   cut(tab, "0.019")
   wait(35m)
   expect due(tab) == "Check the gauge"
@@ -48,7 +40,7 @@ test "a begun cut outlasts a gauge check that's due" {
 }
 
 test "a begun cut outlasts a failed check, and starts afresh once it's closed" {
-  tab = measured("51.900")
+  tab = measured_at("51.900")
   tab.type("What you dialed", "0.017")
   tab.click("Check now")
   check_gauge(tab, "52.009")
@@ -56,7 +48,7 @@ test "a begun cut outlasts a failed check, and starts afresh once it's closed" {
   expect due(tab) == "Measure" and cut_fields(tab) == ("0.017", "")
   tab.click("Close")
   expect cut_fields(tab) is none
-  measure_round(tab, "51.900")
+  measure_all(tab, "51.900")
   expect cut_fields(tab) == ("0.019", "") and latest_cut(tab) == "No finishing cuts yet"
 }
 
@@ -64,10 +56,10 @@ fn kept_line(tab: BrowserTab) -> Text { text(tab, "#op-cut .kept") }
 
 // Cut 1 was dialed at 0.019, but is on record as 0.022.
 fn after_a_slip() -> BrowserTab {
-  tab = measured("51.900")
+  tab = measured_at("51.900")
   cut(tab, "0.022")
   wait(10m + 1s)
-  measure_round(tab, "51.938")
+  measure_all(tab, "51.938")
   wait(5m)
   expect cut_fields(tab) == ("0.022", "")
   tab
@@ -84,7 +76,7 @@ test "correcting the last cut leaves the next one's figure, and says so" {
   expect kept_line(tab) == "The suggestion is now 0.019 mm on radius. Your figure was kept."
   tab.click("Cut done, start the wait")
   wait(8m + 1s)
-  measure_round(tab, "51.972")
+  measure_all(tab, "51.972")
   expect text(tab, ".cuts tbody tr:last-child > :nth-child(6)") == "0.000"
   expect next_pass(tab) == "0.021 mm on radius to 52.014 mm." and kept_line(tab) == ""
 }
@@ -99,16 +91,14 @@ test "the field follows the suggestion until either field is typed in" {
   expect kept_line(tab).ends_with("Your figure was kept.") == is_begun
 }
 
-fn refusal(tab: BrowserTab) -> Text { text(tab, "#op-cut [role=alert]") }
-
 test "a refused cut's figure gives way to the one that's typed next" {
-  tab = measured("51.900")
+  tab = measured_at("51.900")
   late_cut(tab, "5")
   expect refusal(tab).starts_with("This cut can't be put before the reading")
   tab.type("Minutes since it ended", "")
   tab.type("What you dialed", "0.017")
   tab.click("Measure now")
-  measure_round(tab, "51.950")
+  measure_all(tab, "51.950")
   expect text(tab, ".setting") == "Advance 0.016 mm on radius" and cut_fields(tab) == ("0.017", "")
   expect kept_line(tab) == "The suggestion is now 0.016 mm on radius. Your figure was kept."
   tab.click("Cut done, start the wait")
@@ -117,20 +107,20 @@ test "a refused cut's figure gives way to the one that's typed next" {
 
 test "a refused cut starts afresh once it's recorded in another tab" {
   set_time_limit(180s)
-  tab = measured("51.900")
+  tab = measured_at("51.900")
   other = open_tab("/?sheet=1")
   wait(6m)
   late_cut(tab, "9")
   expect refusal(tab).ends_with("Enter at most 6 minutes.")
   late_cut(other, "4")
   wait(6m + 1s)
-  measure_round(other, "51.990")
+  measure_all(other, "51.990")
   expect text(tab, ".setting") == "Advance 0.005 mm on radius" and cut_fields(tab) == ("0.005", "")
   expect refusal(tab) == "" and kept_line(tab) == ""
 }
 
 test "a correction that's half typed isn't offered for a later cut of the same size" {
-  tab = measured("51.900")
+  tab = measured_at("51.900")
   cut(tab, "0.019")
   tab.click("Record a cut")
   tab.click("Was cut 1 entered wrongly?")
@@ -145,7 +135,7 @@ test "a correction that's half typed isn't offered for a later cut of the same s
 test "the end of a wait leaves the focus in a begun cut, whatever else has been opened" {
   set_time_limit(120s)
   tab = start_in_the_shop([("Cooling time", "1")])
-  measure_round(tab, "51.900")
+  measure_all(tab, "51.900")
   cut(tab, "0.019")
   tab.click("Record a cut")
   tab.type("What you dialed", "0.00")
@@ -160,7 +150,7 @@ test "the end of a wait leaves the focus in a begun cut, whatever else has been 
 test "a cut that another tab's cut had refused stays until it's recorded, as the next one" {
   set_time_limit(120s)
   tab = start_in_the_shop([("Cooling time", "1")])
-  measure_round(tab, "51.900")
+  measure_all(tab, "51.900")
   uncut = tab.stored(:unsent, "close-bore")
   wait(1s)
   cut(tab, "0.019")

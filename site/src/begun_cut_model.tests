@@ -2,7 +2,9 @@
 import random
 import test_tabs { BrowserTab, css, open_tab, wait }
 import ./chime { Bell }
-import ./machinist { SilentBell, check_gauge, correct, cut, cut_fields, measure, sign, text }
+import ./machinist {
+  SilentBell, check_gauge, correct, cut, cut_fields, latest_cut, measure, rehearse, sign, text,
+}
 
 with test_tabs, Bell = SilentBell {}
 
@@ -44,7 +46,7 @@ fn Model.begin(edit self) -> Typed {
 fn Model.expect_recorded(edit self, figure: Str) {
   @cuts += 1
   @typed = none
-  expect text(@tab, "#op-cut .standing") == "Cut {@cuts}: dialed {figure} mm on radius"
+  expect latest_cut(@tab) == "Cut {@cuts}: dialed {figure} mm on radius"
 }
 
 // `choice` picks among the figures that a step can use.
@@ -133,10 +135,7 @@ fn Model.expect_form(self) {
 test "whatever else is done, the cut's form holds what was typed for that cut, and nothing else" {
   set_time_limit(180s)
   var dice = random.new(each(0..16))
-  tab = open_tab("/?job=new")
-  tab.click("Fill in the sample job")
-  tab.type("Cooling time", "1")
-  tab.click("Rehearse on the practice clock")
+  tab = rehearse([("Cooling time", "1")])
 
   // Typing and measuring come up more often, so that there's usually something to lose.
   steps = Step.all[..] + [:type_figure, :type_minutes, :take_readings, :take_readings]

@@ -1,6 +1,6 @@
 // These run in Chromium, which allows no sound after a reload until there's a click or a key press.
 import test_tabs { BrowserTab, becomes_true, css, open_tab, wait }
-import ./machinist { SilentBell, cut, due, measure_round, start_in_the_shop, text }
+import ./machinist { SilentBell, cut, due, measure_all, start_in_the_shop, start_warm, text }
 
 with test_tabs, Bell = SilentBell {}
 
@@ -10,7 +10,7 @@ fn notice(tab: BrowserTab) -> Text { text(tab, "#op-wait .alert") }
 
 fn five_seconds_into_a_wait() -> BrowserTab {
   tab = start_in_the_shop([("Cooling time", "1")])
-  measure_round(tab, "51.900")
+  measure_all(tab, "51.900")
   tab.click("Cut done, start the wait")
   wait(5s)
   expect notice(tab) == ""
@@ -35,7 +35,7 @@ test "a chime that was missed isn't played with the next" {
   tab.reload()
   wait(1m)
   expect due(tab) == "Measure" and Bell.ring.calls.size == 0
-  measure_round(tab, "51.938")
+  measure_all(tab, "51.938")
   cut(tab, "0.019")
   wait(59s)
   expect notice(tab) == "" and Bell.ring.calls.size == 0
@@ -46,10 +46,7 @@ test "a chime that was missed isn't played with the next" {
 // A new sheet's first wait runs while the gauge check is due, so its step isn't the one that's
 // open.
 fn five_seconds_into_the_first_wait() -> BrowserTab {
-  tab = open_tab("/?job=new")
-  tab.click("Fill in the sample job")
-  tab.type("Cooling time", "1")
-  tab.click("Start on the shop clock")
+  tab = start_warm([("Cooling time", "1")])
   wait(5s)
   tab
 }

@@ -1,6 +1,9 @@
 // The page's clock ticks once a second, starting from the latest entry. These act between ticks.
 import test_tabs { css, open_tab, wait }
-import ./machinist { check_gauge, cut, due, measure, start_in_the_shop, text }
+import ./machinist {
+  check_gauge, cut, due, latest_cut, measure, measure_all, measured_at, sample_form,
+  start_in_the_shop, text,
+}
 import ./rules/job { sample_job }
 
 with test_tabs
@@ -8,7 +11,7 @@ with test_tabs
 test "a cut between two ticks gets its whole wait" {
   set_time_limit(120s)
   tab = start_in_the_shop([("Cooling time", "1")])
-  measure(tab, "51.975 51.975 51.975 51.975")
+  measure_all(tab, "51.975")
   wait(900ms)
   cut(tab, "0.020")
   tab.click("Check now")
@@ -22,9 +25,7 @@ test "a cut between two ticks gets its whole wait" {
 }
 
 test "a sheet that's opened between two ticks gets its whole first wait" {
-  tab = open_tab("/?job=new")
-  tab.click("Fill in the sample job")
-  tab.type("Cooling time", "1")
+  tab = sample_form([("Cooling time", "1")])
   wait(900ms)
   tab.click("Start on the shop clock")
   wait(59.9s)
@@ -45,8 +46,7 @@ test "a reading doesn't count once the gauge check has been lapsed for a tick" {
 }
 
 test "a tab that slept through another's cut can't sign the sheet" {
-  tab = start_in_the_shop()
-  measure(tab, "52.010 52.010 52.010 52.010")
+  tab = measured_at("52.010")
   uncut = tab.stored(:unsent, "close-bore")
   tab.click("Record a cut")
   cut(tab, "0.005")
@@ -57,7 +57,7 @@ test "a tab that slept through another's cut can't sign the sheet" {
   tab.store(:unsent, "close-bore", with_cut, is_heard: false)
   machinist.sign(tab, "R. Ode")
   expect due(tab) == "Let it cool"
-  expect text(tab, "#op-cut .standing") == "Cut 1: dialed 0.005 mm on radius"
+  expect latest_cut(tab) == "Cut 1: dialed 0.005 mm on radius"
 }
 
 test "sheets are read from the text that an earlier build would have saved" {

@@ -2,23 +2,17 @@
 import test_tabs { BrowserTab, css, open_tab, wait }
 import ./chime { Bell }
 import ./machinist {
-  SilentBell, check_gauge, cut, due, late_cut, measure, measure_round, next_pass, ready_to_measure,
-  start_in_the_shop, text,
+  SilentBell, correct, cut, due, is_warned_of_unsaved, late_cut, latest_cut, measure, measure_all,
+  measured_at, next_pass, ready_to_measure, refusal, said, start_in_the_shop, text,
 }
 
 with test_tabs, Bell = SilentBell {}
 
 // It was roughed at 8:15, and checked and measured at 9:00.
 fn ready_to_cut() -> BrowserTab {
-  tab = start_in_the_shop()
-  measure_round(tab, "51.900")
+  tab = measured_at("51.900")
   expect tab.value("What you dialed") == "0.019"
   tab
-}
-
-// The text, with its times as plain as they'd be said.
-fn said(tab: BrowserTab, selector: Str) -> Text {
-  text(tab, selector).replace("\u{202f}", " ").replace(":00 AM", "")
 }
 
 fn first_cut_in_the_journal(tab: BrowserTab) -> Text {
@@ -29,8 +23,6 @@ fn first_cut_in_the_journal(tab: BrowserTab) -> Text {
 }
 
 fn cut_times(tab: BrowserTab) -> Text { said(tab, ".cuts tbody tr > :nth-child(2)") }
-
-fn refusal(tab: BrowserTab) -> Text { said(tab, "#op-cut [role=alert]") }
 
 test "the wait runs from when the cut ended, and the journal gives both times" {
   set_time_limit(120s)
@@ -63,7 +55,7 @@ test "a wait that's already over leads straight to measuring, with no chime" {
   late_cut(tab, each("15", "10"))
   expect due(tab) == "Measure" and text(tab, "#op-measure .standing") == "0 of 4 readings count"
   wait(2s)
-  measure_round(tab, "51.938")
+  measure_all(tab, "51.938")
   expect next_pass(tab) == "0.019 mm on radius to 51.976 mm."
   expect tab.value("Minutes since it ended") == "" and Bell.ring.calls.size == 0
 }
@@ -117,10 +109,8 @@ test "a reload and a correction leave both times alone" {
   wait(2m)
   tab.reload()
   tab.click("Record a cut")
-  tab.click("Was cut 1 entered wrongly?")
-  tab.type("Really dialed for cut 1", "0.020")
-  tab.click("Correct the record")
-  expect text(tab, "#op-cut .standing") == "Cut 1: dialed 0.020 mm on radius"
+  correct(tab, 1, "0.020")
+  expect latest_cut(tab) == "Cut 1: dialed 0.020 mm on radius"
   expect said(tab, "#op-wait .standing") == "Warm until 9:12" and cut_times(tab) == "8:15 | 9:02"
   expect first_cut_in_the_journal(tab)
     == "Cut 1 | 9:02 | 0.019 mm on radius | Ended at 9:02, entered at 9:06"
@@ -129,7 +119,7 @@ test "a reload and a correction leave both times alone" {
 test "on the practice clock, the eight minutes that are left take eight seconds" {
   set_time_limit(120s)
   tab = ready_to_measure()
-  measure_round(tab, "51.900")
+  measure_all(tab, "51.900")
   wait(3m)
   late_cut(tab, "2")
   expect text(tab, "[role=timer]") == "8:00" and said(tab, ".clock-bar .time") == "9:03"
@@ -175,7 +165,7 @@ test "another tab follows a late cut, and only chimes if some of the wait was le
   set_time_limit(120s)
   (minutes, chimes) = each(("1", 2), ("2", 0))
   tab = start_in_the_shop([("Cooling time", "2")])
-  measure_round(tab, "51.900")
+  measure_all(tab, "51.900")
   other = open_tab("/?sheet=1")
 
   // The browser lets no tab chime until it's been touched.
@@ -194,7 +184,7 @@ test "a cut that was lost can't shorten the wait that follows the gap" {
   wait(2m)
   tab.set_storage_full(true)
   late_cut(tab, "1")
-  expect tab.is_visible(css(".unsaved"))
+  expect is_warned_of_unsaved(tab)
   tab.reload()
   tab.set_storage_full(false)
   tab.click("Go on with a new wait")

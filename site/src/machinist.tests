@@ -1,4 +1,4 @@
-// The steps that page tests share.
+// The steps that page tests share. A test's clock starts at 9:00.
 import test_tabs { BrowserTab, css, open_tab, wait }
 import ./chime { Bell }
 
@@ -14,19 +14,49 @@ pub fn open_practice() -> BrowserTab {
   tab
 }
 
-// The sample job on the shop clock, cool and with its gauge checked. Each change is a field of the
-// form, and what to type in it.
+// Each change is a field of the job's form, and what to type in it.
+pub fn fill_in_the_sample(tab: BrowserTab, changes: [(Str, Str)] = []) {
+  tab.click("Fill in the sample job")
+  for (field, typed) in changes { tab.type(field, typed) }
+}
+
+// The form for the sample job, filled in and not yet started.
+pub fn sample_form(changes: [(Str, Str)] = []) -> BrowserTab {
+  tab = open_tab("/?job=new")
+  fill_in_the_sample(tab, changes)
+  tab
+}
+
+// The sample job on the shop clock, only just roughed and with its gauge unchecked.
+pub fn start_warm(changes: [(Str, Str)] = []) -> BrowserTab {
+  tab = sample_form(changes)
+  tab.click("Start on the shop clock")
+  tab
+}
+
+// The same on the practice clock.
+pub fn rehearse(changes: [(Str, Str)]) -> BrowserTab {
+  tab = sample_form(changes)
+  tab.click("Rehearse on the practice clock")
+  tab
+}
+
+// The sample job on the shop clock, roughed at 8:15 and with its gauge checked at 9:00.
 pub fn start_in_the_shop(
   changes: [(Str, Str)] = [],
   allows_for_spring: Bool = false,
 ) -> BrowserTab {
-  tab = open_tab("/?job=new")
-  tab.click("Fill in the sample job")
-  tab.type("Time since the last cut", "45")
-  for (field, typed) in changes { tab.type(field, typed) }
+  tab = sample_form([("Time since the last cut", "45")] + changes)
   if allows_for_spring { tab.click("Allow for spring") }
   tab.click("Start on the shop clock")
   check_gauge(tab, "52.000")
+  tab
+}
+
+// The same, once all four points have been measured at this size.
+pub fn measured_at(size: Str) -> BrowserTab {
+  tab = start_in_the_shop()
+  measure_all(tab, size)
   tab
 }
 
@@ -38,6 +68,11 @@ pub fn check_gauge(tab: BrowserTab, shown: Str) {
 // The text of everything that matches a selector.
 pub fn text(tab: BrowserTab, selector: Str) -> Text { tab.texts(css(selector)).join(" | ") }
 
+// The same, with its times as plain as they'd be said.
+pub fn said(tab: BrowserTab, selector: Str) -> Text {
+  text(tab, selector).replace("\u{202f}", " ").replace(":00 AM", "")
+}
+
 pub fn due(tab: BrowserTab) -> Text { text(tab, "[aria-current=step] h2") }
 
 // Enters readings one after another, wherever the sheet asks for them.
@@ -47,6 +82,9 @@ pub fn measure(tab: BrowserTab, sizes: Str) {
     tab.press("enter")
   }
 }
+
+// Enters one size at all four points.
+pub fn measure_all(tab: BrowserTab, size: Str) { measure(tab, "{size} {size} {size} {size}") }
 
 // He has his eyes on the gauge, so the keys go wherever the focus is.
 pub fn type_without_looking(tab: BrowserTab, figure: Str) {
@@ -76,6 +114,10 @@ pub fn cut_fields(tab: BrowserTab) -> (Text, Text)? {
   (tab.value("What you dialed"), tab.value("Minutes since it ended"))
 }
 
+pub fn refusal(tab: BrowserTab) -> Text { said(tab, "#op-cut [role=alert]") }
+
+pub fn latest_cut(tab: BrowserTab) -> Text { text(tab, "#op-cut .standing") }
+
 pub fn correct(tab: BrowserTab, number: Int, dialed: Str) {
   field = "Really dialed for cut {number}"
   if not tab.is_visible(field) { tab.click("Was cut {number} entered wrongly?") }
@@ -88,17 +130,17 @@ pub fn sign(tab: BrowserTab, name: Str) {
   tab.click("Sign and close the sheet")
 }
 
-pub fn measure_round(tab: BrowserTab, size: Str) { measure(tab, "{size} {size} {size} {size}") }
-
 // The check keeps the gauge current, however many waits there are.
 pub fn cool_and_measure(tab: BrowserTab, size: Str) {
   wait(10m + 1s)
   tab.click("Check now")
   check_gauge(tab, "52.000")
-  measure_round(tab, size)
+  measure_all(tab, size)
 }
 
 // The next setting, and where it aims.
 pub fn next_pass(tab: BrowserTab) -> Text {
   "{text(tab, ".setting b")} to {text(tab, ".aim").cut_text("reading at ").1 else "nowhere"}"
 }
+
+pub fn is_warned_of_unsaved(tab: BrowserTab) -> Bool { tab.is_visible(css(".unsaved")) }

@@ -1,8 +1,8 @@
 // Going round the points out of turn.
 import test_tabs { BrowserTab, css, open_tab, wait }
 import ./machinist {
-  check_gauge, due, late_cut, measure, measure_round, next_pass, sign, start_in_the_shop, text,
-  type_without_looking,
+  check_gauge, due, late_cut, measure, measure_all, measured_at, next_pass, sign, start_in_the_shop,
+  text, type_without_looking,
 }
 
 with test_tabs
@@ -69,10 +69,9 @@ fn is_measuring(tab: BrowserTab) -> Bool { tab.is_visible(css("#op-measure input
 
 test "after the fourth point, the form closes only if the sheet has moved on" {
   (size, stays_open) = each(("52.010", false), ("51.950", true))
-  tab = start_in_the_shop()
-  measure_round(tab, "51.900")
+  tab = measured_at("51.900")
   tab.click("Measure now")
-  measure_round(tab, size)
+  measure_all(tab, size)
   expect is_measuring(tab) == stays_open
 }
 
@@ -85,7 +84,7 @@ test "a point that's taken twice counts once, and another tab's readings not at 
   measure(tab, "52.003")
   other = open_tab("/?sheet=1")
   other.click("Measure now")
-  measure_round(other, "51.990")
+  measure_all(other, "51.990")
   expect due(tab) == "Cut" and tab.is_visible("Reading at Back 90°")
   measure(tab, "51.991")
   expect not is_measuring(tab)
@@ -110,7 +109,7 @@ test "anything but a reading still closes a round that's unfinished" {
 test "a round starts again from the front after a cut" {
   set_time_limit(120s)
   tab = start_in_the_shop([("Cooling time", "1")])
-  measure_round(tab, "51.900")
+  measure_all(tab, "51.900")
   tab.click("Measure now")
   measure(tab, "51.900 51.900")
   wait(2m)

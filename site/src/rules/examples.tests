@@ -15,6 +15,11 @@ pub fn readings(since_start: Duration, sizes: [Length]) -> List<Entry> {
   Point.all.map(point => entry(since_start, :reading(point, sizes[Int(point)])))
 }
 
+// The same size at all four points.
+pub fn all_at(since_start: Duration, size: Length) -> List<Entry> {
+  readings(since_start, [size, size, size, size])
+}
+
 pub fn sheet_with(entries: [Entry], job: Job = sample_job) -> Sheet {
   var sheet = Sheet(job, moment(-1h))
   for each_entry in [entry(0s, :check(job.gauge.reference))] + entries {

@@ -1,10 +1,10 @@
-import ./examples { entry, readings, sheet_with }
+import ./examples { all_at, entry, readings, sheet_with }
 import ./job { sample_job }
 import ./journal { Event }
 import ./length { Length, max_length }
 
 fn after_roughing(entries: [Entry], job: Job = sample_job) -> List<Stage> {
-  stages(sheet_with(readings(0s, [51_900, 51_900, 51_900, 51_900]) + entries, job))
+  stages(sheet_with(all_at(0s, 51_900) + entries, job))
 }
 
 fn first_cut() -> List<Entry> {
@@ -26,19 +26,19 @@ test "a correction replaces what was entered for the latest cut only" {
 
 test "cuts that weren't measured apart are compared together" {
   cuts = [entry(1m, :cut(20)), entry(2m, :cut(5))]
-  all = after_roughing(cuts + readings(12m, [51_945, 51_945, 51_945, 51_945]))
+  all = after_roughing(cuts + all_at(12m, 51_945))
   expect all[1].outcome is none
   expect all[2].outcome
     == Outcome { first_cut: 1, last_cut: 2, dialed: 50, removed: 45, is_light: false, doubt: none }
 }
 
 test "warm readings correct nothing" {
-  all = after_roughing([entry(1m, :cut(20))] + readings(2m, [51_950, 51_950, 51_950, 51_950]))
+  all = after_roughing([entry(1m, :cut(20))] + all_at(2m, 51_950))
   expect all[1].survey is none and response(sample_job, all) == plan.as_dialed
 }
 
 test "a spring pass leaves the correction as it was" {
-  spring = [entry(12m, :cut(0))] + readings(22m, [51_937, 51_937, 51_937, 51_937])
+  spring = [entry(12m, :cut(0))] + all_at(22m, 51_937)
   all = after_roughing(first_cut() + spring)
   expect all[2].outcome?.removed == 3
   expect response(sample_job, all) == Response { dialed: 40, removed: 34 }
@@ -46,7 +46,7 @@ test "a spring pass leaves the correction as it was" {
 
 test "a comparison across a failed gauge check doesn't raise the setting" {
   checks = [entry(1m, :cut(20)), entry(2m, :check(52_010)), entry(3m, :check(52_000))]
-  all = after_roughing(checks + readings(11m, [51_930, 51_930, 51_930, 51_930]))
+  all = after_roughing(checks + all_at(11m, 51_930))
   expect all[1].outcome?.doubt == :failed_check and response(sample_job, all) == plan.as_dialed
 }
 
@@ -59,7 +59,7 @@ test "a failed check after any of the cuts that are compared together casts doub
   }
 
   entries.push(entry(4m, :check(52_000)))
-  all = after_roughing(entries + readings(13m, [51_950, 51_950, 51_950, 51_950]))
+  all = after_roughing(entries + all_at(13m, 51_950))
   expect all[3].outcome == Outcome {
     first_cut: 1,
     last_cut: 3,
@@ -73,9 +73,8 @@ test "a failed check after any of the cuts that are compared together casts doub
 }
 
 test "a comparison across a gap is in doubt, and a survey after it starts the next" {
-  lost = [entry(1m, :cut(20)), entry(2m, :gap), entry(3m, :check(52_000))]
-    + readings(12m, [51_970, 51_970, 51_970, 51_970])
-  next = [entry(13m, :cut(10))] + readings(23m, [51_988, 51_988, 51_988, 51_988])
+  lost = [entry(1m, :cut(20)), entry(2m, :gap), entry(3m, :check(52_000))] + all_at(12m, 51_970)
+  next = [entry(13m, :cut(10))] + all_at(23m, 51_988)
   expect after_roughing(lost)[1].outcome
     == Outcome { first_cut: 1, last_cut: 1, dialed: 40, removed: 70, is_light: false, doubt: :gap }
   expect response(sample_job, after_roughing(lost + next)) == Response { dialed: 20, removed: 18 }
@@ -87,7 +86,7 @@ fn after_cuts(cuts: [(Length, Length)], job: Job = sample_job) -> List<Stage> {
   for index, (dialed, size) in cuts {
     (cut_at, cool_at) = (10m * index, 10m * (index + 1))
     entries += [entry(cut_at, :cut(dialed)), entry(cool_at, :check(52_000))]
-    entries += readings(cool_at, [size, size, size, size])
+    entries += all_at(cool_at, size)
   }
 
   after_roughing(entries, job)
@@ -107,18 +106,17 @@ test "a spring pass isn't light, and doesn't hide that the cut before it was" {
 
 test "a doubted cut that took less doesn't undo a doubted one that took more" {
   first = [entry(1m, :cut(10)), entry(1m, :check(52_010)), entry(1m, :check(52_000))]
-    + readings(11m, [51_940, 51_940, 51_940, 51_940])
+    + all_at(11m, 51_940)
   second = [entry(12m, :cut(10)), entry(12m, :check(52_010)), entry(12m, :check(52_000))]
-    + readings(22m, [51_950, 51_950, 51_950, 51_950])
+    + all_at(22m, 51_950)
   all = after_roughing(first + second)
   expect response(sample_job, all) == Response { dialed: 20, removed: 40 }
   expect passed_over_as_light(all) is none
 }
 
 test "a skim doesn't raise the correction even after a total that no dial could reach" {
-  absurd = [entry(1m, :cut(max_length)), entry(1m, :cut(max_length))]
-    + readings(11m, [51_940, 51_940, 51_940, 51_940])
-  skim = [entry(12m, :cut(1))] + readings(22m, [51_941, 51_941, 51_941, 51_941])
+  absurd = [entry(1m, :cut(max_length)), entry(1m, :cut(max_length))] + all_at(11m, 51_940)
+  skim = [entry(12m, :cut(1))] + all_at(22m, 51_941)
   expect response(sample_job, after_roughing(absurd + skim))
     == response(sample_job, after_roughing(absurd))
 }

@@ -1,17 +1,16 @@
-import ./examples { entry, moment, readings, sheet_with }
+import ./examples { all_at, entry, moment, readings, sheet_with }
 import ./job { sample_job }
 import ./journal { Event }
-import ./length
 
 test "the sheet goes round: check, measure, cut, wait, measure, sign" {
   expect due_operation(Sheet(sample_job, moment(0s)), moment(0s)) == :check
   expect due_operation(sheet_with([]), moment(0s)) == :measure
-  rough = readings(1m, [51_975, 51_975, 51_975, 51_975])
+  rough = all_at(1m, 51_975)
   expect due_operation(sheet_with(rough), moment(1m)) == :cut
   cut = rough + [entry(2m, :cut(20))]
   expect due_operation(sheet_with(cut), moment(12m - 1us)) == :wait
   expect due_operation(sheet_with(cut), moment(12m)) == :measure
-  done = cut + readings(13m, [52_015, 52_015, 52_015, 52_015])
+  done = cut + all_at(13m, 52_015)
   expect due_operation(sheet_with(done), moment(each(13m, 9000h))) == :sign
 }
 
@@ -30,13 +29,12 @@ test "no pass is planned for a bore that's past the middle at one end" {
 }
 
 test "a cut that took double still halves the next setting after a failed check or a gap" {
-  on_the_way: List<length.Length> = [51_975, 51_975, 51_975, 51_975]
   sheet = sheet_with(
-    readings(0s, [51_895, 51_895, 51_895, 51_895])
+    all_at(0s, 51_895)
       + [entry(1m, :cut(20))]
-      + readings(11m, on_the_way)
+      + all_at(11m, 51_975)
       + [entry(12m, each(Event.check(52_003), Event.gap)), entry(13m, :check(52_000))]
-      + readings(22m, on_the_way)
+      + all_at(22m, 51_975)
   )
 
   // At the dial's word the setting would be 0.020, and the bore would end at 52.055.

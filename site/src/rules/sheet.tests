@@ -1,4 +1,4 @@
-import ./examples { entry, moment, readings, sheet_with }
+import ./examples { all_at, entry, moment, readings, sheet_with }
 import ./length
 
 fn signature(name: Str) -> Signature { Signature { name, at: moment(5h) } }
@@ -19,7 +19,7 @@ test "one count outside at any point stops the sign-off" {
 }
 
 test "good sizes aren't enough if they don't count" {
-  good = readings(1m, [52_015, 52_015, 52_015, 52_015])
+  good = all_at(1m, 52_015)
   expect not can_be_signed([])
   expect not can_be_signed(good[..3])
   expect not can_be_signed([entry(0s, :cut(5))] + good)
@@ -28,7 +28,7 @@ test "good sizes aren't enough if they don't count" {
 }
 
 test "a signed sheet is closed" {
-  var sheet = sheet_with(readings(1m, [52_015, 52_015, 52_015, 52_015]))
+  var sheet = sheet_with(all_at(1m, 52_015))
   expect sheet.sign(signature("Ode"))
   expect not sheet.sign(signature("Finch"))
   expect not sheet.record(entry(6h, :cut(5)))

@@ -1,12 +1,12 @@
 import test_tabs { BrowserTab, css, open_tab, wait }
 import ../chime { Bell }
-import ../machinist { SilentBell, cut, due, measure, ready_to_measure, text }
+import ../machinist { SilentBell, cut, due, latest_cut, measure_all, ready_to_measure, text }
 
 with test_tabs
 
 fn just_cut() -> BrowserTab {
   tab = ready_to_measure()
-  measure(tab, "51.975 51.975 51.975 51.975")
+  measure_all(tab, "51.975")
   cut(tab, "0.020")
   tab
 }
@@ -28,7 +28,7 @@ test "ten practice minutes take ten seconds" {
 test "warm readings never come to count" {
   tab = just_cut()
   tab.click("Measure now")
-  measure(tab, "52.015 52.015 52.015 52.015")
+  measure_all(tab, "52.015")
   wait(11s)
   expect due(tab) == "Measure"
   expect tab.count(css(".point"), showing: "Warm: doesn't count") == 4
@@ -69,7 +69,7 @@ test "a cut that's half entered outlasts the end of the wait" {
   tab.type("What you dialed", "0.002")
   wait(11s)
   tab.click("Cut done, start the wait")
-  expect text(tab, "#op-cut .standing") == "Cut 2: dialed 0.002 mm on radius"
+  expect latest_cut(tab) == "Cut 2: dialed 0.002 mm on radius"
   expect text(tab, "[role=timer]") == "10:00"
 }
 

@@ -1,5 +1,5 @@
 import test_tabs { BrowserTab, wait }
-import ../machinist { check_gauge, cut, measure, ready_to_measure, text }
+import ../machinist { check_gauge, cut, measure, measure_all, ready_to_measure, text }
 
 with test_tabs
 
@@ -21,7 +21,7 @@ test "each cut is listed with what came off" {
 
 test "the table says when a figure covers two cuts, or spans a failed check" {
   tab = ready_to_measure()
-  measure(tab, "51.900 51.900 51.900 51.900")
+  measure_all(tab, "51.900")
   cut(tab, "0.020")
   tab.click("Record a cut")
   cut(tab, "0.005")
@@ -29,7 +29,7 @@ test "the table says when a figure covers two cuts, or spans a failed check" {
   check_gauge(tab, "52.010")
   check_gauge(tab, "52.000")
   wait(11s)
-  measure(tab, "51.945 51.945 51.945 51.945")
+  measure_all(tab, "51.945")
   expect row(tab, 3).starts_with("0.005 mm on radius | cuts 1–2: 0.050 | 0.045 | gauge failed")
 }
 

@@ -1,7 +1,7 @@
 import test_tabs { wait }
 import ../machinist {
-  check_gauge, cool_and_measure, cut, due, measure, measure_round, next_pass, ready_to_measure,
-  start_in_the_shop, text,
+  check_gauge, cool_and_measure, correct, cut, due, latest_cut, measure, measure_all, measured_at,
+  next_pass, ready_to_measure, start_in_the_shop, text,
 }
 
 with test_tabs
@@ -31,7 +31,7 @@ test "the next setting is corrected by what came off" {
   tab = ready_to_measure()
   measure(tab, rough)
   cut(tab, "0.025")
-  expect text(tab, "#op-cut .standing") == "Cut 1: dialed 0.025 mm on radius"
+  expect latest_cut(tab) == "Cut 1: dialed 0.025 mm on radius"
   wait(11s)
 
   // Of 0.050, 0.040 came off. The 0.080 that's left takes two passes, each dialed at 0.050.
@@ -51,18 +51,16 @@ test "a slip in what was dialed is noticed, and can be corrected without a new w
   expect text(tab, ".setting") == "Advance 0.010 mm on radius"
   expect text(tab, "#op-cut .alert").starts_with("Far more came off than was dialed.")
   expect text(tab, ".comparison").ends_with("lowered by about 50% to suit.")
-  tab.click("Was cut 1 entered wrongly?")
-  tab.type("Really dialed for cut 1", "0.020")
-  tab.click("Correct the record")
+  correct(tab, 1, "0.020")
   expect text(tab, ".setting") == "Advance 0.020 mm on radius" and text(tab, "#op-cut .alert") == ""
 }
 
 test "a cut that took far too little is queried, and raises the next setting by only half" {
   tab = ready_to_measure()
-  measure(tab, "51.975 51.975 51.975 51.975")
+  measure_all(tab, "51.975")
   cut(tab, "0.020")
   wait(11s)
-  measure(tab, "51.995 51.995 51.995 51.995")
+  measure_all(tab, "51.995")
   expect text(tab, ".setting") == "Advance 0.015 mm on radius"
   expect text(tab, ".comparison").ends_with("raised by about 50% to suit.")
   expect text(tab, "#op-cut .alert").starts_with("Far less came off than was dialed.")
@@ -71,13 +69,13 @@ test "a cut that took far too little is queried, and raises the next setting by 
 test "a comparison that's in doubt still lowers the setting, and keeps its warning" {
   set_time_limit(120s)
   tab = ready_to_measure()
-  measure(tab, "51.895 51.895 51.895 51.895")
+  measure_all(tab, "51.895")
   cut(tab, "0.020")
   tab.click("Check now")
   check_gauge(tab, "52.003")
   check_gauge(tab, "52.000")
   wait(11s)
-  measure(tab, "51.975 51.975 51.975 51.975")
+  measure_all(tab, "51.975")
   expect text(tab, ".setting") == "Advance 0.010 mm on radius"
   expect text(tab, ".comparison").contains("by about 50% to suit. Those figures are in doubt")
   expect text(tab, "#op-cut .alert").starts_with("Far more came off than was dialed.")
@@ -85,14 +83,14 @@ test "a comparison that's in doubt still lowers the setting, and keeps its warni
 
 test "of two uneven passes, the first is both suggested and filled in" {
   tab = ready_to_measure()
-  measure(tab, "51.917 51.917 51.917 51.917")
+  measure_all(tab, "51.917")
   expect text(tab, ".setting") == "Advance 0.025 mm on radius"
   expect tab.value("What you dialed") == "0.025"
 }
 
 test "measuring a point again changes the figure that's filled in" {
   tab = ready_to_measure()
-  measure(tab, "51.975 51.975 51.975 51.975")
+  measure_all(tab, "51.975")
   tab.click("Measure now")
   measure(tab, "51.985")
   expect tab.value("What you dialed") == "0.015"
@@ -121,18 +119,17 @@ test "every setting that's shown or asked for is in the dial's own sense" {
   set_time_limit(120s)
   (choice, sense, amount) = each(("Radius", "radius", "0.020"), ("Diameter", "diameter", "0.040"))
   tab = start_in_the_shop([("The dial reads", choice)])
-  measure(tab, "51.975 51.975 51.975 51.975")
+  measure_all(tab, "51.975")
   expect text(tab, ".title-block dd").ends_with("| 0.001 mm on {sense}")
   expect text(tab, ".setting") == "Advance {amount} mm on {sense}"
   expect tab.value("What you dialed") == amount and text(tab, "#op-cut .suffix") == "mm on {sense}"
 
   cut(tab, "0.021")
-  expect text(tab, "#op-cut .standing") == "Cut 1: dialed 0.021 mm on {sense}"
+  expect latest_cut(tab) == "Cut 1: dialed 0.021 mm on {sense}"
   tab.click("Record a cut")
   tab.click("Was cut 1 entered wrongly?")
   expect text(tab, "#op-cut .suffix") == "mm on {sense} | mm on {sense}"
-  tab.type("Really dialed for cut 1", "0.019")
-  tab.click("Correct the record")
+  correct(tab, 1, "0.019")
 
   tab.click("Inspection record")
   expect text(tab, ".cuts tbody tr > :nth-child(3)") == "— | 0.019 mm on {sense}"
@@ -160,8 +157,7 @@ test "a division that's just the heaviest pass isn't called too heavy" {
 
 test "a skim after a cut that took double doesn't raise the setting" {
   set_time_limit(120s)
-  tab = start_in_the_shop()
-  measure_round(tab, "51.895")
+  tab = measured_at("51.895")
   cut(tab, "0.020")
   cool_and_measure(tab, "51.975")
   cut(tab, "0.001")
@@ -194,7 +190,7 @@ test "a cut under a quarter of the heaviest pass is passed over, and one of just
   )
 
   tab = start_in_the_shop([("Heaviest pass", heaviest)])
-  measure_round(tab, "51.960")
+  measure_all(tab, "51.960")
   cut(tab, "0.006")
   cool_and_measure(tab, "51.969")
   expect next_pass(tab) == pass and text(tab, ".suggestion .caption") == planned
@@ -203,8 +199,7 @@ test "a cut under a quarter of the heaviest pass is passed over, and one of just
 
 test "a light cut that took more lowers the setting, until there's a reliable one" {
   set_time_limit(180s)
-  tab = start_in_the_shop()
-  measure_round(tab, "51.900")
+  tab = measured_at("51.900")
   cut(tab, "0.020")
   cool_and_measure(tab, "51.940")
   cut(tab, "0.005")
@@ -234,8 +229,7 @@ test "cuts that are compared together are light or not by their sum" {
     ("0.003", "51.969", "0.023 mm on radius to 52.015 mm.", "together were too light to go by."),
   )
 
-  tab = start_in_the_shop()
-  measure_round(tab, "51.960")
+  tab = measured_at("51.960")
   cut(tab, dialed)
   tab.click("Record a cut")
   cut(tab, dialed)
@@ -247,8 +241,7 @@ test "cuts that are compared together are light or not by their sum" {
 
 test "a doubted cut still guides after a skim" {
   set_time_limit(180s)
-  tab = start_in_the_shop()
-  measure_round(tab, "51.900")
+  tab = measured_at("51.900")
   cut(tab, "0.020")
   cool_and_measure(tab, "51.940")
   cut(tab, "0.010")

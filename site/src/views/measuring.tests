@@ -1,5 +1,7 @@
 import test_tabs { css, wait }
-import ../machinist { check_gauge, due, measure, open_practice, ready_to_measure, text }
+import ../machinist {
+  check_gauge, due, measure, measure_all, open_practice, ready_to_measure, text,
+}
 
 with test_tabs
 
@@ -48,7 +50,7 @@ test "a check that lapses part way keeps what was recorded, and drops what was o
 
 test "a failed check sends him back to measure again" {
   tab = ready_to_measure()
-  measure(tab, "52.010 52.010 52.010 52.010")
+  measure_all(tab, "52.010")
   expect due(tab) == "Sign off"
   tab.click("Check now")
   check_gauge(tab, "52.005")

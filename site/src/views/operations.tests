@@ -1,5 +1,5 @@
-import test_tabs { css, open_tab, wait }
-import ../machinist { check_gauge, due, start_in_the_shop, text, type_without_looking }
+import test_tabs { css, wait }
+import ../machinist { check_gauge, due, rehearse, start_in_the_shop, text, type_without_looking }
 
 with test_tabs
 
@@ -31,11 +31,7 @@ test "whatever falls due meanwhile, a figure is only recorded as what it was mea
     ("measure", "Measure now", "Front 0°"),
   )
 
-  tab = open_tab("/?job=new")
-  tab.click("Fill in the sample job")
-  tab.type("Time since the last cut", since_cut)
-  tab.type("A check lasts", check_life)
-  tab.click("Rehearse on the practice clock")
+  tab = rehearse([("Time since the last cut", since_cut), ("A check lasts", check_life)])
   check_gauge(tab, "52.000")
   if tab.is_visible(opener) { tab.press_in(opener, "enter") }
   tab.focus(css("#op-{operation} .input input"))

@@ -1,6 +1,7 @@
 import test_tabs { css, wait }
 import ../machinist {
-  check_gauge, cut, measure, open_practice, ready_to_measure, sign, start_in_the_shop, text,
+  check_gauge, cut, measure, measure_all, open_practice, ready_to_measure, sign, start_in_the_shop,
+  text,
 }
 
 with test_tabs
@@ -8,7 +9,7 @@ with test_tabs
 test "signing opens the record, which has the final readings and all that led to them" {
   tab = open_practice()
   check_gauge(tab, "52.001")
-  measure(tab, "51.975 51.975 51.975 51.975")
+  measure_all(tab, "51.975")
   cut(tab, "0.020")
   tab.click("Measure now")
   measure(tab, "52.029")
@@ -35,7 +36,7 @@ test "signing opens the record, which has the final readings and all that led to
 test "the record's times say when each entry was made, and when the sheet was signed" {
   tab = start_in_the_shop()
   wait(2s)
-  measure(tab, "52.010 52.010 52.010 52.010")
+  measure_all(tab, "52.010")
   wait(1m)
   sign(tab, "R. Ode")
   times = tab.texts(css(".journal tbody tr > :nth-child(2)")).map(time => time.first_bytes(7))

@@ -1,6 +1,6 @@
 import test_tabs { css, wait }
 import ../machinist {
-  cool_and_measure, cut, measure, measure_round, ready_to_measure, start_in_the_shop, text,
+  cool_and_measure, cut, measure, measure_all, ready_to_measure, start_in_the_shop, text,
 }
 
 with test_tabs
@@ -23,10 +23,10 @@ test "the scale shows what was measured, then what's planned" {
 
 test "only readings that count are on the scale" {
   tab = ready_to_measure()
-  measure(tab, "51.975 51.975 51.975 51.975")
+  measure_all(tab, "51.975")
   cut(tab, "0.020")
   tab.click("Measure now")
-  measure(tab, "52.025 52.025 52.025 52.025")
+  measure_all(tab, "52.025")
   expect text(tab, ".approach .scale-row span") == "As roughed | 51.975 | Cut 1 | —"
   wait(11s)
   measure(tab, "52.031 52.030 52.000 51.999")
@@ -36,14 +36,14 @@ test "only readings that count are on the scale" {
 
 test "a long plan shows its first passes and its last" {
   tab = ready_to_measure()
-  measure(tab, "51.515 51.515 51.515 51.515")
+  measure_all(tab, "51.515")
   expect text(tab, ".approach .scale-row span").ends_with("Cut 3 | (51.665) | Cut 10 | (52.015)")
 }
 
 test "the scale marks the reach, and a spring pass that's aimed at it" {
   set_time_limit(120s)
   tab = start_in_the_shop(allows_for_spring: true)
-  measure_round(tab, "51.965")
+  measure_all(tab, "51.965")
   cut(tab, "0.025")
   expect text(tab, ".approach .scale-row span") == "As roughed | 51.965 | Cut 1 | —"
   cool_and_measure(tab, "51.985")
@@ -57,11 +57,11 @@ test "the scale marks the reach, and a spring pass that's aimed at it" {
 
 test "a reach past the largest length that can be typed is still drawn" {
   tab = start_in_the_shop([("Cooling time", "1")], allows_for_spring: true)
-  measure_round(tab, "51.965")
+  measure_all(tab, "51.965")
   cut(tab, "10000")
   tab.click("Record it anyway")
   wait(61s)
-  measure_round(tab, "51.985")
+  measure_all(tab, "51.985")
   expect text(tab, ".approach .scale-row span").ends_with("Reach | (20051.965)")
   expect text(tab, "#op-cut .alert").ends_with("could end at 20051.965 mm, which is oversize.")
 }

@@ -1,5 +1,5 @@
 import test_tabs { BrowserTab, css, open_tab, wait }
-import ../machinist { check_gauge, cut, due, measure, start_in_the_shop, text }
+import ../machinist { check_gauge, cut, due, measure, start_in_the_shop, start_warm, text }
 
 with test_tabs
 
@@ -115,11 +115,7 @@ test "an indicator step has to be above zero and less than a division, or left e
     ("", ""),
   )
 
-  tab = open_tab("/?job=new")
-  tab.click("Fill in the sample job")
-  tab.type("One division", "0.010")
-  tab.type("Indicator step", typed)
-  tab.click("Start on the shop clock")
+  tab = start_warm([("One division", "0.010"), ("Indicator step", typed)])
   expect text(tab, "small.danger") == problem
   expect if problem.is_empty() {
     tab.is_visible("Shop clock")

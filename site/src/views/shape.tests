@@ -1,5 +1,5 @@
 import test_tabs { css }
-import ../machinist { cut, measure, ready_to_measure, text }
+import ../machinist { cut, measure, measure_all, ready_to_measure, text }
 
 with test_tabs
 
@@ -17,7 +17,7 @@ test "the worse taper and the worse ovality are drawn from their own readings" {
 
 test "after a cut, the shape says which survey it's from" {
   tab = ready_to_measure()
-  measure(tab, "51.900 51.900 51.900 51.900")
+  measure_all(tab, "51.900")
   cut(tab, "0.020")
   expect tab.is_visible("Shape as roughed, exaggerated")
   expect text(tab, ".taper figcaption > *") == "Taper 0.000 mm | None measured"

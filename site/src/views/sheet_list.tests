@@ -1,5 +1,8 @@
 import test_tabs { BrowserTab, css, open_tab }
-import ../machinist { check_gauge, due, measure, ready_to_measure, sign, start_in_the_shop, text }
+import ../machinist {
+  check_gauge, due, fill_in_the_sample, measure, measure_all, measured_at, ready_to_measure, sign,
+  start_in_the_shop, text,
+}
 import ../rules/draft { Field }
 
 with test_tabs
@@ -16,7 +19,7 @@ test "sheets from two tabs are both kept, and each is picked up where it was lef
 
 test "the next part starts from the same job, and leaves the signed record alone" {
   tab = ready_to_measure()
-  measure(tab, "52.010 52.010 52.010 52.010")
+  measure_all(tab, "52.010")
   sign(tab, "R. Ode")
   tab.click("All sheets")
   tab.click("Next part like sheet 1")
@@ -77,9 +80,9 @@ fn listed(tab: BrowserTab) -> Text {
   text(tab, ".sheets tbody tr > :first-child, .sheets tbody tr > :nth-child(4)")
 }
 
-fn start_sample(tab: BrowserTab) {
+fn start_another_sheet(tab: BrowserTab) {
   tab.visit("/?job=new")
-  tab.click("Fill in the sample job")
+  fill_in_the_sample(tab)
   tab.click("Start on the shop clock")
 }
 
@@ -87,10 +90,9 @@ const one_unreadable = "1 saved sheet can't be read. It's kept as it is, but can
 
 test "a damaged sheet hides no other, and is kept until it's mended" {
   set_time_limit(120s)
-  tab = start_in_the_shop()
-  measure(tab, "52.010 52.010 52.010 52.010")
+  tab = measured_at("52.010")
   sign(tab, "R. Ode")
-  start_sample(tab)
+  start_another_sheet(tab)
   check_gauge(tab, "52.000")
   alter_saved(tab, "52010", "52050")
   expect listed(tab) == "No. 2, Bearing housing | Cooling, 10:00 left"
@@ -98,7 +100,7 @@ test "a damaged sheet hides no other, and is kept until it's mended" {
   tab.visit("/?sheet=1")
   expect text(tab, "h1, .unreadable") == "That sheet isn't here | {one_unreadable}"
 
-  start_sample(tab)
+  start_another_sheet(tab)
   tab.click("All sheets")
   expect listed(tab).starts_with("No. 3, ") and text(tab, ".unreadable") == one_unreadable
   tab.click("Delete sheet 3")

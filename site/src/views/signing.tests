@@ -1,5 +1,5 @@
 import test_tabs { open_tab }
-import ../machinist { cut, due, measure, ready_to_measure, sign, text }
+import ../machinist { cut, due, measure, measure_all, ready_to_measure, sign, text }
 
 with test_tabs
 
@@ -28,7 +28,7 @@ test "an oversize bore is held, unless the reading was a slip" {
 
 test "a cut in another tab takes the sign-off away" {
   tab = ready_to_measure()
-  measure(tab, "52.010 52.010 52.010 52.010")
+  measure_all(tab, "52.010")
   tab.type("Your name", "R. Ode")
   other = open_tab("/?sheet=1")
   other.click("Record a cut")

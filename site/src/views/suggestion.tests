@@ -1,6 +1,6 @@
 import test_tabs { BrowserTab, css }
 import ../machinist {
-  check_gauge, cool_and_measure, cut, due, measure, measure_round, next_pass, sign,
+  check_gauge, cool_and_measure, correct, cut, due, measure, measure_all, next_pass, sign,
   start_in_the_shop, text,
 }
 
@@ -16,7 +16,7 @@ fn has_collar(tab: BrowserTab) -> Bool { tab.count(css(".suggestion svg")) > 0 }
 test "the dial does the early passes, and the indicator the last" {
   set_time_limit(120s)
   tab = start_in_the_shop(with_indicator)
-  measure_round(tab, "51.898")
+  measure_all(tab, "51.898")
   expect text(tab, ".setting") == "Advance 0.020 mm on radius" and warnings(tab) == ""
   expect text(tab, ".aim").starts_with("That's 2 divisions") and has_collar(tab)
   expect text(tab, ".reach") == ""
@@ -34,18 +34,18 @@ test "the dial does the early passes, and the indicator the last" {
 
 test "where no division fits, there's only a pass if there's an indicator" {
   tab = start_in_the_shop(coarse_dial)
-  measure_round(tab, "51.998")
+  measure_all(tab, "51.998")
   expect warnings(tab).starts_with("No pass is suggested.") and next_pass(tab) == " to nowhere"
 
   other = start_in_the_shop(with_indicator)
-  measure_round(other, "51.998")
+  measure_all(other, "51.998")
   expect text(other, ".setting") == "Advance 0.008 mm on radius with the indicator"
   expect next_pass(other) == "0.008 mm on radius to 52.014 mm."
 }
 
 test "an indicator's setting is in the dial's own sense" {
   tab = start_in_the_shop(with_indicator + [("The dial reads", "Diameter")])
-  measure_round(tab, "51.998")
+  measure_all(tab, "51.998")
   expect text(tab, ".setting") == "Advance 0.017 mm on diameter with the indicator"
 }
 
@@ -59,7 +59,7 @@ test "the indicator takes over from a division that's heavier than the heaviest 
 
 test "when even the indicator is too coarse, he isn't told to use one" {
   tab = start_in_the_shop([("One division", "0.050"), ("Indicator step", "0.030")])
-  measure_round(tab, "51.895")
+  measure_all(tab, "51.895")
   expect warnings(tab)
     == "Even one step of the indicator should take 0.060 mm on diameter, which is more than your "
       + "heaviest pass of 0.050 mm on diameter."
@@ -76,7 +76,7 @@ fn leaves(size: Str) -> Text {
 
 test "a plan that should end undersize says so from its first pass" {
   tab = start_in_the_shop(coarse_dial)
-  measure_round(tab, "51.898")
+  measure_all(tab, "51.898")
   expect text(tab, ".setting") == "Advance 0.020 mm on radius" and warnings(tab) == leaves("51.998")
 }
 
@@ -100,7 +100,7 @@ test "once the indicator has taken over, a taper that it can't mend is warned of
 test "the spring that was held is left out of the correction, but not out of the table" {
   set_time_limit(120s)
   tab = start_in_the_shop(allows_for_spring: true)
-  measure_round(tab, "51.900")
+  measure_all(tab, "51.900")
   expect text(tab, ".reach") == "The reach is 51.900 mm, with no spring held in the bar."
   cut(tab, "0.020")
   cool_and_measure(tab, "51.930")
@@ -145,7 +145,7 @@ fn is_spring_pass(tab: BrowserTab) -> Bool {
 test "a slender bar is brought to size by spring passes" {
   set_time_limit(240s)
   tab = start_in_the_shop(slender_bar, allows_for_spring: true)
-  measure_round(tab, "51.700")
+  measure_all(tab, "51.700")
   expect next_pass(tab) == "0.158 mm on diameter to 51.858 mm."
   cut(tab, "0.158")
   cool_and_measure(tab, "51.811")
@@ -169,7 +169,7 @@ test "a slender bar is brought to size by spring passes" {
 test "without the choice, the same bar has its setting raised" {
   set_time_limit(120s)
   tab = start_in_the_shop(slender_bar)
-  measure_round(tab, "51.700")
+  measure_all(tab, "51.700")
   cut(tab, "0.158")
   cool_and_measure(tab, "51.811")
   expect next_pass(tab) == "0.146 mm on diameter to 51.914 mm."
@@ -179,7 +179,7 @@ test "a spring pass that takes nothing writes off backlash, unless it's in doubt
   set_time_limit(120s)
   is_doubted = each(false, true)
   tab = start_in_the_shop(allows_for_spring: true)
-  measure_round(tab, "51.965")
+  measure_all(tab, "51.965")
   cut(tab, "0.025")
   cool_and_measure(tab, "51.985")
   all_held = "The reach is 52.015 mm, with 0.030 mm on diameter held in the bar."
@@ -201,12 +201,6 @@ test "a spring pass that takes nothing writes off backlash, unless it's in doubt
   }
 }
 
-fn correct_cut_1(tab: BrowserTab, dialed: Str) {
-  tab.click("Was cut 1 entered wrongly?")
-  tab.type("Really dialed for cut 1", dialed)
-  tab.click("Correct the record")
-}
-
 fn could_end_at(ending: Str) -> Text {
   "No pass is suggested. The reach is beyond the middle of the tolerance. "
     + "A spring pass could end at {ending}."
@@ -215,16 +209,16 @@ fn could_end_at(ending: Str) -> Text {
 test "with the reach beyond the middle, he's only told where a spring pass could end" {
   set_time_limit(120s)
   tab = start_in_the_shop(allows_for_spring: true)
-  measure_round(tab, "51.960")
+  measure_all(tab, "51.960")
   cut(tab, "0.030")
   cool_and_measure(tab, "51.995")
   expect warnings(tab) == could_end_at("52.020 mm, which is within the limits")
   expect text(tab, ".setting") == "" and tab.value("What you dialed") == ""
-  correct_cut_1(tab, "0.035")
+  correct(tab, 1, "0.035")
   expect warnings(tab) == could_end_at("52.030 mm, which is within the limits")
-  correct_cut_1(tab, "0.040")
+  correct(tab, 1, "0.040")
   expect warnings(tab) == could_end_at("52.040 mm, which is oversize")
-  correct_cut_1(tab, "0.025")
+  correct(tab, 1, "0.025")
   expect text(tab, ".reach").starts_with("The reach is 52.010 mm")
   expect next_pass(tab) == "0.002 mm on radius to 52.014 mm."
 }
@@ -232,7 +226,7 @@ test "with the reach beyond the middle, he's only told where a spring pass could
 test "a bore that's on size can be signed, and he's warned if one more pass could scrap it" {
   set_time_limit(120s)
   tab = start_in_the_shop(allows_for_spring: true)
-  measure_round(tab, "51.960")
+  measure_all(tab, "51.960")
   cut(tab, "0.040")
   cool_and_measure(tab, "52.005")
   expect due(tab) == "Sign off"
@@ -248,7 +242,7 @@ test "a spring pass waits until no step of the indicator fits" {
   )
 
   tab = start_in_the_shop(changes, allows_for_spring: true)
-  measure_round(tab, "51.960")
+  measure_all(tab, "51.960")
   cut(tab, "0.020")
   cool_and_measure(tab, "51.990")
   expect text(tab, ".reach").starts_with("The reach is 52.000 mm") and warnings(tab) == ""
@@ -258,7 +252,7 @@ test "a spring pass waits until no step of the indicator fits" {
 test "a spring pass that should leave the bore undersize says so" {
   set_time_limit(120s)
   tab = start_in_the_shop(coarse_dial, allows_for_spring: true)
-  measure_round(tab, "51.960")
+  measure_all(tab, "51.960")
   cut(tab, "0.020")
   cool_and_measure(tab, "51.990")
   tab.click("Measure now")

@@ -1,12 +1,13 @@
 import test_tabs { BrowserTab, css, open_tab, wait }
-import ../machinist { check_gauge, cut, due, measure, open_practice, ready_to_measure, sign, text }
+import ../machinist {
+  check_gauge, cut, due, is_warned_of_unsaved, latest_cut, measure, measure_all, open_practice,
+  ready_to_measure, sign, text,
+}
 
 with test_tabs
 
-const undersize = "51.975 51.975 51.975 51.975"
-const on_size = "52.010 52.010 52.010 52.010"
-
-fn is_warned(tab: BrowserTab) -> Bool { tab.is_visible(css(".unsaved")) }
+const undersize = "51.975"
+const on_size = "52.010"
 
 fn is_shut(tab: BrowserTab) -> Bool {
   tab.is_visible("Entries are missing") and not tab.is_visible(css(".operations"))
@@ -14,7 +15,7 @@ fn is_shut(tab: BrowserTab) -> Bool {
 
 fn with_unsaved_cut() -> BrowserTab {
   tab = ready_to_measure()
-  measure(tab, undersize)
+  measure_all(tab, undersize)
   tab.set_storage_full(true)
   cut(tab, "0.020")
   tab
@@ -23,7 +24,7 @@ fn with_unsaved_cut() -> BrowserTab {
 test "a cut that couldn't be saved isn't suggested again after a reload" {
   set_time_limit(120s)
   tab = with_unsaved_cut()
-  expect is_warned(tab) and due(tab) == "Let it cool"
+  expect is_warned_of_unsaved(tab) and due(tab) == "Let it cool"
   tab.reload()
   expect is_shut(tab)
   tab.click("All sheets")
@@ -38,7 +39,7 @@ test "a cut that couldn't be saved isn't suggested again after a reload" {
   expect due(tab) == "Check the gauge"
   check_gauge(tab, "52.000")
   expect text(tab, "#op-measure .standing") == "0 of 4 readings count"
-  measure(tab, on_size)
+  measure_all(tab, on_size)
   sign(tab, "R. Ode")
   expect text(tab, ".stamp") == "Accepted"
   expect text(tab, ".journal tbody tr:nth-child(7) > :first-child") == "Entries lost"
@@ -48,7 +49,7 @@ test "a sheet stays shut while its gap can't be saved" {
   tab = with_unsaved_cut()
   tab.reload()
   tab.click("Go on with a new wait")
-  expect is_shut(tab) and is_warned(tab)
+  expect is_shut(tab) and is_warned_of_unsaved(tab)
   tab.reload()
   expect is_shut(tab)
 }
@@ -60,10 +61,10 @@ test "an unsaved cut shuts the sheet in other tabs, until there's room to save i
   expect is_shut(other)
   tab.set_storage_full(false)
   wait(2.1s)
-  expect not is_warned(tab)
-  expect text(other, "#op-cut .standing") == "Cut 1: dialed 0.020 mm on radius"
+  expect not is_warned_of_unsaved(tab)
+  expect latest_cut(other) == "Cut 1: dialed 0.020 mm on radius"
   tab.reload()
-  expect text(tab, "#op-cut .standing") == "Cut 1: dialed 0.020 mm on radius"
+  expect latest_cut(tab) == "Cut 1: dialed 0.020 mm on radius"
 }
 
 test "deleting an old sheet saves the cut, and leaves nothing of that sheet" {
@@ -74,14 +75,14 @@ test "deleting an old sheet saves the cut, and leaves nothing of that sheet" {
   tab.set_storage_full(false)
   tab.click("Delete")
   tab.visit("/?sheet=2")
-  expect text(tab, "#op-cut .standing") == "Cut 1: dialed 0.020 mm on radius"
+  expect latest_cut(tab) == "Cut 1: dialed 0.020 mm on radius"
   expect tab.stored_keys(:unsent).filter(key => key.starts_with("close-bore-seals/"))
     == ["close-bore-seals/2/intact", "close-bore-seals/2/sealed"]
 }
 
 test "a failed check that couldn't be saved stops the sign-off, even of a sheet from before seals" {
   tab = ready_to_measure()
-  measure(tab, on_size)
+  measure_all(tab, on_size)
   if each(false, true) {
     for key in ["intact", "sealed"] { tab.store(:unsent, "close-bore-seals/1/{key}", none) }
     saved = tab.stored(:unsent, "close-bore") else panic("nothing was saved")
@@ -99,7 +100,7 @@ test "a failed check that couldn't be saved stops the sign-off, even of a sheet 
 
 test "a tab that slept through a failed save can't sign the sheet" {
   tab = ready_to_measure()
-  measure(tab, on_size)
+  measure_all(tab, on_size)
   tab.store(:unsent, "close-bore-seals/1/intact", none, is_heard: false)
   sign(tab, "R. Ode")
   expect is_shut(tab)
@@ -120,7 +121,7 @@ test "a tab with an unsaved reading can't sign once another tab has cut" {
 
 test "a cut that another tab's save wrote over isn't suggested again" {
   tab = ready_to_measure()
-  measure(tab, undersize)
+  measure_all(tab, undersize)
   uncut = tab.stored(:unsent, "close-bore")
   cut(tab, "0.020")
   tab.store(:unsent, "close-bore", uncut)
@@ -143,7 +144,7 @@ test "whichever entry a tab comes to lack, it shuts that sheet and no other" {
   (opener, is_written_over) = (each("Check now", "Record a cut", "Measure now"), each(false, true))
   first = ready_to_measure()
   second = ready_to_measure()
-  measure(second, on_size)
+  measure_all(second, on_size)
   before = second.stored(:unsent, "close-bore")
   if is_written_over {
     enter(second, opener)
