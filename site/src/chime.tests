@@ -1,6 +1,8 @@
 // These run in Chromium, which allows no sound after a reload until there's a click or a key press.
 import test_tabs { BrowserTab, becomes_true, css, open_tab, wait }
-import ./machinist { SilentBell, cut, due, measure_all, start_in_the_shop, start_warm, text }
+import ./machinist {
+  SilentBell, cut, due, late_cut, measure_all, start_in_the_shop, start_warm, text,
+}
 
 with test_tabs, Bell = SilentBell {}
 
@@ -99,4 +101,21 @@ test "with the chime off there's no notice, and turning it on lets it sound" {
   tab.click("Chime when the wait is over")
   wait(1m)
   expect Bell.ring.calls.size == 1
+}
+
+test "another tab follows a late cut, and only chimes if some of the wait was left" {
+  set_time_limit(120s)
+  (minutes, chimes) = each(("1", 2), ("2", 0))
+  tab = start_in_the_shop([("Cooling time", "2")])
+  measure_all(tab, "51.900")
+  other = open_tab("/?sheet=1")
+
+  // The browser lets no tab chime until it's been touched.
+  other.click(css("h1"))
+
+  // That's between two of the other tab's ticks.
+  wait(3m + 500ms)
+  late_cut(tab, minutes)
+  wait(62s)
+  expect due(other) == "Measure" and Bell.ring.calls.size == chimes
 }

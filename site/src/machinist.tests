@@ -60,6 +60,13 @@ pub fn measured_at(size: Str) -> BrowserTab {
   tab
 }
 
+// The same at 51.900, where the first cut is 0.019.
+pub fn ready_to_cut() -> BrowserTab {
+  tab = measured_at("51.900")
+  expect tab.value("What you dialed") == "0.019"
+  tab
+}
+
 pub fn check_gauge(tab: BrowserTab, shown: Str) {
   tab.type("Gauge in the reference", shown)
   tab.press("enter")
@@ -118,6 +125,8 @@ pub fn refusal(tab: BrowserTab) -> Text { said(tab, "#op-cut [role=alert]") }
 
 pub fn latest_cut(tab: BrowserTab) -> Text { text(tab, "#op-cut .standing") }
 
+pub fn cut_times(tab: BrowserTab) -> Text { said(tab, ".cuts tbody tr > :nth-child(2)") }
+
 pub fn correct(tab: BrowserTab, number: Int, dialed: Str) {
   field = "Really dialed for cut {number}"
   if not tab.is_visible(field) { tab.click("Was cut {number} entered wrongly?") }
@@ -144,3 +153,6 @@ pub fn next_pass(tab: BrowserTab) -> Text {
 }
 
 pub fn is_warned_of_unsaved(tab: BrowserTab) -> Bool { tab.is_visible(css(".unsaved")) }
+
+// Readings that take three passes, with a little taper and ovality.
+pub const rough = "51.895 51.893 51.891 51.889"

@@ -1,9 +1,10 @@
 // A plain model of a sheet: the notes that a machinist would keep as he goes, crossing out what no
 // longer counts. It never looks back through a journal, and calls none of the rules.
+import ./drawn_steps { Amount, Diameter, Pause, Step, Steps, measuring }
 import ./examples { moment }
 import ./history { Doubt, Outcome }
 import ./job { Job, sample_job }
-import ./journal { Entry, Event }
+import ./journal { Event }
 import ./length { PositiveLength }
 import ./procedure
 import ./run { Run, TooEarly }
@@ -189,49 +190,6 @@ fn Notepad.on_diameter(self, amount: Int) -> Int {
   if @sense == :radius { 2 * amount } else { amount }
 }
 
-type Amount = Int where 0 <= it <= 30
-type Diameter = Int where 51_940 <= it <= 52_035
-type Pause = Int where 0 <= it <= 31
-
-type Step =
-  | pause(Pause)
-  | good_check
-  | failed_check
-  | read(Point, Diameter)
-  | cut(Amount)
-  | correct(Amount)
-  | lose_entries
-  // Single steps would seldom add up to four readings that count.
-  | measure(Diameter)
-  | cut_and_measure(Amount, Diameter)
-  | spring_pass_and_measure(is_doubted: Bool, size: Diameter)
-
-// Each event, with the minutes that pass before it.
-fn Step.events(self) -> List<(Int, Event?)> {
-  match self {
-    :pause(minutes) => [(minutes, none)]
-    :good_check => [(0, :check(52_002))]
-    :failed_check => [(0, :check(51_997))]
-    :read(point, size) => [(0, :reading(point, size))]
-    :cut(amount) => [(0, :cut(amount))]
-    :correct(amount) => [(0, :correction(amount))]
-    :lose_entries => [(0, :gap)]
-    :measure(size) => measuring(size)
-    :cut_and_measure(amount, size) => Step.cut(amount).events() + measuring(size)
-    :spring_pass_and_measure(is_doubted, size) => Step.cut(0).events()
-      + (if is_doubted { Step.failed_check } else { Step.good_check }).events()
-      + measuring(size)
-  }
-}
-
-fn measuring(largest: Int) -> List<(Int, Event?)> {
-  Step.pause(10).events()
-    + Step.good_check.events()
-    + Point.all.map(point => (0, some(Event.reading(point, largest - Int(point)))))
-}
-
-type Steps = List<Step> where it.size <= 24
-
 test "a sheet agrees with a machinist's notepad" (sense: Sense, choices: Choices, steps: Steps) {
   var run = Run(1, job_with(sense, choices), 0s, false, moment(0s))
   var notepad = Notepad { sense, choices }
@@ -348,66 +306,5 @@ test "however a bar springs, the suggestions never set it to cut past the middle
       (in_the_bar * (if setting.amount == 0 { max(percent, 50) } else { percent })).ceil_div(100)
     (size, in_the_bar) = (size + taken, in_the_bar - taken)
     work_both(edit run, edit notepad, [(0, some(Event.cut(setting.amount)))] + measuring(size))
-  }
-}
-
-type Removed = Int where 0 <= it <= 90
-
-test "whatever happens between two surveys, a cut like the last stops at the middle" (
-  sense: Sense,
-  amount: Amount,
-  removed: Removed,
-  meanwhile: Steps,
-) {
-  var sheet = Sheet(Job { ..sample_job, dial: Dial { sense, division: 1 } }, moment(0s))
-  steps = [Step.measure(51_940), Step.cut(max(amount, 1))]
-    + meanwhile.filter(
-      step => step is not :cut(_)
-        | :cut_and_measure(_, _)
-        | :spring_pass_and_measure(_, _)
-        | :correct(_)
-    )
-    + [Step.measure(51_940 + removed)]
-  work(edit sheet, steps)
-
-  :undersize(plan) = procedure.finding(sheet) else return
-  to_dial = List.filled_by(plan.count, index => Int(plan.pass(index).setting.amount)).sum()
-  expect to_dial * removed <= (52_015 - 51_940 - removed) * max(amount, 1)
-}
-
-// The sample job's heaviest pass is 0.050, so up to 0.006 on radius is light.
-type Skim = Int where 0 <= it <= 6
-type Unreliable = light(Skim) | across_a_failed_check(Amount) | across_a_gap(Amount)
-type UnreliableCuts = List<(Unreliable, Diameter)> where it.size <= 6
-
-fn Unreliable.steps(self) -> List<Step> {
-  match self {
-    :light(amount) => [:cut(amount)]
-    :across_a_failed_check(amount) => [:cut(amount), :failed_check]
-    :across_a_gap(amount) => [:cut(amount), :lose_entries]
-  }
-}
-
-test "after any history, no run of light or doubted cuts makes the page expect less" (
-  earlier: Steps,
-  start: Diameter,
-  cuts: UnreliableCuts,
-  allows_for_spring: Bool,
-) {
-  var sheet = Sheet(Job { ..sample_job, allows_for_spring }, moment(0s))
-  work(edit sheet, earlier + [Step.measure(start)])
-  for (cut, size) in cuts {
-    before = history.response(sheet.job, history.stages(sheet))
-    work(edit sheet, cut.steps() + [Step.measure(size)])
-    after = history.response(sheet.job, history.stages(sheet))
-    expect after.removed * before.dialed >= before.removed * after.dialed
-  }
-}
-
-fn work(edit sheet: Sheet, steps: [Step]) {
-  var now = sheet.entries[sheet.entries.size - 1].at
-  for (minutes, happening) in steps.flat_map(step => step.events()) {
-    now += 1m * minutes
-    if happening is some(event) { expect sheet.record(Entry { at: now, event }) }
   }
 }

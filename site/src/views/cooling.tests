@@ -1,6 +1,9 @@
 import test_tabs { BrowserTab, css, open_tab, wait }
 import ../chime { Bell }
-import ../machinist { SilentBell, cut, due, latest_cut, measure_all, ready_to_measure, text }
+import ../machinist {
+  SilentBell, cut, due, late_cut, latest_cut, measure_all, next_pass, ready_to_cut,
+  ready_to_measure, said, text,
+}
 
 with test_tabs
 
@@ -81,4 +84,39 @@ test "the end of a wait chimes once, unless the chime is off" with Bell = Silent
   expect Bell.ring.calls.size == 0
   wait(3s)
   expect Bell.ring.calls.size == (if is_on { 1 } else { 0 })
+}
+
+test "a wait that's already over leads straight to measuring, with no chime"
+    with Bell = SilentBell {} {
+  set_time_limit(120s)
+  tab = ready_to_cut()
+  wait(20m)
+  late_cut(tab, each("15", "10"))
+  expect due(tab) == "Measure" and text(tab, "#op-measure .standing") == "0 of 4 readings count"
+  wait(2s)
+  measure_all(tab, "51.938")
+  expect next_pass(tab) == "0.019 mm on radius to 51.976 mm."
+  expect tab.value("Minutes since it ended") == "" and Bell.ring.calls.size == 0
+}
+
+test "a late cut doesn't revive a gauge check that has lapsed" {
+  set_time_limit(120s)
+  tab = ready_to_cut()
+  wait(45m)
+  late_cut(tab, "40")
+  expect said(tab, "#op-wait .standing") == "Cool since 9:15" and due(tab) == "Check the gauge"
+}
+
+test "on the practice clock, the eight minutes that are left take eight seconds"
+    with Bell = SilentBell {} {
+  set_time_limit(120s)
+  tab = ready_to_measure()
+  measure_all(tab, "51.900")
+  wait(3m)
+  late_cut(tab, "2")
+  expect text(tab, "[role=timer]") == "8:00" and said(tab, ".clock-bar .time") == "9:03"
+  wait(7.8s)
+  expect due(tab) == "Let it cool"
+  wait(0.4s)
+  expect due(tab) == "Measure" and Bell.ring.calls.size == 1
 }

@@ -1,91 +1,19 @@
-import test_tabs { wait }
+// The forms for a cut, and for mending what was entered for the last one.
+import test_tabs { BrowserTab, open_tab, wait }
+import ../chime { Bell }
 import ../machinist {
-  check_gauge, cool_and_measure, correct, cut, due, latest_cut, measure, measure_all, measured_at,
-  next_pass, ready_to_measure, start_in_the_shop, text,
+  SilentBell, check_gauge, correct, cut, cut_fields, cut_times, due, is_warned_of_unsaved, late_cut,
+  latest_cut, measure, measure_all, measured_at, next_pass, ready_to_cut, ready_to_measure, refusal,
+  rough, said, start_in_the_shop, text,
 }
 
-with test_tabs
-
-const rough = "51.895 51.893 51.891 51.889"
-
-test "the first setting is a third of the stock, on radius" {
-  tab = ready_to_measure()
-  measure(tab, rough)
-  expect text(tab, ".suggestion .caption") == "Next: cut 1 of 3 planned"
-  expect text(tab, ".setting") == "Advance 0.020 mm on radius"
-  expect text(tab, ".aim")
-    == "That's 20 divisions on from the last cut, or 0.040 mm on diameter. "
-      + "It aims the largest reading at 51.935 mm."
-  expect text(tab, ".suggestion text") == "10 | 15 | 20 | 25 | 30"
-  expect tab.value("What you dialed") == "0.020" and text(tab, "#op-cut .suffix") == "mm on radius"
-}
+with test_tabs, Bell = SilentBell {}
 
 test "one Enter too many after the last reading doesn't record a cut" {
   tab = ready_to_measure()
   measure(tab, rough)
   tab.press("enter")
   expect due(tab) == "Cut"
-}
-
-test "the next setting is corrected by what came off" {
-  tab = ready_to_measure()
-  measure(tab, rough)
-  cut(tab, "0.025")
-  expect latest_cut(tab) == "Cut 1: dialed 0.025 mm on radius"
-  wait(11s)
-
-  // Of 0.050, 0.040 came off. The 0.080 that's left takes two passes, each dialed at 0.050.
-  measure(tab, "51.935 51.933 51.931 51.929")
-  expect text(tab, ".setting") == "Advance 0.025 mm on radius"
-  expect text(tab, ".comparison")
-    == "Cut 1: you dialed 0.050 mm on diameter, and 0.040 mm came off. "
-      + "This setting is raised by about 25% to suit."
-}
-
-test "a slip in what was dialed is noticed, and can be corrected without a new wait" {
-  tab = ready_to_measure()
-  measure(tab, rough)
-  cut(tab, "0.010")
-  wait(11s)
-  measure(tab, "51.935 51.933 51.931 51.929")
-  expect text(tab, ".setting") == "Advance 0.010 mm on radius"
-  expect text(tab, "#op-cut .alert").starts_with("Far more came off than was dialed.")
-  expect text(tab, ".comparison").ends_with("lowered by about 50% to suit.")
-  correct(tab, 1, "0.020")
-  expect text(tab, ".setting") == "Advance 0.020 mm on radius" and text(tab, "#op-cut .alert") == ""
-}
-
-test "a cut that took far too little is queried, and raises the next setting by only half" {
-  tab = ready_to_measure()
-  measure_all(tab, "51.975")
-  cut(tab, "0.020")
-  wait(11s)
-  measure_all(tab, "51.995")
-  expect text(tab, ".setting") == "Advance 0.015 mm on radius"
-  expect text(tab, ".comparison").ends_with("raised by about 50% to suit.")
-  expect text(tab, "#op-cut .alert").starts_with("Far less came off than was dialed.")
-}
-
-test "a comparison that's in doubt still lowers the setting, and keeps its warning" {
-  set_time_limit(120s)
-  tab = ready_to_measure()
-  measure_all(tab, "51.895")
-  cut(tab, "0.020")
-  tab.click("Check now")
-  check_gauge(tab, "52.003")
-  check_gauge(tab, "52.000")
-  wait(11s)
-  measure_all(tab, "51.975")
-  expect text(tab, ".setting") == "Advance 0.010 mm on radius"
-  expect text(tab, ".comparison").contains("by about 50% to suit. Those figures are in doubt")
-  expect text(tab, "#op-cut .alert").starts_with("Far more came off than was dialed.")
-}
-
-test "of two uneven passes, the first is both suggested and filled in" {
-  tab = ready_to_measure()
-  measure_all(tab, "51.917")
-  expect text(tab, ".setting") == "Advance 0.025 mm on radius"
-  expect tab.value("What you dialed") == "0.025"
 }
 
 test "measuring a point again changes the figure that's filled in" {
@@ -104,15 +32,6 @@ test "what he typed isn't swapped for the suggestion when he looks at the record
   expect not tab.is_visible("What you dialed")
   tab.click("Process sheet")
   expect tab.value("What you dialed") == "0.012"
-}
-
-test "with one end past the middle, he's left to choose a pass for himself" {
-  tab = ready_to_measure()
-  measure(tab, "52.020 52.020 51.998 51.998")
-  expect text(tab, "#op-cut .alert").starts_with("No pass is suggested.")
-  expect tab.value("What you dialed") == ""
-  cut(tab, "0")
-  expect due(tab) == "Let it cool"
 }
 
 test "every setting that's shown or asked for is in the dial's own sense" {
@@ -137,123 +56,235 @@ test "every setting that's shown or asked for is in the dial's own sense" {
     == "0.021 mm on {sense} | 0.019 mm on {sense}"
 }
 
-test "a division that's heavier than the heaviest pass comes with a warning" {
-  tab = start_in_the_shop([("One division", "0.050")])
-  measure(tab, rough)
-  expect text(tab, ".setting") == "Advance 0.050 mm on radius"
-  expect text(tab, "#op-cut .alert")
-    == "Even one division should take 0.100 mm on diameter, which is more than your heaviest pass "
-      + "of 0.050 mm on diameter. Consider a finer advance, set with an indicator. | "
-      + "This plan should leave the smallest reading at 51.989 mm, which is undersize."
-}
-
-test "a division that's just the heaviest pass isn't called too heavy" {
-  tab = start_in_the_shop([("One division", "0.025")])
-  measure(tab, rough)
-  expect text(tab, ".setting") == "Advance 0.025 mm on radius"
-  expect text(tab, "#op-cut .alert")
-    == "This plan should leave the smallest reading at 51.989 mm, which is undersize."
-}
-
-test "a skim after a cut that took double doesn't raise the setting" {
-  set_time_limit(120s)
-  tab = measured_at("51.895")
-  cut(tab, "0.020")
-  cool_and_measure(tab, "51.975")
-  cut(tab, "0.001")
-  cool_and_measure(tab, "51.976")
-  expect next_pass(tab) == "0.009 mm on radius to 52.012 mm."
-  expect text(tab, ".comparison")
-    == "Cut 1: you dialed 0.040 mm on diameter, and 0.080 mm came off. "
-      + "This setting is lowered by about 50% to suit. Cut 2 was too light to go by."
-  expect text(tab, "#op-cut .alert").starts_with("Far more came off than was dialed.")
-  expect text(tab, ".cuts tbody tr > :nth-child(5)") == "— | 0.080 | 0.001"
-}
-
-test "a cut under a quarter of the heaviest pass is passed over, and one of just a quarter isn't" {
-  set_time_limit(120s)
-  (heaviest, pass, planned, comparison) = each(
-    (
-      "0.050",
-      "0.023 mm on radius to 52.015 mm.",
-      "Next: cut 2 of 2 planned",
-      "There's no reliably measured cut to go by yet, so this setting takes the dial at its word. "
-        + "Cut 1 was too light to go by.",
-    ),
-    (
-      "0.048",
-      "0.015 mm on radius to 51.992 mm.",
-      "Next: cut 2 of 3 planned",
-      "Cut 1: you dialed 0.012 mm on diameter, and 0.009 mm came off. "
-        + "This setting is raised by about 33% to suit.",
-    ),
-  )
-
-  tab = start_in_the_shop([("Heaviest pass", heaviest)])
-  measure_all(tab, "51.960")
-  cut(tab, "0.006")
-  cool_and_measure(tab, "51.969")
-  expect next_pass(tab) == pass and text(tab, ".suggestion .caption") == planned
-  expect text(tab, ".comparison") == comparison
-}
-
-test "a light cut that took more lowers the setting, until there's a reliable one" {
+test "a begun cut outlasts a correction of the last one" {
   set_time_limit(180s)
-  tab = measured_at("51.900")
-  cut(tab, "0.020")
-  cool_and_measure(tab, "51.940")
-  cut(tab, "0.005")
-  cool_and_measure(tab, "51.955")
-  by_cut_2 = "Cut 2: you dialed 0.010 mm on diameter, and 0.015 mm came off. "
-    + "This setting is lowered by about 33% to suit."
-  expect next_pass(tab) == "0.010 mm on radius to 51.985 mm."
-  expect text(tab, ".comparison") == by_cut_2
-
-  cut(tab, "0.001")
-  cool_and_measure(tab, "51.956")
-  expect next_pass(tab) == "0.010 mm on radius to 51.986 mm."
-  expect text(tab, ".comparison") == "{by_cut_2} Cut 3 was too light to go by."
-
-  cut(tab, "0.010")
-  cool_and_measure(tab, "51.976")
-  expect next_pass(tab) == "0.019 mm on radius to 52.014 mm."
-  expect text(tab, ".comparison")
-    == "Cut 4: you dialed 0.020 mm on diameter, and 0.020 mm came off. "
-      + "This setting needs no correction."
-}
-
-test "cuts that are compared together are light or not by their sum" {
-  set_time_limit(120s)
-  (dialed, size, pass, ending) = each(
-    ("0.004", "51.972", "0.014 mm on radius to 51.993 mm.", "raised by about 33% to suit."),
-    ("0.003", "51.969", "0.023 mm on radius to 52.015 mm.", "together were too light to go by."),
-  )
-
-  tab = measured_at("51.960")
-  cut(tab, dialed)
+  tab = measured_at("51.965")
+  cut(tab, "0.022")
+  wait(10m + 1s)
+  measure_all(tab, "52.003")
+  wait(5m)
   tab.click("Record a cut")
-  cut(tab, dialed)
-  cool_and_measure(tab, size)
-  expect next_pass(tab) == pass
-  expect text(tab, ".comparison").contains("Cuts 1 to 2 together")
-  expect text(tab, ".comparison").ends_with(ending)
+  tab.type("What you dialed", "0.005")
+  tab.type("Minutes since it ended", "2")
+  correct(tab, 1, "0.019")
+  expect cut_fields(tab) == ("0.005", "2")
+  tab.click("Cut done, start the wait")
+  expect latest_cut(tab) == "Cut 2: dialed 0.005 mm on radius"
+  expect text(tab, "[role=timer]") == "8:00" and not tab.is_visible("Your name")
 }
 
-test "a doubted cut still guides after a skim" {
+test "a begun cut outlasts a gauge check that's due" {
   set_time_limit(180s)
   tab = measured_at("51.900")
-  cut(tab, "0.020")
-  cool_and_measure(tab, "51.940")
-  cut(tab, "0.010")
-  tab.click("Check now")
-  check_gauge(tab, "52.003")
+  cut(tab, "0.019")
+  wait(35m)
+  expect due(tab) == "Check the gauge"
+  tab.click("Record a cut")
+  tab.type("What you dialed", "0.005")
   check_gauge(tab, "52.000")
-  cool_and_measure(tab, "51.970")
-  cut(tab, "0.001")
-  cool_and_measure(tab, "51.971")
-  expect next_pass(tab) == "0.014 mm on radius to 52.013 mm."
-  expect text(tab, ".comparison")
-    == "Cut 2: you dialed 0.020 mm on diameter, and 0.030 mm came off. "
-      + "This setting is lowered by about 33% to suit. Those figures are in doubt, but it's safer "
-      + "to go by them than to ignore them. Cut 3 was too light to go by."
+  expect cut_fields(tab) == ("0.005", "")
+  tab.click("Cut done, start the wait")
+  expect text(tab, "#op-wait .standing").starts_with("Warm until 9:45:00")
+}
+
+test "a begun cut outlasts a failed check, and starts afresh once it's closed" {
+  tab = measured_at("51.900")
+  tab.type("What you dialed", "0.017")
+  tab.click("Check now")
+  check_gauge(tab, "52.009")
+  check_gauge(tab, "52.000")
+  expect due(tab) == "Measure" and cut_fields(tab) == ("0.017", "")
+  tab.click("Close")
+  expect cut_fields(tab) is none
+  measure_all(tab, "51.900")
+  expect cut_fields(tab) == ("0.019", "") and latest_cut(tab) == "No finishing cuts yet"
+}
+
+fn kept_line(tab: BrowserTab) -> Text { text(tab, "#op-cut .kept") }
+
+// Cut 1 was dialed at 0.019, but is on record as 0.022.
+fn after_a_slip() -> BrowserTab {
+  tab = measured_at("51.900")
+  cut(tab, "0.022")
+  wait(10m + 1s)
+  measure_all(tab, "51.938")
+  wait(5m)
+  expect cut_fields(tab) == ("0.022", "")
+  tab
+}
+
+test "correcting the last cut leaves the next one's figure, and says so" {
+  set_time_limit(180s)
+  tab = after_a_slip()
+  tab.type("What you dialed", "0.017")
+  tab.type("Minutes since it ended", "2")
+  expect kept_line(tab) == ""
+  correct(tab, 1, "0.019")
+  expect text(tab, ".setting") == "Advance 0.019 mm on radius" and cut_fields(tab) == ("0.017", "2")
+  expect kept_line(tab) == "The suggestion is now 0.019 mm on radius. Your figure was kept."
+  tab.click("Cut done, start the wait")
+  wait(8m + 1s)
+  measure_all(tab, "51.972")
+  expect text(tab, ".cuts tbody tr:last-child > :nth-child(6)") == "0.000"
+  expect next_pass(tab) == "0.021 mm on radius to 52.014 mm." and kept_line(tab) == ""
+}
+
+test "the field follows the suggestion until either field is typed in" {
+  set_time_limit(180s)
+  is_begun = each(true, false)
+  tab = after_a_slip()
+  if is_begun { tab.type("Minutes since it ended", "2") }
+  correct(tab, 1, "0.019")
+  expect tab.value("What you dialed") == (if is_begun { "0.022" } else { "0.019" })
+  expect kept_line(tab).ends_with("Your figure was kept.") == is_begun
+}
+
+test "a refused cut's figure gives way to the one that's typed next" {
+  tab = measured_at("51.900")
+  late_cut(tab, "5")
+  expect refusal(tab).starts_with("This cut can't be put before the reading")
+  tab.type("Minutes since it ended", "")
+  tab.type("What you dialed", "0.017")
+  tab.click("Measure now")
+  measure_all(tab, "51.950")
+  expect text(tab, ".setting") == "Advance 0.016 mm on radius" and cut_fields(tab) == ("0.017", "")
+  expect kept_line(tab) == "The suggestion is now 0.016 mm on radius. Your figure was kept."
+  tab.click("Cut done, start the wait")
+  expect latest_cut(tab) == "Cut 1: dialed 0.017 mm on radius"
+}
+
+test "a refused cut starts afresh once it's recorded in another tab" {
+  set_time_limit(180s)
+  tab = measured_at("51.900")
+  other = open_tab("/?sheet=1")
+  wait(6m)
+  late_cut(tab, "9")
+  expect refusal(tab).ends_with("Enter at most 6 minutes.")
+  late_cut(other, "4")
+  wait(6m + 1s)
+  measure_all(other, "51.990")
+  expect text(tab, ".setting") == "Advance 0.005 mm on radius" and cut_fields(tab) == ("0.005", "")
+  expect refusal(tab) == "" and kept_line(tab) == ""
+}
+
+test "a correction that's half typed isn't offered for a later cut of the same size" {
+  tab = measured_at("51.900")
+  cut(tab, "0.019")
+  tab.click("Record a cut")
+  tab.click("Was cut 1 entered wrongly?")
+  tab.type("Really dialed for cut 1", "0.020")
+  other = open_tab("/?sheet=1")
+  other.click("Record a cut")
+  cut(other, "0.019")
+  if not tab.is_visible("Really dialed for cut 2") { tab.click("Was cut 2 entered wrongly?") }
+  expect tab.value("Really dialed for cut 2") == ""
+}
+
+test "the end of a wait leaves the focus in a begun cut, whatever else has been opened" {
+  set_time_limit(120s)
+  tab = start_in_the_shop([("Cooling time", "1")])
+  measure_all(tab, "51.900")
+  cut(tab, "0.019")
+  tab.click("Record a cut")
+  tab.type("What you dialed", "0.00")
+  opener = each("Check now", "Measure now")
+  tab.click(opener)
+  if opener == "Check now" { check_gauge(tab, "52.000") }
+  tab.focus("What you dialed")
+  wait(61s)
+  expect due(tab) == "Measure" and tab.is_focused("What you dialed")
+}
+
+test "a cut that another tab's cut had refused stays until it's recorded, as the next one" {
+  set_time_limit(120s)
+  tab = start_in_the_shop([("Cooling time", "1")])
+  measure_all(tab, "51.900")
+  uncut = tab.stored(:unsent, "close-bore")
+  wait(1s)
+  cut(tab, "0.019")
+  with_cut = tab.stored(:unsent, "close-bore")
+  tab.store(:unsent, "close-bore", uncut, is_heard: false)
+  tab.reload()
+  tab.store(:unsent, "close-bore", with_cut, is_heard: false)
+  tab.type("What you dialed", "0.004")
+  late_cut(tab, "1")
+  tab.click("Check now")
+  check_gauge(tab, "52.000")
+  wait(61s)
+  expect cut_fields(tab) == ("0.004", "1")
+  expect refusal(tab).starts_with("This cut can't be put before the last cut")
+  tab.click("Cut done, start the wait")
+  expect latest_cut(tab) == "Cut 2: dialed 0.004 mm on radius" and cut_fields(tab) is none
+}
+
+test "minutes that can't be taken are refused, and what was typed is kept" {
+  set_time_limit(120s)
+  tab = ready_to_cut()
+  wait(6m)
+  saved = tab.stored(:unsent, "close-bore")
+  unreadable = "Enter whole minutes, from 0 up to a week."
+  too_early = "This cut can't be put before the reading at 9:00. Enter at most 6 minutes."
+  for (typed, why) in [
+    ("-1", unreadable), ("2.5", unreadable), ("soon", unreadable), ("10081", unreadable),
+    ("7", too_early), ("10080", too_early),
+  ] {
+    late_cut(tab, typed)
+    expect refusal(tab) == why and tab.stored(:unsent, "close-bore") == saved
+    expect tab.value("What you dialed") == "0.019" and tab.value("Minutes since it ended") == typed
+  }
+
+  tab.type("Minutes since it ended", "6")
+  expect refusal(tab) == ""
+  tab.press("enter")
+  expect cut_times(tab) == "8:15 | 9:00"
+}
+
+test "the minutes outlast a setting that's refused or queried" {
+  set_time_limit(120s)
+  tab = ready_to_cut()
+  wait(6m)
+  tab.type("Minutes since it ended", "4")
+  cut(tab, "0.0191")
+  cut(tab, "0.300")
+  tab.click("Record it anyway")
+  expect cut_times(tab) == "8:15 | 9:02"
+}
+
+test "a late cut can't shorten the wait of a cut that another tab has entered" {
+  set_time_limit(120s)
+  tab = ready_to_cut()
+  uncut = tab.stored(:unsent, "close-bore")
+  wait(3m)
+  cut(tab, "0.019")
+  with_cut = tab.stored(:unsent, "close-bore")
+
+  // This tab hasn't heard of that cut.
+  tab.store(:unsent, "close-bore", uncut, is_heard: false)
+  tab.reload()
+  wait(1m)
+  tab.store(:unsent, "close-bore", with_cut, is_heard: false)
+  late_cut(tab, "2")
+  expect tab.stored(:unsent, "close-bore") == with_cut and cut_times(tab) == "8:15 | 9:03"
+  expect refusal(tab)
+    == "This cut can't be put before the last cut, which ended at 9:03. Enter at most 1 minute."
+  expect tab.value("What you dialed") == "0.019" and tab.value("Minutes since it ended") == "2"
+}
+
+test "a cut that was lost can't shorten the wait that follows the gap" {
+  set_time_limit(120s)
+  tab = ready_to_cut()
+  wait(2m)
+  tab.set_storage_full(true)
+  late_cut(tab, "1")
+  expect is_warned_of_unsaved(tab)
+  tab.reload()
+  tab.set_storage_full(false)
+  tab.click("Go on with a new wait")
+  tab.click("Record a cut")
+  tab.type("What you dialed", "0.019")
+  late_cut(tab, "1")
+  expect refusal(tab)
+    == "This cut can't be put before the new wait that followed the lost entries at 9:02. "
+      + "Leave the minutes empty."
+  expect said(tab, "#op-wait .standing") == "Warm until 9:12"
 }

@@ -1,7 +1,7 @@
 import test_tabs { BrowserTab, css }
 import ../machinist {
-  check_gauge, cool_and_measure, correct, cut, due, measure, measure_all, next_pass, sign,
-  start_in_the_shop, text,
+  check_gauge, cool_and_measure, correct, cut, due, measure, measure_all, next_pass,
+  ready_to_measure, rough, sign, start_in_the_shop, text,
 }
 
 with test_tabs
@@ -12,6 +12,52 @@ const with_indicator: List<(Str, Str)> = [("One division", "0.010"), ("Indicator
 fn warnings(tab: BrowserTab) -> Text { text(tab, "#op-cut .alert") }
 
 fn has_collar(tab: BrowserTab) -> Bool { tab.count(css(".suggestion svg")) > 0 }
+
+test "the first setting is a third of the stock, on radius" {
+  tab = ready_to_measure()
+  measure(tab, rough)
+  expect text(tab, ".suggestion .caption") == "Next: cut 1 of 3 planned"
+  expect text(tab, ".setting") == "Advance 0.020 mm on radius"
+  expect text(tab, ".aim")
+    == "That's 20 divisions on from the last cut, or 0.040 mm on diameter. "
+      + "It aims the largest reading at 51.935 mm."
+  expect text(tab, ".suggestion text") == "10 | 15 | 20 | 25 | 30"
+  expect tab.value("What you dialed") == "0.020" and text(tab, "#op-cut .suffix") == "mm on radius"
+}
+
+test "of two uneven passes, the first is both suggested and filled in" {
+  tab = ready_to_measure()
+  measure_all(tab, "51.917")
+  expect text(tab, ".setting") == "Advance 0.025 mm on radius"
+  expect tab.value("What you dialed") == "0.025"
+}
+
+test "with one end past the middle, he's left to choose a pass for himself" {
+  tab = ready_to_measure()
+  measure(tab, "52.020 52.020 51.998 51.998")
+  expect text(tab, "#op-cut .alert").starts_with("No pass is suggested.")
+  expect tab.value("What you dialed") == ""
+  cut(tab, "0")
+  expect due(tab) == "Let it cool"
+}
+
+test "a division that's heavier than the heaviest pass comes with a warning" {
+  tab = start_in_the_shop([("One division", "0.050")])
+  measure(tab, rough)
+  expect text(tab, ".setting") == "Advance 0.050 mm on radius"
+  expect text(tab, "#op-cut .alert")
+    == "Even one division should take 0.100 mm on diameter, which is more than your heaviest pass "
+      + "of 0.050 mm on diameter. Consider a finer advance, set with an indicator. | "
+      + "This plan should leave the smallest reading at 51.989 mm, which is undersize."
+}
+
+test "a division that's just the heaviest pass isn't called too heavy" {
+  tab = start_in_the_shop([("One division", "0.025")])
+  measure(tab, rough)
+  expect text(tab, ".setting") == "Advance 0.025 mm on radius"
+  expect text(tab, "#op-cut .alert")
+    == "This plan should leave the smallest reading at 51.989 mm, which is undersize."
+}
 
 test "the dial does the early passes, and the indicator the last" {
   set_time_limit(120s)
@@ -95,28 +141,6 @@ test "once the indicator has taken over, a taper that it can't mend is warned of
   tab = start_in_the_shop(with_indicator)
   measure(tab, "51.990 51.990 51.970 51.970")
   expect next_pass(tab) == "0.012 mm on radius to 52.014 mm." and warnings(tab) == leaves("51.994")
-}
-
-test "the spring that was held is left out of the correction, but not out of the table" {
-  set_time_limit(120s)
-  tab = start_in_the_shop(allows_for_spring: true)
-  measure_all(tab, "51.900")
-  expect text(tab, ".reach") == "The reach is 51.900 mm, with no spring held in the bar."
-  cut(tab, "0.020")
-  cool_and_measure(tab, "51.930")
-  expect text(tab, ".reach") == "The reach is 51.940 mm, with 0.010 mm on diameter held in the bar."
-  expect next_pass(tab) == "0.019 mm on radius to 51.978 mm."
-  expect text(tab, ".comparison")
-    == "Cut 1: you dialed 0.040 mm on diameter, and 0.030 mm came off. "
-      + "This setting isn't raised, since the bar may give the rest back."
-
-  cut(tab, "0.020")
-  cool_and_measure(tab, "51.990")
-  expect text(tab, ".cuts tbody tr > :nth-child(5)") == "— | 0.030 | 0.060"
-  expect next_pass(tab) == "0.010 mm on radius to 52.015 mm."
-  expect text(tab, ".comparison")
-    == "Cut 2: you dialed 0.040 mm on diameter, and 0.060 mm came off. Less the 0.010 mm of spring "
-      + "that was held before, that's 0.050 mm. This setting is lowered by about 20% to suit."
 }
 
 test "spring that came back is no reason to suspect the dial" {

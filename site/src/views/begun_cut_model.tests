@@ -1,8 +1,8 @@
 // Does things in any order, and compares the cut's form with a plain account of what was typed.
 import random
 import test_tabs { BrowserTab, css, open_tab, wait }
-import ./chime { Bell }
-import ./machinist {
+import ../chime { Bell }
+import ../machinist {
   SilentBell, check_gauge, correct, cut, cut_fields, latest_cut, measure, rehearse, sign, text,
 }
 

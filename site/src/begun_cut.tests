@@ -1,170 +1,0 @@
-// A cut that's been typed and not yet recorded. A test's clock starts at 9:00.
-import test_tabs { BrowserTab, open_tab, wait }
-import ./chime { Bell }
-import ./machinist {
-  SilentBell, check_gauge, correct, cut, cut_fields, due, late_cut, latest_cut, measure_all,
-  measured_at, next_pass, refusal, start_in_the_shop, text,
-}
-
-with test_tabs, Bell = SilentBell {}
-
-test "a begun cut outlasts a correction of the last one" {
-  set_time_limit(180s)
-  tab = measured_at("51.965")
-  cut(tab, "0.022")
-  wait(10m + 1s)
-  measure_all(tab, "52.003")
-  wait(5m)
-  tab.click("Record a cut")
-  tab.type("What you dialed", "0.005")
-  tab.type("Minutes since it ended", "2")
-  correct(tab, 1, "0.019")
-  expect cut_fields(tab) == ("0.005", "2")
-  tab.click("Cut done, start the wait")
-  expect latest_cut(tab) == "Cut 2: dialed 0.005 mm on radius"
-  expect text(tab, "[role=timer]") == "8:00" and not tab.is_visible("Your name")
-}
-
-test "a begun cut outlasts a gauge check that's due" {
-  set_time_limit(180s)
-  tab = measured_at("51.900")
-  cut(tab, "0.019")
-  wait(35m)
-  expect due(tab) == "Check the gauge"
-  tab.click("Record a cut")
-  tab.type("What you dialed", "0.005")
-  check_gauge(tab, "52.000")
-  expect cut_fields(tab) == ("0.005", "")
-  tab.click("Cut done, start the wait")
-  expect text(tab, "#op-wait .standing").starts_with("Warm until 9:45:00")
-}
-
-test "a begun cut outlasts a failed check, and starts afresh once it's closed" {
-  tab = measured_at("51.900")
-  tab.type("What you dialed", "0.017")
-  tab.click("Check now")
-  check_gauge(tab, "52.009")
-  check_gauge(tab, "52.000")
-  expect due(tab) == "Measure" and cut_fields(tab) == ("0.017", "")
-  tab.click("Close")
-  expect cut_fields(tab) is none
-  measure_all(tab, "51.900")
-  expect cut_fields(tab) == ("0.019", "") and latest_cut(tab) == "No finishing cuts yet"
-}
-
-fn kept_line(tab: BrowserTab) -> Text { text(tab, "#op-cut .kept") }
-
-// Cut 1 was dialed at 0.019, but is on record as 0.022.
-fn after_a_slip() -> BrowserTab {
-  tab = measured_at("51.900")
-  cut(tab, "0.022")
-  wait(10m + 1s)
-  measure_all(tab, "51.938")
-  wait(5m)
-  expect cut_fields(tab) == ("0.022", "")
-  tab
-}
-
-test "correcting the last cut leaves the next one's figure, and says so" {
-  set_time_limit(180s)
-  tab = after_a_slip()
-  tab.type("What you dialed", "0.017")
-  tab.type("Minutes since it ended", "2")
-  expect kept_line(tab) == ""
-  correct(tab, 1, "0.019")
-  expect text(tab, ".setting") == "Advance 0.019 mm on radius" and cut_fields(tab) == ("0.017", "2")
-  expect kept_line(tab) == "The suggestion is now 0.019 mm on radius. Your figure was kept."
-  tab.click("Cut done, start the wait")
-  wait(8m + 1s)
-  measure_all(tab, "51.972")
-  expect text(tab, ".cuts tbody tr:last-child > :nth-child(6)") == "0.000"
-  expect next_pass(tab) == "0.021 mm on radius to 52.014 mm." and kept_line(tab) == ""
-}
-
-test "the field follows the suggestion until either field is typed in" {
-  set_time_limit(180s)
-  is_begun = each(true, false)
-  tab = after_a_slip()
-  if is_begun { tab.type("Minutes since it ended", "2") }
-  correct(tab, 1, "0.019")
-  expect tab.value("What you dialed") == (if is_begun { "0.022" } else { "0.019" })
-  expect kept_line(tab).ends_with("Your figure was kept.") == is_begun
-}
-
-test "a refused cut's figure gives way to the one that's typed next" {
-  tab = measured_at("51.900")
-  late_cut(tab, "5")
-  expect refusal(tab).starts_with("This cut can't be put before the reading")
-  tab.type("Minutes since it ended", "")
-  tab.type("What you dialed", "0.017")
-  tab.click("Measure now")
-  measure_all(tab, "51.950")
-  expect text(tab, ".setting") == "Advance 0.016 mm on radius" and cut_fields(tab) == ("0.017", "")
-  expect kept_line(tab) == "The suggestion is now 0.016 mm on radius. Your figure was kept."
-  tab.click("Cut done, start the wait")
-  expect latest_cut(tab) == "Cut 1: dialed 0.017 mm on radius"
-}
-
-test "a refused cut starts afresh once it's recorded in another tab" {
-  set_time_limit(180s)
-  tab = measured_at("51.900")
-  other = open_tab("/?sheet=1")
-  wait(6m)
-  late_cut(tab, "9")
-  expect refusal(tab).ends_with("Enter at most 6 minutes.")
-  late_cut(other, "4")
-  wait(6m + 1s)
-  measure_all(other, "51.990")
-  expect text(tab, ".setting") == "Advance 0.005 mm on radius" and cut_fields(tab) == ("0.005", "")
-  expect refusal(tab) == "" and kept_line(tab) == ""
-}
-
-test "a correction that's half typed isn't offered for a later cut of the same size" {
-  tab = measured_at("51.900")
-  cut(tab, "0.019")
-  tab.click("Record a cut")
-  tab.click("Was cut 1 entered wrongly?")
-  tab.type("Really dialed for cut 1", "0.020")
-  other = open_tab("/?sheet=1")
-  other.click("Record a cut")
-  cut(other, "0.019")
-  if not tab.is_visible("Really dialed for cut 2") { tab.click("Was cut 2 entered wrongly?") }
-  expect tab.value("Really dialed for cut 2") == ""
-}
-
-test "the end of a wait leaves the focus in a begun cut, whatever else has been opened" {
-  set_time_limit(120s)
-  tab = start_in_the_shop([("Cooling time", "1")])
-  measure_all(tab, "51.900")
-  cut(tab, "0.019")
-  tab.click("Record a cut")
-  tab.type("What you dialed", "0.00")
-  opener = each("Check now", "Measure now")
-  tab.click(opener)
-  if opener == "Check now" { check_gauge(tab, "52.000") }
-  tab.focus("What you dialed")
-  wait(61s)
-  expect due(tab) == "Measure" and tab.is_focused("What you dialed")
-}
-
-test "a cut that another tab's cut had refused stays until it's recorded, as the next one" {
-  set_time_limit(120s)
-  tab = start_in_the_shop([("Cooling time", "1")])
-  measure_all(tab, "51.900")
-  uncut = tab.stored(:unsent, "close-bore")
-  wait(1s)
-  cut(tab, "0.019")
-  with_cut = tab.stored(:unsent, "close-bore")
-  tab.store(:unsent, "close-bore", uncut, is_heard: false)
-  tab.reload()
-  tab.store(:unsent, "close-bore", with_cut, is_heard: false)
-  tab.type("What you dialed", "0.004")
-  late_cut(tab, "1")
-  tab.click("Check now")
-  check_gauge(tab, "52.000")
-  wait(61s)
-  expect cut_fields(tab) == ("0.004", "1")
-  expect refusal(tab).starts_with("This cut can't be put before the last cut")
-  tab.click("Cut done, start the wait")
-  expect latest_cut(tab) == "Cut 2: dialed 0.004 mm on radius" and cut_fields(tab) is none
-}
