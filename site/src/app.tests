@@ -1,6 +1,6 @@
-import test_tabs { css, open_tab, wait }
+import test_tabs { BrowserTab, css, open_tab, wait }
 import ./machinist {
-  check_gauge, due, fill_in_the_sample, latest_cut, measure, measure_all, open_practice,
+  check_gauge, due, fill_in_the_sample, latest_cut, measure, measure_all, next_pass, open_practice,
   ready_to_measure, sign, text,
 }
 
@@ -67,6 +67,33 @@ test "the sample job goes from its first check to an accepted record, on a phone
   expect visited.join(" ") == "10 40 20 30 40 20 30 40 20 30 10 40"
   sign(tab, "R. Ode")
   expect text(tab, ".stamp") == "Accepted" and not tab.overflows_horizontally(css("html"))
+}
+
+fn use_four_figures(tab: BrowserTab) -> Text {
+  for _ in 0..4 { tab.click("Use this figure") }
+  text(tab, "#op-measure .standing")
+}
+
+test "the practice part is finished by three suggested cuts" {
+  set_time_limit(120s)
+  tab = open_practice()
+  tab.click("Use this figure")
+  expect use_four_figures(tab) == "All 4 count: 51.893, 51.885, 51.875, 51.867"
+  expect next_pass(tab) == "0.021 mm on radius to 51.935 mm."
+  tab.click("Cut done, start the wait")
+  expect text(tab, ".swelling") == "Right now the practice bore reads 0.015 mm too large."
+  wait(11s)
+  _ = use_four_figures(tab)
+  expect next_pass(tab) == "0.027 mm on radius to 51.969 mm."
+  tab.click("Cut done, start the wait")
+  wait(11s)
+  _ = use_four_figures(tab)
+  expect next_pass(tab) == "0.023 mm on radius to 52.015 mm."
+  tab.click("Cut done, start the wait")
+  wait(11s)
+  tab.click("Use this figure")
+  expect use_four_figures(tab) == "All 4 count: 52.017, 52.015, 52.013, 52.011"
+  expect due(tab) == "Sign off"
 }
 
 test "the first screen and the form fit a phone" {

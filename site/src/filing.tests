@@ -70,3 +70,11 @@ test "a saved indicator step is only read if it's less than a division" {
     .replace(`"heaviest_pass"`, `"indicator_step":` + "{step}" + `,"heaviest_pass"`)
   expect read(edited)?.runs.size == readable
 }
+
+test "a mended figure is saved as a correction" {
+  stored = sheet_with_no_choices
+    .replace("\n", "")
+    .replace(`]},"clock"`, `,{"at":"2027-03-01T09:11:00.000Z","event":{"correction":20}}]},"clock"`)
+  saved = read(stored) else panic("it has to be read")
+  expect saved.runs[0].sheet.entries.last()?.event == :correction(20) and write(saved) == stored
+}

@@ -82,6 +82,13 @@ pub fn said(tab: BrowserTab, selector: Str) -> Text {
 
 pub fn due(tab: BrowserTab) -> Text { text(tab, "[aria-current=step] h2") }
 
+// The operations that are open, whether they're due or were chosen.
+pub fn open_operations(tab: BrowserTab) -> Text {
+  ["check", "cut", "wait", "measure", "sign"]
+    .filter(name => tab.is_visible(css("#op-{name} .body")))
+    .join(" ")
+}
+
 // Enters readings one after another, wherever the sheet asks for them.
 pub fn measure(tab: BrowserTab, sizes: Str) {
   for size in sizes.split(' ') {

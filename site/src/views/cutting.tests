@@ -288,3 +288,18 @@ test "a cut that was lost can't shorten the wait that follows the gap" {
       + "Leave the minutes empty."
   expect said(tab, "#op-wait .standing") == "Warm until 9:12"
 }
+
+test "a query about a heavy cut goes with the suggestion, and comes back if it's entered again" {
+  query = "That's far more than a finishing pass. Enter a length, not a count of divisions."
+  tab = measured_at("51.900")
+  cut(tab, "0.201")
+  expect refusal(tab) == query
+  tab.click("Measure now")
+  measure_all(tab, "51.950")
+  expect refusal(tab) == "" and cut_fields(tab) == ("0.201", "")
+  expect kept_line(tab) == "The suggestion is now 0.016 mm on radius. Your figure was kept."
+  tab.click("Cut done, start the wait")
+  expect refusal(tab) == query and latest_cut(tab) == "No finishing cuts yet"
+  cut(tab, "0.200")
+  expect latest_cut(tab) == "Cut 1: dialed 0.200 mm on radius"
+}

@@ -1,7 +1,8 @@
 import test_tabs { BrowserTab, css, open_tab, wait }
 import ../machinist {
-  check_gauge, due, late_cut, measure, measure_all, measured_at, next_pass, open_practice,
-  ready_to_measure, sign, start_in_the_shop, text, type_without_looking,
+  check_gauge, correct, cut, due, late_cut, measure, measure_all, measured_at, next_pass,
+  open_operations, open_practice, ready_to_measure, sign, start_in_the_shop, text,
+  type_without_looking,
 }
 
 with test_tabs
@@ -184,4 +185,51 @@ test "a round starts again from the front after a cut" {
   measure(tab, "51.931 51.932 51.933 51.934")
   expect text(tab, "#op-measure .standing") == "All 4 count: 51.931, 51.932, 51.933, 51.934"
   expect not is_measuring(tab)
+}
+
+test "correcting the last cut leaves a round where it was" {
+  set_time_limit(120s)
+  tab = measured_at("51.900")
+  cut(tab, "0.022")
+  wait(10m + 1s)
+  measure_all(tab, "51.938")
+  tab.click("Measure now")
+  measure(tab, "51.938 51.938")
+  correct(tab, 1, "0.019")
+  expect tab.is_visible("Reading at Back 0°")
+  expect next_pass(tab) == "0.019 mm on radius to 51.976 mm."
+  expect last_four(tab, 1).last() == "Cut 1 corrected"
+  expect last_four(tab, 3).last() == "0.019 mm on radius"
+}
+
+test "a reading that's a long way from the bore's size is only recorded if he insists" {
+  (size, is_queried) =
+    each(("51.500", false), ("52.080", false), ("51.499", true), ("52.081", true))
+  tab = start_in_the_shop()
+  measure(tab, size)
+  if is_queried {
+    expect text(tab, "#op-measure [role=alert]")
+      == "That's a long way from this bore's size. Check the figure."
+    expect text(tab, ".point b") == "— | — | — | —"
+    tab.click("Record it anyway")
+  }
+
+  expect text(tab, ".point b") == "{size} | — | — | —"
+}
+
+test "measuring out of turn says why a reading won't count" {
+  set_time_limit(120s)
+  tab = measured_at("51.900")
+  wait(25m)
+  cut(tab, "0.019")
+  wait(6m)
+  expect text(tab, "#op-check .standing") == "Lapsed: check again before measuring"
+  tab.click("Measure now")
+  expect text(tab, "#op-measure .alert")
+    == "The part is still warm. A reading is logged, but won't count."
+  wait(5m)
+  expect open_operations(tab) == "check"
+  tab.click("Measure now")
+  expect text(tab, "#op-measure .alert")
+    == "The gauge needs a check. A reading is logged, but won't count."
 }

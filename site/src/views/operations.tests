@@ -1,5 +1,8 @@
 import test_tabs { css, wait }
-import ../machinist { check_gauge, due, rehearse, start_in_the_shop, text, type_without_looking }
+import ../machinist {
+  check_gauge, cut_fields, due, measured_at, open_operations, rehearse, start_in_the_shop, text,
+  type_without_looking,
+}
 
 with test_tabs
 
@@ -50,4 +53,34 @@ test "Enter still goes round the points while a cut is open" {
   tab.focus("Reading at Front 0°")
   for _ in 0..2 { type_without_looking(tab, "52") }
   expect text(tab, "#op-measure .standing") == "2 of 4 readings count"
+}
+
+test "opening one operation closes another, unless that's due or is a begun cut" {
+  tab = measured_at("52.010")
+  expect open_operations(tab) == "sign"
+  tab.click("Record a cut")
+  expect open_operations(tab) == "cut sign"
+  tab.click("Check now")
+  expect open_operations(tab) == "check sign"
+  tab.type("Gauge in the reference", "52.009")
+  tab.click("Measure now")
+  expect open_operations(tab) == "measure sign"
+  tab.click("Record a cut")
+  expect open_operations(tab) == "cut sign"
+  tab.type("What you dialed", "0.002")
+  tab.click("Check now")
+  expect open_operations(tab) == "check cut sign" and tab.value("Gauge in the reference") == ""
+  tab.click("Measure now")
+  expect open_operations(tab) == "cut measure sign"
+}
+
+test "a sheet that was shut for missing entries comes back with only its begun cut open" {
+  tab = measured_at("52.010")
+  tab.click("Record a cut")
+  tab.type("What you dialed", "0.002")
+  tab.click(each("Check now", "Measure now"))
+  tab.store(:unsent, "close-bore-seals/1/intact", none)
+  expect open_operations(tab) == ""
+  tab.store(:unsent, "close-bore-seals/1/intact", "")
+  expect open_operations(tab) == "cut sign" and cut_fields(tab) == ("0.002", "")
 }

@@ -152,3 +152,8 @@ test "both choices outlast a reload, show on the record, and go to the next part
   tab.click("Fill in the sample job")
   expect tab.value("Indicator step") == "" and not tab.is_checked("Allow for spring")
 }
+
+test "a part and a gauge that are left blank get plain names" {
+  tab = start_in_the_shop([("Part", ""), ("Gauge name or number", "")])
+  expect text(tab, "h1") == "Unnamed part" and tab.texts(css(".title-block dt")).has("Bore gauge")
+}

@@ -1,5 +1,7 @@
 import test_tabs { open_tab }
-import ../machinist { cut, due, measure, measure_all, ready_to_measure, sign, text }
+import ../machinist {
+  cut, due, measure, measure_all, ready_to_measure, sign, start_in_the_shop, text,
+}
 
 with test_tabs
 
@@ -34,4 +36,19 @@ test "a cut in another tab takes the sign-off away" {
   other.click("Record a cut")
   cut(other, "0")
   expect due(tab) == "Let it cool" and not tab.is_visible("Your name")
+}
+
+test "the line under the sign-off says how the bore stands" {
+  tab = start_in_the_shop()
+  expect text(tab, "#op-sign .standing") == "Needs four readings that count, all within limits"
+  measure_all(tab, "51.999")
+  expect text(tab, "#op-sign .standing") == "The bore is still undersize"
+  tab.click("Measure now")
+  measure_all(tab, "52.000")
+  expect text(tab, "#op-sign .standing") == "Ready to sign"
+  tab.click("Measure now")
+  measure(tab, "52.031")
+  expect text(tab, "#op-sign .standing") == "The bore is oversize"
+  tab.click("All sheets")
+  expect text(tab, ".sheets tbody tr > :nth-child(4)") == "Oversize"
 }
