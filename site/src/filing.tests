@@ -71,10 +71,10 @@ test "a saved indicator step is only read if it's less than a division" {
   expect read(edited)?.runs.size == readable
 }
 
-test "a mended figure is saved as a correction" {
+test "an amendment is saved under the name that it always had" {
   stored = sheet_with_no_choices
     .replace("\n", "")
     .replace(`]},"clock"`, `,{"at":"2027-03-01T09:11:00.000Z","event":{"correction":20}}]},"clock"`)
   saved = read(stored) else panic("it has to be read")
-  expect saved.runs[0].sheet.entries.last()?.event == :correction(20) and write(saved) == stored
+  expect saved.runs[0].sheet.entries.last()?.event == :amendment(20) and write(saved) == stored
 }

@@ -134,7 +134,7 @@ pub fn latest_cut(tab: BrowserTab) -> Text { text(tab, "#op-cut .standing") }
 
 pub fn cut_times(tab: BrowserTab) -> Text { said(tab, ".cuts tbody tr > :nth-child(2)") }
 
-pub fn correct(tab: BrowserTab, number: Int, dialed: Str) {
+pub fn amend(tab: BrowserTab, number: Int, dialed: Str) {
   field = "Really dialed for cut {number}"
   if not tab.is_visible(field) { tab.click("Was cut {number} entered wrongly?") }
   tab.type(field, dialed)

@@ -36,11 +36,11 @@ pub spec fn is_stage_of(job: Job, entries: [Entry], stage: Stage) -> Bool {
 
 // The setting is the last figure that was entered for the cut, in the dial's own sense.
 pub spec fn was_dialed(job: Job, own: [Entry], setting: Setting?) -> Bool {
-  dialed = setting else return every entry in own { entry.event is not :cut(_) | :correction(_) }
+  dialed = setting else return every entry in own { entry.event is not :cut(_) | :amendment(_) }
   dialed.sense == job.dial.sense and any last in 0..own.size {
-    own[last].event is :cut(amount) | :correction(amount)
+    own[last].event is :cut(amount) | :amendment(amount)
       and amount == dialed.amount
-      and every later in last + 1..own.size { own[later].event is not :cut(_) | :correction(_) }
+      and every later in last + 1..own.size { own[later].event is not :cut(_) | :amendment(_) }
   }
 }
 

@@ -13,7 +13,7 @@ pub type Step =
   | failed_check
   | read(Point, Diameter)
   | cut(Amount)
-  | correct(Amount)
+  | amend(Amount)
   | lose_entries
   // Single steps would seldom add up to four readings that count.
   | measure(Diameter)
@@ -30,7 +30,7 @@ pub fn Step.events(self) -> List<(Int, Event?)> {
     :failed_check => [(0, :check(51_997))]
     :read(point, size) => [(0, :reading(point, size))]
     :cut(amount) => [(0, :cut(amount))]
-    :correct(amount) => [(0, :correction(amount))]
+    :amend(amount) => [(0, :amendment(amount))]
     :lose_entries => [(0, :gap)]
     :measure(size) => measuring(size)
     :cut_and_measure(amount, size) => Step.cut(amount).events() + measuring(size)

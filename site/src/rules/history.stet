@@ -123,7 +123,7 @@ fn last_setting(job: Job, entries: [Entry]) -> Setting? {
   claim correction.was_dialed(job, entries, result)
 
   for entry in reverse entries {
-    if entry.event is :cut(dialed) | :correction(dialed) { return job.dial.setting(dialed) }
+    if entry.event is :cut(dialed) | :amendment(dialed) { return job.dial.setting(dialed) }
   }
 
   none

@@ -19,8 +19,8 @@ test "a cut is compared on diameter, by the mean of each survey" {
   expect response(sample_job, after_roughing(first_cut())) == Response { dialed: 40, removed: 34 }
 }
 
-test "a correction replaces what was entered for the latest cut only" {
-  all = after_roughing(first_cut() + [entry(12m, :cut(210)), entry(13m, :correction(21))])
+test "an amendment replaces what was entered for the latest cut only" {
+  all = after_roughing(first_cut() + [entry(12m, :cut(210)), entry(13m, :amendment(21))])
   expect all.map(stage => stage.setting?.on_diameter() else -1) == [-1, 40, 42]
 }
 

@@ -1,5 +1,6 @@
 // The journal lists everything that was done to the part, in order. Nothing in it says whether a
 // reading counts. That is worked out here, from the entries around the reading.
+import json { Json }
 import ./job { Job }
 import ./length { Length }
 import ./requirements
@@ -11,11 +12,14 @@ pub type Event =
   | check(shown: Length)
   | cut(dialed: Length)
   // Mends a slip in what was entered for the latest cut. The cut itself can't be taken back.
-  | correction(dialed: Length)
+  | amendment(dialed: Length)
   | reading(point: Point, size: Length)
   // Entries were lost before this one, since the browser couldn't save them. They may have included
   // a cut or a failed check.
   | gap
+
+// Sheets have always been saved with this name, though here a correction is of the next setting.
+pub Event is Json { amendment as "correction" }
 
 // A cut is at the time that it ended. It has `entered_at` only if it was entered later than that.
 pub data Entry { at: Moment, event: Event, entered_at: Moment? = none }

@@ -15,10 +15,10 @@ test "a reading counts from the very end of the wait" {
   expect front_standing([entry(0s, good_check), entry(10m, front)]) == :counts
 }
 
-test "a spring pass starts the wait again, and a correction doesn't" {
+test "a spring pass starts the wait again, and an amendment doesn't" {
   cut: List<Entry> = [entry(0s, good_check), entry(1m, :cut(20))]
   expect front_standing(cut + [entry(5m, :cut(0)), entry(11m, front)]) == :warm
-  expect front_standing(cut + [entry(5m, :correction(2)), entry(11m, front)]) == :counts
+  expect front_standing(cut + [entry(5m, :amendment(2)), entry(11m, front)]) == :counts
 }
 
 test "a cut does away with the readings before it, even in the same instant" {

@@ -27,7 +27,7 @@ pub fn NextCut.is_over(self, sheet: Sheet) -> Bool {
   sheet.is_signed() or not @follows.starts_with(sheet.cuts())
 }
 
-// No check, reading, correction or gap ends a begun cut, and it never outlasts a recorded one.
+// No check, reading, amendment or gap ends a begun cut, and it never outlasts a recorded one.
 pub proof fn only_a_cut_or_a_signature_ends_it(
   began_on: Sheet,
   suggested: Length?,

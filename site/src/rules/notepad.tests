@@ -55,7 +55,7 @@ type Notepad {
 }
 
 fn Notepad.note(edit self, event: Event) {
-  if event is not :check(_) | :correction(_) { @handled_at = @now }
+  if event is not :check(_) | :amendment(_) { @handled_at = @now }
   match event {
     :check(51_998..=52_002) => @check_ends = @now + 30
     :check(_) => {
@@ -75,7 +75,7 @@ fn Notepad.note(edit self, event: Event) {
       (@cuts, @cool_at) = (@cuts + 1, @now + 10)
       @sizes.clear()
     }
-    :correction(amount) => if @dialed.pop() is not none { @dialed.push(amount) }
+    :amendment(amount) => if @dialed.pop() is not none { @dialed.push(amount) }
     :gap | :roughing => {
       (@doubt, @check_ends, @cool_at) = (:gap, 0, @now + 10)
       @sizes.clear()

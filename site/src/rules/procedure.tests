@@ -57,7 +57,7 @@ test "whatever happens between two surveys, a cut like the last stops at the mid
       step => step is not :cut(_)
         | :cut_and_measure(_, _)
         | :spring_pass_and_measure(_, _)
-        | :correct(_)
+        | :amend(_)
     )
     + [Step.measure(51_940 + removed)]
   work(edit sheet, steps)

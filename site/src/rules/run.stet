@@ -80,7 +80,7 @@ pub fn Run.record_cut(edit self, dialed: Length, minutes_ago: MinutesAgo, real: 
 
   claim fails
     == (minutes_ago > 0 and any earlier in old @sheet.entries {
-      earlier.event is not :check(_) | :correction(_) and earlier.at > ended
+      earlier.event is not :check(_) | :amendment(_) and earlier.at > ended
     })
 
   claim if succeeds { result == (old @sheet.signature is none) }

@@ -90,10 +90,10 @@ test "a cut can't have ended before the roughing" {
   expect run.record_cut(19, 45, moment(0s))
 }
 
-test "a cut can have ended before a check, a correction or the entering of the last cut" {
+test "a cut can have ended before a check, an amendment or the entering of the last cut" {
   var run = measured_run(false)
   expect run.record_cut(19, 4, moment(5m))
-  expect run.record(:correction(20), moment(5m)) and run.record(:check(52_000), moment(5m))
+  expect run.record(:amendment(20), moment(5m)) and run.record(:check(52_000), moment(5m))
   expect run.record_cut(0, 4, moment(6m))
   expect run.sheet.wait_left(moment(6m)) == 6m
 }

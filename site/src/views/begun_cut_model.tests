@@ -3,7 +3,7 @@ import random
 import test_tabs { BrowserTab, css, open_tab, wait }
 import ../chime { Bell }
 import ../machinist {
-  SilentBell, check_gauge, correct, cut, cut_fields, latest_cut, measure, rehearse, sign, text,
+  SilentBell, amend, check_gauge, cut, cut_fields, latest_cut, measure, rehearse, sign, text,
 }
 
 with test_tabs, Bell = SilentBell {}
@@ -20,7 +20,7 @@ type Step =
   | pass_check
   | fail_check
   | take_readings
-  | correct_last_cut
+  | amend_last_cut
   | let_it_cool
   | look_at_the_record
   | lose_entries
@@ -105,9 +105,9 @@ fn Model.take_step(edit self, step: Step, choice: Int) {
         measure(tab, ["51.900", "51.950", "52.010"][choice])
       }
     }
-    :correct_last_cut => if @cuts > 0 {
+    :amend_last_cut => if @cuts > 0 {
       open(tab, "Record a cut")
-      correct(tab, @cuts, figure)
+      amend(tab, @cuts, figure)
     }
     :let_it_cool => wait(1.2s)
     :look_at_the_record => {

@@ -37,7 +37,7 @@ pub view Cutting(run: Run, edit begun: NextCut?, on.done) {
   }
   <CutForm run={run} suggested={suggested} begun={edit @begun} on.done={on.done()}/>
   if @stages.last() is some(latest) and latest.number > 0 {
-    <Correction key={(latest.number, latest.setting)} run={run} stage={latest} on.done={on.done()}/>
+    <Amendment key={(latest.number, latest.setting)} run={run} stage={latest} on.done={on.done()}/>
   }
 }
 
@@ -140,7 +140,7 @@ view NoPass(job: Job, stages: List<Stage>, is_undersize: Bool) {
   }
 }
 
-view Correction(run: Run, stage: Stage, on.done) {
+view Amendment(run: Run, stage: Stage, on.done) {
   job = run.sheet.job
 
   <details>
@@ -153,7 +153,7 @@ view Correction(run: Run, stage: Stage, on.done) {
       likely={likely_setting(job)}
       takes_focus={false}
       on.enter={
-        desk.record(run.id, :correction(value))
+        desk.record(run.id, :amendment(value))
         on.done()
       }
     />

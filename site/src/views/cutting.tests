@@ -1,8 +1,8 @@
-// The forms for a cut, and for mending what was entered for the last one.
+// The forms for a cut, and for amending what was entered for the last one.
 import test_tabs { BrowserTab, open_tab, wait }
 import ../chime { Bell }
 import ../machinist {
-  SilentBell, check_gauge, correct, cut, cut_fields, cut_times, due, is_warned_of_unsaved, late_cut,
+  SilentBell, amend, check_gauge, cut, cut_fields, cut_times, due, is_warned_of_unsaved, late_cut,
   latest_cut, measure, measure_all, measured_at, next_pass, ready_to_cut, ready_to_measure, refusal,
   rough, said, start_in_the_shop, text,
 }
@@ -48,7 +48,7 @@ test "every setting that's shown or asked for is in the dial's own sense" {
   tab.click("Record a cut")
   tab.click("Was cut 1 entered wrongly?")
   expect text(tab, "#op-cut .suffix") == "mm on {sense} | mm on {sense}"
-  correct(tab, 1, "0.019")
+  amend(tab, 1, "0.019")
 
   tab.click("Inspection record")
   expect text(tab, ".cuts tbody tr > :nth-child(3)") == "— | 0.019 mm on {sense}"
@@ -56,7 +56,7 @@ test "every setting that's shown or asked for is in the dial's own sense" {
     == "0.021 mm on {sense} | 0.019 mm on {sense}"
 }
 
-test "a begun cut outlasts a correction of the last one" {
+test "a begun cut outlasts an amendment of the last one" {
   set_time_limit(180s)
   tab = measured_at("51.965")
   cut(tab, "0.022")
@@ -66,7 +66,7 @@ test "a begun cut outlasts a correction of the last one" {
   tab.click("Record a cut")
   tab.type("What you dialed", "0.005")
   tab.type("Minutes since it ended", "2")
-  correct(tab, 1, "0.019")
+  amend(tab, 1, "0.019")
   expect cut_fields(tab) == ("0.005", "2")
   tab.click("Cut done, start the wait")
   expect latest_cut(tab) == "Cut 2: dialed 0.005 mm on radius"
@@ -113,13 +113,13 @@ fn after_a_slip() -> BrowserTab {
   tab
 }
 
-test "correcting the last cut leaves the next one's figure, and says so" {
+test "amending the last cut leaves the next one's figure, and says so" {
   set_time_limit(180s)
   tab = after_a_slip()
   tab.type("What you dialed", "0.017")
   tab.type("Minutes since it ended", "2")
   expect kept_line(tab) == ""
-  correct(tab, 1, "0.019")
+  amend(tab, 1, "0.019")
   expect text(tab, ".setting") == "Advance 0.019 mm on radius" and cut_fields(tab) == ("0.017", "2")
   expect kept_line(tab) == "The suggestion is now 0.019 mm on radius. Your figure was kept."
   tab.click("Cut done, start the wait")
@@ -134,7 +134,7 @@ test "the field follows the suggestion until either field is typed in" {
   is_begun = each(true, false)
   tab = after_a_slip()
   if is_begun { tab.type("Minutes since it ended", "2") }
-  correct(tab, 1, "0.019")
+  amend(tab, 1, "0.019")
   expect tab.value("What you dialed") == (if is_begun { "0.022" } else { "0.019" })
   expect kept_line(tab).ends_with("Your figure was kept.") == is_begun
 }
@@ -167,7 +167,7 @@ test "a refused cut starts afresh once it's recorded in another tab" {
   expect refusal(tab) == "" and kept_line(tab) == ""
 }
 
-test "a correction that's half typed isn't offered for a later cut of the same size" {
+test "an amendment that's half typed isn't offered for a later cut of the same size" {
   tab = measured_at("51.900")
   cut(tab, "0.019")
   tab.click("Record a cut")

@@ -41,7 +41,7 @@ fn journal_row(sheet: Sheet, index: Size) -> JournalRow {
       job.dial.setting(dialed).show(job.unit),
       cut_remark(sheet, sheet.entries[index], dialed),
     )
-    :correction(dialed) => ("Cut {cut} corrected", job.dial.setting(dialed).show(job.unit), "")
+    :amendment(dialed) => ("Cut {cut} corrected", job.dial.setting(dialed).show(job.unit), "")
     :reading(point, size) =>
       (point.label, job.unit.show(size), reading_remark(sheet, index, point, size))
     :gap => ("Entries lost", "", "The browser couldn't save them")

@@ -2,7 +2,7 @@
 import test_tabs { BrowserTab, css, wait }
 import ../chime { Bell }
 import ../machinist {
-  SilentBell, correct, cut_times, due, late_cut, latest_cut, ready_to_cut, said, start_in_the_shop,
+  SilentBell, amend, cut_times, due, late_cut, latest_cut, ready_to_cut, said, start_in_the_shop,
   text,
 }
 
@@ -39,7 +39,7 @@ test "with the minutes empty or 0, the cut ended just now and has the one time" 
   expect first_cut_in_the_journal(tab) == "Cut 1 | 9:06 | 0.019 mm on radius | "
 }
 
-test "a reload and a correction leave both times alone" {
+test "a reload and an amendment leave both times alone" {
   set_time_limit(120s)
   tab = ready_to_cut()
   wait(6m)
@@ -47,7 +47,7 @@ test "a reload and a correction leave both times alone" {
   wait(2m)
   tab.reload()
   tab.click("Record a cut")
-  correct(tab, 1, "0.020")
+  amend(tab, 1, "0.020")
   expect latest_cut(tab) == "Cut 1: dialed 0.020 mm on radius"
   expect said(tab, "#op-wait .standing") == "Warm until 9:12" and cut_times(tab) == "8:15 | 9:02"
   expect first_cut_in_the_journal(tab)

@@ -1,6 +1,6 @@
 import test_tabs { BrowserTab, css, open_tab, wait }
 import ../machinist {
-  check_gauge, correct, cut, due, late_cut, measure, measure_all, measured_at, next_pass,
+  amend, check_gauge, cut, due, late_cut, measure, measure_all, measured_at, next_pass,
   open_operations, open_practice, ready_to_measure, sign, start_in_the_shop, text,
   type_without_looking,
 }
@@ -187,7 +187,7 @@ test "a round starts again from the front after a cut" {
   expect not is_measuring(tab)
 }
 
-test "correcting the last cut leaves a round where it was" {
+test "amending the last cut leaves a round where it was" {
   set_time_limit(120s)
   tab = measured_at("51.900")
   cut(tab, "0.022")
@@ -195,7 +195,7 @@ test "correcting the last cut leaves a round where it was" {
   measure_all(tab, "51.938")
   tab.click("Measure now")
   measure(tab, "51.938 51.938")
-  correct(tab, 1, "0.019")
+  amend(tab, 1, "0.019")
   expect tab.is_visible("Reading at Back 0°")
   expect next_pass(tab) == "0.019 mm on radius to 51.976 mm."
   expect last_four(tab, 1).last() == "Cut 1 corrected"

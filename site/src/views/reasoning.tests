@@ -1,7 +1,7 @@
 // How the next setting is corrected, and what the page says of that.
 import test_tabs { wait }
 import ../machinist {
-  check_gauge, cool_and_measure, correct, cut, latest_cut, measure, measure_all, measured_at,
+  amend, check_gauge, cool_and_measure, cut, latest_cut, measure, measure_all, measured_at,
   next_pass, ready_to_measure, rough, start_in_the_shop, text,
 }
 
@@ -22,7 +22,7 @@ test "the next setting is corrected by what came off" {
       + "This setting is raised by about 25% to suit."
 }
 
-test "a slip in what was dialed is noticed, and can be corrected without a new wait" {
+test "a slip in what was dialed is noticed, and can be amended without a new wait" {
   tab = ready_to_measure()
   measure(tab, rough)
   cut(tab, "0.010")
@@ -31,7 +31,7 @@ test "a slip in what was dialed is noticed, and can be corrected without a new w
   expect text(tab, ".setting") == "Advance 0.010 mm on radius"
   expect text(tab, "#op-cut .alert").starts_with("Far more came off than was dialed.")
   expect text(tab, ".comparison").ends_with("lowered by about 50% to suit.")
-  correct(tab, 1, "0.020")
+  amend(tab, 1, "0.020")
   expect text(tab, ".setting") == "Advance 0.020 mm on radius" and text(tab, "#op-cut .alert") == ""
 }
 

@@ -1,7 +1,7 @@
 import test_tabs { BrowserTab, css }
 import ../machinist {
-  check_gauge, cool_and_measure, correct, cut, due, measure, measure_all, next_pass,
-  ready_to_measure, rough, sign, start_in_the_shop, text,
+  amend, check_gauge, cool_and_measure, cut, due, measure, measure_all, next_pass, ready_to_measure,
+  rough, sign, start_in_the_shop, text,
 }
 
 with test_tabs
@@ -238,11 +238,11 @@ test "with the reach beyond the middle, he's only told where a spring pass could
   cool_and_measure(tab, "51.995")
   expect warnings(tab) == could_end_at("52.020 mm, which is within the limits")
   expect text(tab, ".setting") == "" and tab.value("What you dialed") == ""
-  correct(tab, 1, "0.035")
+  amend(tab, 1, "0.035")
   expect warnings(tab) == could_end_at("52.030 mm, which is within the limits")
-  correct(tab, 1, "0.040")
+  amend(tab, 1, "0.040")
   expect warnings(tab) == could_end_at("52.040 mm, which is oversize")
-  correct(tab, 1, "0.025")
+  amend(tab, 1, "0.025")
   expect text(tab, ".reach").starts_with("The reach is 52.010 mm")
   expect next_pass(tab) == "0.002 mm on radius to 52.014 mm."
 }
