@@ -25,10 +25,10 @@ live other_tabs = storage.watch(store_key, on.outside_change: look_again())
 pub live runs = @store.value.runs
 pub live is_unreadable = @store.is_unreadable
 pub live unreadable_sheets = @store.value.unreadable.size
-pub live is_unsaved = @store.has_failed or not @held.is_empty()
+pub live is_unsaved = @store.has_failed or not @unsealed.is_empty()
 
 // The sheets that this tab has yet to seal. It has all their entries, so it can go on.
-var held = Set<Int>()
+var unsealed = Set<Int>()
 
 // The sheets that have entries in storage which this tab lacks. Once a save has failed, the slot
 // takes nothing more from other tabs.
@@ -73,7 +73,9 @@ pub fn has_lost_entries(run: Run) -> Bool {
   @behind.has(run.id) or (not run.sheet.is_signed() and not is_whole(run.id))
 }
 
-fn is_whole(id: Int) -> Bool { @held.has(id) or seals.is_intact(id) or not needs_seal(id) }
+fn is_whole(id: Int) -> Bool {
+  @unsealed.has(id) or seals.is_intact(id) or not needs_seal(id)
+}
 
 fn needs_seal(id: Int) -> Bool {
   seals.was_sealed(id) or (@store.value.needs_seal_from is some(first) and id >= first)
@@ -92,7 +94,7 @@ pub fn open_sheet(job: Job, since_roughing: Duration, is_practice: Bool) -> Int 
     id
   })
 
-  @held.add(opened)
+  @unsealed.add(opened)
   seal_if_saved()
   opened
 }
@@ -132,7 +134,7 @@ pub fn record_cut(id: Int, dialed: Length, minutes_ago: MinutesAgo) -> TooEarly?
 pub fn go_on_after_loss(id: Int) {
   record(id, :gap)
   if @store.has_failed { return }
-  @held.add(id)
+  @unsealed.add(id)
   seal_if_saved()
 }
 
@@ -153,7 +155,7 @@ pub fn sign(id: Int, name: Str) {
 
 pub fn delete(id: Int) {
   @store.change(saved => saved.runs.retain(run => run.id != id))
-  _ = @held.swap_remove(id)
+  _ = @unsealed.swap_remove(id)
   if not @store.has_failed { seals.forget(id) }
   seal_if_saved()
 }
@@ -179,7 +181,7 @@ fn notice_overwrite() {
 }
 
 fn note_loss(id: Int) {
-  _ = @held.swap_remove(id)
+  _ = @unsealed.swap_remove(id)
   seals.break_seal(id)
 }
 
@@ -190,7 +192,7 @@ fn note_change(id: Int) {
   if @last_changed is none { note_loss(id) }
   look_again()
   if @store.has_failed and is_whole(id) {
-    @held.add(id)
+    @unsealed.add(id)
     seals.break_seal(id)
   }
 
@@ -199,8 +201,8 @@ fn note_change(id: Int) {
 
 fn seal_if_saved() {
   if @store.has_failed { return }
-  for id in @held { seals.seal(id) }
-  @held.retain(id => not seals.is_intact(id))
+  for id in @unsealed { seals.seal(id) }
+  @unsealed.retain(id => not seals.is_intact(id))
 }
 
 fn read_clock() -> Moment {

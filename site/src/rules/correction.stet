@@ -1,6 +1,6 @@
 // The rules that tie the correction and the bar's spring to what was dialed and what came off. Like
 // requirements.stet, they share no function with the code that is proved against them.
-import ./history { Outcome, Stage }
+import ./history { Comparison, Stage }
 import ./job { Job }
 import ./journal { Entry }
 import ./plan { Response }
@@ -17,7 +17,7 @@ pub spec fn are_stages_of(job: Job, entries: [Entry], stages: [Stage]) -> Bool {
     and every number, stage in stages {
       stage.number == number
         and is_stage_of(job, entries, stage)
-        and is_compared(job, stages[..number], stage, stage.outcome)
+        and is_compared(job, stages[..number], stage, stage.comparison)
         and is_held(job, stages[..number], stage, stage.held)
     }
 }
@@ -45,14 +45,16 @@ pub spec fn was_dialed(job: Job, own: [Entry], setting: Setting?) -> Bool {
 }
 
 // A stage is compared with the latest one before it that was measured, if there is one.
-pub spec fn is_compared(job: Job, earlier: [Stage], stage: Stage, outcome: Outcome?) -> Bool {
-  baseline = earlier.find_last_where(other => other.survey is not none) else return outcome is none
-  (some(before), some(after)) = (earlier[baseline].survey, stage.survey) else return outcome is none
+pub spec fn is_compared(job: Job, earlier: [Stage], stage: Stage, comparison: Comparison?) -> Bool {
+  baseline =
+    earlier.find_last_where(other => other.survey is not none) else return comparison is none
+  (some(before), some(after)) =
+    (earlier[baseline].survey, stage.survey) else return comparison is none
   unmeasured = earlier[baseline + 1..]
   has_gap = stage.has_gap or any cut in unmeasured { cut.has_gap }
   has_failed_check = stage.has_failed_check or any cut in unmeasured { cut.has_failed_check }
 
-  outcome is some(found)
+  comparison is some(found)
     and found.first_cut == baseline + 1
     and found.last_cut == stage.number
     and found.dialed == unmeasured.sum(cut => growth(cut.setting)) + growth(stage.setting)
@@ -69,7 +71,7 @@ pub spec fn is_held(job: Job, earlier: [Stage], stage: Stage, held: Int) -> Bool
   if not job.allows_for_spring { return held == 0 }
   baseline = earlier.find_last_where(other => other.survey is not none) else return held == 0
   (some(before), some(after), some(found)) =
-    (earlier[baseline].survey, stage.survey, stage.outcome) else return held == 0
+    (earlier[baseline].survey, stage.survey, stage.comparison) else return held == 0
 
   carried = largest(before) + earlier[baseline].held + found.dialed
   written_off = min(carried, largest(after) + (largest(after) - largest(before)))
@@ -91,63 +93,67 @@ spec fn mean(sizes: Survey) -> Int {
 }
 
 // It isn't a spring pass or light, and there was no failed check or gap during it.
-spec fn is_reliable(outcome: Outcome?) -> Bool {
-  outcome is some(found) and found.dialed > 0 and not found.is_light and found.doubt is none
+spec fn is_reliable(comparison: Comparison?) -> Bool {
+  comparison is some(found) and found.dialed > 0 and not found.is_light and found.doubt is none
 }
 
 // It's the latest comparison in which anything was dialed, whether or not that's reliable.
-pub spec fn is_latest(stages: [Stage], outcome: Outcome?) -> Bool {
-  if outcome is none {
-    return every stage in stages { not is_dialed(stage.outcome) }
+pub spec fn is_latest(stages: [Stage], comparison: Comparison?) -> Bool {
+  if comparison is none {
+    return every stage in stages { not is_dialed(stage.comparison) }
   }
 
-  is_dialed(outcome) and any latest in 0..stages.size {
-    stages[latest].outcome == outcome
-      and every later in latest + 1..stages.size { not is_dialed(stages[later].outcome) }
+  is_dialed(comparison) and any latest in 0..stages.size {
+    stages[latest].comparison == comparison
+      and every later in latest + 1..stages.size { not is_dialed(stages[later].comparison) }
   }
 }
 
-spec fn is_dialed(outcome: Outcome?) -> Bool { outcome is some(found) and found.dialed > 0 }
+spec fn is_dialed(comparison: Comparison?) -> Bool {
+  comparison is some(found) and found.dialed > 0
+}
 
 // This stage has the latest reliable comparison, or a light or doubted one that no reliable one has
 // followed.
 pub spec fn is_in_play(stages: [Stage], number: Int) -> Bool {
   require 0 <= number < stages.size
 
-  is_dialed(stages[number].outcome)
-    and every later in number + 1..stages.size { not is_reliable(stages[later].outcome) }
+  is_dialed(stages[number].comparison)
+    and every later in number + 1..stages.size { not is_reliable(stages[later].comparison) }
 }
 
 // Of the comparisons in play, it's the earliest that took most for what was dialed. Until there's a
 // reliable one, the dial's word is in play too, as none, and comes before them all.
-pub spec fn is_guide(stages: [Stage], chosen: Outcome?) -> Bool {
-  has_reliable = any stage in stages { is_reliable(stage.outcome) }
+pub spec fn is_guide(stages: [Stage], chosen: Comparison?) -> Bool {
+  has_reliable = any stage in stages { is_reliable(stage.comparison) }
   is_unbeaten = every number, stage in stages {
-    if is_in_play(stages, number) { not took_more(stage.outcome, chosen) }
+    if is_in_play(stages, number) { not took_more(stage.comparison, chosen) }
   }
 
   if chosen is none { return is_unbeaten and not has_reliable }
   is_unbeaten and (has_reliable or took_more(chosen, none)) and any number in 0..stages.size {
-    stages[number].outcome == chosen and is_in_play(stages, number) and every earlier in 0..number {
-      if is_in_play(stages, earlier) { took_more(chosen, stages[earlier].outcome) }
-    }
+    stages[number].comparison == chosen
+      and is_in_play(stages, number)
+      and every earlier in 0..number {
+        if is_in_play(stages, earlier) { took_more(chosen, stages[earlier].comparison) }
+      }
   }
 }
 
-spec fn took_more(one: Outcome?, other: Outcome?) -> Bool {
+spec fn took_more(one: Comparison?, other: Comparison?) -> Bool {
   net(one) * (other?.dialed else 1) > net(other) * (one?.dialed else 1)
 }
 
 // For the correction, the spring that was held before a comparison is taken from what came off.
-pub spec fn net(outcome: Outcome?) -> Int {
-  found = outcome else return 1
+pub spec fn net(comparison: Comparison?) -> Int {
+  found = comparison else return 1
   found.removed - found.held_before
 }
 
 // The machine is expected to answer the dial just as it did then, but to take at least two thirds
 // of what's dialed, or all of it if spring is allowed for. With nothing to go by, it takes it all.
-pub spec fn follows(job: Job, outcome: Outcome?, response: Response) -> Bool {
-  found = outcome else return response.dialed == response.removed
+pub spec fn follows(job: Job, comparison: Comparison?, response: Response) -> Bool {
+  found = comparison else return response.dialed == response.removed
   if job.allows_for_spring and net(found) < found.dialed {
     response.dialed == response.removed
   } else if 3 * net(found) < 2 * found.dialed {
@@ -161,10 +167,10 @@ pub spec fn follows(job: Job, outcome: Outcome?, response: Response) -> Bool {
 pub proof fn new_guide_took_no_less(
   stages: [Stage],
   number: Size,
-  before: Outcome?,
-  after: Outcome?,
+  before: Comparison?,
+  after: Comparison?,
 ) {
-  require number < stages.size and not is_reliable(stages[number].outcome)
+  require number < stages.size and not is_reliable(stages[number].comparison)
   require is_guide(stages[..number], before) and is_guide(stages[..number + 1], after)
 
   claim not took_more(before, after)

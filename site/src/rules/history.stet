@@ -13,7 +13,7 @@ pub type Doubt = failed_check | gap
 
 // What happened to the diameter between two surveys. It spans several cuts if the bore wasn't
 // measured between them.
-pub data Outcome {
+pub data Comparison {
   first_cut: Int,
   last_cut: Int,
   dialed: Int,
@@ -26,10 +26,10 @@ pub data Outcome {
 }
 
 // What came off, less what the bar may only have been giving back.
-pub fn Outcome.net_removed(self) -> Int { @removed - @held_before }
+pub fn Comparison.net_removed(self) -> Int { @removed - @held_before }
 
 // How much of what was dialed came off. A spring pass has no such figure.
-pub fn Outcome.percent(self) -> Int? {
+pub fn Comparison.percent(self) -> Int? {
   if @dialed > 0 { rounded_percent(@removed, @dialed) } else { none }
 }
 
@@ -47,7 +47,7 @@ pub data Stage {
   cut_at: Moment,
   setting: Setting?,
   survey: Survey?,
-  outcome: Outcome?,
+  comparison: Comparison?,
   // It's as of the survey, and zero unless the job allows for spring.
   held: Held,
   has_failed_check: Bool,
@@ -85,7 +85,7 @@ fn read_stage(job: Job, entries: [Entry], start: Size, earlier: [Stage]) -> Stag
   claim result.number == earlier.size
   claim result.start == start and result.end == end_of_stage(entries, start)
   claim correction.is_stage_of(job, entries, result)
-  claim correction.is_compared(job, earlier, result, result.outcome)
+  claim correction.is_compared(job, earlier, result, result.comparison)
   claim correction.is_held(job, earlier, result, result.held)
 
   end = end_of_stage(entries, start)
@@ -97,13 +97,13 @@ fn read_stage(job: Job, entries: [Entry], start: Size, earlier: [Stage]) -> Stag
     cut_at: entries[start].at,
     setting: last_setting(job, own),
     survey: journal.final_survey(job, entries[..end]),
-    outcome: none,
+    comparison: none,
     held: 0,
     has_failed_check: own.any(entry => entry.is_failed_check(job)),
     has_gap: own.any(entry => entry.event is :gap),
   }
 
-  stage.outcome = compare(job, earlier, stage)
+  stage.comparison = compare(job, earlier, stage)
   if job.allows_for_spring { stage.held = held_after(earlier, stage) }
   stage
 }
@@ -129,14 +129,14 @@ fn last_setting(job: Job, entries: [Entry]) -> Setting? {
   none
 }
 
-fn compare(job: Job, earlier: [Stage], stage: Stage) -> Outcome? {
+fn compare(job: Job, earlier: [Stage], stage: Stage) -> Comparison? {
   claim correction.is_compared(job, earlier, stage, result)
 
   baseline = try earlier.find_last_where(other => other.survey is not none)
   (before, after) = (try earlier[baseline].survey, try stage.survey)
   between = earlier[baseline + 1..] + [stage]
   dialed = between.sum(cut => cut.setting?.on_diameter() else 0)
-  Outcome {
+  Comparison {
     first_cut: baseline + 1,
     last_cut: stage.number,
     dialed,
@@ -155,12 +155,12 @@ fn doubt_about(cuts: [Stage]) -> Doubt? {
 // What was dialed and hasn't come off is taken to be still in the bar.
 fn held_after(earlier: [Stage], stage: Stage) -> Held {
   before = earlier.last_where(other => other.survey is not none)?.survey else return 0
-  (some(after), some(outcome)) = (stage.survey, stage.outcome) else return 0
+  (some(after), some(comparison)) = (stage.survey, stage.comparison) else return 0
   grew = after.largest() - before.largest()
-  var held = outcome.held_before + outcome.dialed - grew
+  var held = comparison.held_before + comparison.dialed - grew
 
   // A bar that holds much gives much back on a spring pass, so the rest must have been backlash.
-  if outcome.dialed == 0 and outcome.doubt is none { held = min(held, grew) }
+  if comparison.dialed == 0 and comparison.doubt is none { held = min(held, grew) }
   max(held, 0)
 }
 
@@ -181,58 +181,61 @@ pub fn spring(job: Job, all: [Stage]) -> Spring? {
   Spring { reach: (try latest.survey).largest() + latest.held, held: latest.held }
 }
 
-// The outcome that the next setting is corrected by. One that's light or in doubt may still be
+// The comparison that the next setting is corrected by. One that's light or in doubt may still be
 // true, and metal can't be put back, so it's heeded if it calls for a lighter setting.
-pub fn guiding_outcome(all: [Stage]) -> Outcome? {
+pub fn guiding_comparison(all: [Stage]) -> Comparison? {
   claim correction.is_guide(all, result)
 
-  var guide: Outcome? = none
+  var guide: Comparison? = none
   for number, stage in all {
     invariant correction.is_guide(all[..number], guide)
 
-    outcome = stage.outcome else continue
-    if outcome.dialed > 0 and (outcome.is_reliable() or outcome.took_more_than(guide)) {
-      guide = outcome
+    comparison = stage.comparison else continue
+    if comparison.dialed > 0 and (comparison.is_reliable() or comparison.took_more_than(guide)) {
+      guide = comparison
     }
   }
 
   guide
 }
 
-fn Outcome.is_reliable(self) -> Bool { not @is_light and @doubt is none }
+fn Comparison.is_reliable(self) -> Bool { not @is_light and @doubt is none }
 
-// With no other outcome, it's held against the dial's word.
-fn Outcome.took_more_than(self, other: Outcome?) -> Bool {
+// With no other comparison, it's set against the dial's word.
+fn Comparison.took_more_than(self, other: Comparison?) -> Bool {
   @net_removed() * (other?.dialed else 1) > (other?.net_removed() else 1) * @dialed
 }
 
-// The latest outcome, if it's light and the correction doesn't go by it.
-pub fn passed_over_as_light(all: [Stage]) -> Outcome? {
-  latest = try latest_outcome(all)
-  if latest.is_light and guiding_outcome(all) != latest { latest } else { none }
+// The latest comparison, if it's light and the correction doesn't go by it.
+pub fn passed_over_as_light(all: [Stage]) -> Comparison? {
+  latest = try latest_comparison(all)
+  if latest.is_light and guiding_comparison(all) != latest { latest } else { none }
 }
 
 // A spring pass says nothing about the dial.
-fn latest_outcome(all: [Stage]) -> Outcome? {
+fn latest_comparison(all: [Stage]) -> Comparison? {
   claim correction.is_latest(all, result)
 
   for stage in reverse all {
-    outcome = stage.outcome else continue
-    if outcome.dialed > 0 { return outcome }
+    comparison = stage.comparison else continue
+    if comparison.dialed > 0 { return comparison }
   }
 
   none
 }
 
 pub fn response(job: Job, all: [Stage]) -> Response {
-  claim correction.follows(job, guiding_outcome(all), result)
+  claim correction.follows(job, guiding_comparison(all), result)
   claim if job.allows_for_spring { result.removed >= result.dialed }
 
-  outcome = guiding_outcome(all) else return plan.as_dialed
+  comparison = guiding_comparison(all) else return plan.as_dialed
 
   // What a springing bar left behind will come off later, so dialing more would take it twice.
-  if job.allows_for_spring and outcome.net_removed() < outcome.dialed { return plan.as_dialed }
-  Response.seen(outcome.dialed, outcome.net_removed())
+  if job.allows_for_spring and comparison.net_removed() < comparison.dialed {
+    return plan.as_dialed
+  }
+
+  Response.seen(comparison.dialed, comparison.net_removed())
 }
 
 // Where the response differs from what was seen, it expects more to come off.
@@ -240,15 +243,17 @@ pub proof fn response_expects_no_less(
   job: Job,
   all: [Stage],
   number: Size,
-  seen: Outcome,
+  seen: Comparison,
   expected: Response,
 ) {
   require response(job, all) == expected
-  require number < all.size and all[number].outcome == seen and correction.is_in_play(all, number)
+  require number < all.size
+    and all[number].comparison == seen
+    and correction.is_in_play(all, number)
 
   claim correction.net(seen) * expected.dialed <= expected.removed * seen.dialed
 
-  if guiding_outcome(all) is some(guide) {
+  if guiding_comparison(all) is some(guide) {
     prove correction.net(seen) * guide.dialed <= correction.net(guide) * seen.dialed
   }
 }

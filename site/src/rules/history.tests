@@ -27,9 +27,15 @@ test "an amendment replaces what was entered for the latest cut only" {
 test "cuts that weren't measured apart are compared together" {
   cuts = [entry(1m, :cut(20)), entry(2m, :cut(5))]
   all = after_roughing(cuts + all_at(12m, 51_945))
-  expect all[1].outcome is none
-  expect all[2].outcome
-    == Outcome { first_cut: 1, last_cut: 2, dialed: 50, removed: 45, is_light: false, doubt: none }
+  expect all[1].comparison is none
+  expect all[2].comparison == Comparison {
+    first_cut: 1,
+    last_cut: 2,
+    dialed: 50,
+    removed: 45,
+    is_light: false,
+    doubt: none,
+  }
 }
 
 test "warm readings correct nothing" {
@@ -40,14 +46,14 @@ test "warm readings correct nothing" {
 test "a spring pass leaves the correction as it was" {
   spring = [entry(12m, :cut(0))] + all_at(22m, 51_937)
   all = after_roughing(first_cut() + spring)
-  expect all[2].outcome?.removed == 3
+  expect all[2].comparison?.removed == 3
   expect response(sample_job, all) == Response { dialed: 40, removed: 34 }
 }
 
 test "a comparison across a failed gauge check doesn't raise the setting" {
   checks = [entry(1m, :cut(20)), entry(2m, :check(52_010)), entry(3m, :check(52_000))]
   all = after_roughing(checks + all_at(11m, 51_930))
-  expect all[1].outcome?.doubt == :failed_check and response(sample_job, all) == plan.as_dialed
+  expect all[1].comparison?.doubt == :failed_check and response(sample_job, all) == plan.as_dialed
 }
 
 test "a failed check after any of the cuts that are compared together casts doubt on them all" {
@@ -60,7 +66,7 @@ test "a failed check after any of the cuts that are compared together casts doub
 
   entries.push(entry(4m, :check(52_000)))
   all = after_roughing(entries + all_at(13m, 51_950))
-  expect all[3].outcome == Outcome {
+  expect all[3].comparison == Comparison {
     first_cut: 1,
     last_cut: 3,
     dialed: 60,
@@ -75,8 +81,15 @@ test "a failed check after any of the cuts that are compared together casts doub
 test "a comparison across a gap is in doubt, and a survey after it starts the next" {
   lost = [entry(1m, :cut(20)), entry(2m, :gap), entry(3m, :check(52_000))] + all_at(12m, 51_970)
   next = [entry(13m, :cut(10))] + all_at(23m, 51_988)
-  expect after_roughing(lost)[1].outcome
-    == Outcome { first_cut: 1, last_cut: 1, dialed: 40, removed: 70, is_light: false, doubt: :gap }
+  expect after_roughing(lost)[1].comparison == Comparison {
+    first_cut: 1,
+    last_cut: 1,
+    dialed: 40,
+    removed: 70,
+    is_light: false,
+    doubt: :gap,
+  }
+
   expect response(sample_job, after_roughing(lost + next)) == Response { dialed: 20, removed: 18 }
 }
 
@@ -94,9 +107,9 @@ fn after_cuts(cuts: [(Length, Length)], job: Job = sample_job) -> List<Stage> {
 
 test "on a tie the earlier stands, and so does the dial's word" {
   tied = after_cuts([(20, 51_960), (2, 51_966)])
-  expect guiding_outcome(tied)?.last_cut == 1 and passed_over_as_light(tied)?.last_cut == 2
-  expect guiding_outcome(after_cuts([(2, 51_906), (4, 51_918)]))?.last_cut == 1
-  expect guiding_outcome(after_cuts([(2, 51_904)])) is none
+  expect guiding_comparison(tied)?.last_cut == 1 and passed_over_as_light(tied)?.last_cut == 2
+  expect guiding_comparison(after_cuts([(2, 51_906), (4, 51_918)]))?.last_cut == 1
+  expect guiding_comparison(after_cuts([(2, 51_904)])) is none
 }
 
 test "a spring pass isn't light, and doesn't hide that the cut before it was" {
@@ -139,7 +152,7 @@ test "after a spring pass, no more is held than it took" {
 test "the spring goes by the largest reading, and the correction by the mean" {
   all = after_roughing(first_cut(), springy)
   expect spring(springy, all) == Spring { reach: 51_940, held: 4 }
-  expect all[1].outcome?.net_removed() == 34 and response(springy, all) == plan.as_dialed
+  expect all[1].comparison?.net_removed() == 34 and response(springy, all) == plan.as_dialed
 }
 
 test "a spring pass writes off nothing if it's in doubt, or is measured with a dialed cut" {
@@ -160,5 +173,5 @@ test "the reach starts at the first readings that count, and is unknown while th
 
 test "spring that came back on a skim doesn't make it the guide" {
   all = after_cuts([(20, 51_930), (2, 51_942)], springy)
-  expect guiding_outcome(all)?.last_cut == 1 and response(springy, all) == plan.as_dialed
+  expect guiding_comparison(all)?.last_cut == 1 and response(springy, all) == plan.as_dialed
 }

@@ -2,7 +2,7 @@
 // longer counts. It never looks back through a journal, and calls none of the rules.
 import ./drawn_steps { Amount, Diameter, Pause, Step, Steps, measuring }
 import ./examples { moment }
-import ./history { Doubt, Outcome }
+import ./history { Doubt, Comparison }
 import ./job { Job, sample_job }
 import ./journal { Event }
 import ./length { PositiveLength }
@@ -51,7 +51,7 @@ type Notepad {
   earlier_reach: Int = 0,
   dialed: List<Int> = [],
   doubt: Doubt? = none,
-  earlier_comparisons: List<Outcome> = [],
+  earlier_comparisons: List<Comparison> = [],
 }
 
 fn Notepad.note(edit self, event: Event) {
@@ -108,10 +108,10 @@ fn Notepad.reach(self) -> Int {
   max(reach, @largest())
 }
 
-fn Notepad.comparisons(self) -> List<Outcome> {
+fn Notepad.comparisons(self) -> List<Comparison> {
   (some(before), some(after)) = (@earlier_mean, @mean()) else return @earlier_comparisons
   if @dialed.sum() == 0 { return @earlier_comparisons }
-  latest = Outcome {
+  latest = Comparison {
     first_cut: @cuts - @dialed.size + 1,
     last_cut: @cuts,
     dialed: @on_diameter(@dialed.sum()),
@@ -125,26 +125,26 @@ fn Notepad.comparisons(self) -> List<Outcome> {
 }
 
 // The comparison to correct the next setting by.
-fn Notepad.guide(self) -> Outcome? {
+fn Notepad.guide(self) -> Comparison? {
   all = @comparisons()
-  sure = all.find_last_where(outcome => outcome.doubt is none and not outcome.is_light)
+  sure = all.find_last_where(comparison => comparison.doubt is none and not comparison.is_light)
 
   // None stands for the dial's word.
-  since = all[sure else 0..].map(outcome => some(outcome))
-  choices: List<Outcome?> = if sure is none { [none] + since } else { since }
+  since = all[sure else 0..].map(comparison => some(comparison))
+  choices: List<Comparison?> = if sure is none { [none] + since } else { since }
   most = try choices.map(choice => share_taken(choice)).max()
   try choices.first_where(choice => share_taken(choice) == most)
 }
 
 // It's in trillionths, which is fine enough to tell any two of these comparisons apart.
-fn share_taken(outcome: Outcome?) -> Int {
-  (dialed, removed) = figures(outcome)
+fn share_taken(comparison: Comparison?) -> Int {
+  (dialed, removed) = figures(comparison)
   1_000_000_000_000 * removed / dialed
 }
 
 // What was dialed and what came off, for the correction.
-fn figures(outcome: Outcome?) -> (Int, Int) {
-  seen = outcome else return (1, 1)
+fn figures(comparison: Comparison?) -> (Int, Int) {
+  seen = comparison else return (1, 1)
   (seen.dialed, seen.removed - seen.held_before)
 }
 
@@ -233,7 +233,7 @@ fn work_both(edit run: Run, edit notepad: Notepad, events: [(Int, Event?)]) {
     expect run.record(event, moment(1m * notepad.now))
   }
 
-  expect history.guiding_outcome(history.stages(run.sheet)) == notepad.guide()
+  expect history.guiding_comparison(history.stages(run.sheet)) == notepad.guide()
   expect_same_finding(run.sheet, notepad)
 }
 

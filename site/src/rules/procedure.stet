@@ -1,6 +1,6 @@
 // Decides what the machinist should do next.
 import ./correction
-import ./history { Outcome, Stage }
+import ./history { Comparison, Stage }
 import ./job { Job }
 import ./journal { Entry }
 import ./plan { Plan, Response }
@@ -121,7 +121,7 @@ pub proof fn corrected_passes_stop_at_the_middle(
   sheet: Sheet,
   stages: [Stage],
   number: Size,
-  seen: Outcome,
+  seen: Comparison,
   survey: Survey,
   passes: Plan,
   made: Int,
@@ -129,7 +129,7 @@ pub proof fn corrected_passes_stop_at_the_middle(
   require finding(sheet) == :undersize(passes) and 0 <= made <= passes.count
   require sheet.survey() == survey
   require history.stages(sheet) == stages and number < stages.size
-  require stages[number].outcome == seen and correction.is_in_play(stages, number)
+  require stages[number].comparison == seen and correction.is_in_play(stages, number)
 
   spec job = sheet.job
   spec step = passes.division(job) * (if job.dial.sense == :radius { 2 } else { 1 })
@@ -155,20 +155,20 @@ pub proof fn only_a_reliable_comparison_raises_the_correction(
   sheet: Sheet,
   stages: [Stage],
   number: Size,
-  seen: Outcome,
+  seen: Comparison,
   before: Response,
   after: Response,
 ) {
   require history.stages(sheet) == stages and number < stages.size
-  require stages[number].outcome == seen
+  require stages[number].comparison == seen
   require 4 * seen.dialed < sheet.job.heaviest_pass or seen.doubt is not none
   require history.response(sheet.job, stages[..number]) == before
   require history.response(sheet.job, stages[..number + 1]) == after
 
   claim after.removed * before.dialed >= before.removed * after.dialed
 
-  spec guide_before = history.guiding_outcome(stages[..number])
-  spec guide_after = history.guiding_outcome(stages[..number + 1])
+  spec guide_before = history.guiding_comparison(stages[..number])
+  spec guide_after = history.guiding_comparison(stages[..number + 1])
   correction.new_guide_took_no_less(stages, number, guide_before, guide_after)
 }
 
@@ -234,5 +234,5 @@ pub proof fn nothing_is_held_unless_the_job_allows_for_it(sheet: Sheet) {
 
   spec stages = history.stages(sheet)
   claim history.held(stages) == 0 and finding(sheet) is not :spring_pass(_)
-  claim every stage in stages { (stage.outcome?.held_before else 0) == 0 }
+  claim every stage in stages { (stage.comparison?.held_before else 0) == 0 }
 }

@@ -1,7 +1,7 @@
 // Every cut, with what was dialed beside what came off.
 import fields
 import extra/data_table { Query }
-import ../rules/history { Outcome, Stage }
+import ../rules/history { Comparison, Stage }
 import ../rules/length { Unit }
 import ../rules/sheet { Sheet }
 import ./words
@@ -54,24 +54,24 @@ fn cut_row(sheet: Sheet, stage: Stage) -> CutRow {
     cut: stage.title(),
     time: words.when(stage.cut_at, sheet.entries[0].at),
     dialed: stage.setting?.show(unit) else "—",
-    asked: stage.outcome.map(outcome => asked(unit, outcome)) else "—",
-    removed: stage.outcome.map(outcome => unit.figure(outcome.removed)) else "—",
-    difference: stage.outcome.map(outcome => difference(unit, outcome)) else "—",
+    asked: stage.comparison.map(comparison => asked(unit, comparison)) else "—",
+    removed: stage.comparison.map(comparison => unit.figure(comparison.removed)) else "—",
+    difference: stage.comparison.map(comparison => difference(unit, comparison)) else "—",
     mean: stage.survey.map(survey => unit.figure(survey.mean())) else "—",
     taper: stage.survey.map(survey => unit.figure(survey.taper().abs())) else "—",
     ovality: stage.survey.map(survey => unit.figure(survey.ovality().abs())) else "—",
   }
 }
 
-fn asked(unit: Unit, outcome: Outcome) -> Text {
-  if outcome.first_cut == outcome.last_cut { return unit.figure(outcome.dialed) }
-  "cuts {outcome.first_cut}–{outcome.last_cut}: {unit.figure(outcome.dialed)}"
+fn asked(unit: Unit, comparison: Comparison) -> Text {
+  if comparison.first_cut == comparison.last_cut { return unit.figure(comparison.dialed) }
+  "cuts {comparison.first_cut}–{comparison.last_cut}: {unit.figure(comparison.dialed)}"
 }
 
-fn difference(unit: Unit, outcome: Outcome) -> Text {
-  match outcome.doubt {
+fn difference(unit: Unit, comparison: Comparison) -> Text {
+  match comparison.doubt {
     some(:failed_check) => "gauge failed"
     some(:gap) => "entries lost"
-    none => unit.signed(outcome.removed - outcome.dialed)
+    none => unit.signed(comparison.removed - comparison.dialed)
   }
 }

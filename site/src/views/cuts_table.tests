@@ -34,7 +34,7 @@ test "the table says when a figure covers two cuts, or spans a failed check" {
 }
 
 test "no difference is given across a gap" {
-  outcome = Outcome {
+  comparison = Comparison {
     first_cut: 1,
     last_cut: 1,
     dialed: 40,
@@ -43,5 +43,5 @@ test "no difference is given across a gap" {
     doubt: :gap,
   }
 
-  expect difference(:millimeter, outcome) == "entries lost"
+  expect difference(:millimeter, comparison) == "entries lost"
 }

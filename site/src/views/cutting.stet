@@ -5,14 +5,14 @@ import ../rules/draft
 import ../rules/history { Stage }
 import ../rules/job { Job }
 import ../rules/length { Length }
-import ../rules/next_cut { NextCut }
+import ../rules/begun_cut { BegunCut }
 import ../rules/procedure
 import ../rules/run { Run, TooEarly }
 import ./length_form { LengthForm, Likely }
 import ./suggestion { Reach, SpringPass, Suggestion }
 import ./words
 
-pub view Cutting(run: Run, edit begun: NextCut?, on.done) {
+pub view Cutting(run: Run, edit begun: BegunCut?, on.done) {
   live stages = history.stages(run.sheet)
   live finding = procedure.finding(run.sheet)
   live ending = procedure.undersize_ending(run.sheet)
@@ -41,12 +41,12 @@ pub view Cutting(run: Run, edit begun: NextCut?, on.done) {
   }
 }
 
-view CutForm(run: Run, suggested: Length?, edit begun: NextCut?, on.done) {
-  live cut = @begun else NextCut(run.sheet, suggested)
+view CutForm(run: Run, suggested: Length?, edit begun: BegunCut?, on.done) {
+  live cut = @begun else BegunCut(run.sheet, suggested)
 
   fn record(dialed: Length) {
     minutes_ago = draft.parse_minutes_ago(@cut.minutes) else {
-      @begun = NextCut { ..@cut, problem: draft.minutes_advice(0) }
+      @begun = BegunCut { ..@cut, problem: draft.minutes_advice(0) }
       return
     }
 
@@ -54,7 +54,7 @@ view CutForm(run: Run, suggested: Length?, edit begun: NextCut?, on.done) {
       // A refusal can bring news of another tab's cut. This one stays, as the cut after that.
       newest = desk.find("{run.id}") else panic("only a sheet that's there can refuse a cut")
       problem = explain(refusal, run.time(desk.now))
-      @begun = NextCut { ..@cut, problem, follows: newest.sheet.cuts() }
+      @begun = BegunCut { ..@cut, problem, follows: newest.sheet.cuts() }
       return
     }
 
@@ -75,7 +75,7 @@ view CutForm(run: Run, suggested: Length?, edit begun: NextCut?, on.done) {
     figure={@cut.dialed}
     // If this had the focus, one Enter too many after the last reading would record a cut.
     takes_focus={false}
-    on.type={@begun = NextCut { ..@cut, dialed: value, suggested }}
+    on.type={@begun = BegunCut { ..@cut, dialed: value, suggested }}
     on.enter={record(value)}
   >
     <label class="minutes">
@@ -87,7 +87,7 @@ view CutForm(run: Run, suggested: Length?, edit begun: NextCut?, on.done) {
         autocomplete="off"
         placeholder="just now"
         value={@cut.minutes}
-        on.input={@begun = NextCut { ..@cut, minutes: value, problem: "" }}
+        on.input={@begun = BegunCut { ..@cut, minutes: value, problem: "" }}
       />
     </label>
   </LengthForm>

@@ -2,7 +2,7 @@
 // A begun cut stays open besides.
 import ../chime
 import ../rules/journal
-import ../rules/next_cut { NextCut }
+import ../rules/begun_cut { BegunCut }
 import ../rules/procedure { Operation }
 import ../rules/round { Round }
 import ../rules/run { Run }
@@ -13,7 +13,7 @@ import ./measuring { Measuring }
 import ./signing { Signing }
 import ./status { Status, status_of }
 
-pub view Operations(run: Run, now: Moment, edit begun: NextCut?) {
+pub view Operations(run: Run, now: Moment, edit begun: BegunCut?) {
   live due = procedure.due_operation(run.sheet, now)
   live is_signed = run.sheet.is_signed()
 

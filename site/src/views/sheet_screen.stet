@@ -2,7 +2,7 @@ import icons { Icon }
 import widgets/tabs
 import ../chime
 import ../desk
-import ../rules/next_cut { NextCut }
+import ../rules/begun_cut { BegunCut }
 import ../rules/run { Run, practice_speed }
 import ./bore { Bore }
 import ./cuts_table { CutsTable }
@@ -19,7 +19,7 @@ pub view SheetScreen(run: Run) {
   var was_cooling = false
 
   // It's kept here, and not in its form, so that it lasts even while the sheet is shut.
-  var begun: NextCut? = none
+  var begun: BegunCut? = none
 
   task start_the_next_cut_afresh {
     run while @begun is some(cut) and cut.is_over(run.sheet)
@@ -54,7 +54,7 @@ table Paper | title: Str {
   record    | "Inspection record"
 }
 
-view Papers(run: Run, now: Moment, edit begun: NextCut?) {
+view Papers(run: Run, now: Moment, edit begun: BegunCut?) {
   live is_signed = run.sheet.is_signed()
   var paper = Paper.process
 

@@ -1,5 +1,5 @@
 // The next setting, and the reasoning behind it.
-import ../rules/history { Outcome, Spring, Stage }
+import ../rules/history { Comparison, Spring, Stage }
 import ../rules/job { Job }
 import ../rules/plan { Plan, Response }
 import ./words
@@ -40,16 +40,16 @@ pub view Suggestion(job: Job, plan: Plan, stages: List<Stage>, undersize_ending:
   }
   <EndingWarning job={job} ending={undersize_ending}/>
   <p class="comparison">
-    if history.guiding_outcome(stages) is some(outcome) {
-      <b>"{words.cuts(outcome)}: "</b>
-      "you dialed {words.on_diameter(unit, outcome.dialed)}, and {unit.show(outcome.removed)} "
+    if history.guiding_comparison(stages) is some(comparison) {
+      <b>"{words.cuts(comparison)}: "</b>
+      "you dialed {words.on_diameter(unit, comparison.dialed)}, and {unit.show(comparison.removed)} "
       "came off. "
-      if outcome.held_before > 0 {
-        "Less the {unit.show(outcome.held_before)} of spring that was held before, that's "
-        "{unit.show(outcome.net_removed())}. "
+      if comparison.held_before > 0 {
+        "Less the {unit.show(comparison.held_before)} of spring that was held before, that's "
+        "{unit.show(comparison.net_removed())}. "
       }
-      {correction(job, outcome, history.response(job, stages))}
-      if outcome.doubt is not none {
+      {correction(job, comparison, history.response(job, stages))}
+      if comparison.doubt is not none {
         " Those figures are in doubt, but it's safer to go by them than to ignore them."
       }
     } else {
@@ -60,7 +60,8 @@ pub view Suggestion(job: Job, plan: Plan, stages: List<Stage>, undersize_ending:
       "too light to go by."
     }
   </p>
-  if history.guiding_outcome(stages) is some(outcome) and suspicion(outcome) is some(warning) {
+  if history.guiding_comparison(stages) is some(comparison)
+      and suspicion(comparison) is some(warning) {
     <p class="alert warning">{warning}</p>
   }
 }
@@ -96,8 +97,8 @@ view EndingWarning(job: Job, ending: Int?) {
   </p>
 }
 
-fn correction(job: Job, outcome: Outcome, response: Response) -> Text {
-  if job.allows_for_spring and outcome.net_removed() < outcome.dialed {
+fn correction(job: Job, comparison: Comparison, response: Response) -> Text {
+  if job.allows_for_spring and comparison.net_removed() < comparison.dialed {
     return "This setting isn't raised, since the bar may give the rest back."
   }
 
@@ -107,9 +108,9 @@ fn correction(job: Job, outcome: Outcome, response: Response) -> Text {
 }
 
 // Spring that came back explains a cut that took more, and can't make one look as if it took less.
-fn suspicion(outcome: Outcome) -> Str? {
-  net = Outcome { ..outcome, removed: outcome.net_removed() }
-  warning_for(outcome.percent() else 100, net.percent() else 100)
+fn suspicion(comparison: Comparison) -> Str? {
+  net = Comparison { ..comparison, removed: comparison.net_removed() }
+  warning_for(comparison.percent() else 100, net.percent() else 100)
 }
 
 table warning_for(percent_removed: Int, percent_net: Int) -> Str? {

@@ -145,7 +145,7 @@ test "once the indicator has taken over, a taper that it can't mend is warned of
 
 test "spring that came back is no reason to suspect the dial" {
   (removed, start) = each((40, ""), (25, ""), (11, "Far less"), (52, "Far more"))
-  outcome = Outcome {
+  comparison = Comparison {
     first_cut: 2,
     last_cut: 2,
     dialed: 20,
@@ -155,7 +155,7 @@ test "spring that came back is no reason to suspect the dial" {
     doubt: none,
   }
 
-  expect (suspicion(outcome) else "").first_bytes(8) == start
+  expect (suspicion(comparison) else "").first_bytes(8) == start
 }
 
 const slender_bar: List<(Str, Str)> = [

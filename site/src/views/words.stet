@@ -1,6 +1,6 @@
 // Wording that several views share.
 import locale
-import ../rules/history { Outcome }
+import ../rules/history { Comparison }
 import ../rules/job { Job }
 import ../rules/length { Unit }
 
@@ -18,9 +18,9 @@ pub fn limits(job: Job) -> Text {
 
 pub fn on_diameter(unit: Unit, growth: Int) -> Text { "{unit.show(growth)} on diameter" }
 
-pub fn cuts(outcome: Outcome) -> Text {
-  if outcome.first_cut == outcome.last_cut { return "Cut {outcome.last_cut}" }
-  "Cuts {outcome.first_cut} to {outcome.last_cut} together"
+pub fn cuts(comparison: Comparison) -> Text {
+  if comparison.first_cut == comparison.last_cut { return "Cut {comparison.last_cut}" }
+  "Cuts {comparison.first_cut} to {comparison.last_cut} together"
 }
 
 // Rounds up, so that it never shows 0:00 while there's still time to wait.

@@ -4,7 +4,7 @@ import ./journal { Entry }
 import ./length { Length }
 import ./sheet { Sheet }
 
-pub data NextCut {
+pub data BegunCut {
   dialed: Text,
   minutes: Text = "",
   // Why it was refused, if it was.
@@ -15,15 +15,15 @@ pub data NextCut {
   follows: List<Entry>,
 }
 
-pub fn NextCut.new(sheet: Sheet, suggested: Length?) -> NextCut {
+pub fn BegunCut.new(sheet: Sheet, suggested: Length?) -> BegunCut {
   claim result.is_over(sheet) == sheet.is_signed()
 
   dialed = suggested.map(length => sheet.job.unit.figure(length)) else ""
-  NextCut { dialed, suggested, follows: sheet.cuts() }
+  BegunCut { dialed, suggested, follows: sheet.cuts() }
 }
 
 // Any cut that's recorded ends it, whichever tab that's in. Losing one doesn't.
-pub fn NextCut.is_over(self, sheet: Sheet) -> Bool {
+pub fn BegunCut.is_over(self, sheet: Sheet) -> Bool {
   sheet.is_signed() or not @follows.starts_with(sheet.cuts())
 }
 
@@ -36,6 +36,6 @@ pub proof fn only_a_cut_or_a_signature_ends_it(
 ) {
   require now.entries == began_on.entries + since
 
-  claim NextCut(began_on, suggested).is_over(now)
+  claim BegunCut(began_on, suggested).is_over(now)
     == (now.signature is not none or any entry in since { entry.event is :cut(_) | :roughing })
 }
