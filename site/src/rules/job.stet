@@ -51,9 +51,6 @@ pub Job is Json { omits_defaults = true }
 
 pub fn Job.cooling(self) -> Duration { 1m * @cooling_minutes }
 
-// An indicator is planned with as if it were a finer dial.
-pub fn Job.indicator(self) -> Dial? { Dial { ..@dial, division: try @indicator_step } }
-
 // The seat for a 6205 ball bearing, which is 52 H7.
 pub const sample_job = Job {
   part: "Bearing housing",

@@ -3,9 +3,12 @@
 // The stock is measured from the largest reading and not from the mean, since that is where the
 // bore would go oversize first. A plan starts from the reach, which is that reading and any spring
 // that the bar holds.
+//
+// A plan is made in *steps*. A step is one division of the dial, or the indicator's step once that
+// has taken over.
 import ./job { Job, Limits }
 import ./length { Length, max_length }
-import ./setting { Dial, Setting }
+import ./setting { Setting }
 
 // An increase in diameter, which can be twice the largest setting.
 pub type Growth = Int where 1 <= it <= 2 * max_length
@@ -35,84 +38,87 @@ pub spec fn Response.rounds_up_to(self, growth: Int, amount: Int) -> Bool {
 
 pub data Pass {
   setting: Setting,
-  divisions: Int,
+  steps: Int,
   // What's expected to come off the diameter, rounded up.
   removes: Int,
   // What the largest reading is expected to be afterward, once the bar has given everything back.
   aim: Int,
 }
 
-// A whole number of the dial's divisions, or of the indicator's steps, to be shared among `count`
-// passes.
+// A whole number of steps, to be shared among `count` passes.
 pub type Plan {
   limits: Limits,
-  dial: Dial,
+  step: Setting,
   pub readonly uses_indicator: Bool,
   response: Response,
   start: Length,
-  divisions: Int,
+  steps: Int,
   most_in_a_pass: Int,
   pub readonly count: Int,
 }
-  claim 1 <= @count <= @divisions <= @count * @most_in_a_pass
-  claim @start + @most_in_a_pass * @dial.step() <= @limits.upper
-  claim @divisions * @dial.step() * @response.removed
+  claim @step.amount > 0
+  claim 1 <= @count <= @steps <= @count * @most_in_a_pass
+  claim @start + @most_in_a_pass * @step.on_diameter() <= @limits.upper
+  claim @steps * @step.on_diameter() * @response.removed
     <= (@limits.middle() - @start) * @response.dialed
 
 // An indicator is slower to set than the dial, so it's kept for where the dial is too coarse.
 pub fn plan_passes(job: Job, reach: Reach, response: Response) -> Plan? {
-  by_dial = plan_with(job, job.dial, reach, response)
-  indicator = job.indicator() else return by_dial
-  is_too_heavy = divisions_to_remove(job.heaviest_pass, job.dial.step(), response) == 0
+  division = job.dial.setting(job.dial.division)
+  by_dial = plan_with(job, division, reach, response)
+  indicator_step = job.indicator_step else return by_dial
+  is_too_heavy = steps_to_remove(job.heaviest_pass, division.on_diameter(), response) == 0
   if by_dial is some(plan) and plan.count > 1 and not is_too_heavy { return by_dial }
-  plan_with(job, indicator, reach, response)
+  plan_with(job, job.dial.setting(indicator_step), reach, response)
 }
 
-// There's no plan if even one division would be too much.
-fn plan_with(job: Job, dial: Dial, reach: Reach, response: Response) -> Plan? {
+// There's no plan if even one step would be too much.
+fn plan_with(job: Job, step: Setting, reach: Reach, response: Response) -> Plan? {
+  proved require step.amount > 0
   claim if result is some(plan) {
     plan.limits == job.limits
-      and plan.dial == dial
-      and plan.uses_indicator == (dial != job.dial)
+      and plan.step == step
+      and plan.uses_indicator == (step.amount != job.dial.division)
       and plan.response == response
       and plan.start == reach
   }
 
   claim if result is some(plan) and plan.most_in_a_pass > 1 {
-    plan.most_in_a_pass * dial.step() * response.removed <= job.heaviest_pass * response.dialed
+    plan.most_in_a_pass * step.on_diameter() * response.removed
+      <= job.heaviest_pass * response.dialed
   }
 
   claim if result is some(plan) {
-    (plan.divisions + 1) * dial.step() * response.removed
+    (plan.steps + 1) * step.on_diameter() * response.removed
       > (job.limits.middle() - plan.start) * response.dialed
   }
 
   limits = job.limits
   if reach >= limits.middle() { return none }
   start = Length(reach)
-  divisions = divisions_to_remove(limits.middle() - start, dial.step(), response)
+  steps = steps_to_remove(limits.middle() - start, step.on_diameter(), response)
 
   // A bar that sprang away last time may not do so again. So whatever the correction, no pass dials
   // more than there's room for below the upper limit.
-  room = divisions_to_remove(limits.upper - start, dial.step(), as_dialed)
-  if divisions == 0 or room == 0 { return none }
+  room = steps_to_remove(limits.upper - start, step.on_diameter(), as_dialed)
+  if steps == 0 or room == 0 { return none }
 
   // It may even give some of its spring back, so passes are kept light enough to allow for that.
-  lighter_than_room = divisions_to_remove(limits.upper - start, dial.step(), springing_back)
-  heaviest = divisions_to_remove(job.heaviest_pass, dial.step(), response)
+  lighter_than_room = steps_to_remove(limits.upper - start, step.on_diameter(), springing_back)
+  heaviest = steps_to_remove(job.heaviest_pass, step.on_diameter(), response)
   most_in_a_pass = min(heaviest, lighter_than_room).clamp(1, room)
-  count = divisions.ceil_div(most_in_a_pass)
-  uses_indicator = dial != job.dial
-  Plan { limits, dial, uses_indicator, response, start, divisions, most_in_a_pass, count }
+  count = steps.ceil_div(most_in_a_pass)
+  uses_indicator = step.amount != job.dial.division
+  Plan { limits, step, uses_indicator, response, start, steps, most_in_a_pass, count }
 }
 
-// The most divisions that are expected to take off no more than `stock`.
-fn divisions_to_remove(stock: Length, step: Growth, response: Response) -> Int {
-  claim result >= 0 and result * step * response.removed <= stock * response.dialed
-  claim (result + 1) * step * response.removed > stock * response.dialed
-  claim (result == 0) == (step * response.removed > stock * response.dialed)
+// The most steps that are expected to take off no more than `stock`.
+fn steps_to_remove(stock: Length, per_step: Growth, response: Response) -> Int {
+  claim result >= 0 and result * per_step * response.removed <= stock * response.dialed
+  claim (result + 1) * per_step * response.removed > stock * response.dialed
+  claim (result == 0) == (per_step * response.removed > stock * response.dialed)
 
-  stock * response.dialed / (step * response.removed)
+  stock * response.dialed / (per_step * response.removed)
 }
 
 // The next pass has index 0.
@@ -122,34 +128,37 @@ pub fn Plan.pass(self, index: Int) -> Pass {
   claim result.setting.on_diameter() * @response.removed
     <= (@limits.middle() - @start) * @response.dialed
   claim @start + result.setting.on_diameter() <= @limits.upper
-  claim 1 <= result.divisions <= @most_in_a_pass
+  claim 1 <= result.steps <= @most_in_a_pass
   claim result.setting.on_diameter() * @response.removed
-    <= @most_in_a_pass * @dial.step() * @response.removed
+    <= @most_in_a_pass * @step.on_diameter() * @response.removed
   claim @response.rounds_up_to(result.setting.on_diameter(), result.removes)
-  claim @divisions_in_first(index + 1) == @divisions_in_first(index) + result.divisions
-  claim @response.rounds_up_to(@divisions_in_first(index + 1) * @dial.step(), result.aim - @start)
+  claim @steps_in_first(index + 1) == @steps_in_first(index) + result.steps
+  claim @response.rounds_up_to(
+    @steps_in_first(index + 1) * @step.on_diameter(),
+    result.aim - @start,
+  )
 
-  (divisions, so_far) = share_out(@divisions, @count, index)
+  (steps, so_far) = share_out(@steps, @count, index)
   Pass {
-    setting: @dial.setting(divisions * @dial.division),
-    divisions,
-    removes: @expected_from(divisions),
+    setting: Setting { ..@step, amount: steps * @step.amount },
+    steps,
+    removes: @expected_from(steps),
     aim: @start + @expected_from(so_far),
   }
 }
 
-// The divisions of the first passes together, as `pass` claims.
-pub spec fn Plan.divisions_in_first(self, passes: Int) -> Int {
+// The steps of the first passes together, as `pass` claims.
+pub spec fn Plan.steps_in_first(self, passes: Int) -> Int {
   claim if passes == 0 { result == 0 }
-  claim if passes == @count { result == @divisions }
+  claim if passes == @count { result == @steps }
 
-  @divisions / @count * passes + min(passes, @divisions % @count)
+  @steps / @count * passes + min(passes, @steps % @count)
 }
 
-fn Plan.expected_from(self, divisions: Int) -> Int {
-  claim @response.rounds_up_to(divisions * @dial.step(), result)
+fn Plan.expected_from(self, steps: Int) -> Int {
+  claim @response.rounds_up_to(steps * @step.on_diameter(), result)
 
-  (divisions * @dial.step() * @response.removed).ceil_div(@response.dialed)
+  (steps * @step.on_diameter() * @response.removed).ceil_div(@response.dialed)
 }
 
 // One share of a total, and the sum of the shares up to it. The earliest get what's left over.
@@ -164,7 +173,7 @@ fn share_out(total: Int, count: Int, index: Int) -> (Int, Int) {
 }
 
 // What the plan's settings are multiples of, in the dial's own sense.
-pub spec fn Plan.division(self, job: Job) -> Int {
+pub spec fn Plan.step_amount(self, job: Job) -> Int {
   if @uses_indicator { job.indicator_step else 0 } else { job.dial.division }
 }
 
@@ -188,9 +197,9 @@ pub proof fn suggested_passes_are_safe(
   // The part isn't scrapped even if the correction was needless, and all that's dialed comes off.
   claim reach + growth <= job.limits.upper
 
-  // Each setting is in the dial's own sense, and within a division of the first.
-  claim pass.setting.sense == job.dial.sense and pass.setting.amount >= plan.division(job)
-  claim 0 <= plan.pass(0).setting.amount - pass.setting.amount <= plan.division(job)
+  // Each setting is in the dial's own sense, and within a step of the first.
+  claim pass.setting.sense == job.dial.sense and pass.setting.amount >= plan.step_amount(job)
+  claim 0 <= plan.pass(0).setting.amount - pass.setting.amount <= plan.step_amount(job)
 }
 
 pub proof fn passes_keep_to_the_heaviest(
@@ -212,7 +221,7 @@ pub proof fn passes_keep_to_the_heaviest(
   // The page warns of such a pass by `removes`, which is over the heaviest in just those cases.
   claim (pass.removes > job.heaviest_pass)
     == (growth * response.removed > job.heaviest_pass * response.dialed)
-  claim pass.setting.amount == pass.divisions * plan.division(job)
+  claim pass.setting.amount == pass.steps * plan.step_amount(job)
 }
 
 // The passes don't aim past the middle when they're taken together, either.
@@ -225,13 +234,13 @@ pub proof fn first_passes_stop_at_the_middle(
 ) {
   require plan_passes(job, reach, response) == plan and 0 <= made <= plan.count
 
-  spec step = plan.division(job) * (if job.dial.sense == :radius { 2 } else { 1 })
+  spec step = plan.step_amount(job) * (if job.dial.sense == :radius { 2 } else { 1 })
   spec stock = (job.limits.lower + job.limits.upper) / 2 - reach
-  spec growth = plan.divisions_in_first(made) * step
+  spec growth = plan.steps_in_first(made) * step
 
   claim growth >= 0 and growth * response.removed <= stock * response.dialed
 
-  prove 0 <= plan.divisions_in_first(made) <= plan.divisions
+  prove 0 <= plan.steps_in_first(made) <= plan.steps
 }
 
 // A plan that stopped far short, or understated its aims, would be safe by the rules above.
@@ -244,16 +253,15 @@ pub proof fn passes_add_up_to_the_stock(
 ) {
   require plan_passes(job, reach, response) == plan and 0 <= index < plan.count
 
-  spec step = plan.division(job) * (if job.dial.sense == :radius { 2 } else { 1 })
+  spec step = plan.step_amount(job) * (if job.dial.sense == :radius { 2 } else { 1 })
   spec stock = (job.limits.lower + job.limits.upper) / 2 - reach
-  spec growth_so_far = plan.divisions_in_first(index + 1) * step
+  spec growth_so_far = plan.steps_in_first(index + 1) * step
 
   // A pass's aim is where it and those before it should bring the reach.
   claim response.rounds_up_to(growth_so_far, plan.pass(index).aim - reach)
 
-  // After the last pass, one more division would go past the middle.
-  claim (plan.divisions_in_first(plan.count) + 1) * step * response.removed
-    > stock * response.dialed
+  // After the last pass, one more step would go past the middle.
+  claim (plan.steps_in_first(plan.count) + 1) * step * response.removed > stock * response.dialed
 }
 
 // A plan is only withheld when the finest step would aim past the middle, or has no room below the

@@ -17,7 +17,7 @@ test "the stock is shared evenly, with no sliver at the end" {
 }
 
 test "a dial that reads diameter is turned twice as far" {
-  job = Job { ..sample_job, dial: Dial { sense: :diameter, division: 1 } }
+  job = Job { ..sample_job, dial: setting.Dial { sense: :diameter, division: 1 } }
   expect passes(round_bore(51_975), as_dialed, job) == [(40, 52_015)]
   expect passes(round_bore(51_975), as_dialed) == [(20, 52_015)]
 }
@@ -41,7 +41,7 @@ test "a corrected pass is split if it could run past the upper limit" {
 }
 
 test "a coarse dial stops short" {
-  coarse = Job { ..sample_job, dial: Dial { sense: :radius, division: 10 } }
+  coarse = Job { ..sample_job, dial: setting.Dial { sense: :radius, division: 10 } }
   expect passes(round_bore(51_976), as_dialed, coarse) == [(10, 51_996)]
   expect passes(round_bore(51_996), as_dialed, coarse) == []
 }
@@ -58,12 +58,12 @@ test "the heaviest pass limits what's expected to come off, and not what's diale
 }
 
 test "a dial that's coarser than the heaviest pass goes a division at a time" {
-  coarse = Job { ..sample_job, dial: Dial { sense: :radius, division: 50 } }
+  coarse = Job { ..sample_job, dial: setting.Dial { sense: :radius, division: 50 } }
   expect passes(round_bore(51_800), as_dialed, coarse) == [(50, 51_900), (50, 52_000)]
 }
 
 fn with_indicator(division: Length, step: Length) -> Job {
-  Job { ..sample_job, dial: Dial { sense: :radius, division }, indicator_step: step }
+  Job { ..sample_job, dial: setting.Dial { sense: :radius, division }, indicator_step: step }
 }
 
 test "the indicator takes over once the dial has one pass or none" {

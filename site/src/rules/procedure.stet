@@ -132,8 +132,8 @@ pub proof fn corrected_passes_stop_at_the_middle(
   require stages[number].comparison == seen and correction.is_in_play(stages, number)
 
   spec job = sheet.job
-  spec step = passes.division(job) * (if job.dial.sense == :radius { 2 } else { 1 })
-  spec growth = passes.divisions_in_first(made) * step
+  spec step = passes.step_amount(job) * (if job.dial.sense == :radius { 2 } else { 1 })
+  spec growth = passes.steps_in_first(made) * step
   spec reach = survey.largest() + history.held(stages)
   spec stock = (job.limits.lower + job.limits.upper) / 2 - reach
 
@@ -203,7 +203,7 @@ pub proof fn the_next_pass_leaves_room_for_the_spring(sheet: Sheet, survey: Surv
   if finding(sheet) is :undersize(passes) {
     the_plan_leaves_room_for_the_spring(sheet, survey, passes, 1)
     prove correction.growth(next)
-      == passes.divisions_in_first(1) * passes.division(sheet.job)
+      == passes.steps_in_first(1) * passes.step_amount(sheet.job)
         * (if sheet.job.dial.sense == :radius { 2 } else { 1 })
   }
 }
@@ -221,9 +221,9 @@ pub proof fn the_plan_leaves_room_for_the_spring(
   spec job = sheet.job
   spec stages = history.stages(sheet)
   spec reach = survey.largest() + history.held(stages)
-  spec step = passes.division(job) * (if job.dial.sense == :radius { 2 } else { 1 })
+  spec step = passes.step_amount(job) * (if job.dial.sense == :radius { 2 } else { 1 })
 
-  claim 2 * (reach + passes.divisions_in_first(made) * step) <= job.limits.lower + job.limits.upper
+  claim 2 * (reach + passes.steps_in_first(made) * step) <= job.limits.lower + job.limits.upper
 
   plan.first_passes_stop_at_the_middle(job, reach, history.response(job, stages), passes, made)
 }

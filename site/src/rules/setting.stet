@@ -36,9 +36,6 @@ pub fn Dial.suffix(self, unit: Unit) -> Text {
   unit.symbol + @sense.suffix()
 }
 
-// What one division adds to the diameter.
-pub fn Dial.step(self) -> Int { @setting(@division).on_diameter() }
-
 test "a setting on radius counts twice" {
   on_radius = Setting { amount: 20, sense: :radius }
   on_diameter = Setting { amount: 20, sense: :diameter }

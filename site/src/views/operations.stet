@@ -73,12 +73,12 @@ pub view Operations(run: Run, now: Moment, edit begun: BegunCut?) {
 
   <ol class="paper operations">
     for operation in Operation.all {
-      <Step
+      <OperationRow
         operation={operation}
         status={status_of(operation, run.sheet, as_of)}
         is_due={operation == @due}
         is_open={is_open(operation)}
-        takes_focus={@focus == :step(operation)}
+        takes_focus={@focus == :row(operation)}
         can_toggle={operation != @due and not @is_signed}
         on.toggle={if is_open(operation) { close(operation) } else { open(operation) }}
       >
@@ -101,12 +101,12 @@ pub view Operations(run: Run, now: Moment, edit begun: BegunCut?) {
           />
           :sign => <Signing run={run}/>
         }
-      </Step>
+      </OperationRow>
     }
   </ol>
 }
 
-type Focus = check_field | reading_field | step(Operation)
+type Focus = check_field | reading_field | row(Operation)
 
 // A wait can end or a check lapse while he's typing. That mustn't move the focus from one field to
 // another, since a check and a reading are much the same figure.
@@ -114,13 +114,13 @@ table place_of_focus(in_hand: Operation?, due: Operation, gauge: journal.GaugeSt
   some(:check)   | _        | _       => :check_field
   some(:measure) | _        | _       => :reading_field
   some(_)        | _        | _       => none
-  none           | :check   | :lapsed => :step(:check)
+  none           | :check   | :lapsed => :row(:check)
   none           | :check   | _       => :check_field
   none           | :measure | _       => :reading_field
-  none           | _        | _       => :step(due)
+  none           | _        | _       => :row(due)
 }
 
-view Step(
+view OperationRow(
   operation: Operation,
   status: Status,
   is_due: Bool,

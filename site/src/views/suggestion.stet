@@ -18,7 +18,7 @@ pub view Suggestion(job: Job, plan: Plan, stages: List<Stage>, undersize_ending:
         if plan.uses_indicator {
           "Set it with the indicator, from where the tool was for the last cut"
         } else {
-          "That's {pass.divisions.with_noun("division", "divisions")} on from the last cut"
+          "That's {pass.steps.with_noun("division", "divisions")} on from the last cut"
         }
         if pass.setting.sense == :radius {
           if plan.uses_indicator { ". That makes " } else { ", or " }
@@ -28,7 +28,7 @@ pub view Suggestion(job: Job, plan: Plan, stages: List<Stage>, undersize_ending:
       </p>
       if history.spring(job, stages) is some(spring) { <Reach job={job} spring={spring}/> }
     </div>
-    if not plan.uses_indicator { <Collar divisions={pass.divisions}/> }
+    if not plan.uses_indicator { <Collar divisions={pass.steps}/> }
   </div>
   if pass.removes > job.heaviest_pass {
     <p class="alert warning">
