@@ -2,6 +2,7 @@
 import ./correction
 import ./job { Job }
 import ./journal { Entry }
+import ./length { Length }
 import ./plan { Response }
 import ./setting { Setting }
 import ./sheet { Sheet }
@@ -171,14 +172,17 @@ pub fn held(all: [Stage]) -> Held {
   all.last()?.held else 0
 }
 
-// The reach is where the largest reading would end if the bar gave everything back.
-pub data Spring { reach: Int, held: Held }
+// The largest of the final readings, and what the bar held then.
+pub data Spring { largest: Length, held: Held }
+
+// Where the largest reading would end if the bar gave everything back.
+pub fn Spring.reach(self) -> Int { @largest + @held }
 
 // It's known if the job allows for it, and the four final readings count.
 pub fn spring(job: Job, all: [Stage]) -> Spring? {
   if not job.allows_for_spring { return none }
   latest = try all.last()
-  Spring { reach: (try latest.survey).largest() + latest.held, held: latest.held }
+  Spring { largest: (try latest.survey).largest(), held: latest.held }
 }
 
 // The comparison that the next setting is corrected by. One that's light or in doubt may still be

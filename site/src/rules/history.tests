@@ -1,7 +1,7 @@
 import ./examples { all_at, entry, readings, sheet_with }
 import ./job { sample_job }
 import ./journal { Event }
-import ./length { Length, max_length }
+import ./length { max_length }
 
 fn after_roughing(entries: [Entry], job: Job = sample_job) -> List<Stage> {
   stages(sheet_with(all_at(0s, 51_900) + entries, job))
@@ -151,7 +151,8 @@ test "after a spring pass, no more is held than it took" {
 
 test "the spring goes by the largest reading, and the correction by the mean" {
   all = after_roughing(first_cut(), springy)
-  expect spring(springy, all) == Spring { reach: 51_940, held: 4 }
+  expect spring(springy, all) == Spring { largest: 51_936, held: 4 }
+  expect spring(springy, all)?.reach() == 51_940
   expect all[1].comparison?.net_removed() == 34 and response(springy, all) == plan.as_dialed
 }
 
@@ -168,7 +169,7 @@ test "a spring pass writes off nothing if it's in doubt, or is measured with a d
 test "the reach starts at the first readings that count, and is unknown while there are none" {
   expect spring(springy, stages(sheet_with([entry(1m, :cut(20))], springy))) is none
   expect spring(springy, stages(sheet_with(first_cut(), springy)))
-    == Spring { reach: 51_936, held: 0 }
+    == Spring { largest: 51_936, held: 0 }
 }
 
 test "spring that came back on a skim doesn't make it the guide" {

@@ -245,7 +245,7 @@ fn expect_same_finding(sheet: Sheet, notepad: Notepad) {
   expect (finding is :within_limits) == sizes.all(size => 52_000 <= size <= 52_030)
   expect (finding is :oversize) == sizes.any(size => size > 52_030)
   spring = history.spring(sheet.job, history.stages(sheet))
-  expect spring?.reach
+  expect spring?.reach()
     == (if notepad.choices.allows_for_spring { some(notepad.reach()) } else { none })
   if finding is not :within_limits | :oversize { expect_same_passes(sheet, notepad) }
 

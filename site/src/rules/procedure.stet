@@ -1,6 +1,6 @@
 // Decides what the machinist should do next.
 import ./correction
-import ./history { Comparison, Stage }
+import ./history { Comparison, Spring, Stage }
 import ./job { Job }
 import ./journal { Entry }
 import ./plan { Plan, Response }
@@ -52,13 +52,17 @@ pub fn finding(sheet: Sheet) -> Finding {
   if survey.largest() > sheet.job.limits.upper { return :oversize }
 
   stages = history.stages(sheet)
-  held = history.held(stages)
-  reach = survey.largest() + held
+  spring = Spring { largest: survey.largest(), held: history.held(stages) }
+  reach = spring.reach()
   if plan.plan_passes(sheet.job, reach, history.response(sheet.job, stages)) is some(passes) {
     return :undersize(passes)
   }
 
-  if held > 0 and reach <= sheet.job.limits.middle() { :spring_pass(reach) } else { :no_safe_pass }
+  if spring.held > 0 and reach <= sheet.job.limits.middle() {
+    :spring_pass(reach)
+  } else {
+    :no_safe_pass
+  }
 }
 
 // What to dial next, if a pass is suggested.
@@ -186,7 +190,7 @@ pub proof fn the_reach_is_of_the_final_readings(sheet: Sheet, survey: Survey) {
   spec stages = history.stages(sheet)
   claim history.spring(sheet.job, stages) is some(spring)
     and spring.held == history.held(stages)
-    and spring.reach == survey.largest() + spring.held
+    and spring.reach() == survey.largest() + spring.held
 }
 
 // With spring allowed for, no reading passes the middle if the bar gives back all that it holds and

@@ -116,11 +116,11 @@ fn explain(refusal: TooEarly, now: Moment) -> Text {
 }
 
 view NoPass(job: Job, stages: List<Stage>, is_undersize: Bool) {
-  if history.spring(job, stages) is some(spring) and spring.reach > job.limits.middle() {
-    is_oversize = spring.reach > job.limits.upper
+  if history.spring(job, stages) is some(spring) and spring.reach() > job.limits.middle() {
+    is_oversize = spring.reach() > job.limits.upper
     <p class="alert {if is_oversize { "danger" } else { "warning" }}">
       "No pass is suggested. The reach is beyond the middle of the tolerance. A spring pass could "
-      "end at {job.unit.show(spring.reach)}, which is "
+      "end at {job.unit.show(spring.reach())}, which is "
       if is_oversize { "oversize." } else { "within the limits." }
     </p>
     <Reach job={job} spring={spring}/>

@@ -54,7 +54,7 @@ fn stage_row(stage: Stage) -> Row {
 
 fn reach_rows(job: Job, stages: [Stage]) -> List<Row> {
   spring = history.spring(job, stages) else return []
-  [Row { label: "Reach", mark: :reach(spring.reach - spring.held, spring.reach) }]
+  [Row { label: "Reach", mark: :reach(spring.largest, spring.reach()) }]
 }
 
 fn planned_rows(sheet: Sheet, next_cut: Int) -> List<Row> {

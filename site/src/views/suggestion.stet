@@ -83,7 +83,7 @@ pub view SpringPass(job: Job, aim: Int, stages: List<Stage>, undersize_ending: I
 
 pub view Reach(job: Job, spring: Spring) {
   <p class="reach">
-    "The reach is {job.unit.show(spring.reach)}, with "
+    "The reach is {job.unit.show(spring.reach())}, with "
     if spring.held == 0 { "no spring" } else { "{words.on_diameter(job.unit, spring.held)}" }
     " held in the bar."
   </p>
