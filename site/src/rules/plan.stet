@@ -9,6 +9,9 @@
 import ./job { Job, Limits }
 import ./length { Length, max_length }
 import ./setting { Setting }
+import ./terms { finest_step, middle, on_diameter, stock, takes_at_most }
+
+part plan_claims
 
 // An increase in diameter, which can be twice the largest setting.
 pub type Growth = Int where 1 <= it <= 2 * max_length
@@ -112,13 +115,13 @@ fn plan_with(job: Job, step: Setting, reach: Reach, response: Response) -> Plan?
   Plan { limits, step, uses_indicator, response, start, steps, most_in_a_pass, count }
 }
 
-// The most steps that are expected to take off no more than `stock`.
-fn steps_to_remove(stock: Length, per_step: Growth, response: Response) -> Int {
-  claim result >= 0 and result * per_step * response.removed <= stock * response.dialed
-  claim (result + 1) * per_step * response.removed > stock * response.dialed
-  claim (result == 0) == (per_step * response.removed > stock * response.dialed)
+// The most steps that are expected to take off no more than `metal`.
+fn steps_to_remove(metal: Length, per_step: Growth, response: Response) -> Int {
+  claim result >= 0 and result * per_step * response.removed <= metal * response.dialed
+  claim (result + 1) * per_step * response.removed > metal * response.dialed
+  claim (result == 0) == (per_step * response.removed > metal * response.dialed)
 
-  stock * response.dialed / (per_step * response.removed)
+  metal * response.dialed / (per_step * response.removed)
 }
 
 // The next pass has index 0.
@@ -170,123 +173,4 @@ fn share_out(total: Int, count: Int, index: Int) -> (Int, Int) {
   (share, left_over) = (total / count, total % count)
   so_far = share * (index + 1) + min(index + 1, left_over)
   (if index < left_over { share + 1 } else { share }, so_far)
-}
-
-// What the plan's settings are multiples of, in the dial's own sense.
-pub spec fn Plan.step_amount(self, job: Job) -> Int {
-  if @uses_indicator { job.indicator_step else 0 } else { job.dial.division }
-}
-
-pub proof fn suggested_passes_are_safe(
-  job: Job,
-  reach: Reach,
-  response: Response,
-  plan: Plan,
-  index: Int,
-) {
-  require plan_passes(job, reach, response) == plan and 0 <= index < plan.count
-
-  spec pass = plan.pass(index)
-  spec growth = pass.setting.amount * (if job.dial.sense == :radius { 2 } else { 1 })
-  spec twice_middle = job.limits.lower + job.limits.upper
-
-  // No pass aims beyond the middle, whether you go by its stated aim or by its setting.
-  claim 2 * pass.aim <= twice_middle
-  claim 2 * (reach * response.dialed + growth * response.removed) <= twice_middle * response.dialed
-
-  // The part isn't scrapped even if the correction was needless, and all that's dialed comes off.
-  claim reach + growth <= job.limits.upper
-
-  // Each setting is in the dial's own sense, and within a step of the first.
-  claim pass.setting.sense == job.dial.sense and pass.setting.amount >= plan.step_amount(job)
-  claim 0 <= plan.pass(0).setting.amount - pass.setting.amount <= plan.step_amount(job)
-}
-
-pub proof fn passes_keep_to_the_heaviest(
-  job: Job,
-  reach: Reach,
-  response: Response,
-  plan: Plan,
-  index: Int,
-) {
-  require plan_passes(job, reach, response) == plan and 0 <= index < plan.count
-
-  spec pass = plan.pass(index)
-  spec growth = pass.setting.amount * (if job.dial.sense == :radius { 2 } else { 1 })
-
-  // No pass is expected to take more than the heaviest, unless there's no finer step.
-  claim growth * response.removed <= job.heaviest_pass * response.dialed
-    or pass.setting.amount == (job.indicator_step else job.dial.division)
-
-  // The page warns of such a pass by `removes`, which is over the heaviest in just those cases.
-  claim (pass.removes > job.heaviest_pass)
-    == (growth * response.removed > job.heaviest_pass * response.dialed)
-  claim pass.setting.amount == pass.steps * plan.step_amount(job)
-}
-
-// The passes don't aim past the middle when they're taken together, either.
-pub proof fn first_passes_stop_at_the_middle(
-  job: Job,
-  reach: Reach,
-  response: Response,
-  plan: Plan,
-  made: Int,
-) {
-  require plan_passes(job, reach, response) == plan and 0 <= made <= plan.count
-
-  spec step = plan.step_amount(job) * (if job.dial.sense == :radius { 2 } else { 1 })
-  spec stock = (job.limits.lower + job.limits.upper) / 2 - reach
-  spec growth = plan.steps_in_first(made) * step
-
-  claim growth >= 0 and growth * response.removed <= stock * response.dialed
-
-  prove 0 <= plan.steps_in_first(made) <= plan.steps
-}
-
-// A plan that stopped far short, or understated its aims, would be safe by the rules above.
-pub proof fn passes_add_up_to_the_stock(
-  job: Job,
-  reach: Reach,
-  response: Response,
-  plan: Plan,
-  index: Int,
-) {
-  require plan_passes(job, reach, response) == plan and 0 <= index < plan.count
-
-  spec step = plan.step_amount(job) * (if job.dial.sense == :radius { 2 } else { 1 })
-  spec stock = (job.limits.lower + job.limits.upper) / 2 - reach
-  spec growth_so_far = plan.steps_in_first(index + 1) * step
-
-  // A pass's aim is where it and those before it should bring the reach.
-  claim response.rounds_up_to(growth_so_far, plan.pass(index).aim - reach)
-
-  // After the last pass, one more step would go past the middle.
-  claim (plan.steps_in_first(plan.count) + 1) * step * response.removed > stock * response.dialed
-}
-
-// A plan is only withheld when the finest step would aim past the middle, or has no room below the
-// upper limit.
-pub proof fn a_safe_pass_is_offered(job: Job, reach: Reach, response: Response) {
-  spec finest = job.indicator_step else job.dial.division
-  spec growth = finest * (if job.dial.sense == :radius { 2 } else { 1 })
-  spec middle = (job.limits.lower + job.limits.upper) / 2
-
-  require growth * response.removed <= (middle - reach) * response.dialed
-  require reach + growth <= job.limits.upper
-
-  claim plan_passes(job, reach, response) is not none
-}
-
-// The indicator takes over exactly when the same job without it would get one pass or none, or when
-// a division should take more than the heaviest pass. Until then it changes nothing.
-pub proof fn the_indicator_takes_over(job: Job, reach: Reach, response: Response, plan: Plan) {
-  require plan_passes(job, reach, response) == plan
-
-  spec by_dial = plan_passes(Job { ..job, indicator_step: none }, reach, response)
-  spec step = job.dial.division * (if job.dial.sense == :radius { 2 } else { 1 })
-  spec is_too_coarse =
-    (by_dial?.count else 0) <= 1 or step * response.removed > job.heaviest_pass * response.dialed
-
-  claim plan.uses_indicator == (job.indicator_step is not none and is_too_coarse)
-  claim plan.uses_indicator or by_dial == plan
 }
