@@ -5,6 +5,7 @@ import ./rules/job { Job, MinutesAgo }
 import ./rules/journal { Event }
 import ./rules/length { Length }
 import ./rules/run { Run, TooEarly }
+import ./rules/sheet { Sheet }
 import ./seals
 
 const store_key = "close-bore"
@@ -112,14 +113,17 @@ pub fn record(id: Int, event: Event) {
   note_change(id)
 }
 
-// Returns why it was refused, if it was. That goes by the newest saved sheet, and not the one
-// drawn.
-pub fn record_cut(id: Int, dialed: Length, minutes_ago: MinutesAgo) -> TooEarly? {
+// A cut is judged by the newest saved sheet, which may have entries that the one drawn lacks.
+pub data Refusal { why: TooEarly, newest: Sheet }
+
+pub fn record_cut(id: Int, dialed: Length, minutes_ago: MinutesAgo) -> Refusal? {
   real = read_clock()
-  refusal: TooEarly? = @store.change(saved => {
+  refusal: Refusal? = @store.change(saved => {
     for edit run in saved.runs {
       if run.id == id {
-        _ = run.record_cut(dialed, minutes_ago, real) catch why { return why }
+        _ = run.record_cut(dialed, minutes_ago, real) catch why {
+          return Refusal { why, newest: run.sheet }
+        }
       }
     }
 

@@ -4,22 +4,39 @@ import ./journal { Entry }
 import ./length { Length }
 import ./sheet { Sheet }
 
-pub data BegunCut {
-  dialed: Text,
-  minutes: Text = "",
+pub type BegunCut {
+  pub readonly dialed: Text,
+  pub readonly minutes: Text = "",
   // Why it was refused, if it was.
-  problem: Text = "",
+  pub readonly problem: Text = "",
   // What the page was suggesting when `dialed` was filled in or typed.
-  suggested: Length?,
+  pub readonly suggested: Length?,
   // The cuts on record that this one comes after.
   follows: List<Entry>,
 }
 
+// The form as it stands before he types.
 pub fn BegunCut.new(sheet: Sheet, suggested: Length?) -> BegunCut {
   claim result.is_over(sheet) == sheet.is_signed()
 
   dialed = suggested.map(length => sheet.job.unit.figure(length)) else ""
   BegunCut { dialed, suggested, follows: sheet.cuts() }
+}
+
+pub fn BegunCut.with_dialed(self, dialed: Str, suggested: Length?) -> BegunCut {
+  BegunCut { ..self, dialed, suggested }
+}
+
+// A refusal is always of the minutes, so typing new ones clears it.
+pub fn BegunCut.with_minutes(self, minutes: Str) -> BegunCut {
+  BegunCut { ..self, minutes, problem: "" }
+}
+
+pub fn BegunCut.with_problem(self, problem: Str) -> BegunCut { BegunCut { ..self, problem } }
+
+// A refusal can bring news of another tab's cut. This one stays, as the cut after that.
+pub fn BegunCut.after(self, newest: Sheet) -> BegunCut {
+  BegunCut { ..self, follows: newest.cuts() }
 }
 
 // Any cut that's recorded ends it, whichever tab that's in. Losing one doesn't.

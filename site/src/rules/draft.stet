@@ -1,6 +1,7 @@
 // A job as it's being typed, and what's wrong with it.
-import ./job { Gauge, Job, Limits, Minutes, MinutesAgo }
+import ./job { Gauge, Job, Limits, Minutes }
 import ./length { Length, PositiveLength, Unit }
+import ./minutes
 import ./setting { Dial, Sense }
 
 // These are in the order of the form.
@@ -156,26 +157,19 @@ fn Reader.positive_length(edit self, field: Field) -> Length? {
 }
 
 fn Reader.minutes(edit self, field: Field) -> Int? {
-  if @draft.text(field).trim().to_int() is some(count) and Minutes.of(count) is some(minutes) {
-    return minutes
+  if @draft.text(field).trim().to_int() is some(count) and Minutes.of(count) is some(whole) {
+    return whole
   }
 
-  @refuse(field, minutes_advice(1))
+  @refuse(field, minutes.advice(1))
 }
 
 fn Reader.minutes_ago(edit self, field: Field) -> Int? {
-  if parse_minutes_ago(@draft.text(field)) is some(minutes) { return minutes }
-  @refuse(field, minutes_advice(0))
+  if minutes.parse_ago(@draft.text(field)) is some(ago) { return ago }
+  @refuse(field, minutes.advice(0))
 }
 
 fn Reader.refuse<T>(edit self, field: Field, why: Str) -> T? {
   @problems[field] = why
   none
 }
-
-// How long ago a cut ended, on this form or on the sheet. Blank means just now.
-pub fn parse_minutes_ago(typed: Str) -> MinutesAgo? {
-  MinutesAgo.of(if typed.is_blank() { 0 } else { try typed.trim().to_int() })
-}
-
-pub fn minutes_advice(least: Int) -> Text { "Enter whole minutes, from {least} up to a week." }

@@ -53,9 +53,3 @@ test "figures that make no sense are refused" {
 test "a draft is never refused without a reason" (field: Field, text: Text) {
   _ = sample_with(field, text).finish() catch problems { expect problems.by_field.size > 0 }
 }
-
-test "the minutes since a cut are whole, from none up to a week" {
-  expect parse_minutes_ago(each("", " ", "0")) == 0
-  expect parse_minutes_ago(" 4 ") == 4 and parse_minutes_ago("10080") == 10_080
-  expect parse_minutes_ago(each("-1", "2.5", "soon", "10081", "99999999999999999999")) is none
-}

@@ -1,19 +1,14 @@
 // Operation 10.
 import ../desk
 import ../rules/bench
+import ../rules/job { Job }
 import ../rules/journal
 import ../rules/run { Run }
-import ./length_form { LengthForm, Likely }
+import ./length_form { LengthForm, Likely, Prompt }
 
 pub view Checking(run: Run, now: Moment, takes_focus: Bool, on.done) {
   job = run.sheet.job
   gauge = job.gauge
-  leeway = gauge.allowed_error + job.limits.tolerance()
-  likely = Likely {
-    low: gauge.reference - leeway,
-    high: gauge.reference + leeway,
-    query: "That's a long way from the reference. Enter the whole size, not the difference.",
-  }
 
   if journal.gauge_state(job, run.sheet.entries, now) is :failed(_) {
     <p class="alert danger" role="alert">
@@ -25,11 +20,7 @@ pub view Checking(run: Run, now: Moment, takes_focus: Bool, on.done) {
     "It has to agree within {job.unit.show(gauge.allowed_error)}."
   </p>
   <LengthForm
-    label="Gauge in the reference"
-    unit={job.unit}
-    suffix={job.unit.symbol}
-    button="Record the check"
-    likely={likely}
+    prompt={check_prompt(job)}
     takes_focus={takes_focus}
     practice_reading={if run.is_practice() { bench.reference_reading(job) } else { none }}
     on.enter={
@@ -37,4 +28,19 @@ pub view Checking(run: Run, now: Moment, takes_focus: Bool, on.done) {
       if gauge.passes(value) { on.done() }
     }
   />
+}
+
+fn check_prompt(job: Job) -> Prompt {
+  leeway = job.gauge.allowed_error + job.limits.tolerance()
+  Prompt {
+    label: "Gauge in the reference",
+    unit: job.unit,
+    suffix: job.unit.symbol,
+    button: "Record the check",
+    likely: Likely {
+      low: job.gauge.reference - leeway,
+      high: job.gauge.reference + leeway,
+      query: "That's a long way from the reference. Enter the whole size, not the difference.",
+    },
+  }
 }

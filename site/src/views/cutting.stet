@@ -1,14 +1,14 @@
 // Operation 20.
 import ../chime
 import ../desk
-import ../rules/draft
 import ../rules/history { Stage }
 import ../rules/job { Job }
 import ../rules/length { Length }
 import ../rules/begun_cut { BegunCut }
+import ../rules/minutes
 import ../rules/procedure
 import ../rules/run { Run, TooEarly }
-import ./length_form { LengthForm, Likely }
+import ./length_form { BoundLengthForm, LengthForm, Likely, Prompt }
 import ./suggestion { Reach, SpringPass, Suggestion }
 import ./words
 
@@ -45,16 +45,13 @@ view CutForm(run: Run, suggested: Length?, edit begun: BegunCut?, on.done) {
   live cut = @begun else BegunCut(run.sheet, suggested)
 
   fn record(dialed: Length) {
-    minutes_ago = draft.parse_minutes_ago(@cut.minutes) else {
-      @begun = BegunCut { ..@cut, problem: draft.minutes_advice(0) }
+    minutes_ago = minutes.parse_ago(@cut.minutes) else {
+      @begun = @cut.with_problem(minutes.advice(0))
       return
     }
 
     if desk.record_cut(run.id, dialed, minutes_ago) is some(refusal) {
-      // A refusal can bring news of another tab's cut. This one stays, as the cut after that.
-      newest = desk.find("{run.id}") else panic("only a sheet that's there can refuse a cut")
-      problem = explain(refusal, run.time(desk.now))
-      @begun = BegunCut { ..@cut, problem, follows: newest.sheet.cuts() }
+      @begun = @cut.with_problem(explain(refusal.why, run.time(desk.now))).after(refusal.newest)
       return
     }
 
@@ -65,17 +62,13 @@ view CutForm(run: Run, suggested: Length?, edit begun: BegunCut?, on.done) {
   job = run.sheet.job
 
   // The key clears any complaint about an earlier figure.
-  <LengthForm
+  <BoundLengthForm
     key={(suggested, run.sheet.cuts().size)}
-    label="What you dialed"
-    unit={job.unit}
-    suffix={job.dial.suffix(job.unit)}
-    button="Cut done, start the wait"
-    likely={likely_setting(job)}
-    figure={@cut.dialed}
+    prompt={setting_prompt(job, "What you dialed", "Cut done, start the wait")}
+    typed={@cut.dialed}
     // If this had the focus, one Enter too many after the last reading would record a cut.
     takes_focus={false}
-    on.type={@begun = BegunCut { ..@cut, dialed: value, suggested }}
+    on.type={@begun = @cut.with_dialed(value, suggested)}
     on.enter={record(value)}
   >
     <label class="minutes">
@@ -87,10 +80,10 @@ view CutForm(run: Run, suggested: Length?, edit begun: BegunCut?, on.done) {
         autocomplete="off"
         placeholder="just now"
         value={@cut.minutes}
-        on.input={@begun = BegunCut { ..@cut, minutes: value, problem: "" }}
+        on.input={@begun = @cut.with_minutes(value)}
       />
     </label>
-  </LengthForm>
+  </BoundLengthForm>
   if suggested is some(amount) and suggested != @cut.suggested {
     <p class="warning kept" role="status">
       "The suggestion is now {job.dial.setting(amount).show(job.unit)}. Your figure was kept."
@@ -141,16 +134,12 @@ view NoPass(job: Job, stages: List<Stage>, is_undersize: Bool) {
 }
 
 view Amendment(run: Run, stage: Stage, on.done) {
-  job = run.sheet.job
+  field = "Really dialed for cut {stage.number}"
 
   <details>
     <summary>"Was cut {stage.number} entered wrongly?"</summary>
     <LengthForm
-      label="Really dialed for cut {stage.number}"
-      unit={job.unit}
-      suffix={job.dial.suffix(job.unit)}
-      button="Correct the record"
-      likely={likely_setting(job)}
+      prompt={setting_prompt(run.sheet.job, field, "Correct the record")}
       takes_focus={false}
       on.enter={
         desk.record(run.id, :amendment(value))
@@ -160,10 +149,16 @@ view Amendment(run: Run, stage: Stage, on.done) {
   </details>
 }
 
-fn likely_setting(job: Job) -> Likely {
-  Likely {
-    low: 0,
-    high: max(4 * job.heaviest_pass, job.dial.division),
-    query: "That's far more than a finishing pass. Enter a length, not a count of divisions.",
+fn setting_prompt(job: Job, label: Str, button: Str) -> Prompt {
+  Prompt {
+    label,
+    unit: job.unit,
+    suffix: job.dial.suffix(job.unit),
+    button,
+    likely: Likely {
+      low: 0,
+      high: max(4 * job.heaviest_pass, job.dial.division),
+      query: "That's far more than a finishing pass. Enter a length, not a count of divisions.",
+    },
   }
 }

@@ -5,39 +5,57 @@ import ../rules/length { Length, Unit }
 // A figure outside this range is more likely a slip than a fact, so it has to be entered twice.
 pub data Likely { low: Int, high: Int, query: Text }
 
+// What a form asks for.
+pub data Prompt { label: Text, unit: Unit, suffix: Text, button: Text, likely: Likely }
+
+// It keeps what's typed itself, and empties once that's entered.
 pub view LengthForm(
-  label: Str,
-  unit: Unit,
-  suffix: Str,
-  button: Str,
-  likely: Likely,
-  on.enter: Length,
-  // For a caller that keeps what's in the field itself, and follows it by `on.type`.
-  figure: Str? = none,
-  on.type: Text,
+  prompt: Prompt,
+  takes_focus: Bool,
   practice_reading: Length? = none,
-  takes_focus: Bool = true,
+  on.enter: Length,
+) {
+  var typed = ""
+
+  <BoundLengthForm
+    prompt={prompt}
+    takes_focus={takes_focus}
+    practice_reading={practice_reading}
+    typed={@typed}
+    on.type={@typed = value}
+    on.enter={
+      @typed = ""
+      on.enter(value)
+    }
+  />
+}
+
+// The same form, with what's typed kept by its caller.
+pub view BoundLengthForm(
+  prompt: Prompt,
+  takes_focus: Bool,
+  practice_reading: Length? = none,
+  typed: Str,
+  on.type: Text,
+  on.enter: Length,
   // Any other field that's entered with the length.
   children: view(),
 ) {
-  var own_figure = ""
-  live typed: Text = figure else @own_figure
   var problem = ""
   var is_queried = false
 
   fn submit() {
-    length = unit.parse(@typed) catch unreadable {
-      @problem = unreadable.advice(unit)
+    length = prompt.unit.parse(typed) catch unreadable {
+      @problem = unreadable.advice(prompt.unit)
       return
     }
 
-    if @is_queried or likely.low <= length <= likely.high { return enter(length) }
-    @problem = likely.query
+    if @is_queried or prompt.likely.low <= length <= prompt.likely.high { return enter(length) }
+    @problem = prompt.likely.query
     @is_queried = true
   }
 
   fn enter(length: Length) {
-    @own_figure = ""
     forget_problem()
     on.enter(length)
   }
@@ -49,23 +67,22 @@ pub view LengthForm(
 
   <form on.submit={submit()}>
     <label>
-      {label}
+      {prompt.label}
       <span class="input">
         <input
           class="figure"
-          aria-label={label}
+          aria-label={prompt.label}
           aria-invalid={not @problem.is_empty()}
           inputmode="decimal"
           autocomplete="off"
           autofocus={takes_focus}
-          value={@typed}
+          value={typed}
           on.input={
-            @own_figure = value
             forget_problem()
             on.type(value)
           }
         />
-        <span class="suffix">{suffix}</span>
+        <span class="suffix">{prompt.suffix}</span>
       </span>
     </label>
     children()
@@ -74,13 +91,13 @@ pub view LengthForm(
       class="primary"
       on.click={if @is_queried and event.click_count > 1 { event.prevent_default() }}
     >
-      if @is_queried { "Record it anyway" } else { {button} }
+      if @is_queried { "Record it anyway" } else { {prompt.button} }
     </button>
     if not @problem.is_empty() { <p class="danger" role="alert">{@problem}</p> }
     if practice_reading is some(shown) {
       <p class="practice-gauge">
         <Icon name={icons.gauge}/>
-        <span>"The practice gauge shows " <b class="figure">{unit.figure(shown)}</b></span>
+        <span>"The practice gauge shows " <b class="figure">{prompt.unit.figure(shown)}</b></span>
         <button type="button" class="small" data-allow-double-press="" on.click={enter(shown)}>
           "Use this figure"
         </button>

@@ -1,13 +1,14 @@
 // Operation 40.
 import ../desk
 import ../rules/bench
+import ../rules/job { Job }
 import ../rules/journal
 import ../rules/length { Length }
 import ../rules/round { Round }
 import ../rules/run { Run }
 import ../rules/sheet { Sheet }
 import ../rules/survey { Point }
-import ./length_form { LengthForm, Likely }
+import ./length_form { LengthForm, Likely, Prompt }
 import ./status { reading_status }
 
 pub view Measuring(run: Run, now: Moment, takes_focus: Bool, edit round: Round?) {
@@ -28,11 +29,6 @@ pub view Measuring(run: Run, now: Moment, takes_focus: Bool, edit round: Round?)
   (job, entries) = (run.sheet.job, run.sheet.entries)
   is_cool = journal.is_cool(job, entries, now)
   gauge = journal.gauge_state(job, entries, now)
-  likely = Likely {
-    low: job.limits.lower - 10 * job.heaviest_pass,
-    high: job.limits.upper + job.heaviest_pass,
-    query: "That's a long way from this bore's size. Check the figure.",
-  }
 
   if not is_cool {
     <p class="alert warning">"The part is still warm. A reading is logged, but won't count."</p>
@@ -56,17 +52,27 @@ pub view Measuring(run: Run, now: Moment, takes_focus: Bool, edit round: Round?)
   // part was warm can't be entered once it has cooled.
   <LengthForm
     key={(@point, is_cool, gauge)}
-    label="Reading at {@point.label}"
-    unit={job.unit}
-    suffix={job.unit.symbol}
-    button="Record the reading"
-    likely={likely}
+    prompt={reading_prompt(job, @point)}
     takes_focus={takes_focus}
     practice_reading={
       if run.is_practice() { bench.bore_reading(run.sheet, @point, now) } else { none }
     }
     on.enter={record(value)}
   />
+}
+
+fn reading_prompt(job: Job, point: Point) -> Prompt {
+  Prompt {
+    label: "Reading at {point.label}",
+    unit: job.unit,
+    suffix: job.unit.symbol,
+    button: "Record the reading",
+    likely: Likely {
+      low: job.limits.lower - 10 * job.heaviest_pass,
+      high: job.limits.upper + job.heaviest_pass,
+      query: "That's a long way from this bore's size. Check the figure.",
+    },
+  }
 }
 
 // Goes round from a point to the next that has no reading which counts, or else just to the next.
