@@ -1,40 +1,24 @@
 // Operation 20.
 import ../chime
 import ../desk
+import ../rules/begun_cut { BegunCut }
 import ../rules/history { Stage }
 import ../rules/job { Job }
 import ../rules/length { Length }
-import ../rules/begun_cut { BegunCut }
 import ../rules/minutes
 import ../rules/procedure
 import ../rules/run { Run, TooEarly }
 import ./length_form { BoundLengthForm, LengthForm, Likely, Prompt }
-import ./suggestion { Reach, SpringPass, Suggestion }
+import ./suggestion { Suggestion }
 import ./words
 
 pub view Cutting(run: Run, edit begun: BegunCut?, on.done) {
   live stages = history.stages(run.sheet)
   live finding = procedure.finding(run.sheet)
-  live ending = procedure.undersize_ending(run.sheet)
 
-  job = run.sheet.job
-  suggested = @finding.setting(job)?.amount
+  suggested = @finding.setting(run.sheet.job)?.amount
 
-  match @finding {
-    :undersize(plan) => <Suggestion
-      job={job}
-      plan={plan}
-      stages={@stages}
-      undersize_ending={@ending}
-    />
-    :spring_pass(aim) => <SpringPass
-      job={job}
-      aim={aim}
-      stages={@stages}
-      undersize_ending={@ending}
-    />
-    else => <NoPass job={job} stages={@stages} is_undersize={@finding is :no_safe_pass}/>
-  }
+  <Suggestion sheet={run.sheet} stages={@stages} finding={@finding}/>
   <CutForm run={run} suggested={suggested} begun={edit @begun} on.done={on.done()}/>
   if @stages.last() is some(latest) and latest.number > 0 {
     <Amendment key={(latest.number, latest.setting)} run={run} stage={latest} on.done={on.done()}/>
@@ -106,31 +90,6 @@ fn explain(refusal: TooEarly, now: Moment) -> Text {
   }
 
   "This cut can't be put before {earlier} at {words.when(refusal.entry.at, now)}. {advice}"
-}
-
-view NoPass(job: Job, stages: List<Stage>, is_undersize: Bool) {
-  if history.spring(job, stages) is some(spring) and spring.reach() > job.limits.middle() {
-    is_oversize = spring.reach() > job.limits.upper
-    <p class="alert {if is_oversize { "danger" } else { "warning" }}">
-      "No pass is suggested. The reach is beyond the middle of the tolerance. A spring pass could "
-      "end at {job.unit.show(spring.reach())}, which is "
-      if is_oversize { "oversize." } else { "within the limits." }
-    </p>
-    <Reach job={job} spring={spring}/>
-  } else if not is_undersize {
-    <p>"No pass is suggested now. Any cut, even a spring pass (dial 0), starts the wait again."</p>
-  } else if job.indicator_step is none {
-    <p class="alert warning">
-      "No pass is suggested. Part of the bore is undersize, but one division of the dial would be "
-      "too much for its largest reading. Consider a spring pass (dial 0), a finer advance set "
-      "with an indicator, or a hone."
-    </p>
-  } else {
-    <p class="alert warning">
-      "No pass is suggested. Part of the bore is undersize, but one step of the indicator would be "
-      "too much for its largest reading. Consider a spring pass (dial 0), or a hone."
-    </p>
-  }
 }
 
 view Amendment(run: Run, stage: Stage, on.done) {

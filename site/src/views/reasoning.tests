@@ -185,3 +185,18 @@ test "the spring that was held is left out of the correction, but not out of the
     == "Cut 2: you dialed 0.040 mm on diameter, and 0.060 mm came off. Less the 0.010 mm of spring "
       + "that was held before, that's 0.050 mm. This setting is lowered by about 20% to suit."
 }
+
+test "spring that came back is no reason to suspect the dial" {
+  (removed, start) = each((40, ""), (25, ""), (11, "Far less"), (52, "Far more"))
+  comparison = Comparison {
+    first_cut: 2,
+    last_cut: 2,
+    dialed: 20,
+    removed,
+    held_before: 20,
+    is_light: false,
+    doubt: none,
+  }
+
+  expect (suspicion(comparison) else "").first_bytes(8) == start
+}

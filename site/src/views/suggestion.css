@@ -10,7 +10,7 @@
 
 .suggestion > div { flex: 1 1 18rem }
 .setting { font-size: clamp(1.2rem, 2.2vw, 1.55rem) }
-.aim, .reach, .comparison { font-size: 0.92rem }
+.aim, .reach { font-size: 0.92rem }
 svg { width: 9.5rem; stroke: var(--foreground) }
 rect { fill: var(--card) }
 text { fill: var(--foreground); stroke: none; font: 12px var(--font-figures); text-anchor: middle }

@@ -1,15 +1,39 @@
-// The next setting, and the reasoning behind it.
-import ../rules/history { Comparison, Spring, Stage }
+// What to cut next: a dialed pass, a spring pass, or nothing.
+import ../rules/history { Spring, Stage }
 import ../rules/job { Job }
-import ../rules/plan { Plan, Response }
+import ../rules/plan { Plan }
+import ../rules/procedure { Finding }
+import ../rules/sheet { Sheet }
+import ./reasoning { Reasoning }
 import ./words
 
-pub view Suggestion(job: Job, plan: Plan, stages: List<Stage>, undersize_ending: Int?) {
+pub view Suggestion(sheet: Sheet, stages: List<Stage>, finding: Finding) {
+  live ending = procedure.undersize_ending(sheet)
+
+  job = sheet.job
+  spring = history.spring(job, stages)
+
+  match finding {
+    :undersize(plan) => {
+      <DialedPass job={job} plan={plan} number={stages.size} spring={spring}/>
+      <HeavyPassWarning job={job} plan={plan}/>
+      <EndingWarning job={job} ending={@ending}/>
+      <Reasoning job={job} stages={stages}/>
+    }
+    :spring_pass(aim) => {
+      <SpringPass job={job} aim={aim} number={stages.size} spring={spring}/>
+      <EndingWarning job={job} ending={@ending}/>
+    }
+    else => <NoPass job={job} is_undersize={finding is :no_safe_pass} spring={spring}/>
+  }
+}
+
+view DialedPass(job: Job, plan: Plan, number: Int, spring: Spring?) {
   (pass, unit) = (plan.pass(0), job.unit)
 
   <div class="suggestion">
     <div>
-      <p class="caption">"Next: cut {stages.size} of {stages.size + plan.count - 1} planned"</p>
+      <p class="caption">"Next: cut {number} of {number + plan.count - 1} planned"</p>
       <p class="setting">
         "Advance " <b>{pass.setting.show(unit)}</b>
         if plan.uses_indicator { " with the indicator" }
@@ -26,10 +50,64 @@ pub view Suggestion(job: Job, plan: Plan, stages: List<Stage>, undersize_ending:
         }
         ". It aims the largest reading at {unit.show(pass.aim)}."
       </p>
-      if history.spring(job, stages) is some(spring) { <Reach job={job} spring={spring}/> }
+      <Reach job={job} spring={spring}/>
     </div>
     if not plan.uses_indicator { <Collar divisions={pass.steps}/> }
   </div>
+}
+
+view SpringPass(job: Job, aim: Int, number: Int, spring: Spring?) {
+  <div class="suggestion">
+    <div>
+      <p class="caption">"Next: cut {number}, a spring pass"</p>
+      <p class="setting">"Advance " <b>{job.dial.setting(0).show(job.unit)}</b></p>
+      <p class="aim">
+        "Leave the tool as it was for the last cut, and run it through again. It aims the largest "
+        "reading at {job.unit.show(aim)}."
+      </p>
+      <Reach job={job} spring={spring}/>
+    </div>
+  </div>
+}
+
+view NoPass(job: Job, is_undersize: Bool, spring: Spring?) {
+  if spring?.reach() is some(reach) and reach > job.limits.middle() {
+    is_oversize = reach > job.limits.upper
+    <p class="alert {if is_oversize { "danger" } else { "warning" }}">
+      "No pass is suggested. The reach is beyond the middle of the tolerance. A spring pass could "
+      "end at {job.unit.show(reach)}, which is "
+      if is_oversize { "oversize." } else { "within the limits." }
+    </p>
+    <Reach job={job} spring={spring}/>
+  } else if not is_undersize {
+    <p>"No pass is suggested now. Any cut, even a spring pass (dial 0), starts the wait again."</p>
+  } else if job.indicator_step is none {
+    <p class="alert warning">
+      "No pass is suggested. Part of the bore is undersize, but one division of the dial would be "
+      "too much for its largest reading. Consider a spring pass (dial 0), a finer advance set "
+      "with an indicator, or a hone."
+    </p>
+  } else {
+    <p class="alert warning">
+      "No pass is suggested. Part of the bore is undersize, but one step of the indicator would be "
+      "too much for its largest reading. Consider a spring pass (dial 0), or a hone."
+    </p>
+  }
+}
+
+view Reach(job: Job, spring: Spring?) {
+  known = spring else return
+
+  <p class="reach">
+    "The reach is {job.unit.show(known.reach())}, with "
+    if known.held == 0 { "no spring" } else { "{words.on_diameter(job.unit, known.held)}" }
+    " held in the bar."
+  </p>
+}
+
+view HeavyPassWarning(job: Job, plan: Plan) {
+  (pass, unit) = (plan.pass(0), job.unit)
+
   if pass.removes > job.heaviest_pass {
     <p class="alert warning">
       "Even one {if plan.uses_indicator { "step of the indicator" } else { "division" }} should "
@@ -38,55 +116,6 @@ pub view Suggestion(job: Job, plan: Plan, stages: List<Stage>, undersize_ending:
       if not plan.uses_indicator { " Consider a finer advance, set with an indicator." }
     </p>
   }
-  <EndingWarning job={job} ending={undersize_ending}/>
-  <p class="comparison">
-    if history.guiding_comparison(stages) is some(comparison) {
-      <b>"{words.cuts(comparison)}: "</b>
-      "you dialed {words.on_diameter(unit, comparison.dialed)}, and {unit.show(comparison.removed)} "
-      "came off. "
-      if comparison.held_before > 0 {
-        "Less the {unit.show(comparison.held_before)} of spring that was held before, that's "
-        "{unit.show(comparison.net_removed())}. "
-      }
-      {correction(job, comparison, history.response(job, stages))}
-      if comparison.doubt is not none {
-        " Those figures are in doubt, but it's safer to go by them than to ignore them."
-      }
-    } else {
-      "There's no reliably measured cut to go by yet, so this setting takes the dial at its word."
-    }
-    if history.passed_over_as_light(stages) is some(light) {
-      " {words.cuts(light)} {if light.first_cut == light.last_cut { "was" } else { "were" }} "
-      "too light to go by."
-    }
-  </p>
-  if history.guiding_comparison(stages) is some(comparison)
-      and suspicion(comparison) is some(warning) {
-    <p class="alert warning">{warning}</p>
-  }
-}
-
-pub view SpringPass(job: Job, aim: Int, stages: List<Stage>, undersize_ending: Int?) {
-  <div class="suggestion">
-    <div>
-      <p class="caption">"Next: cut {stages.size}, a spring pass"</p>
-      <p class="setting">"Advance " <b>{job.dial.setting(0).show(job.unit)}</b></p>
-      <p class="aim">
-        "Leave the tool as it was for the last cut, and run it through again. It aims the largest "
-        "reading at {job.unit.show(aim)}."
-      </p>
-      if history.spring(job, stages) is some(spring) { <Reach job={job} spring={spring}/> }
-    </div>
-  </div>
-  <EndingWarning job={job} ending={undersize_ending}/>
-}
-
-pub view Reach(job: Job, spring: Spring) {
-  <p class="reach">
-    "The reach is {job.unit.show(spring.reach())}, with "
-    if spring.held == 0 { "no spring" } else { "{words.on_diameter(job.unit, spring.held)}" }
-    " held in the bar."
-  </p>
 }
 
 view EndingWarning(job: Job, ending: Int?) {
@@ -95,28 +124,6 @@ view EndingWarning(job: Job, ending: Int?) {
   <p class="alert warning">
     "This plan should leave the smallest reading at {job.unit.show(size)}, which is undersize."
   </p>
-}
-
-fn correction(job: Job, comparison: Comparison, response: Response) -> Text {
-  if job.allows_for_spring and comparison.net_removed() < comparison.dialed {
-    return "This setting isn't raised, since the bar may give the rest back."
-  }
-
-  change = history.rounded_percent(response.dialed, response.removed) - 100
-  if change == 0 { return "This setting needs no correction." }
-  "This setting is {if change > 0 { "raised" } else { "lowered" }} by about {change.abs()}% to suit."
-}
-
-// Spring that came back explains a cut that took more, and can't make one look as if it took less.
-fn suspicion(comparison: Comparison) -> Str? {
-  net = Comparison { ..comparison, removed: comparison.net_removed() }
-  warning_for(comparison.percent() else 100, net.percent() else 100)
-}
-
-table warning_for(percent_removed: Int, percent_net: Int) -> Str? {
-  ..60 | _     => "Far less came off than was dialed. Look for backlash or a dull edge, and make sure whether the dial reads radius or diameter."
-  _    | 160.. => "Far more came off than was dialed. Make sure whether the dial reads radius or diameter."
-  _    | _     => none
 }
 
 // The dial's collar seen from the side, as it should stand if it was zeroed at the last cut.

@@ -143,21 +143,6 @@ test "once the indicator has taken over, a taper that it can't mend is warned of
   expect next_pass(tab) == "0.012 mm on radius to 52.014 mm." and warnings(tab) == leaves("51.994")
 }
 
-test "spring that came back is no reason to suspect the dial" {
-  (removed, start) = each((40, ""), (25, ""), (11, "Far less"), (52, "Far more"))
-  comparison = Comparison {
-    first_cut: 2,
-    last_cut: 2,
-    dialed: 20,
-    removed,
-    held_before: 20,
-    is_light: false,
-    doubt: none,
-  }
-
-  expect (suspicion(comparison) else "").first_bytes(8) == start
-}
-
 const slender_bar: List<(Str, Str)> = [
   ("The dial reads", "Diameter"), ("One division", "0.002"), ("Heaviest pass", "0.200"),
 ]

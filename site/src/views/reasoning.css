@@ -1,0 +1,1 @@
+.comparison { font-size: 0.92rem }
