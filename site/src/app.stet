@@ -4,6 +4,7 @@ import site
 import widgets/dialog
 import ./chime { Bell, Loudspeaker }
 import ./desk
+import ./losses
 import ./rules/run { Run }
 import ./views/home { Home }
 import ./views/setup { SetupScreen }
@@ -42,7 +43,7 @@ view Page() {
     <Home/>
   }
 
-  if desk.is_unsaved { <UnsavedWarning/> }
+  if losses.is_unsaved { <UnsavedWarning/> }
 }
 
 view MissingSheet() {

@@ -1,8 +1,7 @@
-// Remembers which sheets are missing entries that couldn't be saved, so that another tab, or this
-// one after a reload, doesn't trust what's left of them.
+// Keeps the seals by which losses.stet knows that a sheet has all its entries.
 //
-// Storage that's full can't take a note of that, but it can still lose a key. So each sheet has a
-// key as its seal, which a failed save removes. A second key says that the sheet ever had one.
+// Storage that's full can't take a note of a loss, but it can still lose a key. So a sheet's seal
+// is a key, and breaking it removes that. A second key says that the sheet ever had one.
 import storage
 
 const prefix = "close-bore-seals/"

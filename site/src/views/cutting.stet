@@ -1,5 +1,6 @@
 // Operation 20.
 import ../chime
+import ../clock
 import ../desk
 import ../rules/begun_cut { BegunCut }
 import ../rules/history { Stage }
@@ -35,7 +36,7 @@ view CutForm(run: Run, suggested: Length?, edit begun: BegunCut?, on.done) {
     }
 
     if desk.record_cut(run.id, dialed, minutes_ago) is some(refusal) {
-      @begun = @cut.with_problem(explain(refusal.why, run.time(desk.now))).after(refusal.newest)
+      @begun = @cut.with_problem(explain(refusal.why, run.time(clock.now))).after(refusal.newest)
       return
     }
 

@@ -4,7 +4,9 @@ import icons { Icon }
 import locale
 import extra/data_table
 import widgets/dialog
+import ../clock
 import ../desk
+import ../losses
 import ../rules/procedure
 import ../rules/run { Run }
 import ./cuts_table { all_rows }
@@ -14,7 +16,7 @@ data SheetRow { id: Int, part: Text, limits: Text, roughed: Text, state: Text, i
 SheetRow is fields.Fields
 
 pub view SheetList() {
-  live rows = desk.runs.reversed().map(run => sheet_row(run, desk.now))
+  live rows = desk.runs.reversed().map(run => sheet_row(run, clock.now))
   live columns = [
     data_table.column("part", "Part", sortable: false),
     data_table.column("limits", "Limits", sortable: false),
@@ -91,7 +93,7 @@ fn sheet_row(run: Run, real: Moment) -> SheetRow {
 }
 
 fn state(run: Run, now: Moment) -> Text {
-  if desk.has_lost_entries(run) { return "Entries are missing" }
+  if losses.is_shut(run) { return "Entries are missing" }
   if run.sheet.is_signed() { return "Signed off" }
   if procedure.finding(run.sheet) is :oversize { return "Oversize" }
   match procedure.due_operation(run.sheet, now) {

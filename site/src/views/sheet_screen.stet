@@ -1,7 +1,8 @@
 import icons { Icon }
 import widgets/tabs
 import ../chime
-import ../desk
+import ../clock
+import ../losses
 import ../rules/begun_cut { BegunCut }
 import ../rules/run { Run, practice_speed }
 import ./bore { Bore }
@@ -13,7 +14,7 @@ import ./unsaved { LostEntries }
 import ./words
 
 pub view SheetScreen(run: Run) {
-  live now = run.time(desk.now)
+  live now = run.time(clock.now)
   live wait_left = run.sheet.wait_left(@now)
   live is_cooling = @wait_left > 0s
   var was_cooling = false
@@ -42,7 +43,7 @@ pub view SheetScreen(run: Run) {
 
   <title>{tab_title(run, @wait_left)}</title>
   <ClockBar is_practice={run.is_practice()} now={@now}/>
-  if desk.has_lost_entries(run) {
+  if losses.is_shut(run) {
     <LostEntries run={run}/>
   } else {
     <Papers run={run} now={@now} begun={edit @begun}/>

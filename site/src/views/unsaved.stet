@@ -1,6 +1,7 @@
 // What's shown while entries can't be saved, and once some have been lost.
 import router
 import ../desk
+import ../losses
 import ../rules/run { Run }
 import ./journal_table { JournalTable }
 import ./title_block { TitleBlock }
@@ -36,7 +37,11 @@ pub view LostEntries(run: Run) {
         "here: record any cut that's missing below, then wait, check the gauge and measure again."
       </p>
       <div>
-        <button class="primary" disabled={desk.is_unsaved} on.click={desk.go_on_after_loss(run.id)}>
+        <button
+          class="primary"
+          disabled={losses.is_unsaved}
+          on.click={desk.go_on_after_loss(run.id)}
+        >
           "Go on with a new wait"
         </button>
       </div>
