@@ -4,7 +4,7 @@ import ../rules/bench
 import ../rules/job { Job }
 import ../rules/journal
 import ../rules/length { Length }
-import ../rules/round { Round }
+import ../rules/round { Round, next_point }
 import ../rules/run { Run }
 import ../rules/sheet { Sheet }
 import ../rules/survey { Point }
@@ -12,13 +12,13 @@ import ./length_form { LengthForm, Likely, Prompt }
 import ./status { reading_status }
 
 pub view Measuring(run: Run, now: Moment, takes_focus: Bool, edit round: Round?) {
-  var point = next_to_measure(run.sheet, :back_90)
+  // It starts at the first point with no reading that counts, even in a round.
+  var point = next_point(run.sheet, :back_90, none)
 
   fn record(size: Length) {
     desk.record(run.id, :reading(@point, size))
     if edit @round is some(going) { going.enter(@point) }
-    left_in_round = points_after(@point).first_where(point => @round?.left.has(point) else false)
-    go_to(left_in_round else next_to_measure(run.sheet, @point))
+    go_to(next_point(run.sheet, @point, @round))
   }
 
   fn go_to(next: Point) {
@@ -73,17 +73,6 @@ fn reading_prompt(job: Job, point: Point) -> Prompt {
       query: "That's a long way from this bore's size. Check the figure.",
     },
   }
-}
-
-// Goes round from a point to the next that has no reading which counts, or else just to the next.
-fn next_to_measure(sheet: Sheet, after: Point) -> Point {
-  others = points_after(after)
-  others.first_where(point => journal.counted_size(sheet.job, sheet.entries, point) is none)
-    else others[0]
-}
-
-fn points_after(point: Point) -> List<Point> {
-  List.filled_by(4, step => Point.all[(Int(point) + 1 + step) % 4])
 }
 
 view PointButton(sheet: Sheet, point: Point, is_chosen: Bool, on.choose) {
