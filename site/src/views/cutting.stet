@@ -13,30 +13,36 @@ import ./length_form { BoundLengthForm, LengthForm, Likely, Prompt }
 import ./suggestion { Suggestion }
 import ./words
 
-pub view Cutting(run: Run, edit begun: BegunCut?, on.done) {
+pub view Cutting(run: Run, begun: BegunCut?, on.keep: BegunCut, on.done) {
   live stages = history.stages(run.sheet)
   live finding = procedure.finding(run.sheet)
 
   suggested = @finding.setting(run.sheet.job)?.amount
 
   <Suggestion sheet={run.sheet} stages={@stages} finding={@finding}/>
-  <CutForm run={run} suggested={suggested} begun={edit @begun} on.done={on.done()}/>
+  <CutForm
+    run={run}
+    suggested={suggested}
+    begun={begun}
+    on.keep={on.keep(value)}
+    on.done={on.done()}
+  />
   if @stages.last() is some(latest) and latest.number > 0 {
     <Amendment key={(latest.number, latest.setting)} run={run} stage={latest} on.done={on.done()}/>
   }
 }
 
-view CutForm(run: Run, suggested: Length?, edit begun: BegunCut?, on.done) {
-  live cut = @begun else BegunCut(run.sheet, suggested)
+view CutForm(run: Run, suggested: Length?, begun: BegunCut?, on.keep: BegunCut, on.done) {
+  live cut = begun else BegunCut(run.sheet, suggested)
 
   fn record(dialed: Length) {
     minutes_ago = minutes.parse_ago(@cut.minutes) else {
-      @begun = @cut.with_problem(minutes.advice(0))
+      on.keep(@cut.with_problem(minutes.advice(0)))
       return
     }
 
     if desk.record_cut(run.id, dialed, minutes_ago) is some(refusal) {
-      @begun = @cut.with_problem(explain(refusal.why, run.time(clock.now))).after(refusal.newest)
+      on.keep(@cut.with_problem(explain(refusal.why, run.time(clock.now))).after(refusal.newest))
       return
     }
 
@@ -53,7 +59,7 @@ view CutForm(run: Run, suggested: Length?, edit begun: BegunCut?, on.done) {
     typed={@cut.dialed}
     // If this had the focus, one Enter too many after the last reading would record a cut.
     takes_focus={false}
-    on.type={@begun = @cut.with_dialed(value, suggested)}
+    on.type={on.keep(@cut.with_dialed(value, suggested))}
     on.enter={record(value)}
   >
     <label class="minutes">
@@ -65,7 +71,7 @@ view CutForm(run: Run, suggested: Length?, edit begun: BegunCut?, on.done) {
         autocomplete="off"
         placeholder="just now"
         value={@cut.minutes}
-        on.input={@begun = @cut.with_minutes(value)}
+        on.input={on.keep(@cut.with_minutes(value))}
       />
     </label>
   </BoundLengthForm>

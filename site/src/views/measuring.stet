@@ -11,14 +11,14 @@ import ../rules/survey { Point }
 import ./length_form { LengthForm, Likely, Prompt }
 import ./status { reading_status }
 
-pub view Measuring(run: Run, now: Moment, takes_focus: Bool, edit round: Round?) {
+pub view Measuring(run: Run, now: Moment, takes_focus: Bool, round: Round?, on.measure: Point) {
   // It starts at the first point with no reading that counts, even in a round.
   var point = next_point(run.sheet, :back_90, none)
 
   fn record(size: Length) {
     desk.record(run.id, :reading(@point, size))
-    if edit @round is some(going) { going.enter(@point) }
-    go_to(next_point(run.sheet, @point, @round))
+    on.measure(@point)
+    go_to(next_point(run.sheet, @point, round))
   }
 
   fn go_to(next: Point) {

@@ -1,10 +1,9 @@
-// The numbered operations. The one that's due is always open, and one other can be opened too.
-// A begun cut stays open besides.
+// The numbered operations. The one that's due is always open, and opened.stet says which others
+// are.
 import ../chime
 import ../rules/journal
-import ../rules/begun_cut { BegunCut }
+import ../rules/opened { Opened }
 import ../rules/procedure { Operation }
-import ../rules/round { Round }
 import ../rules/run { Run }
 import ./checking { Checking }
 import ./cooling { Cooling }
@@ -13,59 +12,23 @@ import ./measuring { Measuring }
 import ./signing { Signing }
 import ./status { Status, status_of }
 
-pub view Operations(run: Run, now: Moment, edit begun: BegunCut?) {
-  live due = procedure.due_operation(run.sheet, now)
-  live is_signed = run.sheet.is_signed()
-
-  // A check or a cut that he has opened. Measuring out of turn is a round.
-  var out_of_turn: Operation? = none
-  var round: Round? = none
-
+pub view Operations(run: Run, now: Moment, due: Operation, edit opened: Opened) {
   live gauge = journal.gauge_state(run.sheet.job, run.sheet.entries, now)
-  live focus = place_of_focus(in_hand(), @due, @gauge)
-
-  task close_when_the_sheet_moves_on {
-    restart on @due, @is_signed, run.sheet.entries.size
-
-    // A cut or a check that's being entered stays open. One that went unrecorded would leave
-    // readings counting that shouldn't.
-    if @is_signed { @out_of_turn = none }
-    stays_open = edit @round is some(going) and going.follow(run.sheet, @due)
-    if not stays_open { @round = none }
-  }
-
-  // What he's doing out of turn, if anything.
-  fn in_hand() -> Operation? {
-    if @out_of_turn is not none { return @out_of_turn }
-    if @round is not none { return :measure }
-    if @begun is not none and @due != :cut { :cut } else { none }
-  }
+  live focus = place_of_focus(@opened.in_hand(due), due, @gauge)
 
   fn is_open(operation: Operation) -> Bool {
-    if operation == @due or operation == @out_of_turn { return true }
-    match operation {
-      :cut => @begun is not none
-      // A gauge check can be due during the wait, which still has to say that it can't chime.
-      :wait => chime.is_silenced and run.sheet.wait_left(now) > 0s
-      :measure => @round is not none
-      else => false
-    }
+    if operation == due or @opened.has(operation) { return true }
+
+    // A gauge check can be due during the wait, which still has to say that it can't chime.
+    operation == :wait and chime.is_silenced and run.sheet.wait_left(now) > 0s
   }
 
-  fn open(operation: Operation) {
-    if operation == :measure {
-      @out_of_turn = none
-      @round = Round(run.sheet, @due)
+  fn toggle(operation: Operation) {
+    if is_open(operation) {
+      @opened.close(operation)
     } else {
-      @out_of_turn = operation
-      if @due != :measure { @round = none }
+      @opened.open(operation, run.sheet, due)
     }
-  }
-
-  fn close(operation: Operation) {
-    if operation == @out_of_turn { @out_of_turn = none }
-    if operation == :cut { @begun = none }
-    if operation == :measure { @round = none }
   }
 
   // A signed sheet shows how things stood when it was signed.
@@ -76,20 +39,25 @@ pub view Operations(run: Run, now: Moment, edit begun: BegunCut?) {
       <OperationRow
         operation={operation}
         status={status_of(operation, run.sheet, as_of)}
-        is_due={operation == @due}
+        is_due={operation == due}
         is_open={is_open(operation)}
         takes_focus={@focus == :row(operation)}
-        can_toggle={operation != @due and not @is_signed}
-        on.toggle={if is_open(operation) { close(operation) } else { open(operation) }}
+        can_toggle={operation != due and not run.sheet.is_signed()}
+        on.toggle={toggle(operation)}
       >
         match operation {
           :check => <Checking
             run={run}
             now={now}
             takes_focus={@focus == :check_field}
-            on.done={@out_of_turn = none}
+            on.done={@opened.note_done()}
           />
-          :cut => <Cutting run={run} begun={edit @begun} on.done={@out_of_turn = none}/>
+          :cut => <Cutting
+            run={run}
+            begun={@opened.begun}
+            on.keep={@opened.keep(value)}
+            on.done={@opened.note_done()}
+          />
           :wait => <Cooling run={run} now={now}/>
           :measure => <Measuring
             // A late cut may have no wait to close this, and a figure from before it mustn't stay.
@@ -97,7 +65,8 @@ pub view Operations(run: Run, now: Moment, edit begun: BegunCut?) {
             run={run}
             now={now}
             takes_focus={@focus == :reading_field}
-            round={edit @round}
+            round={@opened.round}
+            on.measure={@opened.note_reading(value)}
           />
           :sign => <Signing run={run}/>
         }

@@ -3,7 +3,8 @@ import widgets/tabs
 import ../chime
 import ../clock
 import ../losses
-import ../rules/begun_cut { BegunCut }
+import ../rules/opened { Opened }
+import ../rules/procedure { Operation }
 import ../rules/run { Run, practice_speed }
 import ./bore { Bore }
 import ./cuts_table { CutsTable }
@@ -19,13 +20,22 @@ pub view SheetScreen(run: Run) {
   live is_cooling = @wait_left > 0s
   var was_cooling = false
 
-  // It's kept here, and not in its form, so that it lasts even while the sheet is shut.
-  var begun: BegunCut? = none
+  live due = procedure.due_operation(run.sheet, @now)
+  live is_shut = losses.is_shut(run)
 
-  task start_the_next_cut_afresh {
-    run while @begun is some(cut) and cut.is_over(run.sheet)
+  // It's kept here, and not with the operations, so that a begun cut lasts while the sheet is shut.
+  var opened = Opened()
 
-    @begun = none
+  task follow_the_sheet {
+    restart on run.sheet, @due
+
+    @opened.follow(run.sheet, @due)
+  }
+
+  task close_the_forms {
+    run while @is_shut
+
+    @opened.shut()
   }
 
   task prepare_to_chime {
@@ -43,10 +53,10 @@ pub view SheetScreen(run: Run) {
 
   <title>{tab_title(run, @wait_left)}</title>
   <ClockBar is_practice={run.is_practice()} now={@now}/>
-  if losses.is_shut(run) {
+  if @is_shut {
     <LostEntries run={run}/>
   } else {
-    <Papers run={run} now={@now} begun={edit @begun}/>
+    <Papers run={run} now={@now} due={@due} opened={edit @opened}/>
   }
 }
 
@@ -55,7 +65,7 @@ table Paper | title: Str {
   record    | "Inspection record"
 }
 
-view Papers(run: Run, now: Moment, edit begun: BegunCut?) {
+view Papers(run: Run, now: Moment, due: Operation, edit opened: Opened) {
   live is_signed = run.sheet.is_signed()
   var paper = Paper.process
 
@@ -87,7 +97,7 @@ view Papers(run: Run, now: Moment, edit begun: BegunCut?) {
     <tabs.Panel id="paper" class="pages">
       // The operations are only hidden, so that they keep what's been typed.
       <div class="bench" hidden={@paper == :record}>
-        <Operations run={run} now={now} begun={edit @begun}/>
+        <Operations run={run} now={now} due={due} opened={edit @opened}/>
         if @paper == :process { <Bore sheet={run.sheet}/> }
       </div>
       if @paper == :record {
