@@ -1,190 +1,113 @@
 # Finishing a Close Bore
 
-A timed process sheet for the last passes on a bore. It times each cooling wait, works out each pass
-from what the last one really took, and ends in a printable inspection record. It's a web page with
-no server, and keeps its sheets in the browser. It's written in Stet, whose pages are experimental.
+This page takes a machinist through the last passes on a bore. By then hours have gone into the
+part, metal can't be put back, and a warm bore reads larger than it will when it's cold. So the page
+times each cooling wait, asks for gauge checks, works out each pass from what the last one really
+took, and ends in a printable inspection record.
 
-    stet run --watch    # serves the page
-    stet test           # many of the tests need Chromium
-    stet prove
-    stet release        # writes site/dist, for any folder of a file host
+It has no server, and keeps a *sheet* for each part in the browser. It's written in Stet, whose
+pages are experimental.
 
-## The owner's decisions, and their limits
+## Finishing a bore
 
-- **A light cut may lower the correction, and never raises it.** So one skim that reads large keeps
-  the settings light until there's a reliable comparison. That may cost passes, or leave none to
-  suggest. A cut of a quarter of the heaviest pass or more is believed, even just after one that
-  took double.
-- **The correction goes by the mean.** If 0.040 mm took 0.040 at the front and 0.032 at the back, a
-  like cut takes the front 0.004 past the middle.
-- **A cut that's recorded before any four readings count adds nothing to the reach.** With no size
-  to start from, it's like roughing. So the page knows nothing of the spring that it left, even if
-  it was a suggested cut whose readings a failed check had voided.
-- **The device's clock is trusted.** Setting it forward ends a wait, and setting it back can revive
-  a check.
-- **The gauge check needn't be current at sign-off,** but only when each reading is taken. A gauge
-  that drifted after its last check isn't caught.
-- **A single division that's over the heaviest pass is suggested,** with a warning.
-- **"Next part" leaves the drawing or serial number empty.** Nothing stops one being typed twice.
-- **A sheet that can't be read hides no other,** so long as the saved sheets can be told apart.
-  They're still stored as one value, with the limits below.
-- **A cut that's dated before an earlier cut, a reading or a gap is refused,** with the most minutes
-  that would do. So one that's remembered only after measuring again has to be recorded as ending
-  later than it did. It then seems to have taken nothing, and can raise the next setting by half.
-- **A cut that's begun or refused, but not recorded, doesn't stop a sign-off.** So a bore can be
-  signed as Accepted on readings from before that cut, with no trace of it in the record.
-- **The roughing cut has one time in the journal,** which is when it ended. The record doesn't show
-  that it was entered later, though "Time since the last cut" can skip its whole wait.
-- **Each sheet has its own gauge checks.** A failure on one doesn't reach another that uses the same
-  gauge, whose readings go on counting and can be signed.
-- **A cut that's corrected to 0 is a spring pass,** even if it was never made. If nothing then comes
-  off, it writes off the spring that was held, and the next suggestion can end oversize.
+Run `stet run --watch` in this folder, and open the address that it prints. A sheet has five
+numbered operations, and highlights the one that's due. This example takes a couple of minutes.
 
-## Using it
+1. Choose **Practice on the sample job**. It's a made-up bearing housing, to be bored to between
+   52.000 and 52.030 mm. Its clock, under a yellow banner, runs 60 times as fast during waits, and a
+   practice gauge gives you each figure.
+2. **Check the gauge** against its 52.000 reference. It shows 52.001, which is close enough, so
+   choose **Use this figure**.
+3. **Measure** at 0° and 90°, at the front and the back, by choosing **Use this figure** four times.
+4. **Cut.** The page says "Advance 0.021 mm on radius", and has put that in "What you dialed". It
+   also warns that the smallest reading may end undersize, since this bore starts out tapered.
+   Choose **Cut done, start the wait**.
+5. **Let it cool.** The ten minutes take ten seconds, and end with a chime.
+6. Measure and cut twice more, with the figures below. Each cut took less than was dialed, so the
+   page raises the next setting, first by 17% and then by 6%.
+7. A gauge check lasts 30 minutes, so another is due after the third wait. Use its figure, and then
+   the last four readings.
+8. **Sign off.** Type your name, and choose **Sign and close the sheet**. The inspection record
+   opens, stamped Accepted, and **Print** prints it.
 
-**Practice on the sample job** finishes a made-up 52 H7 bearing housing in a couple of minutes. Its
-clock, under a yellow banner, runs 60× fast during waits. **Set up your own job** takes your limits,
-cooling time, dial and gauge, in millimeters or inches, and runs on either clock. Then follow the
-highlighted operation:
+| | The four readings | The next cut, on radius | It aims the largest at |
+|-|-|-|-|
+| As roughed | 51.893, 51.885, 51.875, 51.867 | 0.021 | 51.935 |
+| After cut 1 | 51.922, 51.918, 51.914, 51.910 | 0.027 | 51.969 |
+| After cut 2 | 51.971, 51.969, 51.965, 51.963 | 0.023 | 52.015 |
+| After cut 3 | 52.017, 52.015, 52.013, 52.011 | | |
 
-- **10 Check the gauge** against its reference.
-- **20 Cut.** Advance the dial as suggested, and enter what you really dialed. If the cut ended a
-  while ago, say how many minutes.
-- **30 Let it cool.** The wait goes on through a reload, and the open sheet chimes at its end. If
-  the browser won't allow sound, as after a reload, the wait says so until a click or a key press
-  lets it. A chime that's missed is never played later.
-- **40 Measure** at 0° and 90°, front and back. Choose a point to take it again.
-- **50 Sign off,** and print the record.
+For a real part, choose **Set up your own job**. Enter your limits, cooling time, dial and gauge, in
+millimeters or inches, and choose **Start on the shop clock**, or rehearse it on the practice clock
+first. Then type what your gauge shows, and what you really dialed.
 
-A check, a cut or a reading can be recorded out of turn, until the sheet is signed. The end of a
-wait or of a check never moves the focus from one field to another. **Next part,** in the list of
-sheets, fills in the form with that sheet's job.
+## What's proved
 
-## What's being entered
+The rules in this section are proved for every input, in calls that don't panic. **The proofs are
+about what was entered, and not about the part.** None covers what the page draws or what the
+browser saves. Those marked † also rest on Stet's experimental model of a page.
 
-**A cut is *begun*** once either of its fields has been typed in. Until then, "What you dialed"
-follows the suggestion.
+### Readings and sign-off
 
-- Its form stays open, with both fields as they were left, whatever else is opened or recorded and
-  whatever falls due. While the sheet is shut for missing entries, it's kept out of sight.
-- It ends only when a cut is recorded, in any tab, or the form is closed, or the sheet is left,
-  reloaded or signed. The form then starts afresh. While cutting is due, it can't be closed.
-- If the suggestion is now a different figure from when the cut was begun, or its figure was last
-  typed, a line under the form says that the figure was kept.
-- A cut that's refused because of another tab's cut keeps its figures and says why.
+A sheet's *journal* lists all that was entered on it. A *gap* in it marks where entries were lost.
 
-**After "Measure now",** no reading closes the form or takes the focus from it until all four points
-have been entered there, and Enter goes on to one that hasn't been. If what's due changed on the
-way, the form closes after the fourth. Otherwise it stays open for another round.
-
-## Entering a cut late
-
-**Minutes since it ended** takes whole minutes on the sheet's own clock, up to a week, for any cut.
-Empty or 0 means just now, and it's empty again for each cut.
-
-- The wait runs from when the cut ended. If it's already over, the sheet goes straight to what's due
-  next, with no chime.
-- The table of cuts and the journal give the time that the cut ended. If it was entered later, the
-  journal gives both times. Correcting what was dialed changes neither.
-- A cut can't have ended before the roughing, an earlier cut, a reading or a gap in the journal.
-  Such a figure is refused, as is one that can't be read. The page says why, records nothing, and
-  keeps what was typed.
-- A cut can have ended before a gauge check or a correction. The journal stays in the order of
-  entry, so a check that failed before the cut was entered voids the readings that led to the cut.
-
-## Planning the finish
-
-A job has two optional choices. They show on its sheet and its record, and "Next part" copies them.
-The sample job has neither, and nor has a sheet that was saved before they existed.
-
-**Allow for spring** is for a slender bar, which springs away and gives it back later. The *reach*
-is where the largest reading would end if the bar gave everything back, and the spring *held* is the
-reach less the largest reading.
-
-- At the first four readings that count, the reach is the largest. **The page can't know what
-  roughing left in the bar,** so end roughing with spring passes until nothing comes off.
-- Each comparison adds what was dialed, on diameter. If that's nothing, no more is then held than
-  the largest reading grew, unless the comparison is in doubt. The reach is never below the largest
-  reading, and follows the record when it's corrected or a point is measured again.
-- Passes are planned from the reach. The correction leaves out the spring that was held before a
-  comparison, and never raises a setting. The table of cuts shows all that came off.
-- If the bore is undersize, no dialed pass fits and spring is held, a spring pass is suggested,
-  aimed at the reach. If the reach is beyond the middle, no pass is, and the page says where a
-  spring pass could end. It says so for a bore that's within limits too, under "Record a cut".
-- The warning that far more came off than was dialed leaves out the spring that was held. The one
-  that far less did goes by all that came off.
-
-The page can underrate what's held. A bar that gives back less than half on a spring pass has some
-of the rest written off as backlash, and a cut that was lost in a gap never adds to the reach.
-Backlash is taken for spring until a spring pass writes it off, so it can put the reach beyond the
-middle. The heaviest pass doesn't count the spring that comes back with a cut.
-
-**Indicator step** is the smallest advance that can be set with an indicator, in the dial's own
-sense. It's above zero and less than a division. The page plans in these steps when the dial's plan
-has one pass or none, or when one division should take more than the heaviest pass.
-
-**On every job,** the suggestion warns if the whole plan should leave the smallest reading below the
-lower limit, unless the indicator has yet to take over.
-
-## The rules, and what's proved
-
-The rules below are proved for every input, in calls that don't panic, except where a line says that
-something is only tested. requirements.stet and correction.stet, in site/src/rules, state the rules
-on readings, sign-off, the correction and the reach apart from the code that keeps them.
-
-**The proofs are about what was entered, and not about the part.** A reading or a gauge check is
-timed when it's entered, so one that's taken warm and typed after the wait counts. A cut's minutes
-are believed, and a cut that was never entered, or was refused, is unknown. The spring that's *held*
-is the page's estimate, and the bar may hold more. No proof covers what the page draws or what the
-browser saves.
-
-**Readings and sign-off**
-
-- A reading counts exactly when it was entered at least the cooling time after the latest cut ended,
-  the last gauge check before it was good and hadn't lapsed, and no check has failed since. A gap in
-  the journal, where entries were lost, starts a new wait and ends the gauge check.
+- A reading *counts* exactly when it was entered at least the cooling time after the latest cut
+  ended, the last gauge check before it was good and hadn't lapsed, and no check has failed since. A
+  gap starts a new wait and ends the gauge check.
 - Measuring is only due when a reading that's entered then will count.
-- An open sheet can be signed exactly when the last reading at each of the four points counts and
-  lies within the limits. Signing adds the name and the time, and changes nothing else.
+- A point's *final* reading is its last, even if that doesn't count. An open sheet can be signed
+  exactly when all four final readings count and lie within the limits, or on them. Signing adds the
+  name and the time, and changes nothing else.
 - Taper is the larger of the two differences between front and back. Ovality is the larger of the
   two between 0° and 90°.
 
-**The correction**
+### The spring in the bar
 
-- A *comparison* sets what came off against what was dialed, between two sets of four readings that
-  counted. What came off is the change in their mean, with each mean rounded to 0.001 mm or
-  0.0001 in. What was dialed is the sum, on diameter, of the last figure entered for each cut in
-  between. If that's nothing, there's no comparison to go by.
-- What a comparison *took* is what came off, less any spring that was held before it.
-- A comparison is *light* if what was dialed is under a quarter of the job's heaviest pass. It's *in
-  doubt* if a failed check or a gap came between its two sets of readings. Otherwise it's
-  *reliable*.
+A slender boring bar springs away from the work, and gives that back on later cuts, or on a *spring
+pass*, which dials nothing. The *reach* is where the largest reading would end if the bar gave
+everything back, and the spring *held* is the reach less that reading.
+
+- Unless the job has **Allow for spring** ticked, nothing is held.
+- Otherwise the reach starts at the largest of the first four readings that count. At each later set
+  it gains what was dialed in between, on diameter, and it's never below the largest reading.
+- If nothing was dialed, no more is then held than the largest reading grew. The rest is written off
+  as backlash, unless a failed check or a gap came between the two sets.
+
+### Correcting the next setting
+
+A *comparison* sets what came off against what was dialed, between two sets of four readings that
+counted. The *correction* is the change that the page makes to the next setting because of it. An
+*amendment* is something else: a new figure for what was dialed on the latest cut.
+
+- What came off is the change in the mean, with each mean rounded to 0.001 mm or 0.0001 in. What was
+  dialed is the sum, on diameter, of the last figure entered for each cut in between. If that's
+  nothing, there's no comparison to go by. What a comparison *took* is what came off, less any
+  spring that was held before it.
+- A comparison is *light* if what was dialed is under a quarter of the job's heaviest pass, and *in
+  doubt* if a failed check or a gap came between its two sets. Otherwise it's *reliable*.
 - The correction goes by the latest reliable comparison, or by the dial's word if there's none. If a
   light or doubted one since then took more for what was dialed, it goes by the one that took most,
-  or the earliest on a tie. So those never make the page expect less to come off.
+  or the earliest on a tie. So those can lower the correction, and never raise it.
 - A correction never adds more than half to a setting. With spring allowed for, it adds nothing.
-- Measuring again, or correcting what was dialed, replaces the latest cut's comparison.
+- Measuring again, or an amendment, replaces the latest cut's comparison, and the reach follows.
 
-**Passes**
+### Planning the passes
 
-A *step* is a division of the dial, or the indicator's step once that has taken over. Passes are
-planned from the reach, and their aims are for the largest reading.
+Passes are planned from the reach, and aim the largest reading. Each is a whole number of *steps*. A
+step is one division of the dial, or the job's **Indicator step**, if it has one, which is the
+smallest advance that can be set with an indicator.
 
-- The reach and the spring that's held are worked out as "Planning the finish" says. Unless the job
-  allows for spring, nothing is held, and the reach is the largest reading.
 - Passes are planned when all four final readings count, with some undersize and none oversize. The
   plan is withheld only if the job's finest step would aim past the middle of the tolerance, or has
   no room below the upper limit.
-- A spring pass is suggested exactly when that plan is withheld, spring is held, and the reach isn't
+- A spring pass is suggested exactly when the plan is withheld, spring is held, and the reach isn't
   beyond the middle. It's a setting of zero, aimed at the reach.
 - The indicator takes over exactly when the dial's plan has one pass or none, or a division should
   take more than the heaviest pass. Until then the plan is the dial's.
 - No pass aims beyond the middle, and nor do the passes together. So no reading goes past the middle
   if the passes take no more there, for what's dialed, than the latest reliable comparison took, or
-  any since. **A reading that grows faster than the rounded mean can,** as when the taper is getting
-  worse, or a skim took more than its rounded figures show.
-- With spring allowed for, no reading goes past the middle even if it grows by all that's held and
-  all that the planned passes dial.
+  any since. With spring allowed for, none does even if it grows by all that's held and all that the
+  passes dial.
 - The next setting wouldn't take the reach, or any reading, over the upper limit, even if the
   correction was needless and all that's dialed came off. **That's for one pass.** Several raised
   settings together could, so measure after each.
@@ -194,112 +117,203 @@ planned from the reach, and their aims are for the largest reading.
   and spring may come back on top.
 - The passes differ by at most a step, and one more step after the last would aim past the middle.
   Each one's aim is where it and those before it should bring the reach.
-- A suggested setting is in the dial's own sense, even a spring pass or an indicator's. A setting's
-  text, and the words after a field for what was dialed, end in "on radius" or "on diameter" to
-  match.
+- Every suggested setting is in the dial's own sense. A setting's text, and the words after a field
+  for what was dialed, end in "on radius" or "on diameter" to match.
 
-**The record**
+### The journal and the clock
 
 - An open sheet adds each entry to the end of its journal, timed by the sheet's own clock. Its job
   and earlier entries stay as they were. A signed sheet takes nothing more.
-- A cut that's given minutes is timed that much earlier, and also keeps the time that it was
-  entered. It's refused exactly when it would then have ended before the roughing, a cut, a reading
-  or a gap, and a refusal leaves the sheet as it was. A cut with no minutes has the one time, and is
-  never refused as too early.
+- A *late* cut is one that's entered with the minutes since it ended. It's timed that much earlier,
+  and also keeps the time that it was entered. It's refused exactly when it would then have ended
+  before the roughing, a cut, a reading or a gap, and a refusal leaves the sheet as it was. A cut
+  with no minutes has the one time, and is never refused as too early.
 - A late cut never shortens a wait that's running, and no reading that was entered before it counts.
-- The shop clock never runs fast: it shows the time that the page reads from the device. Recording
+- The shop clock never runs fast, but shows the time that the page reads from the device. Recording
   or signing never turns a shop sheet into a practice sheet, or the reverse.
+- Opening a sheet, signing it, and recording anything but a reading all read the clock afresh. †
 - A saved sheet whose readings don't earn its signature isn't loaded, which is checked at each load.
   That check refuses no sheet that the page could have made.
-- Opening a sheet, signing it, and recording anything but a reading all read the clock afresh.
-  Delete only goes ahead once it's confirmed. These two rest on Stet's experimental model of a page.
+- A sheet is only deleted once that's confirmed. †
 
-**Forms and the chime**
+### The forms and the chime
 
-- Of all that can be added to a sheet, only a cut or a signature ends a begun cut, and either always
-  does. That its form stays open and holds what was typed is only tested, as is a cut that's kept
-  after another tab's.
-- A new reading never ends a round of "Measure now" that still lacks a point, unless the sheet has
-  been signed. A round starts with all four, and loses only a point that's entered. That the form
-  and the focus follow the round is only tested.
-- The chime is only rung just after the page has asked whether it can sound, and been told yes. This
-  rests on Stet's experimental model of a page. That the answer is right is only tested.
+- A cut is *begun* once either of its fields has been typed in. Of all that can be added to a sheet,
+  only a cut or a signature ends a begun cut, and either always does.
+- "Measure now" starts a *round*, which lacks all four points, and loses only a point that's
+  entered. No new reading ends a round that still lacks one, unless the sheet has been signed.
+- The chime is only rung just after the browser has said that it can sound. †
 
-**Only tested:**
+## What's only tested
 
-- **Entering:** reading and writing figures and minutes, the job form, the focus, the time that a
-  reading is given, and that a form holds and sends what was typed.
-- **Planning:** the number of passes, the order of operations apart from when measuring is due, and
-  that a job with neither spring nor an indicator gets the settings that it did before those
-  choices.
-- **Showing:** all that the page draws. That includes the countdown, every warning, the setting on
-  the screen, which cut the suggestion says it goes by, and a late cut's two times in the journal.
-  That a wait ends with the chime, the practice clock's speed and the practice part are only tested
-  too.
-- **Saving:** the saved text, with a late cut's two times, noticing that a save failed or was
-  written over, and that a sheet which can't be read never hides, changes or costs one that can.
+- **Entering:** reading and writing figures and minutes, the job's form, the focus, and the time
+  that a reading is given. So is that a form holds and sends what was typed, that a begun cut's form
+  stays open, even after another tab's cut, and that the measuring form follows its round.
+- **Planning:** the number of passes, and the order of operations, apart from when measuring is due.
+- **Showing:** all that the page draws, including the countdown, every warning, the setting on the
+  screen, which cut the suggestion says it goes by, and a late cut's two times. So are the practice
+  clock's speed, the practice part, that a wait ends with the chime, and whether it can sound.
+- **Saving:** the saved text, noticing that a save failed or was written over, and that a sheet
+  which can't be read never hides, changes or costs one that can.
 
-notepad.tests also compares generated runs with a plain model, and begun_cut_model.tests does the
-same for the cut's form.
+Killing the browser just after a cut, and printing a record of three pages as a PDF, were only tried
+by hand. Nobody has tested whether the chime is heard, a real printer, or any browser but Chromium.
 
-**Only tried by hand:** killing the browser just after a cut, and a record of three pages as a PDF.
+## The other rules, decisions and limits
 
-**Not tested:** whether the chime is heard, a real printer, and browsers other than Chromium.
+### Jobs and figures
 
-## Decisions where the brief is silent
+- Lengths are whole counts of 0.001 mm or 0.0001 in. A finer figure is refused, and never rounded.
+- An indicator step is in the dial's own sense, above zero and less than a division. It and "Allow
+  for spring" are optional, and show on the sheet and its record. The sample job has neither, and
+  nor has a sheet that was saved before they existed.
+- "Next part", in the list of sheets, fills in the form with that sheet's job, including those two
+  choices. It leaves the drawing or serial number empty, though nothing stops one being typed twice.
 
-- Lengths are whole counts of 0.001 mm or 0.0001 in. A finer figure is refused and never rounded.
-  A reading on a limit is within it.
-- The shop says how long a gauge check lasts. A failed check voids the readings since the latest cut.
-- The last roughing cut needs its wait too. Unless the machinist says how long ago it was, it's
-  recorded as ending when the sheet was opened.
-- A reading that doesn't count is still logged, and still replaces the one before it at that point.
-- A cut can't be taken back, though what was dialed for the latest one can be corrected.
-- A reading was taken before it was typed, so it gets the time that the page was showing, which is
-  normally under a second old. It's judged by the wait and the gauge check as they were shown.
+### Gauge checks and readings
+
+- The shop says how long a gauge check lasts. It has to be current when each reading is taken, but
+  not at sign-off, so a gauge that drifted after its last check isn't caught.
+- Each sheet has its own gauge checks. A failure on one doesn't reach another that uses the same
+  gauge, whose readings go on counting and can be signed.
+- A reading that doesn't count is still logged. Choose a point to take it again.
+- A reading gets the time that the page was showing as it was entered, which is normally under a
+  second old, so it's judged by the wait and the gauge check as they were shown. A check is timed as
+  it's entered too. **A reading that's taken warm and typed after the wait counts.**
 - Taper and ovality are flagged above half the tolerance, but don't stop a sign-off.
 
-## Limits
+### Cuts and waits
 
-The page can't know of a cut that wasn't entered, or foresee a bar that takes much more than was
-dialed. It asks before a filled-in job form is left, but a reload drops a figure that was typed and
-not recorded. A gauge check that's typed out of turn and not recorded is also dropped when another
-operation is opened, or a cut or a correction is recorded.
+- The page can't know of a cut that wasn't recorded. **One that's only begun, or was refused,
+  doesn't stop a sign-off.** So a bore can be accepted on readings from before that cut, with no
+  trace of it in the record.
+- A cut can't be taken back, though the latest can be amended, under "Was cut … entered wrongly?".
+- Every cut has its whole wait, even a spring pass. The wait goes on through a reload, and the open
+  sheet chimes at its end. If the browser won't allow sound, as after a reload, the wait says so
+  until a click or a key press lets it. A chime that's missed is never played later.
+- The last roughing cut needs its wait too. It ended when the sheet was opened, unless "Time since
+  the last cut" says otherwise, which can skip the whole wait. The journal gives only when it ended,
+  so the record doesn't show that it was entered later.
+- The device's clock is trusted. Setting it forward ends a wait, and setting it back can revive a
+  gauge check.
 
-A tab that's still running the page from before the two choices drops them from every sheet when it
-saves, so reload any such tab. One from before "Minutes since it ended" counts a sheet with a late
-cut as unreadable, and leaves it as it is, until it's reloaded.
+### Late cuts
 
-The minutes since a cut are taken on trust. Too many shorten that cut's wait, and they can't be
-corrected afterward. Recording a spring pass starts a whole wait again.
+- "Minutes since it ended" takes whole minutes on the sheet's own clock, up to a week, for any cut.
+  Empty or 0 means just now, and it's empty again for each cut. The minutes are taken on trust, so
+  too many shorten that cut's wait, and they can't be changed afterward.
+- If the wait is already over, the sheet goes straight to what's due next, with no chime.
+- The table of cuts gives the time that a late cut ended, and the journal gives both its times. An
+  amendment changes neither.
+- If the minutes can't be read, or are too many, the page says why, records nothing, and keeps what
+  was typed. If they're too many, it gives the most that would do. So a cut that's remembered only
+  after measuring again has to be recorded as ending later than it did. It then seems to have taken
+  nothing, and can raise the next setting by half.
+- A cut can have ended before a gauge check or an amendment. The journal stays in the order of
+  entry, so a check that failed before the cut was entered voids the readings that led to the cut.
 
-If two tabs save at the same moment, one's entry can be lost. That tab notices, if it's still open,
-and shuts the sheet as below.
+### The suggestion
 
-**A saved sheet that can't be read,** as after an edit by hand, is counted above the list and is
-never shown. The others work as usual. Its text is kept and its number isn't used again, so it comes
-back if it's mended, though shut as below if it missed an entry meanwhile. The page can't delete it.
-Of two saved sheets with one number, the later counts as unreadable. If the saved count of sheets is
-damaged, a number that no saved sheet shows can be given out again.
+- The page can't foresee a bar that takes much more than was dialed.
+- The correction goes by the mean, so **a reading that grows faster than the rounded mean can pass
+  the middle,** as when the taper is getting worse, or a skim took more than its rounded figures
+  show. If 0.040 mm took 0.040 at the front and 0.032 at the back, a like cut takes the front 0.004
+  past it.
+- One skim that reads large keeps the settings light until there's a reliable comparison. That may
+  cost passes, or leave none to suggest. A cut that isn't light is believed, even just after one
+  that took double.
+- The page warns when it suggests a single step that's over the heaviest pass. It also warns if the
+  whole plan should leave the smallest reading undersize, unless an indicator has yet to take over.
+- It warns when far more came off than was dialed, leaving out the spring that was held, and when
+  far less did. That second warning and the table of cuts go by all that came off.
+- If the reach is beyond the middle, the page says where a spring pass could end. For a bore that's
+  within limits, it says so under "Record a cut".
 
-If the text is so damaged that sheets can't be told apart, which one missing bracket or quote can
-do, none is shown, and the next new sheet starts a new list from no. 1. The old text is kept as
-"close-bore.unread".
+### What the page can't know of the spring
 
-**When the browser's storage is full,** new entries exist only in their tab. A warning stays up, and
-the page tries to save every two seconds, so deleting an old sheet mends it. The browser asks before
-the tab is reloaded or closed, since that loses those entries. Their sheet is then shut, as it is
-meanwhile in other tabs, and offers no pass or sign-off. Going on needs room to save a gap in the
-journal, and after that a new wait, a new check and four new readings. A sheet that was never saved
-at all is simply gone.
+The spring that's held is an estimate, and the bar may hold more.
 
-A tab with unsaved entries can't save once another tab has, which is why the warning says to work in
-no other. It shuts any sheet that another tab has added to.
+- **The page can't know what roughing left in the bar,** so end roughing with spring passes until
+  nothing comes off.
+- A cut that's recorded before any four readings count is like roughing, and adds nothing to the
+  reach, even if it was a suggested cut whose readings a failed check had voided. Nor does a cut
+  that was lost in a gap.
+- A bar that gives back less than half on a spring pass has some of the rest written off as
+  backlash. Until a spring pass, real backlash is taken for spring, and can put the reach beyond the
+  middle.
+- A cut that's amended to 0 is a spring pass, even if it was never made. If nothing then comes off,
+  it writes off the spring that was held, and the next suggestion can end oversize.
 
-## The code
+### What's open, and what's being typed
 
-site/src/rules has the rules, with no vars or views. desk.stet has the saved sheets and the time,
-filing.stet reads and writes their text, seals.stet remembers a failed save, and views/ draws them.
+- A check, a cut or a reading can be recorded out of turn, until the sheet is signed. The end of a
+  wait or of a check never moves the focus from one field to another.
+- Until a cut is begun, "What you dialed" follows the suggestion. After that its form stays open,
+  with both fields as they were left, whatever else is opened, is recorded or falls due. If the
+  suggestion changes from what it was when the cut was begun, or its figure was last typed, a line
+  says that the figure was kept.
+- The form starts afresh when a cut is recorded in any tab, the form is closed, or the sheet is
+  left, reloaded or signed. It can't be closed while cutting is due. A cut that's refused because of
+  another tab's cut is kept, and so is one on a sheet that's shut for missing entries, out of sight.
+- In a round, the form keeps the focus, and Enter goes on to a point that the round lacks. After the
+  fourth, the form closes if what's due changed on the way, and otherwise starts another round.
+- A gauge check that's typed out of turn and not recorded is dropped when another operation is
+  opened, or a cut or an amendment is recorded.
+- The page asks before a filled-in job form is left, but a reload drops any figure that was typed on
+  a sheet and not recorded.
+
+### Saved sheets
+
+- **When the browser's storage is full,** new entries exist only in their tab. A warning stays up,
+  and the page tries to save every two seconds, so deleting an old sheet mends it. The browser asks
+  before the tab is reloaded or closed, since that loses those entries. A sheet that was never saved
+  at all is then simply gone.
+- **A sheet that lacks entries is shut,** and offers no pass or sign-off. That happens in other tabs
+  while entries are unsaved, and in every tab once they're lost. Going on needs room to save a gap,
+  and after that a new wait, a new check and four new readings.
+- A tab with unsaved entries can't save once another tab has, which is why the warning says to work
+  in no other. It shuts any sheet that another tab has added to.
+- If two tabs save at the same moment, one's entry can be lost. That tab notices, if it's still
+  open, and shuts the sheet.
+- **A sheet that can't be read,** as after an edit by hand, is counted above the list, and can't be
+  shown or deleted. The others work as usual. Its text is kept and its number isn't used again, so
+  it comes back if it's mended, though shut if it missed an entry meanwhile. Of two sheets with one
+  number, the later counts as unreadable. If the saved count of sheets is damaged, a number that no
+  saved sheet shows can be given out again.
+- The sheets are stored as one text. If it's so damaged that they can't be told apart, which one
+  missing bracket or quote can do, none is shown, and the next new sheet starts a new list from
+  no. 1. The old text is kept as "close-bore.unread".
+- **Reload any tab that's still running an older page.** One from before the indicator step and
+  "Allow for spring" drops them from every sheet when it saves. One from before late cuts counts a
+  sheet that has one as unreadable, and leaves it as it is.
+
+## Where to find things
+
+    stet test           # many of the tests need Chromium
+    stet prove
+    stet release        # writes site/dist, for any folder of a file host
+
+The code is in site/src. The files in rules/ have no vars or views.
+
+| For | Look in |
+|-|-|
+| a job, its journal, its signature and its clock | rules/job, journal, sheet and run |
+| comparisons, the correction and the reach | rules/history |
+| the passes, and what's due | rules/plan and procedure |
+| what's open, and what closes it | rules/opened, round and begun_cut |
+| the practice part | rules/bench |
+| what's proved of the planning | rules/plan_claims and procedure_claims |
+| the saved sheets, and their text | desk and filing |
+| noticing lost entries | losses, which explains the scheme, and seals |
+| the real time, and the chime | clock and chime |
+| the screens | app and views/ |
+
+requirements.stet, correction.stet and terms.stet, in rules/, state what the claims mean apart from
+the code that keeps them. In the same way, rules/notepad.tests compares generated runs with a plain
+model, and views/begun_cut_model.tests does so for the cut's form. Never merge one of those with the
+code that it checks. The other tests lie beside their subjects, and share the steps in
+machinist.tests. The example above is a test in app.tests.
+
 The tables, tabs, dialog, icons and look are Stet's own. Toasts, tooltips and Stet's notice of a
 failed save were left out, since a warning here has to stay in sight while the machinist is at the
 machine. The scale and the drawings are hand-written SVG.

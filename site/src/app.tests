@@ -74,26 +74,34 @@ fn use_four_figures(tab: BrowserTab) -> Text {
   text(tab, "#op-measure .standing")
 }
 
+// This is the example in README.md, so change them together.
 test "the practice part is finished by three suggested cuts" {
   set_time_limit(120s)
   tab = open_practice()
+  expect text(tab, ".practice-gauge b") == "52.001"
   tab.click("Use this figure")
   expect use_four_figures(tab) == "All 4 count: 51.893, 51.885, 51.875, 51.867"
   expect next_pass(tab) == "0.021 mm on radius to 51.935 mm."
+  expect text(tab, "#op-cut .alert").ends_with("which is undersize.")
   tab.click("Cut done, start the wait")
   expect text(tab, ".swelling") == "Right now the practice bore reads 0.015 mm too large."
   wait(11s)
-  _ = use_four_figures(tab)
+  expect use_four_figures(tab) == "All 4 count: 51.922, 51.918, 51.914, 51.910"
   expect next_pass(tab) == "0.027 mm on radius to 51.969 mm."
+  expect text(tab, ".comparison").ends_with("raised by about 17% to suit.")
   tab.click("Cut done, start the wait")
   wait(11s)
-  _ = use_four_figures(tab)
+  expect use_four_figures(tab) == "All 4 count: 51.971, 51.969, 51.965, 51.963"
   expect next_pass(tab) == "0.023 mm on radius to 52.015 mm."
+  expect text(tab, ".comparison").ends_with("raised by about 6% to suit.")
   tab.click("Cut done, start the wait")
   wait(11s)
+  expect due(tab) == "Check the gauge"
   tab.click("Use this figure")
   expect use_four_figures(tab) == "All 4 count: 52.017, 52.015, 52.013, 52.011"
   expect due(tab) == "Sign off"
+  sign(tab, "R. Ode")
+  expect text(tab, ".stamp") == "Accepted" and tab.is_visible("Print")
 }
 
 test "the first screen and the form fit a phone" {
