@@ -19,7 +19,7 @@ live store = storage.slot(
   to_text: filing.write,
   area: :unsent,
   shows_notice: false,
-  on.outside_change: losses.look_for_an_overwrite(),
+  on.outside_change: take_in_another_tabs_save(),
 )
 
 live other_tabs = storage.watch(store_key, on.outside_change: losses.look_again())
@@ -29,6 +29,13 @@ pub live needs_seal_from = @store.value.needs_seal_from
 pub live is_unreadable = @store.is_unreadable
 pub live unreadable_sheets = @store.value.unreadable.size
 pub live has_failed_to_save = @store.has_failed
+
+fn take_in_another_tabs_save() {
+  // Its entry may be newer than this tab's last tick. By that time, a late cut whose wait is over
+  // could seem to have a moment left, and end in a chime.
+  _ = clock.read()
+  losses.look_for_an_overwrite()
+}
 
 pub fn find(number: Str) -> Run? { @runs.first_where(run => run.id == number.to_int()) }
 
