@@ -12,7 +12,8 @@ table Form | operation: Operation {
 }
 
 pub type Opened {
-  // The form that he last opened out of turn. The next thing that he opens or records closes it.
+  // The form that he last opened out of turn. It gives way to whatever he opens next, and closes
+  // once he's done with any form but measuring.
   form: Form? = none,
   // "Measure now". It gives way to another form, and otherwise lasts as `Round.follow` says.
   pub readonly round: Round? = none,
